@@ -1,0 +1,91 @@
+// The family's calendar: its months, its leap years, and the dates and times in it.
+
+pub const second = 1000  // All times are in milliseconds.
+pub const minute = 60 * second
+pub const hour = 60 * minute
+pub const day = 24 * hour
+
+pub const max_year = 999_999_999
+
+pub type Year = Int where 0 <= it <= max_year
+
+// Each day of a month needs a ball, and a ball's number has 16 bits.
+pub type MonthLength = Int where 1 <= it <= 65_535
+
+pub data Month { name: Text, common: MonthLength, leap: MonthLength }
+
+// A year is a leap year if its remainder, on dividing by `cycle`, is in `leap_places`.
+pub data Calendar { months: List<Month>, cycle: Int, leap_places: Set<Int> }
+  where months.size > 0, cycle > 0
+
+// Months and days are counted from 1.
+pub data Date { year: Int, month: Int, day: Int }
+
+pub data Instant { date: Date, time: Int }
+
+pub Date is Ordered
+pub Instant is Ordered
+
+// With no cycle, only the years that are listed are leap years.
+pub fn Calendar.new(take months: List<Month>, leap_years: [Year], cycle: Year?) -> Calendar {
+  period = cycle else (max_year + 1)
+  Calendar { months, cycle: period, leap_places: Set.of(leap_years.map(year => year % period)) }
+}
+
+pub fn Calendar.is_leap(self, year: Int) -> Bool { @leap_places.has(year % @cycle) }
+
+pub fn Calendar.month_length(self, year: Int, month: Int) -> MonthLength {
+  require 1 <= month <= @months.size
+
+  if @is_leap(year) { @months[month - 1].leap } else { @months[month - 1].common }
+}
+
+pub fn Calendar.has(self, date: Date) -> Bool {
+  date.year >= 0
+    and 1 <= date.month <= @months.size
+    and 1 <= date.day <= @month_length(date.year, date.month)
+}
+
+pub fn nowruz(year: Int) -> Date { Date { year, month: 1, day: 1 } }
+
+pub fn Calendar.day_after(self, date: Date) -> Date {
+  require @has(date)
+
+  // No date is skipped or made up.
+  claim @has(result) and date < result
+  claim every other: Date {
+    if @has(other) and date < other { result <= other }
+  }
+
+  if date.day < @month_length(date.year, date.month) { return Date { ..date, day: date.day + 1 } }
+  if date.month < @months.size { return Date { ..date, month: date.month + 1, day: 1 } }
+  nowruz(date.year + 1)
+}
+
+pub fn Calendar.day_before(self, date: Date) -> Date {
+  require @has(date), date != nowruz(0)
+  claim @has(result) and @day_after(result) == date
+
+  if date.day > 1 { return Date { ..date, day: date.day - 1 } }
+  (year, month) = if date.month > 1 {
+    (date.year, date.month - 1)
+  } else {
+    (date.year - 1, @months.size)
+  }
+
+  Date { year, month, day: @month_length(year, month) }
+}
+
+// Returns how many midnights there are before the next year begins.
+pub fn Calendar.days_to_nowruz(self, date: Date) -> Int {
+  require @has(date)
+
+  var days = 1 - date.day
+  for month in date.month..=@months.size { days += @month_length(date.year, month) }
+  days
+}
+
+// Writes a date as "19 Dey 1405".
+pub fn Calendar.spell(self, date: Date) -> Text {
+  "{date.day} {@months[date.month - 1].name} {date.year}"
+}

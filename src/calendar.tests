@@ -1,0 +1,35 @@
+import ./samples
+
+const persian = samples.persian_calendar()
+
+test "Esfand has 30 days in just the leap years" {
+  long_years = List.filled_by(40, i => 1398 + i).filter(y => persian.month_length(y, 12) == 30)
+  expect long_years == [1399, 1403, 1408, 1412, 1416, 1420, 1424, 1428, 1432, 1436]
+}
+
+test "leap years don't repeat without a cycle" {
+  calendar = Calendar.new(persian.months, [1403], none)
+  expect calendar.is_leap(1403)
+  expect not calendar.is_leap(each(0, 1402, 1436, 2806))
+}
+
+test "a cycle of 33 years has 12,053 days, which can be walked both ways" {
+  var date = nowruz(1403)
+  for _ in 0..12_053 {
+    next = persian.day_after(date)
+    expect persian.day_before(next) == date
+    date = next
+  }
+
+  expect date == nowruz(1436)
+}
+
+test "counting the days to Nowruz" {
+  expect persian.days_to_nowruz(Date { year: 1405, month: 10, day: 19 }) == 71
+  expect persian.days_to_nowruz(Date { year: 1405, month: 12, day: 29 }) == 1
+  expect persian.days_to_nowruz(nowruz(1408)) == 366
+}
+
+expect not persian.has(Date { year: 1405, month: 12, day: 30 })
+expect not persian.has(Date { year: 1405, month: 13, day: 1 })
+expect persian.spell(Date { year: 1405, month: 10, day: 19 }) == "19 Dey 1405"
