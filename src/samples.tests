@@ -12,3 +12,5 @@ pub fn persian_calendar() -> Calendar {
   months.push(Month { name: "Esfand", common: 29, leap: 30 })
   Calendar.new(months, [1403, 1408, 1412, 1416, 1420, 1424, 1428, 1432], 33)
 }
+
+pub const nowruz_text: Str = embed "../designs/nowruz.txt"

@@ -1,0 +1,178 @@
+// What the family asks for, and the file that they write it in.
+import ./calendar { Calendar, Date, Instant, Month, MonthLength, Year, day, minute, nowruz, second }
+import ./notation
+
+pub const max_balls = 65_535  // A ball's number has 16 bits.
+
+pub type BallCount = Int where 1 <= it <= max_balls
+
+// No part can take over a day, since at least one ball is due each day.
+pub type Span = Int where 1 <= it <= day
+
+// How long each part of the sculpture takes. designs/nowruz.txt explains them.
+pub data Timing {
+  beat: Span = minute,
+  lift: Span = 12 * second,
+  ramp: Span = 1500,
+  tip: Span = second,
+  gap: Span = 700,
+  chute: Span = 500,
+  cam: Span = 4 * second,
+}
+
+// The sculpture shows `start` at first, and stops when it reaches the Nowruz that begins `until`.
+// If `balls` is none, it gets as many as it needs.
+pub data Design {
+  calendar: Calendar,
+  start: Instant,
+  until: Year,
+  balls: BallCount?,
+  timing: Timing,
+}
+
+pub data Mistake { line: Int?, message: Text }
+
+// The lines that have been read so far.
+type Draft {
+  months: List<Month> = [],
+  leap_years: List<Year> = [],
+  cycle: Year? = none,
+  start: Instant? = none,
+  until: Year? = none,
+  balls: BallCount? = none,
+  timing: Timing = Timing {},
+}
+
+table Keyword | is_repeated: Bool | form: Str {
+  month       | true              | "a name, its days, and its days in a leap year if they differ (1 to 65535)"
+  leap        | true              | "years (0 to 999999999)"
+  cycle       | false             | "the number of years after which leap years repeat (1 to 999999999)"
+  start       | false             | "a date and perhaps a time, as in 1405-10-19 09:00"
+  until       | false             | "the year whose Nowruz ends the calendar (up to 999999999)"
+  balls       | false             | "a number from 1 to 65535"
+  beat        | false             | "a whole number of seconds that divides a day, as in 1m"
+  lift        | false             | span_form
+  ramp        | false             | span_form
+  tip         | false             | span_form
+  gap         | false             | span_form
+  chute       | false             | span_form
+  cam         | false             | span_form
+}
+
+const span_form = "a time from 1ms to 24h, as in 1.5s"
+
+pub fn parse(text: Str) -> Design {
+  var draft = Draft {}, seen = Set<Keyword>()
+  for index, written in text.trim_prefix("\u{feff}").lines() {
+    line = index + 1
+    words = written.cut('#').0.words().list()
+    first = words.first() else continue
+    keyword = Keyword.from_name(first) else {
+      known = Keyword.all.map(each => each.name).join(", ")
+      fail Mistake { line, message: "a line has to begin with one of {known}" }
+    }
+
+    if seen.has(keyword) and not keyword.is_repeated {
+      fail Mistake { line, message: "{keyword.name} is given twice" }
+    }
+
+    seen.add(keyword)
+    if draft.set(keyword, words[1..]) is none {
+      fail Mistake { line, message: "{keyword.name} takes {keyword.form}" }
+    }
+  }
+
+  draft.finish()
+}
+
+// Returns none if the values aren't in the keyword's form.
+fn Draft.set(edit self, keyword: Keyword, values: [Str]) -> ()? {
+  match keyword {
+    :month => @months.push(try parse_month(values))
+    :leap => {
+      if values.is_empty() { return none }
+      for value in values {
+        @leap_years.push(try Year.of(try notation.parse_number(value)))
+      }
+    }
+    :cycle => {
+      @cycle = try Year.of(try only_number(values))
+      if @cycle == 0 { return none }
+    }
+    :start => @start = try parse_instant(values)
+    :until => @until = try Year.of(try only_number(values))
+    :balls => @balls = try BallCount.of(try only_number(values))
+    :beat => {
+      @timing.beat = try only_span(values)
+      if @timing.beat % second != 0 or day % @timing.beat != 0 { return none }
+    }
+    :lift => @timing.lift = try only_span(values)
+    :ramp => @timing.ramp = try only_span(values)
+    :tip => @timing.tip = try only_span(values)
+    :gap => @timing.gap = try only_span(values)
+    :chute => @timing.chute = try only_span(values)
+    :cam => @timing.cam = try only_span(values)
+  }
+
+  ()
+}
+
+// The name may have several words, and ends at the first number.
+fn parse_month(values: [Str]) -> Month? {
+  name_size = try values.find_where(value => notation.parse_number(value) is not none)
+  name = values[..name_size].join(" ")
+  lengths = values[name_size..]
+  if name.is_empty() or name.char_list().any(is_control) or lengths.size > 2 { return none }
+  common = try MonthLength.of(try notation.parse_number(lengths[0]))
+  leap = try MonthLength.of(try notation.parse_number(lengths[lengths.size - 1]))
+  Month { name, common, leap }
+}
+
+// Such a character would upset a terminal, or can't be written in an SVG file.
+fn is_control(c: Char) -> Bool {
+  c is '\u{0}'..='\u{1f}' | '\u{7f}'..='\u{9f}' | '\u{fffe}' | '\u{ffff}'
+}
+
+// Reads a date, and the time that may follow it.
+pub fn parse_instant(values: [Str]) -> Instant? {
+  match values {
+    [date] => Instant { date: try notation.parse_date(date), time: 0 }
+    [date, time] => Instant {
+      date: try notation.parse_date(date),
+      time: try notation.parse_time(time),
+    }
+    else => none
+  }
+}
+
+fn only_number(values: [Str]) -> Int? {
+  [value] = values else return none
+  notation.parse_number(value)
+}
+
+fn only_span(values: [Str]) -> Span? {
+  [value] = values else return none
+  Span.of(try notation.parse_duration(value))
+}
+
+// Checks that the lines agree with each other.
+fn Draft.finish(self) -> Design {
+  if @months.is_empty() { fail whole_file("there's no month line") }
+  start = @start else fail whole_file("there's no start line")
+  calendar = Calendar.new(@months, @leap_years, @cycle)
+  if not calendar.has(start.date) {
+    fail whole_file("the calendar has no day {notation.date_text(start.date)} to start on")
+  }
+
+  if start.time % @timing.beat != 0 {
+    beat = notation.duration_text(@timing.beat)
+    fail whole_file("start has to be a whole number of beats ({beat}) after midnight")
+  }
+
+  until = (@until else Year.of(start.date.year + 1))
+    else fail whole_file("start has to be before the year 999999999")
+  if until <= start.date.year { fail whole_file("until has to be after the starting year") }
+  Design { calendar, start, until, balls: @balls, timing: @timing }
+}
+
+fn whole_file(message: Str) -> Mistake { Mistake { line: none, message } }

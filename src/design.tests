@@ -1,0 +1,79 @@
+import ./samples
+
+const smallest = "month Only 3\nstart 7-1-2\n"
+
+test "the sample design is the Persian calendar, with the default timing" {
+  expect parse(samples.nowruz_text) == Design {
+    calendar: samples.persian_calendar(),
+    start: Instant { date: Date { year: 1405, month: 10, day: 19 }, time: 9 * 60 * minute },
+    until: 1500,
+    balls: 110,
+    timing: Timing {},
+  }
+}
+
+test "a design runs from midnight to the next Nowruz unless it says otherwise" {
+  design = parse(smallest)
+  expect design.start.time == 0 and design.until == 8 and design.balls is none
+}
+
+test "each time goes to its own part" {
+  design = parse("{smallest}beat 2s\nlift 1ms\nramp 2ms\ntip 3ms\ngap 4ms\nchute 5ms\ncam 6ms")
+  expect design.timing == Timing { beat: 2000, lift: 1, ramp: 2, tip: 3, gap: 4, chute: 5, cam: 6 }
+}
+
+test "a month's name can be in Persian, or have several words" {
+  design = parse("\u{feff}month اردی\u{200c}بهشت ۳۱\r\nmonth Five  Gathas 5 6\r\nstart 1-1-1")
+  expect design.calendar.months == [
+    Month { name: "اردی\u{200c}بهشت", common: 31, leap: 31 },
+    Month { name: "Five Gathas", common: 5, leap: 6 },
+  ]
+}
+
+const bad_lines: List<Text> = [
+  "moon 3",
+  "month 3",
+  "month A",
+  "month A 0",
+  "month A 1 2 3",
+  "month A 1 x",
+  "month A 65536",
+  "month \u{1b} 3",
+  "leap",
+  "leap x",
+  "cycle 0",
+  "start 7-1-1",
+  "until 1000000000",
+  "balls 0",
+  "balls 65536",
+  "beat 7s",
+  "beat 500ms",
+  "lift 0s",
+  "gap 25h",
+  "cam 1s 2s",
+]
+
+test "a bad line is named" {
+  expect parse("{smallest}{each(bad_lines)}") fails Mistake { line: some(3), .. }
+}
+
+test "lines that don't agree are refused" {
+  text = each(
+    "start 1-1-1",
+    "month A 3",
+    "month A 3 4\nleap 4\nstart 5-1-4",
+    "month A 3\nstart 5-1-1 00:00:30",
+    "month A 3\nstart 5-1-1\nuntil 5",
+    "month A 3\nstart 999999999-1-1",
+  )
+
+  expect parse(text) fails Mistake { line: none, .. }
+}
+
+test "a damaged file is read or refused" (position: u16, new_byte: u8?) {
+  var input = copy samples.nowruz_text.bytes
+  index = Int(position) % input.size
+  if new_byte is some(byte) { input[index] = byte } else { input.truncate(index) }
+  design = parse(input.utf8_lossy()) catch _ { return }
+  expect design.calendar.has(design.start.date) and design.start.date.year < design.until
+}
