@@ -1,5 +1,6 @@
 // Calendars and designs that several modules' tests share.
 import ./calendar { Calendar, Month }
+import ./design { Design }
 
 pub fn persian_calendar() -> Calendar {
   names = "Farvardin Ordibehesht Khordad Tir Mordad Shahrivar Mehr Aban Azar Dey Bahman"
@@ -14,3 +15,5 @@ pub fn persian_calendar() -> Calendar {
 }
 
 pub const nowruz_text: Str = embed "../designs/nowruz.txt"
+
+pub fn nowruz() -> Design { design.parse(nowruz_text) }

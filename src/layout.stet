@@ -1,0 +1,110 @@
+// The rails, from the top one down. A ball that reaches a full rail tips it and goes on to the
+// next, and the rail's own balls go back to the tray. So the rails count like an odometer.
+import ./calendar { Date, Instant, day, hour, minute, second }
+import ./design { Design }
+
+// What one ball on a rail stands for: some milliseconds, a day, a month or some years.
+pub type Role = clock(Int) | days | months | years(Int)
+
+// A rail holds up to `slots` balls. In a short month, the cam makes the day rail hold fewer.
+pub data Rail { role: Role, slots: Int }
+
+// The clock rails come before `day_rail`. After it come the month rail, and a rail for each digit
+// of the year.
+pub data Layout { rails: List<Rail>, day_rail: Size }
+
+// Rails that are worth these read like the digits of a clock.
+const familiar_worths = [10 * second, minute, 10 * minute, hour, day]
+
+pub fn Layout.new(design: Design) -> Layout {
+  var rails = List<Rail>(), worth: Int = design.timing.beat
+  while worth < day {
+    ratio = ratio_to_next_rail(worth)
+    rails.push(Rail { role: :clock(worth), slots: ratio - 1 })
+    worth *= ratio
+  }
+
+  day_rail = rails.size
+  months = design.calendar.months
+  var longest = 1
+  for month in months { longest = max(longest, max(month.common, month.leap)) }
+  rails.push(Rail { role: :days, slots: longest - 1 })
+  rails.push(Rail { role: :months, slots: months.size - 1 })
+
+  var years = 1
+  while years <= design.until {
+    rails.push(Rail { role: :years(years), slots: 9 })
+    years *= 10
+  }
+
+  Layout { rails, day_rail }
+}
+
+// Aims for the next familiar worth. If that's far off, as it is for a beat of 27s, it goes part of
+// the way, since two short rails need fewer balls than a long one.
+fn ratio_to_next_rail(worth: Int) -> Int {
+  require 0 < worth < day, day % worth == 0
+
+  target = familiar_worths.first_where(next => next > worth and next % worth == 0) else day
+  ratio = target / worth
+  if ratio <= 24 { return ratio }
+  for part in reverse 2..=12 {
+    if ratio % part == 0 { return part }
+  }
+
+  ratio
+}
+
+pub fn Layout.month_rail(self) -> Int { @day_rail + 1 }
+
+pub fn Layout.year_rail(self) -> Int { @day_rail + 2 }
+
+// Returns how many balls a rail holds when it's full, if the cam is set for a month of that length.
+pub fn Layout.capacity(self, level: Int, month_length: Int) -> Int {
+  if level == @day_rail { month_length - 1 } else { @rails[level].slots }
+}
+
+// Returns how many balls the clock rails hold just before midnight.
+pub fn Layout.clock_slots(self) -> Int { @rails[..@day_rail].sum(rail => rail.slots) }
+
+// Returns how many balls each rail needs to show an instant. An empty rail shows the first day or
+// the first month.
+pub fn Layout.counts_at(self, instant: Instant) -> List<Int> {
+  @rails.map(rail => match rail.role {
+    :clock(worth) => instant.time / worth % (rail.slots + 1)
+    :days => instant.date.day - 1
+    :months => instant.date.month - 1
+    :years(worth) => instant.date.year / worth % 10
+  })
+}
+
+// Returns what someone would read from rails that hold these numbers of balls.
+pub fn Layout.read(self, counts: [Int]) -> Instant {
+  require counts.size == @rails.size
+
+  var shown = Instant { date: Date { year: 0, month: 1, day: 1 }, time: 0 }
+  for level, rail in @rails {
+    match rail.role {
+      :clock(worth) => shown.time += counts[level] * worth
+      :days => shown.date.day += counts[level]
+      :months => shown.date.month += counts[level]
+      :years(worth) => shown.date.year += counts[level] * worth
+    }
+  }
+
+  shown
+}
+
+// Names a rail by what each of its balls is worth, as in "10-minute".
+pub fn Rail.name(self) -> Text {
+  (amount, unit) = match @role {
+    :clock(worth) if worth % hour == 0 => (worth / hour, "hour")
+    :clock(worth) if worth % minute == 0 => (worth / minute, "minute")
+    :clock(worth) => (worth / second, "second")
+    :days => (1, "day")
+    :months => (1, "month")
+    :years(worth) => (worth, "year")
+  }
+
+  if amount == 1 { "{unit}" } else { "{amount}-{unit}" }
+}
