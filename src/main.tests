@@ -27,3 +27,24 @@ test "a design that can't be read" with scenarios {
     expect run_command("plan x") == refused(2, "x: there's no month line")
   })
 }
+
+test "a design is rejected if it's one ball short" with scenarios {
+  with_tool(() => {
+    write_file("x", samples.nowruz_text.replace("balls 110", "balls 100"))
+    expect run_command("plan x").exit_code == 0
+    write_file("x", samples.nowruz_text.replace("balls 110", "balls 99"))
+    reason = "the lift would run empty after 1498-12-30 23:59, "
+      + "since the calendar needs 100 balls and there are only 99"
+    expect run_command("plan x") == refused(1, "the design is rejected: {reason}")
+  })
+}
+
+test "a design that doesn't count its balls gets as many as it needs, if there are that many"
+    with scenarios {
+  with_tool(() => {
+    write_file("x", samples.nowruz_text.replace("balls 110", ""))
+    expect run_command("plan x").stdout.contains("It has 100 balls, and needs 100.")
+    write_file("x", "month A 65535\nstart 1-1-1")
+    expect run_command("plan x").stderr.contains("needs 65573 balls and there are only 65535")
+  })
+}

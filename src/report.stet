@@ -3,10 +3,17 @@ import unicode
 import ./design { Design }
 import ./layout { Layout }
 import ./notation
+import ./sculpture { Sculpture }
 
-pub fn plan_text(design: Design, layout: Layout) -> Text {
+pub fn plan_text(sculpture: Sculpture) -> Text {
+  design = sculpture.design
   start = "{design.calendar.spell(design.start.date)}, {notation.time_text(design.start.time)}"
-  "From {start} to Nowruz {design.until}.\n\n{rail_table(design, layout)}"
+  """
+    From {start} to Nowruz {design.until}.
+    It has {sculpture.balls.with_noun("ball", "balls")}, and needs {sculpture.balls_needed}.
+
+    {rail_table(design, sculpture.layout)}
+    """
 }
 
 fn rail_table(design: Design, layout: Layout) -> Text {

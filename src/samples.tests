@@ -1,6 +1,6 @@
 // Calendars and designs that several modules' tests share.
-import ./calendar { Calendar, Month }
-import ./design { Design }
+import ./calendar { Calendar, Date, Instant, Month, Year }
+import ./design { Design, Timing }
 
 pub fn persian_calendar() -> Calendar {
   names = "Farvardin Ordibehesht Khordad Tir Mordad Shahrivar Mehr Aban Azar Dey Bahman"
@@ -17,3 +17,66 @@ pub fn persian_calendar() -> Calendar {
 pub const nowruz_text: Str = embed "../designs/nowruz.txt"
 
 pub fn nowruz() -> Design { design.parse(nowruz_text) }
+
+type Few = Int where 1 <= it <= 4
+type Beat = day | half_day | four_hours | half_hour
+
+// A generated design that's small enough to run from end to end. Its years lie around 100, so that
+// carries reach the third year rail. Its months may have one day, and its years one month.
+pub data Sketch {
+  first_month: (Few, Few),
+  other_months: [(Few, Few)?; 2],
+  leap_year: Few,
+  cycle: Few?,
+  start_year: u8,
+  start_day: u8,
+  start_beat: u8,
+  years: u8,
+  beat: Beat,
+}
+
+pub fn Sketch.design(self) -> Design {
+  var months = List<Month>()
+  for (common, leap) in [@first_month] + @other_months.filter_map(lengths => lengths) {
+    months.push(Month { name: "M{months.size + 1}", common, leap })
+  }
+
+  cycle: Year? = if @cycle is some(years) { years } else { none }
+  calendar = Calendar.new(months, [96 + @leap_year], cycle)
+  var date = Date { year: 100 - Int(@start_year) % 13, month: 1, day: 1 }
+  for _ in 0..@start_day % 12 { date = calendar.day_after(date) }
+  per_day = match @beat {
+    :day => 1
+    :half_day => 2
+    :four_hours => 6
+    :half_hour => 48
+  }
+
+  beat = 86_400_000 / per_day
+  Design {
+    calendar,
+    start: Instant { date, time: Int(@start_beat) % per_day * beat },
+    until: date.year + 1 + Int(@years) % 14,
+    balls: none,
+    timing: Timing { beat },
+  }
+}
+
+// Lists every beat from the start to the last Nowruz, straight from the months' lengths.
+pub fn every_beat(design: Design) -> List<Instant> {
+  var beats = List<Instant>()
+  for year in design.start.date.year..design.until {
+    is_leap = design.calendar.leap_places.has(year % design.calendar.cycle)
+    for index, month in design.calendar.months {
+      for day in 1..=(if is_leap { month.leap } else { month.common }) {
+        for time in 0..86_400_000 by design.timing.beat {
+          instant = Instant { date: Date { year, month: index + 1, day }, time }
+          if instant >= design.start { beats.push(instant) }
+        }
+      }
+    }
+  }
+
+  beats.push(Instant { date: Date { year: design.until, month: 1, day: 1 }, time: 0 })
+  beats
+}

@@ -1,4 +1,5 @@
 From 19 Dey 1405, 09:00 to Nowruz 1500.
+It has 110 balls, and needs 100.
 
 rail          holds  starts with
 minute            9            0
