@@ -1,24 +1,11 @@
 // What the family asks for, and the file that they write it in.
-import ./calendar { Calendar, Date, Instant, Month, MonthLength, Year, day, minute, nowruz, second }
+import ./calendar { Calendar, Date, Instant, Month, MonthLength, Year, day, second }
 import ./notation
+import ./schedule { Span, Timing }
 
 pub const max_balls = 65_535  // A ball's number has 16 bits.
 
 pub type BallCount = Int where 1 <= it <= max_balls
-
-// No part can take over a day, since at least one ball is due each day.
-pub type Span = Int where 1 <= it <= day
-
-// How long each part of the sculpture takes. designs/nowruz.txt explains them.
-pub data Timing {
-  beat: Span = minute,
-  lift: Span = 12 * second,
-  ramp: Span = 1500,
-  tip: Span = second,
-  gap: Span = 700,
-  chute: Span = 500,
-  cam: Span = 4 * second,
-}
 
 // The sculpture shows `start` at first, and stops when it reaches the Nowruz that begins `until`.
 // If `balls` is none, it gets as many as it needs.

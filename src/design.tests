@@ -5,7 +5,7 @@ const smallest = "month Only 3\nstart 7-1-2\n"
 test "the sample design is the Persian calendar, with the default timing" {
   expect parse(samples.nowruz_text) == Design {
     calendar: samples.persian_calendar(),
-    start: Instant { date: Date { year: 1405, month: 10, day: 19 }, time: 9 * 60 * minute },
+    start: Instant { date: Date { year: 1405, month: 10, day: 19 }, time: 9 * calendar.hour },
     until: 1500,
     balls: 110,
     timing: Timing {},

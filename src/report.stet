@@ -2,17 +2,23 @@
 import unicode
 import ./design { Design }
 import ./layout { Layout }
-import ./notation
+import ./notation { duration_text }
 import ./sculpture { Sculpture }
 
 pub fn plan_text(sculpture: Sculpture) -> Text {
   design = sculpture.design
   start = "{design.calendar.spell(design.start.date)}, {notation.time_text(design.start.time)}"
+  beat = duration_text(design.timing.beat)
+  lift = duration_text(design.timing.lift)
   """
     From {start} to Nowruz {design.until}.
     It has {sculpture.balls.with_noun("ball", "balls")}, and needs {sculpture.balls_needed}.
 
     {rail_table(design, sculpture.layout)}
+    The lift drops a ball every {beat}, and leaves the tray {lift} before. After a long carry it
+    holds the next ball back, and then catches up. Each date is the first with such a carry.
+
+    {carry_table(sculpture)}
     """
 }
 
@@ -25,4 +31,21 @@ fn rail_table(design: Design, layout: Layout) -> Text {
   }
 
   unicode.format_table(rows, [:left, :right, :right])
+}
+
+fn carry_table(sculpture: Sculpture) -> Text {
+  var rows: List<List<Text>> = [["carry to the", "balls", "takes", "lift held", "gates open after"]]
+  for carry in sculpture.carries {
+    schedule = sculpture.schedule(carry.loads)
+    held = schedule.next_drop - sculpture.design.timing.beat
+    rows.push([
+      carry.name(sculpture.layout),
+      "{carry.loads.sum()}",
+      duration_text(schedule.finish),
+      if held > 0 { duration_text(held) } else { "-" },
+      schedule.gates.map(duration_text).join(" "),
+    ])
+  }
+
+  unicode.format_table(rows, [:left, :right, :right, :right, :left])
 }

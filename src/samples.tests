@@ -1,6 +1,7 @@
 // Calendars and designs that several modules' tests share.
 import ./calendar { Calendar, Date, Instant, Month, Year }
-import ./design { Design, Timing }
+import ./design { Design }
+import ./schedule { Timing }
 
 pub fn persian_calendar() -> Calendar {
   names = "Farvardin Ordibehesht Khordad Tir Mordad Shahrivar Mehr Aban Azar Dey Bahman"

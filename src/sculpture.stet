@@ -1,25 +1,65 @@
-// A design that has been laid out and given its balls.
+// A design that has been laid out, given its balls and checked against its whole calendar.
 import ./calendar { Instant }
+import ./carries { Carry }
 import ./design { BallCount, Design, max_balls }
 import ./layout { Layout }
-import ./notation
+import ./notation { duration_text }
+import ./schedule { Schedule }
 import ./supply
 
-pub data Sculpture { design: Design, layout: Layout, balls: BallCount, balls_needed: Int }
+pub data Sculpture {
+  design: Design,
+  layout: Layout,
+  balls: BallCount,
+  balls_needed: Int,
+  carries: List<Carry>,
+}
 
-pub type Rejection = | runs_empty(after: Instant, balls: Int, needed: Int)
+pub type Rejection =
+  | runs_empty(after: Instant, balls: Int, needed: Int)
+  | beat_too_short(beat: Int, pace: Int)
+  | carry_too_long(carry: Text, next_drop: Int, latest: Int)
 
 // Fails unless the design would work for the whole of its calendar.
 pub fn accept(take design: Design) -> Sculpture {
+  sculpture = lay_out(design)
+  sculpture.check_supply()
+  sculpture.check_timing()
+  sculpture
+}
+
+// Doesn't check anything, so the result may run empty or fall behind.
+pub fn lay_out(take design: Design) -> Sculpture {
   layout = Layout.new(design)
   balls_needed = supply.balls_needed(design, layout)
   balls = design.balls else min(balls_needed, max_balls)
-  if balls < balls_needed {
-    after = supply.first_shortage(design, layout, balls) else panic("too few balls run out")
-    fail Rejection.runs_empty(after, balls, balls_needed)
-  }
+  Sculpture { carries: carries.all(design, layout), design, layout, balls, balls_needed }
+}
 
-  Sculpture { design, layout, balls, balls_needed }
+fn Sculpture.check_supply(self) {
+  if @balls >= @balls_needed { return }
+  after = supply.first_shortage(@design, @layout, @balls) else panic("too few balls run out")
+  fail Rejection.runs_empty(after, @balls, @balls_needed)
+}
+
+// Every ball that tips a rail is then on time, so the date never changes late.
+fn Sculpture.check_timing(self) {
+  timing = @design.timing
+  if timing.pace() > timing.beat { fail Rejection.beat_too_short(timing.beat, timing.pace()) }
+
+  // With one ball a day there are no clock rails, and any lateness would show the wrong date.
+  beats_between_carries = if @layout.day_rail == 0 { 1 } else { @layout.rails[0].slots + 1 }
+  latest = timing.latest_drop(beats_between_carries)
+  for carry in @carries {
+    next_drop = @schedule(carry.loads).next_drop
+    if next_drop > latest {
+      fail Rejection.carry_too_long(carry.name(@layout), next_drop, latest)
+    }
+  }
+}
+
+pub fn Sculpture.schedule(self, loads: [Int]) -> Schedule {
+  schedule.plan(@design.timing, loads, @layout.rails.size, @layout.day_rail)
 }
 
 pub fn Rejection.message(self) -> Text {
@@ -27,5 +67,10 @@ pub fn Rejection.message(self) -> Text {
     :runs_empty(after, balls, needed) =>
       "the lift would run empty after {notation.instant_text(after)}, "
         + "since the calendar needs {needed} balls and there are only {balls}"
+    :beat_too_short(beat, pace) => "a ball is due every {duration_text(beat)}, "
+      + "but the lift and the first ramp can only pass one every {duration_text(pace)}"
+    :carry_too_long(carry, next_drop, latest) =>
+      "after the carry to the {carry}, the next ball can't drop for {duration_text(next_drop)}, "
+        + "but it has to within {duration_text(latest)} for the lift to catch up"
   }
 }

@@ -1,0 +1,73 @@
+// Lists the different carries that a design will meet. There are few, since a carry depends only on
+// how many rails it tips and on how long the month was.
+import ./calendar { Date, nowruz }
+import ./design { Design }
+import ./layout { Layout }
+import ./notation
+
+// `loads` has the number of balls on each rail that tips, from the top rail down. For a carry that
+// ends a month, `first` is the first date that it brings in.
+pub data Carry { loads: List<Int>, first: Date? }
+
+// Returns them from the shortest to the longest.
+pub fn all(design: Design, layout: Layout) -> List<Carry> {
+  var carries = List<Carry>()
+  for depth in 1..=layout.day_rail {
+    carries.push(Carry { loads: layout.rails[..depth].map(rail => rail.slots), first: none })
+  }
+
+  for (depth, month_length), first in month_ends(design, layout) {
+    loads = List.filled_by(depth, level => layout.capacity(level, month_length))
+    carries.push(Carry { loads, first })
+  }
+
+  carries.sorted_by(carry => (carry.loads.size, carry.loads.sum()))
+}
+
+// Maps the rails that are tipped, and the length of the month, to the first date that follows one.
+fn month_ends(design: Design, layout: Layout) -> Map<(Int, Int), Date> {
+  calendar = design.calendar
+  start = design.start.date
+  last_month = calendar.months.size
+  var ends = Map<(Int, Int), Date>()
+
+  // A year brings nothing new if there has been a whole one like it, leap or common, whose Nowruz
+  // tipped as many year rails.
+  var seen = [[false; 10]; 2]
+  for year in start.year..design.until {
+    year_rails = trailing_zeros(year + 1)
+    edit is_seen = seen[Int(calendar.is_leap(year))][year_rails]
+    if is_seen { continue }
+    is_seen = year != start.year
+
+    for month in (if year == start.year { start.month } else { 1 })..=last_month {
+      (depth, next) = if month < last_month {
+        (layout.month_rail(), Date { year, month: month + 1, day: 1 })
+      } else {
+        (layout.year_rail() + year_rails, nowruz(year + 1))
+      }
+
+      _ = ends.get_or_insert((depth, calendar.month_length(year, month)), next)
+    }
+  }
+
+  ends
+}
+
+fn trailing_zeros(year: Int) -> Int {
+  require year > 0
+
+  var zeros = 0, rest = year
+  while rest % 10 == 0 {
+    zeros += 1
+    rest /= 10
+  }
+
+  zeros
+}
+
+// Names a carry by where its ball stops, as in "day rail" or "month rail on 1405-11-01".
+pub fn Carry.name(self, layout: Layout) -> Text {
+  rail = "{layout.rails[@loads.size].name()} rail"
+  if @first is some(date) { "{rail} on {notation.date_text(date)}" } else { rail }
+}

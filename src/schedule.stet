@@ -1,0 +1,63 @@
+// Plans the gates and the lift for one carry. Times are counted from when the lift drops the ball
+// that starts it.
+//
+// A tipped rail empties through its gate into a chute that all the rails share. The carried ball is
+// quicker than a rail is to empty, so each gate stays shut until the balls from above have gone by.
+import ./calendar { day, minute, second }
+
+// No part can take over a day, since at least one ball is due each day.
+pub type Span = Int where 1 <= it <= day
+
+// How long each part of the sculpture takes. designs/nowruz.txt explains them.
+pub data Timing {
+  beat: Span = minute,
+  lift: Span = 12 * second,
+  ramp: Span = 1500,
+  tip: Span = second,
+  gap: Span = 700,
+  chute: Span = 500,
+  cam: Span = 4 * second,
+}
+
+pub data Schedule {
+  gates: List<Int>,  // when each tipped rail's gate opens
+  finish: Int,       // when everything has come to rest
+  next_drop: Int,    // the soonest that the lift may drop another ball
+}
+
+// Returns when the carried ball reaches a rail, if all of those above it are full.
+pub fn Timing.reach(self, level: Int) -> Int { @ramp + level * (@tip + @ramp) }
+
+// Returns how long a ball takes from a rail's gate to the tray, in a sculpture of that many rails.
+pub fn Timing.fall(self, level: Int, rails: Int) -> Int { (rails - level) * @chute }
+
+// Returns the least time between two balls that tip nothing.
+pub fn Timing.pace(self) -> Int { max(@lift, @ramp) }
+
+// `loads` has the number of balls on each rail that tips, from the top rail down.
+pub fn plan(timing: Timing, loads: [Int], rails: Int, day_rail: Int) -> Schedule {
+  var gates = List<Int>(), chute_is_clear = 0, finish = timing.reach(loads.size)
+  var first_home: Int? = none
+  for level, load in loads {
+    gate = max(timing.reach(level) + timing.tip, chute_is_clear)
+    gates.push(gate)
+    emptied = gate + load * timing.gap
+    chute_is_clear = emptied + timing.chute
+
+    // The cam can't move the day rail's counterweight until that rail is level again.
+    finish = max(finish, if level == day_rail { emptied + timing.cam } else { emptied })
+    if load > 0 {
+      home = gate + timing.fall(level, rails)
+      if first_home is none { first_home = home }
+      finish = max(finish, home + (load - 1) * timing.gap)
+    }
+  }
+
+  // The tray may be empty until a tipped ball comes home, so the lift doesn't leave before that.
+  Schedule { gates, finish, next_drop: max(finish, (first_home else 0) + timing.lift) }
+}
+
+// Returns the latest that the lift may drop the ball that follows a carry. It then runs at its full
+// pace, and has to be on time again for the next ball that may tip a rail, which is due after
+// `beats` beats.
+pub fn Timing.latest_drop(self, beats: Int) -> Int { beats * @beat - (beats - 1) * @pace() }
