@@ -1,0 +1,14 @@
+// The month-length cam. It has a lobe for each month, which sets how many balls tip the day rail,
+// and a wheel behind it that swaps in the leap years' lobes. Only the day rail's tipping turns it.
+import ./calendar { Calendar, Date, MonthLength }
+
+pub type Cam { pub readonly year: Int, pub readonly month: Int, pub readonly length: MonthLength }
+
+pub fn Cam.new(calendar: Calendar, date: Date) -> Cam {
+  Cam { year: date.year, month: date.month, length: calendar.month_length(date.year, date.month) }
+}
+
+pub fn Cam.turn(edit self, calendar: Calendar) {
+  (@year, @month) = if @month < calendar.months.size { (@year, @month + 1) } else { (@year + 1, 1) }
+  @length = calendar.month_length(@year, @month)
+}
