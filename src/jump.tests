@@ -1,0 +1,37 @@
+import ./design
+import ./samples { Sketch }
+
+type Spare = Int where 0 <= it <= 20
+
+// The plain version: it lifts every ball, and compares the jump with it at every `stride` beats and
+// at the end.
+fn compare_with_stepping(built: Sculpture, stride: Int) {
+  beats = samples.every_beat(built.design)
+  var stepped = Machine.new(built)
+  for index, instant in beats {
+    if index > 0 { stepped.step(built, 1) }
+    if index % stride == 0 or index == beats.size - 1 {
+      expect machine_at(built, instant) == stepped
+    }
+  }
+}
+
+test "a jump leaves each ball where stepping does" (sketch: Sketch, spare: Spare) {
+  var built = sculpture.accept(sketch.design())
+  built.balls += spare
+  compare_with_stepping(built, 1 + 86_400_000 / built.design.timing.beat)
+}
+
+test "so does one over centuries and millennia, whatever the leap years" {
+  leap_years = each("leap 3\ncycle 4", "leap 1 5 9 13 17 22 26 30\ncycle 33", "leap 950 2000 2001")
+  text = "month A 2\nmonth B 1 3\n{leap_years}\nstart 887-1-2 12:00\nuntil 4321\nbeat 12h"
+  compare_with_stepping(sculpture.accept(design.parse(text)), 997)
+}
+
+test "so does one past two Nowruzes of the sample" {
+  built = sculpture.accept(samples.nowruz())
+  var stepped = Machine.new(built)
+  stepped.step(built, (71 + 365 + 40) * 1440 - 9 * 60 + 75)
+  target = Instant { date: Date { year: 1407, month: 2, day: 10 }, time: 75 * calendar.minute }
+  expect machine_at(built, target) == stepped
+}
