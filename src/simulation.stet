@@ -1,0 +1,239 @@
+// Runs the lift, the ramps, the gates and the cam together, one event at a time. It takes only the
+// gates' and the lift's times from the plan, and finds for itself whether the balls get through.
+import ./calendar { Instant, day }
+import ./jump
+import ./machine { Ball, Machine }
+import ./sculpture { Sculpture }
+
+pub type Activity =
+  | waiting  // the lift is at the tray
+  | lifting(ball: Ball)
+  | rolling(ball: Ball, level: Int)  // down the ramp to that rail
+  | tipping(ball: Ball, level: Int)  // the ball is on that rail's lip
+  | gated(level: Int)                // a tipped rail's gate is still shut
+  | draining(level: Int)
+  | falling(ball: Ball, level: Int)  // down the chute from that rail
+  | turning                          // the cam
+
+pub data Motion { activity: Activity, begins: Int, ends: Int }
+
+pub type Event =
+  | picked_up(ball: Ball)
+  | dropped(ball: Ball, late_by: Int)
+  | stopped(ball: Ball, level: Int)
+  | tipped(ball: Ball, level: Int)
+  | gate_opened(level: Int, balls: Int)
+  | cam_turned
+  | carry_finished
+
+pub type Fault =
+  | empty_lift
+  | collision(ball: Ball, level: Int, other: Ball)  // as `ball` enters the chute from that rail
+  | unfinished_carry(ball: Ball)                    // when the lift drops `ball`
+
+// Either half of the plan can be switched off, to see what it prevents.
+pub data Controls { uses_gates: Bool = true, holds_lift: Bool = true }
+
+// `machine` has the balls that are at rest, and `motions` the others. `clock` is the time since the
+// simulation began, and `due`, `gates` and the motions' times are readings of it.
+pub type Simulation {
+  pub readonly sculpture: Sculpture,
+  pub readonly machine: Machine,
+  pub readonly motions: List<Motion> = [],
+  pub readonly now: Instant,
+  pub readonly clock: Int = 0,
+  pub controls: Controls = Controls {},
+  due: Int,               // the beat of the lift's next ball
+  gates: List<Int> = [],  // when this carry's gates are to open
+}
+
+// Returns the sculpture at `instant`, with everything that happens just then still to come.
+pub fn Simulation.new(sculpture: Sculpture, instant: Instant) -> Simulation {
+  design = sculpture.design
+  beat = design.timing.beat
+
+  // Midnight's ball is always on time, and finds the rails at rest. So nothing that was moving on
+  // the day before matters, and the simulation can begin from a jump to that day's last beat.
+  from = if instant.date == design.start.date {
+    design.start
+  } else {
+    Instant { date: design.calendar.day_before(instant.date), time: day - beat }
+  }
+
+  machine = jump.machine_at(sculpture, from)
+  var simulation = Simulation { sculpture, machine, now: from, due: beat }
+  simulation.begin(:waiting, beat - design.timing.lift)
+
+  lead = instant.time - from.time + (if instant.date == from.date { 0 } else { day })
+  if lead > 0 {
+    simulation.run(lead - 1, (_, _) => {})
+  }
+
+  simulation.set_clock(lead)
+  simulation
+}
+
+// Runs through `duration`, including its last instant, or to the end of the last Nowruz. If it
+// fails with a Fault, it stays at the moment of the fault.
+pub fn Simulation.run<E>(edit self, duration: Int, on_event: fn(Simulation, Event) fails E) {
+  require duration >= 0
+
+  began = @clock
+  while @next_motion() is some(next) and @motions[next].ends - began <= duration {
+    motion = @motions[next]
+    @set_clock(motion.ends)
+    if @fault_at_end_of(motion.activity) is some(fault) { fail fault }
+
+    _ = @motions.remove(next)
+    if @finish(motion) is some(event) { on_event(self, event) }
+    if not @gates.is_empty() and not @is_rolling() {
+      @gates.clear()
+      on_event(self, :carry_finished)
+    }
+  }
+
+  left = duration - (@clock - began)
+  @set_clock(@clock + if @motions.is_empty() { min(left, day - 1 - @now.time) } else { left })
+}
+
+// Returns whether anything but the lift is moving.
+pub fn Simulation.is_rolling(self) -> Bool { @motions.any(motion => not is_lift(motion.activity)) }
+
+// Returns whether the lift has dropped its last ball.
+pub fn Simulation.is_complete(self) -> Bool { not @motions.any(motion => is_lift(motion.activity)) }
+
+// Returns how many balls are past their beat, and haven't been dropped yet.
+pub fn Simulation.overdue_balls(self) -> Int {
+  if @is_complete() or @clock < @due { return 0 }
+  (@clock - @due) / @sculpture.design.timing.beat + 1
+}
+
+// Takes balls from the back of the tray, to see what a shortage does.
+pub fn Simulation.take_out(edit self, balls: Int) {
+  require 0 <= balls <= @machine.tray.size
+
+  @machine.tray.truncate(@machine.tray.size - balls)
+}
+
+fn is_lift(activity: Activity) -> Bool { activity is :waiting | :lifting(_) }
+
+// In a tie the lift goes last, so a ball that comes home just as it leaves is in time.
+fn Simulation.next_motion(self) -> Int? {
+  @motions.find_min_by(motion => (motion.ends, is_lift(motion.activity)))
+}
+
+fn Simulation.set_clock(edit self, clock: Int) {
+  @now.time += clock - @clock
+  @clock = clock
+  while @now.time >= day {
+    @now = Instant { date: @sculpture.design.calendar.day_after(@now.date), time: @now.time - day }
+  }
+}
+
+fn Simulation.begin(edit self, activity: Activity, duration: Int) {
+  @motions.push(Motion { activity, begins: @clock, ends: @clock + duration })
+}
+
+fn Simulation.fall_from(self, level: Int) -> Int {
+  @sculpture.design.timing.fall(level, @machine.rails.size)
+}
+
+fn Simulation.is_full(self, level: Int) -> Bool {
+  @machine.rails[level].size >= @sculpture.layout.capacity(level, @machine.cam.length)
+}
+
+fn Simulation.fault_at_end_of(self, activity: Activity) -> Fault? {
+  match activity {
+    :waiting if @machine.tray.is_empty() => :empty_lift
+    :lifting(ball) if @is_rolling() => :unfinished_carry(ball)
+    :gated(level) | :draining(level) => @collision_at(level)
+    else => none
+  }
+}
+
+// Balls in the chute all go at one speed, so two are as far apart as their times of coming home.
+fn Simulation.collision_at(self, level: Int) -> Fault? {
+  ball = try @machine.rails[level].last()
+  home = @clock + @fall_from(level)
+  for motion in @motions {
+    :falling(other, _) = motion.activity else continue
+    if (motion.ends - home).abs() < @sculpture.design.timing.gap {
+      return :collision(ball, level, other)
+    }
+  }
+
+  none
+}
+
+// Begins whatever follows a motion that has just ended.
+fn Simulation.finish(edit self, motion: Motion) -> Event? {
+  timing = @sculpture.design.timing
+  match motion.activity {
+    :waiting => {
+      ball = @machine.tray.remove(0)
+      @begin(:lifting(ball), timing.lift)
+      :picked_up(ball)
+    }
+    :lifting(ball) => {
+      late_by = @clock - @due
+      @begin(:rolling(ball, 0), timing.ramp)
+      @plan_carry()
+      :dropped(ball, late_by)
+    }
+    :rolling(ball, level) if @is_full(level) => {
+      @begin(:tipping(ball, level), timing.tip)
+      :tipped(ball, level)
+    }
+    :rolling(ball, level) => {
+      @machine.rails[level].push(ball)
+      :stopped(ball, level)
+    }
+    :tipping(ball, level) => {
+      @begin(:rolling(ball, level + 1), timing.ramp)
+      @begin(:gated(level), if @controls.uses_gates { max(@gates[level] - @clock, 0) } else { 0 })
+      none
+    }
+    :gated(level) => {
+      balls = @machine.rails[level].size
+      @drain(level)
+      :gate_opened(level, balls)
+    }
+    :draining(level) => {
+      @drain(level)
+      none
+    }
+    :falling(ball, _) => {
+      @machine.tray.push(ball)
+      none
+    }
+    :turning => {
+      @machine.cam.turn(@sculpture.design.calendar)
+      :cam_turned
+    }
+  }
+}
+
+// Sets the gates for the ball that has just been dropped, and the lift for the next.
+fn Simulation.plan_carry(edit self) {
+  var loads = List<Int>()
+  while @is_full(loads.size) { loads.push(@machine.rails[loads.size].size) }
+  schedule = @sculpture.schedule(loads)
+  @gates = schedule.gates.map(gate => @clock + gate)
+  if @now.date.year == @sculpture.design.until { return }
+
+  timing = @sculpture.design.timing
+  @due += timing.beat
+  soonest = if @controls.holds_lift { schedule.next_drop } else { timing.lift }
+  @begin(:waiting, max(@due - @clock, soonest) - timing.lift)
+}
+
+// Lets one ball through a rail's gate. Once it's empty the rail swings back, which frees the cam.
+fn Simulation.drain(edit self, level: Int) {
+  timing = @sculpture.design.timing
+  if @machine.rails[level].pop() is some(ball) {
+    @begin(:falling(ball, level), @fall_from(level))
+    @begin(:draining(level), timing.gap)
+  } else if level == @sculpture.layout.day_rail {
+    @begin(:turning, timing.cam)
+  }
+}

@@ -1,0 +1,151 @@
+import ./calendar { Date, nowruz }
+import ./design
+import ./samples { Sketch }
+import ./schedule { Timing }
+import ./sculpture
+
+// Each part's time, as a share of the beat. They're slow enough that the lift is often held, and
+// round enough that events often tie.
+type Share = Int where 1 <= it <= 12
+type Speeds { lift: Share, ramp: Share, tip: Share, gap: Share, chute: Share, cam: Share }
+
+fn build(sketch: Sketch, speeds: Speeds) -> design.Design {
+  var wanted = sketch.design()
+  beat = wanted.timing.beat
+  unit = beat / 240
+  wanted.timing = Timing {
+    beat,
+    lift: speeds.lift * 20 * unit,
+    ramp: speeds.ramp * unit,
+    tip: speeds.tip * unit,
+    gap: speeds.gap * unit,
+    chute: speeds.chute * unit,
+    cam: speeds.cam * 10 * unit,
+  }
+
+  wanted
+}
+
+fn Simulation.pass(edit self, duration: Int) {
+  @run(duration, (_, _) => {})
+}
+
+fn Simulation.every_ball(self) -> List<Ball> {
+  moving = @motions.filter_map(motion => match motion.activity {
+    :lifting(ball) | :rolling(ball, _) | :tipping(ball, _) | :falling(ball, _) => some(ball)
+    else => none
+  })
+
+  (@machine.tray + @machine.rails.flat_map(rail => rail) + moving).sorted()
+}
+
+// The motions, with their times counted from now.
+fn Simulation.pose(self) -> List<(Activity, Int)> {
+  @motions.map(motion => (motion.activity, motion.ends - @clock))
+}
+
+test "an accepted design runs to its end without a fault, in step with the plain machine" (
+  sketch: Sketch,
+  speeds: Speeds,
+) {
+  built = sculpture.accept(build(sketch, speeds)) catch _ { return }
+  beats = samples.every_beat(built.design)
+  var simulation = Simulation.new(built, built.design.start)
+  var stepped = Machine.new(built), dropped = 0
+  all_balls = simulation.every_ball()
+  simulation.run(Int.max_value(), (state, event) => {
+    if event is :dropped(ball, late_by) {
+      // The last carry has finished, and has left each ball where the plain machine has it.
+      expect Machine { ..state.machine, tray: [ball] + state.machine.tray } == stepped
+      expect state.machine.reading(built) == beats[dropped]
+      stepped.step(built, 1)
+      dropped += 1
+      expect state.now == Instant { ..beats[dropped], time: beats[dropped].time + late_by }
+    }
+
+    if event is :gate_opened(_, _) { expect state.every_ball() == all_balls }
+    if not state.is_rolling() { expect state.machine.reading(built).date == state.now.date }
+  })
+
+  expect dropped == beats.size - 1 and simulation.machine == stepped
+}
+
+test "a chosen moment is the same by jumping as by running from the start" (
+  sketch: Sketch,
+  speeds: Speeds,
+  waits: [u16; 4],
+) {
+  built = sculpture.accept(build(sketch, speeds)) catch _ { return }
+  beat = built.design.timing.beat
+  var running = Simulation.new(built, built.design.start)
+  for wait in waits {
+    // This ends in the first two beats of a day, when the long carries are under way.
+    running.pass(day * (1 + Int(wait) % 7) - running.now.time + Int(wait) % 480 * (beat / 240))
+    var jumped = Simulation.new(built, running.now)
+    jumped.pass(0)
+    expect (jumped.now, jumped.machine, jumped.pose())
+      == (running.now, running.machine, running.pose())
+
+    if not jumped.is_rolling() and jumped.overdue_balls() == 0 and not jumped.is_complete() {
+      expect jumped.machine.reading(built)
+        == Instant { ..jumped.now, time: jumped.now.time / beat * beat }
+    }
+  }
+}
+
+test "a design that's one ball short runs empty where its rejection says" (
+  sketch: Sketch,
+  speeds: Speeds,
+) {
+  var built = sculpture.accept(build(sketch, speeds)) catch _ { return }
+  if built.balls == 1 { return }
+  built.balls -= 1
+  var simulation = Simulation.new(built, built.design.start)
+  expect simulation.pass(Int.max_value()) fails :empty_lift
+
+  _ = sculpture.accept(design.Design { ..built.design, balls: built.balls }) catch rejection {
+    expect rejection == :runs_empty(simulation.machine.reading(built), built.balls, built.balls + 1)
+    return
+  }
+
+  expect false
+}
+
+fn sample_at(date: Date) -> Simulation {
+  Simulation.new(sculpture.accept(samples.nowruz()), Instant { date, time: 0 })
+}
+
+test "each carry takes as long as was planned" {
+  built = sculpture.accept(samples.nowruz())
+  for carry in built.carries {
+    var simulation = sample_at(carry.first else continue), took = 0
+    simulation.run(2 * calendar.minute, (state, event) => {
+      if event is :carry_finished { took = state.now.time }
+    })
+
+    expect took == built.schedule(carry.loads).finish
+  }
+}
+
+test "the lift holds one ball back for a new decade, and then catches up" {
+  var simulation = sample_at(nowruz(1410)), lateness = List<Int>()
+  simulation.run(3 * calendar.minute, (_, event) => {
+    if event is :dropped(_, late_by) { lateness.push(late_by) }
+  })
+
+  expect lateness == [0, 5800, 0, 0]
+}
+
+test "without the gates, balls collide in the chute" {
+  var simulation = sample_at(nowruz(1406))
+  simulation.controls.uses_gates = false
+  expect simulation.pass(day) fails :collision(_, 1, _)
+  expect simulation.now.time == 5000
+}
+
+test "without the lift's holds, a ball arrives during a long carry" {
+  var simulation = sample_at(nowruz(1410))
+  simulation.controls.holds_lift = false
+  expect simulation.pass(day) fails :unfinished_carry(_)
+  expect simulation.now.time == calendar.minute
+}
