@@ -52,9 +52,10 @@ test "a design that doesn't count its balls gets as many as it needs, if there a
 test "a design is rejected if it's too slow" with scenarios {
   with_tool(() => {
     // The sixth rail is level again after 2.5s, 85 gaps and 5 stretches of the chute.
+    // The next ball keeps another gap behind that.
     write_file("x", samples.nowruz_text.replace("gap 700ms", "gap 6s"))
     reason = "after the carry to the 10-year rail on 1410-01-01, the next ball can't drop for "
-      + "515s, but it has to within 492s for the lift to catch up"
+      + "521s, but it has to within 492s for the lift to catch up"
     expect run_command("plan x") == refused(1, "the design is rejected: {reason}")
 
     write_file("x", samples.nowruz_text.replace("lift 12s", "lift 61s"))

@@ -32,7 +32,7 @@ pub fn Timing.reach(self, level: Int) -> Int { @ramp + level * (@tip + @ramp) }
 pub fn Timing.fall(self, level: Int, rails: Int) -> Int { (rails - level) * @chute }
 
 // Returns the least time between two balls that tip nothing.
-pub fn Timing.pace(self) -> Int { max(@lift, @ramp) }
+pub fn Timing.pace(self) -> Int { max(@lift, @ramp + @gap) }
 
 // `loads` has the number of balls on each rail that tips, from the top rail down.
 pub fn plan(timing: Timing, loads: [Int], rails: Int, day_rail: Int) -> Schedule {
@@ -53,8 +53,10 @@ pub fn plan(timing: Timing, loads: [Int], rails: Int, day_rail: Int) -> Schedule
     }
   }
 
-  // The tray may be empty until a tipped ball comes home, so the lift doesn't leave before that.
-  Schedule { gates, finish, next_drop: max(finish, (first_home else 0) + timing.lift) }
+  // The next ball keeps a gap behind the carry. And the tray may be empty until a tipped ball comes
+  // home, so the lift doesn't leave before that.
+  next_drop = max(finish + timing.gap, (first_home else 0) + timing.lift)
+  Schedule { gates, finish, next_drop }
 }
 
 // Returns the latest that the lift may drop the ball that follows a carry. It then runs at its full

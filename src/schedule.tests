@@ -14,9 +14,15 @@ test "a gate doesn't wait if the chute is already clear" {
 }
 
 test "the cam has to finish turning" {
-  expect plan(Timing { cam: 50_000 }, [3], 3, 0).next_drop == 2500 + 3 * 700 + 50_000
+  expect plan(Timing { cam: 50_000 }, [3], 3, 0).finish == 2500 + 3 * 700 + 50_000
 }
 
 // With ten beats to a tip, nine balls at 12s each leave 492s of the 600s.
 expect Timing {}.latest_drop(10) == 492_000
 expect Timing {}.latest_drop(1) == 60_000
+
+// Without the gap, a carry could end just as the next day began, and settle on the old date.
+test "the next ball doesn't drop at the very instant that a carry finishes" {
+  schedule = plan(Timing { cam: 50_000 }, [3], 3, 0)
+  expect schedule.next_drop == schedule.finish + 700
+}

@@ -12,10 +12,11 @@ test "a lift that's slower than the beat is rejected" {
   expect accept(with_lift("13h")) fails :beat_too_short(43_200_000, 46_800_000)
 }
 
+// The cam starts after 2.5s and one gap, and another gap has to follow it.
 test "with one ball a day, the lift can't be late at all" {
   text = "month A 2\nmonth B 2\nstart 1-1-1\nbeat 24h\n"
-  expect accept(design.parse("{text}cam 86396.8s")).balls == 4
-  expect accept(design.parse("{text}cam 86396.801s")) fails :carry_too_long(
+  expect accept(design.parse("{text}cam 86396.1s")).balls == 4
+  expect accept(design.parse("{text}cam 86396.101s")) fails :carry_too_long(
     "month rail on 1-02-01",
     86_400_001,
     86_400_000,

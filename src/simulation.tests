@@ -100,11 +100,15 @@ test "a design that's one ball short runs empty where its rejection says" (
   var built = sculpture.accept(build(sketch, speeds)) catch _ { return }
   if built.balls == 1 { return }
   built.balls -= 1
-  var simulation = Simulation.new(built, built.design.start)
-  expect simulation.pass(Int.max_value()) fails :empty_lift
+  var simulation = Simulation.new(built, built.design.start), dropped = 0
+  expect simulation.run(Int.max_value(), (_, event) => {
+    if event is :dropped(_, _) { dropped += 1 }
+  }) fails :empty_lift
+
+  last_beat = samples.every_beat(built.design)[dropped]
 
   _ = sculpture.accept(design.Design { ..built.design, balls: built.balls }) catch rejection {
-    expect rejection == :runs_empty(simulation.machine.reading(built), built.balls, built.balls + 1)
+    expect rejection == :runs_empty(last_beat, built.balls, built.balls + 1)
     return
   }
 
@@ -133,7 +137,7 @@ test "the lift holds one ball back for a new decade, and then catches up" {
     if event is :dropped(_, late_by) { lateness.push(late_by) }
   })
 
-  expect lateness == [0, 5800, 0, 0]
+  expect lateness == [0, 6500, 0, 0]
 }
 
 test "without the gates, balls collide in the chute" {

@@ -21,8 +21,8 @@ hour rail                       14  16.1s          -  2.5s 9.3s
 day rail                        37  32.2s          -  2.5s 9.3s 13.3s
 month rail on 1405-11-01        66  54.2s          -  2.5s 9.3s 13.3s 29.9s
 month rail on 1406-02-01        67  54.9s          -  2.5s 9.3s 13.3s 29.9s
-year rail on 1406-01-01         76  59.5s          -  2.5s 9.3s 13.3s 29.9s 50s
-year rail on 1409-01-01         77  60.2s       0.2s  2.5s 9.3s 13.3s 29.9s 50.7s
-10-year rail on 1410-01-01      85  65.8s       5.8s  2.5s 9.3s 13.3s 29.9s 50s 58.2s
-10-year rail on 1450-01-01      86  66.5s       6.5s  2.5s 9.3s 13.3s 29.9s 50.7s 58.9s
-100-year rail on 1500-01-01     94  72.1s      12.1s  2.5s 9.3s 13.3s 29.9s 50s 58.2s 65s
+year rail on 1406-01-01         76  59.5s       0.2s  2.5s 9.3s 13.3s 29.9s 50s
+year rail on 1409-01-01         77  60.2s       0.9s  2.5s 9.3s 13.3s 29.9s 50.7s
+10-year rail on 1410-01-01      85  65.8s       6.5s  2.5s 9.3s 13.3s 29.9s 50s 58.2s
+10-year rail on 1450-01-01      86  66.5s       7.2s  2.5s 9.3s 13.3s 29.9s 50.7s 58.9s
+100-year rail on 1500-01-01     94  72.1s      12.8s  2.5s 9.3s 13.3s 29.9s 50s 58.2s 65s
