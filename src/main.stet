@@ -2,13 +2,18 @@
 import cli
 import io
 import system
+import ./calendar { Instant, nowruz }
 import ./design { Design }
+import ./drawing
+import ./notation
 import ./report
 import ./sculpture { Sculpture }
+import ./simulation { Simulation }
 
 // Plans, runs and draws a rolling-ball sculpture that counts the days to Nowruz.
 type Command =
   | plan(design: cli.File)  // lay out the rails, and accept or reject the design
+  | show(design: cli.File, date: Text, time: Text?)  // draw a moment, such as 1406-01-01 00:00:20
 
 Command is cli.Cli
 
@@ -29,11 +34,39 @@ fn read_sculpture(file: cli.File) -> Sculpture {
   }
 }
 
+// Returns the sculpture at a moment that the user chose.
+fn simulation_at(file: cli.File, date: Str, time: Str?) -> Simulation {
+  instant = Instant {
+    date: notation.parse_date(date) else fail Failure.bad_input("write the date as in 1405-10-19"),
+    time: notation.parse_time(time else "00:00")
+      else fail Failure.bad_input("write the time as in 23:59, 23:59:58 or 23:59:58.5"),
+  }
+
+  built = read_sculpture(file)
+  wanted = built.design
+  if not wanted.calendar.has(instant.date) {
+    fail Failure.bad_input("the calendar has no day {notation.date_text(instant.date)}")
+  }
+
+  if instant < wanted.start or instant.date > nowruz(wanted.until) {
+    start = notation.instant_text(wanted.start)
+    fail Failure.bad_input("the calendar only runs from {start} to Nowruz {wanted.until}")
+  }
+
+  Simulation.new(built, instant)
+}
+
 fn write(text: Str) {
   io.write_stdout(text) catch e { fail Failure.lost_output("the output is incomplete: {e}") }
 }
 
 fn plan(file: cli.File) { write(report.plan_text(read_sculpture(file))) }
+
+fn show(file: cli.File, date: Str, time: Str?) {
+  var state = simulation_at(file, date, time)
+  state.run_as_planned(0)
+  write(drawing.draw(state))
+}
 
 fn complain(exit_code: u8, message: Str) -> u8 {
   io.report(exit_code, "ballcal: {system.unquoted_line(message)}")
@@ -43,6 +76,7 @@ fn main() -> u8 {
   command = cli.read<Command>("ballcal") catch e { return cli.report(e) }
   match command {
     :plan(file) => plan(file)
+    :show(file, date, time) => show(file, date, time)
   } catch failure {
     return match failure {
       :rejected(message) => complain(1, message)

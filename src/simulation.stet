@@ -65,9 +65,7 @@ pub fn Simulation.new(sculpture: Sculpture, instant: Instant) -> Simulation {
   simulation.begin(:waiting, beat - design.timing.lift)
 
   lead = instant.time - from.time + (if instant.date == from.date { 0 } else { day })
-  if lead > 0 {
-    simulation.run(lead - 1, (_, _) => {})
-  }
+  if lead > 0 { simulation.run_as_planned(lead - 1) }
 
   simulation.set_clock(lead)
   simulation
@@ -94,6 +92,11 @@ pub fn Simulation.run<E>(edit self, duration: Int, on_event: fn(Simulation, Even
 
   left = duration - (@clock - began)
   @set_clock(@clock + if @motions.is_empty() { min(left, day - 1 - @now.time) } else { left })
+}
+
+// Runs a sculpture that was accepted and hasn't been tampered with, so a fault is a bug.
+pub fn Simulation.run_as_planned(edit self, duration: Int) {
+  @run(duration, (_, _) => {}) catch fault { panic("the plan didn't prevent {fault}") }
 }
 
 // Returns whether anything but the lift is moving.
