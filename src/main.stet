@@ -5,19 +5,30 @@ import system
 import ./calendar { Instant, nowruz }
 import ./design { Design }
 import ./drawing
+import ./narration
 import ./notation
 import ./report
 import ./sculpture { Sculpture }
-import ./simulation { Simulation }
+import ./simulation { Controls, Fault, Simulation }
 
 // Plans, runs and draws a rolling-ball sculpture that counts the days to Nowruz.
 type Command =
   | plan(design: cli.File)  // lay out the rails, and accept or reject the design
   | show(design: cli.File, date: Text, time: Text?)  // draw a moment, such as 1406-01-01 00:00:20
+  | run(design: cli.File, date: Text, time: Text?, Trial)  // follow the balls on from a moment
+
+data Trial {
+  duration: Text = "2m",  // how long to run, as in 90s, 2h or 365d
+  quiet: Bool,            // don't list the events
+  no_gates: Bool,         // let each rail empty as soon as it tips
+  no_holds: Bool,         // keep the lift on the beat during long carries
+  take_out: Size = 0,     // first take N balls from the tray
+}
 
 Command is cli.Cli
+Trial is cli.Cli { duration as "--for DURATION", quiet as "-q --quiet" }
 
-type Failure = rejected(Text) | bad_input(Text) | lost_output(Text)
+type Failure = unworkable(Text) | bad_input(Text) | lost_output(Text)
 
 fn read_design(file: cli.File) -> Design {
   text = io.read_text(file.path()) catch e { fail Failure.bad_input("{e}") }
@@ -30,7 +41,7 @@ fn read_design(file: cli.File) -> Design {
 fn read_sculpture(file: cli.File) -> Sculpture {
   wanted = read_design(file)
   sculpture.accept(wanted) catch rejection {
-    fail Failure.rejected("the design is rejected: {rejection.message()}")
+    fail Failure.unworkable("the design is rejected: {rejection.message()}")
   }
 }
 
@@ -57,8 +68,10 @@ fn simulation_at(file: cli.File, date: Str, time: Str?) -> Simulation {
 }
 
 fn write(text: Str) {
-  io.write_stdout(text) catch e { fail Failure.lost_output("the output is incomplete: {e}") }
+  io.write_stdout(text) catch e { fail lost_output(e) }
 }
+
+fn lost_output(reason: io.Error) -> Failure { :lost_output("the output is incomplete: {reason}") }
 
 fn plan(file: cli.File) { write(report.plan_text(read_sculpture(file))) }
 
@@ -66,6 +79,37 @@ fn show(file: cli.File, date: Str, time: Str?) {
   var state = simulation_at(file, date, time)
   state.run_as_planned(0)
   write(drawing.draw(state))
+}
+
+// Lists what happens, and draws the moment where it ends or goes wrong.
+fn run(file: cli.File, date: Str, time: Str?, trial: Trial) {
+  duration = notation.parse_duration(trial.duration)
+    else fail Failure.bad_input("--for takes a duration such as 90s, 2h or 365d")
+  var state = simulation_at(file, date, time)
+  if trial.take_out > state.machine.tray.size {
+    fail Failure.bad_input("--take-out is more than the {state.machine.tray.size} in the tray")
+  }
+
+  state.take_out(trial.take_out)
+  state.controls = Controls { uses_gates: not trial.no_gates, holds_lift: not trial.no_holds }
+
+  var fault: Text? = none
+  io.with_stdout(add => {
+    state.run(duration, (current, event) => {
+      if not trial.quiet { add(narration.event_line(current, event)) }
+    }) catch Fault(found) {
+      fault = narration.fault_text(state, found)
+    }
+
+    if not trial.quiet { add("\n") }
+    add(drawing.draw(state))
+  }) catch e {
+    fail lost_output(e)
+  }
+
+  if fault is some(text) {
+    fail Failure.unworkable("{notation.instant_text(state.now)}: {text}")
+  }
 }
 
 fn complain(exit_code: u8, message: Str) -> u8 {
@@ -77,9 +121,10 @@ fn main() -> u8 {
   match command {
     :plan(file) => plan(file)
     :show(file, date, time) => show(file, date, time)
+    :run(file, date, time, trial) => run(file, date, time, trial)
   } catch failure {
     return match failure {
-      :rejected(message) => complain(1, message)
+      :unworkable(message) => complain(1, message)
       :bad_input(message) => complain(2, message)
       :lost_output(message) => complain(3, message)
     }

@@ -100,3 +100,52 @@ test "a moment that isn't in the calendar is refused" with scenarios {
       == refused(2, "write the time as in 23:59, 23:59:58 or 23:59:58.5")
   })
 }
+
+const expected_run: Str = embed "../test/expected/run.txt"
+
+test "a run lists the events of a long carry" with scenarios {
+  with_tool(() => {
+    expect run_command("run nowruz 1410-01-01 --for 70s") == CommandResult { stdout: expected_run }
+  })
+}
+
+test "a run ends with the drawing that a jump gives" with scenarios {
+  with_tool(() => {
+    expect run_command("run nowruz 1409-12-27 00:00:13 --for 3d -q").stdout == expected_drawing
+  })
+}
+
+test "a run that's longer than the calendar stops on the last Nowruz" with scenarios {
+  with_tool(() => {
+    expect run_command("run nowruz 1499-12-29 23:00 --for 99999999999d -q")
+      == run_command("show nowruz 1500-01-01 23:59:59.999")
+  })
+}
+
+fn fault_of(options: Str) -> Text {
+  result = run_command("run nowruz {options}")
+  expect result.exit_code == 1 and result.stdout.contains("tray │")
+  result.stderr
+}
+
+test "a run reveals collisions and shortages" with scenarios {
+  with_tool(() => {
+    expect fault_of("1410-01-01 --no-gates")
+      == "ballcal: 1410-01-01 00:00:05: "
+        + "collision: ball 41 leaves the 10-minute rail and hits ball 99 in the chute\n"
+    expect fault_of("1410-01-01 --no-holds")
+      == "ballcal: 1410-01-01 00:01: collision: the lift drops ball 73 into an unfinished carry\n"
+    expect fault_of("1409-12-29 23:00 --for 2h --take-out 20")
+      == "ballcal: 1409-12-29 23:59:48: shortage: the lift finds the tray empty\n"
+    expect run_command("run nowruz 1409-12-29 23:00 --for 2h --take-out 19").exit_code == 0
+  })
+}
+
+test "a run's options are checked" with scenarios {
+  with_tool(() => {
+    expect run_command("run nowruz 1406-01-01 --for 3")
+      == refused(2, "--for takes a duration such as 90s, 2h or 365d")
+    expect run_command("run nowruz 1405-10-19 09:00 --take-out 65")
+      == refused(2, "--take-out is more than the 64 in the tray")
+  })
+}

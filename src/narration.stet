@@ -1,7 +1,7 @@
 // Says in words what a simulation is doing.
 import ./calendar { nowruz }
 import ./notation
-import ./simulation { Simulation }
+import ./simulation { Event, Fault, Simulation }
 
 // As in "19 Dey 1405, 09:00".
 pub fn moment(state: Simulation) -> Text {
@@ -33,4 +33,33 @@ pub fn cam_setting(state: Simulation) -> Text {
   cam = state.machine.cam
   name = state.sculpture.design.calendar.months[cam.month - 1].name
   "{name}, {cam.length.with_noun("day", "days")}"
+}
+
+pub fn event_line(state: Simulation, event: Event) -> Text {
+  what: Text = match event {
+    :picked_up(ball) => "the lift takes ball {ball} from the tray"
+    :dropped(ball, 0) => "the lift drops ball {ball}"
+    :dropped(ball, late_by) => "the lift drops ball {ball}, {notation.duration_text(late_by)} late"
+    :stopped(ball, level) => "ball {ball} stops on the {rail(state, level)}"
+    :tipped(ball, level) => "ball {ball} tips the {rail(state, level)}"
+    :gate_opened(level, balls) =>
+      "the {rail(state, level)}'s gate opens for {balls.with_noun("ball", "balls")}"
+    :cam_turned => "the cam has turned to {cam_setting(state)}"
+    :carry_finished => "the carry has finished"
+  }
+
+  "{notation.date_text(state.now.date)} {notation.exact_time_text(state.now.time)}  {what}\n"
+}
+
+pub fn fault_text(state: Simulation, fault: Fault) -> Text {
+  match fault {
+    :empty_lift => "shortage: the lift finds the tray empty"
+    :collision(ball, level, other) =>
+      "collision: ball {ball} leaves the {rail(state, level)} and hits ball {other} in the chute"
+    :unfinished_carry(ball) => "collision: the lift drops ball {ball} into an unfinished carry"
+  }
+}
+
+fn rail(state: Simulation, level: Int) -> Text {
+  "{state.sculpture.layout.rails[level].name()} rail"
 }

@@ -158,14 +158,16 @@ fn Simulation.fault_at_end_of(self, activity: Activity) -> Fault? {
 fn Simulation.collision_at(self, level: Int) -> Fault? {
   ball = try @machine.rails[level].last()
   home = @clock + @fall_from(level)
+  var nearest: Fault? = none, distance: Int = @sculpture.design.timing.gap
   for motion in @motions {
     :falling(other, _) = motion.activity else continue
-    if (motion.ends - home).abs() < @sculpture.design.timing.gap {
-      return :collision(ball, level, other)
+    apart = (motion.ends - home).abs()
+    if apart < distance {
+      (nearest, distance) = (:collision(ball, level, other), apart)
     }
   }
 
-  none
+  nearest
 }
 
 // Begins whatever follows a motion that has just ended.
