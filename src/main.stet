@@ -7,6 +7,7 @@ import ./design { Design }
 import ./drawing
 import ./narration
 import ./notation
+import ./picture
 import ./report
 import ./sculpture { Sculpture }
 import ./simulation { Controls, Fault, Simulation }
@@ -14,8 +15,12 @@ import ./simulation { Controls, Fault, Simulation }
 // Plans, runs and draws a rolling-ball sculpture that counts the days to Nowruz.
 type Command =
   | plan(design: cli.File)  // lay out the rails, and accept or reject the design
-  | show(design: cli.File, date: Text, time: Text?)  // draw a moment, such as 1406-01-01 00:00:20
+  | show(design: cli.File, date: Text, time: Text?, Style)  // draw a moment, as in 1406-01-01 09:30
   | run(design: cli.File, date: Text, time: Text?, Trial)  // follow the balls on from a moment
+
+data Style {
+  svg: Bool,  // print an SVG picture in place of text
+}
 
 data Trial {
   duration: Text = "2m",  // how long to run, as in 90s, 2h or 365d
@@ -26,6 +31,7 @@ data Trial {
 }
 
 Command is cli.Cli
+Style is cli.Cli
 Trial is cli.Cli { duration as "--for DURATION", quiet as "-q --quiet" }
 
 type Failure = unworkable(Text) | bad_input(Text) | lost_output(Text)
@@ -75,10 +81,10 @@ fn lost_output(reason: io.Error) -> Failure { :lost_output("the output is incomp
 
 fn plan(file: cli.File) { write(report.plan_text(read_sculpture(file))) }
 
-fn show(file: cli.File, date: Str, time: Str?) {
+fn show(file: cli.File, date: Str, time: Str?, style: Style) {
   var state = simulation_at(file, date, time)
   state.run_as_planned(0)
-  write(drawing.draw(state))
+  write(if style.svg { picture.draw(state) } else { drawing.draw(state) })
 }
 
 // Lists what happens, and draws the moment where it ends or goes wrong.
@@ -120,7 +126,7 @@ fn main() -> u8 {
   command = cli.read<Command>("ballcal") catch e { return cli.report(e) }
   match command {
     :plan(file) => plan(file)
-    :show(file, date, time) => show(file, date, time)
+    :show(file, date, time, style) => show(file, date, time, style)
     :run(file, date, time, trial) => run(file, date, time, trial)
   } catch failure {
     return match failure {

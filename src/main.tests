@@ -149,3 +149,11 @@ test "a run's options are checked" with scenarios {
       == refused(2, "--take-out is more than the 64 in the tray")
   })
 }
+
+test "a moment can be drawn as a picture" with scenarios {
+  with_tool(() => {
+    picture = run_command("show nowruz 1405-10-19 14:37:30 --svg").stdout
+    expect picture.starts_with("<svg ") and picture.ends_with("</svg>\n")
+    expect picture.contains(">71 days to Nowruz 1406<")
+  })
+}

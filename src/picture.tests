@@ -1,0 +1,36 @@
+import ./calendar { Date, Instant }
+import ./design
+import ./samples { Sketch }
+import ./sculpture { Sculpture }
+
+fn picture_at(built: Sculpture, instant: Instant) -> Text {
+  var state = Simulation.new(built, instant)
+  state.run_as_planned(0)
+  draw(state)
+}
+
+// Only a ball's number is written in the background's color.
+fn ball_numbers(picture: Str) -> List<Int> {
+  lines = picture.lines().filter(line => line.starts_with("<text") and line.contains(night))
+  lines.filter_map(line => line.cut('>').1?.trim_suffix("</text>").to_int()).sorted()
+}
+
+test "every ball is drawn once, all through the longest carry" {
+  built = sculpture.accept(samples.nowruz())
+  for time in 0..75_000 by 1700 {
+    picture = picture_at(built, Instant { date: nowruz(1500), time })
+    expect ball_numbers(picture) == List.filled_by(110, index => index + 1)
+  }
+}
+
+test "any design can be drawn" (sketch: Sketch, time: u16) {
+  built = sculpture.accept(sketch.design())
+  picture = picture_at(built, Instant { date: nowruz(built.design.until), time })
+  expect ball_numbers(picture) == List.filled_by(built.balls, index => index + 1)
+}
+
+test "a month's name is escaped" {
+  built = sculpture.accept(design.parse("month <b>&c 3\nstart 1-1-1"))
+  picture = picture_at(built, built.design.start)
+  expect picture.contains("1 &lt;b&gt;&amp;c 1, 00:00") and not picture.contains("<b>")
+}
