@@ -85,7 +85,14 @@ pub fn Calendar.days_to_nowruz(self, date: Date) -> Int {
   days
 }
 
+// A name in Persian script would pull the numbers after it into its own direction, so it's followed
+// by a left-to-right mark.
+pub fn Calendar.month_name(self, month: Int) -> Text {
+  name = @months[month - 1].name
+  if name.is_ascii() { name } else { "{name}\u{200e}" }
+}
+
 // Writes a date as "19 Dey 1405".
 pub fn Calendar.spell(self, date: Date) -> Text {
-  "{date.day} {@months[date.month - 1].name} {date.year}"
+  "{date.day} {@month_name(date.month)} {date.year}"
 }

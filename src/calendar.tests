@@ -33,3 +33,8 @@ test "counting the days to Nowruz" {
 expect not persian.has(Date { year: 1405, month: 12, day: 30 })
 expect not persian.has(Date { year: 1405, month: 13, day: 1 })
 expect persian.spell(Date { year: 1405, month: 10, day: 19 }) == "19 Dey 1405"
+
+test "a name in Persian script doesn't reorder the year after it" {
+  calendar = Calendar.new([Month { name: "دی", common: 30, leap: 30 }], [], none)
+  expect calendar.spell(nowruz(1405)) == "1 دی\u{200e} 1405"
+}

@@ -31,7 +31,7 @@ pub fn status(state: Simulation) -> Text {
 // As in "Dey, 30 days".
 pub fn cam_setting(state: Simulation) -> Text {
   cam = state.machine.cam
-  name = state.sculpture.design.calendar.months[cam.month - 1].name
+  name = state.sculpture.design.calendar.month_name(cam.month)
   "{name}, {cam.length.with_noun("day", "days")}"
 }
 
