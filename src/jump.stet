@@ -18,8 +18,10 @@ type Shuffle { carried: u16, kept: List<u16> }
 // Laps that agree in these have the same shuffle. `pattern` stands for the lengths of their months.
 type Lap { level: Int, pattern: Int, tray_size: Int }
 
+// `room` is how many more positions may be remembered for days and months. It only runs out if a
+// year has thousands of days, and the rest are then found afresh. Years are too dear for that.
 // `spare` is scratch space, which saves an allocation for each lap.
-type Shuffles { known: Map<Lap, Shuffle> = Map(), spare: List<Ball> = [] }
+type Shuffles { known: Map<Lap, Shuffle> = Map(), room: Int = 1 << 25, spare: List<Ball> = [] }
 
 // Each place in the leap cycle has its own shuffles for decades and longer laps. If the cycle times
 // the number of balls is above this, they'd take too much memory, and years are passed one by one.
@@ -99,6 +101,11 @@ fn Shuffles.pass_lap(
 
   found = @find(sculpture, tray.size, level, start)
   ball = found.apply(edit tray, edit @spare)
+  if level < sculpture.layout.year_rail() {
+    if @room < found.kept.size { return ball }
+    @room -= found.kept.size
+  }
+
   @known[lap] = found
   ball
 }

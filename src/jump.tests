@@ -35,3 +35,15 @@ test "so does one past two Nowruzes of the sample" {
   target = Instant { date: Date { year: 1407, month: 2, day: 10 }, time: 75 * calendar.minute }
   expect machine_at(built, target) == stepped
 }
+
+test "a year's shuffle is the same if there's no room to remember its days" {
+  built = sculpture.accept(samples.nowruz())
+  var trays = List<List<Ball>>()
+  for room in [0, 1000, 1 << 25] {
+    var shuffles = Shuffles { room }, tray = List.filled_by(90, index => Ball(index))
+    carried = shuffles.pass_lap(built, edit tray, built.layout.year_rail(), nowruz(1408))
+    trays.push(tray + [carried])
+  }
+
+  expect trays[0] == trays[2] and trays[1] == trays[2]
+}

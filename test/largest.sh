@@ -1,0 +1,32 @@
+#!/bin/sh
+# Runs the built program on the longest calendar, the most balls and the shortest beat.
+set -eu
+
+persian_months() {
+  for month in a b c d e f; do echo "month $month 31"; done
+  for month in g h i j k; do echo "month $month 30"; done
+  printf 'month l 29 30\nleap 1 5 9 13 17 22 26 30\ncycle 33\nstart 1405-10-19\n'
+}
+
+expect_reading() {
+  "$PROGRAM" show design "$1" "$2" > out
+  grep -qF "the rails read $1 $3." out || { head -n 2 out; exit 1; }
+}
+
+{ persian_months; echo 'until 999999999'; } > design
+expect_reading 999999998-12-29 23:59:30 23:59
+
+{ persian_months; printf 'until 3000\nballs 65535\n'; } > design
+expect_reading 2999-12-29 23:59:30 23:59
+"$PROGRAM" show design 3000-01-01 00:00:30 --svg > out
+[ "$(grep -c "r='13'" out)" = 65535 ]
+
+{ persian_months; printf 'until 1500\nbeat 1s\n'; } > design
+for part in lift ramp tip gap chute cam; do echo "$part 20ms"; done >> design
+expect_reading 1499-12-29 23:59:59.5 23:59:59
+
+# A jump of two years, and running every ball through them, end in the same drawing.
+{ persian_months; echo 'until 1500'; } > design
+"$PROGRAM" show design 1407-10-19 00:00:20 > jumped
+"$PROGRAM" run design 1405-10-19 00:00:20 --for 730d --quiet > ran
+cmp jumped ran
