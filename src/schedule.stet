@@ -36,9 +36,46 @@ pub fn Timing.pace(self) -> Int { max(@lift, @ramp + @gap) }
 
 // `loads` has the number of balls on each rail that tips, from the top rail down.
 pub fn plan(timing: Timing, loads: [Int], rails: Int, day_rail: Int) -> Schedule {
+  require loads.size < rails, every load in loads { load >= 0 }
+  claim result.gates.size == loads.size
+
+  // No gate opens before its rail has tipped.
+  claim every level in 0..loads.size { result.gates[level] >= timing.reach(level) + timing.tip }
+
+  // No ball catches up with one from a rail above, or gets ahead of it.
+  claim every upper in 0..loads.size, lower in upper + 1..loads.size {
+    every ahead in 0..loads[upper], behind in 0..loads[lower] {
+      home_time(timing, result.gates[upper], rails - upper, ahead) + timing.gap
+        <= home_time(timing, result.gates[lower], rails - lower, behind)
+    }
+  }
+
+  // Before the next ball drops, this one has stopped, the others are home and the cam has turned.
+  claim timing.reach(loads.size) < result.next_drop
+  claim every level in 0..loads.size, ball in 0..loads[level] {
+    home_time(timing, result.gates[level], rails - level, ball) < result.next_drop
+  }
+
+  claim if 0 <= day_rail < loads.size {
+    result.gates[day_rail] + loads[day_rail] * timing.gap + timing.cam < result.next_drop
+  }
+
   var gates = List<Int>(), chute_is_clear = 0, finish = timing.reach(loads.size)
   var first_home: Int? = none
   for level, load in loads {
+    invariant every above in 0..level {
+      gates[above] + loads[above] * timing.gap + (level - above) * timing.chute <= chute_is_clear
+    }
+
+    invariant every upper in 0..level, lower in upper + 1..level {
+      gates[upper] + loads[upper] * timing.gap + (lower - upper) * timing.chute <= gates[lower]
+    }
+
+    invariant every above in 0..level {
+      loads[above] == 0
+        or home_time(timing, gates[above], rails - above, loads[above] - 1) <= finish
+    }
+
     gate = max(timing.reach(level) + timing.tip, chute_is_clear)
     gates.push(gate)
     emptied = gate + load * timing.gap
@@ -57,6 +94,11 @@ pub fn plan(timing: Timing, loads: [Int], rails: Int, day_rail: Int) -> Schedule
   // home, so the lift doesn't leave before that.
   next_drop = max(finish + timing.gap, (first_home else 0) + timing.lift)
   Schedule { gates, finish, next_drop }
+}
+
+// When a ball reaches the tray, if `place` others leave by its gate first.
+spec fn home_time(timing: Timing, gate: Int, rails_to_pass: Int, place: Int) -> Int {
+  gate + place * timing.gap + rails_to_pass * timing.chute
 }
 
 // Returns the latest that the lift may drop the ball that follows a carry. It then runs at its full

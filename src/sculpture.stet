@@ -22,6 +22,15 @@ pub type Rejection =
 
 // Fails unless the design would work for the whole of its calendar.
 pub fn accept(take design: Design) -> Sculpture {
+  claim if succeeds {
+    result.balls >= supply.balls_needed(result.design, result.layout)
+  }
+
+  claim if fails Rejection.runs_empty(_, balls, _) {
+    balls == ((old design).balls else max_balls)
+      and balls < supply.balls_needed(old design, Layout.new(old design))
+  }
+
   sculpture = lay_out(design)
   sculpture.check_supply()
   sculpture.check_timing()
@@ -29,7 +38,7 @@ pub fn accept(take design: Design) -> Sculpture {
 }
 
 // Doesn't check anything, so the result may run empty or fall behind.
-pub fn lay_out(take design: Design) -> Sculpture {
+fn lay_out(take design: Design) -> Sculpture {
   layout = Layout.new(design)
   balls_needed = supply.balls_needed(design, layout)
   balls = design.balls else min(balls_needed, max_balls)

@@ -6,6 +6,21 @@ import ./layout { Layout }
 
 // Returns the fewest balls that keep the lift supplied until the last Nowruz.
 pub fn balls_needed(design: Design, layout: Layout) -> Int {
+  require design.calendar.has(design.start.date), design.start.date.year < design.until
+
+  // Even in a day's last beat, when the clock rails are full, a ball is left for the lift.
+  claim every date: Date {
+    if is_within(design.calendar, design.start.date, design.until, date) {
+      balls_to_show(date) + layout.clock_slots() < result
+    }
+  }
+
+  // On some day, it's the only one.
+  claim any date: Date {
+    is_within(design.calendar, design.start.date, design.until, date)
+      and balls_to_show(date) + layout.clock_slots() + 1 == result
+  }
+
   heaviest_load(design.calendar, design.start.date, design.until) + layout.clock_slots() + 1
 }
 
@@ -22,12 +37,46 @@ pub fn first_shortage(design: Design, layout: Layout, balls: Int) -> Instant? {
   panic("the clock rails are full at the last beat of a day")
 }
 
+spec fn is_within(calendar: Calendar, from: Date, until: Int, date: Date) -> Bool {
+  calendar.has(date) and from <= date and date.year < until
+}
+
+spec fn balls_to_show(date: Date) -> Int {
+  (date.day - 1) + (date.month - 1) + digits_total(date.year)
+}
+
+spec fn digits_total(year: Int) -> Int {
+  if year <= 0 { 0 } else { year % 10 + digits_total(year / 10) }
+}
+
+proof fn a_year_adds_at_most_one(year: Int) {
+  require year >= 0
+  claim digits_total(year + 1) <= digits_total(year) + 1
+
+  if year % 10 == 9 { a_year_adds_at_most_one(year / 10) }
+}
+
+proof fn years_add_at_most_one_each(year: Int, later: Int) {
+  require 0 <= year <= later
+  claim digits_total(later) <= digits_total(year) + (later - year)
+  decreases later - year
+
+  if year < later {
+    years_add_at_most_one_each(year, later - 1)
+    a_year_adds_at_most_one(later - 1)
+  }
+}
+
 // Returns how many balls the day, month and year rails need to show a date.
 fn load_of(date: Date) -> Int { (date.day - 1) + (date.month - 1) + digit_sum(date.year) }
 
 fn digit_sum(year: Int) -> Int {
+  claim result == digits_total(year)
+
   var sum = 0, rest = year
   while rest > 0 {
+    invariant sum + digits_total(rest) == digits_total(year)
+
     sum += rest % 10
     rest /= 10
   }
@@ -37,8 +86,24 @@ fn digit_sum(year: Int) -> Int {
 
 // Returns the greatest load of any day from `from` up to the Nowruz of `until`.
 fn heaviest_load(calendar: Calendar, from: Date, until: Int) -> Int {
+  require calendar.has(from), from.year < until
+  claim every date: Date {
+    if is_within(calendar, from, until, date) { balls_to_show(date) <= result }
+  }
+
+  claim any date: Date {
+    is_within(calendar, from, until, date) and balls_to_show(date) == result
+  }
+
   var heaviest = from
   while first_day_with_load(calendar, heaviest, until, load_of(heaviest) + 1) is some(heavier) {
+    invariant is_within(calendar, from, until, heaviest)
+    invariant every date: Date {
+      if is_within(calendar, from, until, date) and date < heaviest {
+        balls_to_show(date) < balls_to_show(heaviest)
+      }
+    }
+
     heaviest = heavier
   }
 
@@ -47,12 +112,32 @@ fn heaviest_load(calendar: Calendar, from: Date, until: Int) -> Int {
 
 // Returns the first day, from `from` up to the Nowruz of `until`, that has at least that load.
 fn first_day_with_load(calendar: Calendar, from: Date, until: Int, load: Int) -> Date? {
+  require calendar.has(from)
+  claim if result is some(first) {
+    is_within(calendar, from, until, first) and balls_to_show(first) >= load
+  }
+
+  claim every date: Date {
+    if is_within(calendar, from, until, date) and balls_to_show(date) >= load {
+      result is some(first) and first <= date
+    }
+  }
+
   within_year = greatest_load_within_a_year(calendar)
   var year = from.year
   while year < until {
+    invariant year >= from.year
+    invariant every date: Date {
+      if is_within(calendar, from, year, date) { balls_to_show(date) < load }
+    }
+
     // Each year adds at most one ball to the year rails, so that many years can be passed over.
     missing = load - within_year - digit_sum(year)
     if missing > 0 {
+      prove every later in year..year + missing { digits_total(later) + within_year < load } by {
+        years_add_at_most_one_each(year, later)
+      }
+
       year += missing
       continue
     }
@@ -65,6 +150,17 @@ fn first_day_with_load(calendar: Calendar, from: Date, until: Int, load: Int) ->
 }
 
 fn first_day_of_year_with_load(calendar: Calendar, from: Date, year: Int, load: Int) -> Date? {
+  require calendar.has(from), from.year <= year
+  claim if result is some(first) {
+    calendar.has(first) and from <= first and first.year == year and balls_to_show(first) >= load
+  }
+
+  claim every date: Date {
+    if calendar.has(date) and from <= date and date.year == year and balls_to_show(date) >= load {
+      result is some(first) and first <= date
+    }
+  }
+
   for month in (if year == from.year { from.month } else { 1 })..calendar.months.size + 1 {
     earliest = if year == from.year and month == from.month { from.day } else { 1 }
     heavy_enough = max(earliest, 1 + load - load_of(Date { year, month, day: 1 }))
@@ -78,6 +174,10 @@ fn first_day_of_year_with_load(calendar: Calendar, from: Date, year: Int, load: 
 
 // Returns the most that the day and month rails can hold together.
 fn greatest_load_within_a_year(calendar: Calendar) -> Int {
+  claim every date: Date {
+    if calendar.has(date) { (date.day - 1) + (date.month - 1) <= result }
+  }
+
   var greatest = 0
   for index, month in calendar.months {
     greatest = max(greatest, index + max(month.common, month.leap) - 1)
