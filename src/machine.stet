@@ -28,19 +28,43 @@ pub fn Machine.reading(self, sculpture: Sculpture) -> Instant {
 
 // Lifts that many balls, one at a time.
 pub fn Machine.step(edit self, sculpture: Sculpture, beats: Int) {
+  // No ball is lost or doubled.
+  claim every number: Ball { @copies_of(number) == (old self).copies_of(number) }
+
   // The lifted balls are removed together, so that the tray is only shifted once.
-  for lifted in 0..beats { @carry(sculpture, @tray[lifted], from: 0) }
+  for lifted in 0..beats {
+    invariant lifted <= @tray.size
+    invariant every number: Ball {
+      @copies_of(number) == (old self).copies_of(number) + @tray[..lifted].count_of(number)
+    }
+
+    @carry(sculpture, @tray[lifted], from: 0)
+  }
+
   @tray.remove_range(0, beats)
 }
 
 // Rolls a ball onto a rail, and on down until it comes to rest.
 pub fn Machine.carry(edit self, sculpture: Sculpture, ball: Ball, from: Int) {
+  claim @tray.size >= (old @tray).size and @tray[..(old @tray).size] == old @tray
+  claim every number: Ball {
+    @copies_of(number) == (old self).copies_of(number) + Int(number == ball)
+  }
+
   if @roll(sculpture, ball, from, @rails.size) { panic("the last rail tipped") }
 }
 
 // Rolls a ball along the rails `from..to`. Returns true if it tipped them all, and rolled on.
 pub fn Machine.roll(edit self, sculpture: Sculpture, ball: Ball, from: Int, to: Int) -> Bool {
+  claim @tray.size >= (old @tray).size and @tray[..(old @tray).size] == old @tray
+  claim every number: Ball {
+    @copies_of(number) == (old self).copies_of(number) + Int(number == ball and not result)
+  }
+
   for level in from..to {
+    invariant @tray.size >= (old @tray).size and @tray[..(old @tray).size] == old @tray
+    invariant every number: Ball { @copies_of(number) == (old self).copies_of(number) }
+
     edit rail = @rails[level]
     if rail.size < sculpture.layout.capacity(level, @cam.length) {
       rail.push(ball)
@@ -54,4 +78,8 @@ pub fn Machine.roll(edit self, sculpture: Sculpture, ball: Ball, from: Int, to: 
   }
 
   true
+}
+
+spec fn Machine.copies_of(self, number: Ball) -> Int {
+  @tray.count_of(number) + @rails.sum(rail => rail.count_of(number))
 }
