@@ -16,8 +16,8 @@ pub fn countdown(state: Simulation) -> Text {
 }
 
 pub fn status(state: Simulation) -> Text {
-  if state.is_rolling() { return "The balls haven't settled." }
-  reading = notation.instant_text(state.machine.reading(state.sculpture))
+  shown = state.reading() else return "The balls haven't settled."
+  reading = notation.instant_text(shown)
   overdue = state.overdue_balls()
   if state.is_complete() {
     "The calendar is complete, and the rails read {reading}."

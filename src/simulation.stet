@@ -111,6 +111,17 @@ pub fn Simulation.overdue_balls(self) -> Int {
   (@clock - @due) / @sculpture.design.timing.beat + 1
 }
 
+// Returns what the rails show, if they're at rest. That's checked against the calendar, so that a
+// bug can't put a wrong date in front of anyone.
+pub fn Simulation.reading(self) -> Instant? {
+  if @is_rolling() { return none }
+  beat = @sculpture.design.timing.beat
+  time = if @is_complete() { 0 } else { (@now.time / beat - @overdue_balls()) * beat }
+  shown = @machine.reading(@sculpture)
+  if shown != Instant { date: @now.date, time } { panic("the rails show the wrong date") }
+  shown
+}
+
 // Takes balls from the back of the tray, to see what a shortage does.
 pub fn Simulation.take_out(edit self, balls: Int) {
   require 0 <= balls <= @machine.tray.size

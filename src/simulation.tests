@@ -86,6 +86,7 @@ test "a chosen moment is the same by jumping as by running from the start" (
     expect (jumped.now, jumped.machine, jumped.pose())
       == (running.now, running.machine, running.pose())
 
+    expect jumped.reading() == running.reading()
     if not jumped.is_rolling() and jumped.overdue_balls() == 0 and not jumped.is_complete() {
       expect jumped.machine.reading(built)
         == Instant { ..jumped.now, time: jumped.now.time / beat * beat }
@@ -113,6 +114,20 @@ test "a design that's one ball short runs empty where its rejection says" (
   }
 
   expect false
+}
+
+test "whatever is switched off or taken out, rails that are at rest show the date" (
+  sketch: Sketch,
+  speeds: Speeds,
+  controls: Controls,
+  taken: u8,
+) {
+  built = sculpture.accept(build(sketch, speeds)) catch _ { return }
+  var simulation = Simulation.new(built, built.design.start)
+  simulation.controls = controls
+  simulation.take_out(min(Int(taken) % 4, simulation.machine.tray.size))
+  simulation.pass(30 * day) catch _ {}  // A fault is expected, and the drawing is of that moment.
+  if simulation.reading() is some(shown) { expect shown.date == simulation.now.date }
 }
 
 fn sample_at(date: Date) -> Simulation {
