@@ -33,7 +33,6 @@ pub fn Machine.step(edit self, sculpture: Sculpture, beats: Int) {
 
   // The lifted balls are removed together, so that the tray is only shifted once.
   for lifted in 0..beats {
-    invariant lifted <= @tray.size
     invariant every number: Ball {
       @copies_of(number) == (old self).copies_of(number) + @tray[..lifted].count_of(number)
     }
@@ -62,7 +61,6 @@ pub fn Machine.roll(edit self, sculpture: Sculpture, ball: Ball, from: Int, to: 
   }
 
   for level in from..to {
-    invariant @tray.size >= (old @tray).size and @tray[..(old @tray).size] == old @tray
     invariant every number: Ball { @copies_of(number) == (old self).copies_of(number) }
 
     edit rail = @rails[level]

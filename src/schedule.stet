@@ -67,10 +67,6 @@ pub fn plan(timing: Timing, loads: [Int], rails: Int, day_rail: Int) -> Schedule
       gates[above] + loads[above] * timing.gap + (level - above) * timing.chute <= chute_is_clear
     }
 
-    invariant every upper in 0..level, lower in upper + 1..level {
-      gates[upper] + loads[upper] * timing.gap + (lower - upper) * timing.chute <= gates[lower]
-    }
-
     invariant every above in 0..level {
       loads[above] == 0
         or home_time(timing, gates[above], rails - above, loads[above] - 1) <= finish

@@ -75,8 +75,6 @@ fn digit_sum(year: Int) -> Int {
 
   var sum = 0, rest = year
   while rest > 0 {
-    invariant sum + digits_total(rest) == digits_total(year)
-
     sum += rest % 10
     rest /= 10
   }
@@ -97,7 +95,6 @@ fn heaviest_load(calendar: Calendar, from: Date, until: Int) -> Int {
 
   var heaviest = from
   while first_day_with_load(calendar, heaviest, until, load_of(heaviest) + 1) is some(heavier) {
-    invariant is_within(calendar, from, until, heaviest)
     invariant every date: Date {
       if is_within(calendar, from, until, date) and date < heaviest {
         balls_to_show(date) < balls_to_show(heaviest)
@@ -126,7 +123,7 @@ fn first_day_with_load(calendar: Calendar, from: Date, until: Int, load: Int) ->
   within_year = greatest_load_within_a_year(calendar)
   var year = from.year
   while year < until {
-    invariant year >= from.year
+    // Every day of the years that have been passed is too light.
     invariant every date: Date {
       if is_within(calendar, from, year, date) { balls_to_show(date) < load }
     }
