@@ -16,3 +16,16 @@
 4. In a design that's accepted, no two balls collide, and every carry finishes before the next ball
    arrives.
 5. No ball is ever lost, or in two places at once.
+
+## Other rules
+- A tipped rail's balls leave last on, first off, and reach the tray from the top rail down.
+- At the start, the balls are numbered from 1 along the tray, and then down the rails.
+- The start has to be on a beat, and the rails already show it.
+- A ball that tips a rail is never late. So a design is rejected as too slow unless the lift, at full
+  speed, is back on the beat before the top rail tips again. With one ball a day it can't be late at
+  all. The last Nowruz's carry is held to this too, though no ball follows it.
+- After a carry, the lift doesn't leave the tray until a tipped ball has come home, even if there are
+  balls to spare. The next ball drops at least one `gap` after the carry has finished.
+- A moment includes what happens just then, so at 00:00 the midnight ball has only just dropped.
+- Moments can be chosen up to the end of the last Nowruz, and a longer run stops there.
+- `run`'s switches apply from the chosen moment on. Until then the sculpture ran as planned.
