@@ -15,8 +15,11 @@ pub type MonthLength = Int where 1 <= it <= 65_535
 pub data Month { name: Text, common: MonthLength, leap: MonthLength }
 
 // A year is a leap year if its remainder, on dividing by `cycle`, is in `leap_places`.
-pub data Calendar { months: List<Month>, cycle: Int, leap_places: Set<Int> }
-  where months.size > 0, cycle > 0
+pub data Calendar { months: List<Month>, cycle: Int, leap_places: List<Int> }
+  where months.size > 0,
+    cycle > 0,
+    leap_places.is_sorted(),
+    leap_places.all(place => 0 <= place < cycle)
 
 // Months and days are counted from 1.
 pub data Date { year: Int, month: Int, day: Int }
@@ -29,10 +32,28 @@ pub Instant is Ordered
 // With no cycle, only the years that are listed are leap years.
 pub fn Calendar.new(take months: List<Month>, leap_years: [Year], cycle: Year?) -> Calendar {
   period = cycle else (max_year + 1)
-  Calendar { months, cycle: period, leap_places: Set.of(leap_years.map(year => year % period)) }
+  var leap_places = leap_years.map(year => year % period).sorted()
+  leap_places.dedup()
+  Calendar { months, cycle: period, leap_places }
 }
 
-pub fn Calendar.is_leap(self, year: Int) -> Bool { @leap_places.has(year % @cycle) }
+pub fn Calendar.is_leap(self, year: Int) -> Bool {
+  place = year % @cycle
+  @leap_places.get(@leap_places_before(place)) == place
+}
+
+// Returns the first leap year from `year` on, or none if the calendar has no leap years.
+pub fn Calendar.next_leap(self, year: Int) -> Int? {
+  require year >= 0
+
+  place = year % @cycle
+  next_place = @leap_places.get(@leap_places_before(place)) else (@cycle + try @leap_places.first())
+  year + (next_place - place)
+}
+
+fn Calendar.leap_places_before(self, place: Int) -> Int {
+  @leap_places.partition_point(other => other < place)
+}
 
 pub fn Calendar.month_length(self, year: Int, month: Int) -> MonthLength {
   require 1 <= month <= @months.size

@@ -1,4 +1,4 @@
-import ./samples
+import ./samples { Era }
 
 const persian = samples.persian_calendar()
 
@@ -11,6 +11,18 @@ test "leap years don't repeat without a cycle" {
   calendar = Calendar.new(persian.months, [1403], none)
   expect calendar.is_leap(1403)
   expect not calendar.is_leap(each(0, 1402, 1436, 2806))
+}
+
+test "leap years are those that a search of the list finds" (era: Era, year: u16) {
+  calendar = era.design().calendar
+  expect calendar.is_leap(year) == calendar.leap_places.has(year % calendar.cycle)
+  next = calendar.next_leap(year) else {
+    expect calendar.leap_places.is_empty()
+    return
+  }
+
+  expect next >= year and calendar.leap_places.has(next % calendar.cycle)
+  for earlier in year..min(next, Int(year) + 500) { expect not calendar.is_leap(earlier) }
 }
 
 test "a cycle of 33 years has 12,053 days, which can be walked both ways" {

@@ -1,6 +1,6 @@
 // Lists the different carries that a design will meet. There are few, since a carry depends only on
 // how many rails it tips and on how long the month was.
-import ./calendar { Date, nowruz }
+import ./calendar { Calendar, Date, nowruz }
 import ./design { Design }
 import ./layout { Layout }
 import ./notation
@@ -31,15 +31,8 @@ fn month_ends(design: Design, layout: Layout) -> Map<(Int, Int), Date> {
   last_month = calendar.months.size
   var ends = Map<(Int, Int), Date>()
 
-  // A year brings nothing new if there has been a whole one like it, leap or common, whose Nowruz
-  // tipped as many year rails.
-  var seen = [[false; 10]; 2]
-  for year in start.year..design.until {
+  for year in novel_years(calendar, start.year, design.until) {
     year_rails = trailing_zeros(year + 1)
-    edit is_seen = seen[Int(calendar.is_leap(year))][year_rails]
-    if is_seen { continue }
-    is_seen = year != start.year
-
     for month in (if year == start.year { start.month } else { 1 })..=last_month {
       (depth, next) = if month < last_month {
         (layout.month_rail(), Date { year, month: month + 1, day: 1 })
@@ -52,6 +45,37 @@ fn month_ends(design: Design, layout: Layout) -> Map<(Int, Int), Date> {
   }
 
   ends
+}
+
+// Returns the years that may bring a new carry, in order. A year can't if there has been a whole
+// one like it, leap or common, whose Nowruz tipped as many year rails. The first may not be whole.
+fn novel_years(calendar: Calendar, first: Int, until: Int) -> List<Int> {
+  var years: List<Int> = [first], worth = 1
+  while worth <= until {
+    for is_leap in [false, true] {
+      if first_year_like(calendar, first + 1, until, worth, is_leap) is some(year) {
+        years.push(year)
+      }
+    }
+
+    worth *= 10
+  }
+
+  years.sorted()
+}
+
+// Returns the first leap or common year in `from..until` that ends with a carry to the rail whose
+// balls are worth that many years.
+fn first_year_like(calendar: Calendar, from: Int, until: Int, worth: Int, is_leap: Bool) -> Int? {
+  // Leap years and carries both repeat after this many years, so the search needn't go further.
+  period = calendar.cycle / calendar.cycle.gcd(10 * worth) * 10 * worth
+  var year = from
+  loop {
+    year = (year + 1).round_up(worth) - 1
+    if year >= min(until, from + period) { return none }
+    if (year + 1) % (10 * worth) != 0 and calendar.is_leap(year) == is_leap { return year }
+    year = if is_leap { try calendar.next_leap(year + 1) } else { year + 1 }
+  }
 }
 
 fn trailing_zeros(year: Int) -> Int {

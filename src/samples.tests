@@ -81,3 +81,30 @@ pub fn every_beat(design: Design) -> List<Instant> {
   beats.push(Instant { date: Date { year: design.until, month: 1, day: 1 }, time: 0 })
   beats
 }
+
+type Place = Int where 0 <= it < 120
+
+// A generated calendar that runs for up to 65,536 years. Its cycle may share factors with ten, and
+// its leap years may be longer or shorter than the others.
+pub data Era {
+  months: [(Few, Few); 2],
+  leap_years: [Place?; 6],
+  spacing: Few,
+  cycle: Place?,
+  start_year: u16,
+  years: u16,
+}
+
+pub fn Era.design(self) -> Design {
+  months = @months.map(((common, leap)) => Month { name: "M", common, leap: 3 * leap - 2 })
+  spacing = [1, 7, 10, 500][@spacing - 1]
+  leap_years = @leap_years.filter_map(place => place).map(place => Year(place * spacing + 99))
+  cycle: Year? = if @cycle is some(years) { years + 1 } else { none }
+  Design {
+    calendar: Calendar.new(months, leap_years, cycle),
+    start: Instant { date: Date { year: @start_year, month: 2, day: 1 }, time: 0 },
+    until: 1 + Int(@start_year) + @years,
+    balls: none,
+    timing: Timing { beat: 86_400_000 },
+  }
+}
