@@ -49,24 +49,6 @@ spec fn digits_total(year: Int) -> Int {
   if year <= 0 { 0 } else { year % 10 + digits_total(year / 10) }
 }
 
-proof fn a_year_adds_at_most_one(year: Int) {
-  require year >= 0
-  claim digits_total(year + 1) <= digits_total(year) + 1
-
-  if year % 10 == 9 { a_year_adds_at_most_one(year / 10) }
-}
-
-proof fn years_add_at_most_one_each(year: Int, later: Int) {
-  require 0 <= year <= later
-  claim digits_total(later) <= digits_total(year) + (later - year)
-  decreases later - year
-
-  if year < later {
-    years_add_at_most_one_each(year, later - 1)
-    a_year_adds_at_most_one(later - 1)
-  }
-}
-
 // Returns how many balls the day, month and year rails need to show a date.
 fn load_of(date: Date) -> Int { (date.day - 1) + (date.month - 1) + digit_sum(date.year) }
 
@@ -114,13 +96,14 @@ fn first_day_with_load(calendar: Calendar, from: Date, until: Int, load: Int) ->
     is_within(calendar, from, until, first) and balls_to_show(first) >= load
   }
 
-  claim every date: Date {
+  tested claim every date: Date {
     if is_within(calendar, from, until, date) and balls_to_show(date) >= load {
       result is some(first) and first <= date
     }
   }
 
-  within_year = greatest_load_within_a_year(calendar)
+  in_common_year = greatest_load_within_a_year(calendar, false)
+  in_leap_year = greatest_load_within_a_year(calendar, true)
   var year = from.year
   while year < until {
     // Every day of the years that have been passed is too light.
@@ -128,22 +111,28 @@ fn first_day_with_load(calendar: Calendar, from: Date, until: Int, load: Int) ->
       if is_within(calendar, from, year, date) { balls_to_show(date) < load }
     }
 
-    // Each year adds at most one ball to the year rails, so that many years can be passed over.
-    missing = load - within_year - digit_sum(year)
-    if missing > 0 {
-      prove every later in year..year + missing { digits_total(later) + within_year < load } by {
-        years_add_at_most_one_each(year, later)
-      }
-
-      year += missing
-      continue
-    }
-
+    // The year rails have to hold what the day and month rails can't.
+    if_common = first_year_with_digits(year, until, load - in_common_year)
+    if_leap = first_year_with_digits(year, until, load - in_leap_year)
+    year = min(if_common, max(if_leap, calendar.next_leap(year) else until))
+    if year >= until { break }
     if first_day_of_year_with_load(calendar, from, year, load) is some(date) { return date }
     year += 1
   }
 
   none
+}
+
+// Returns the first year in `from..until` whose digits add up to at least `total`, or else `until`.
+fn first_year_with_digits(from: Int, until: Int, total: Int) -> Int {
+  require 0 <= from < until
+
+  if digit_sum(from) >= total { return from }
+  if from + 1 == until { return until }
+
+  // The last digit can make up nine, so this finds the first decade that has the rest.
+  decade = first_year_with_digits(from / 10, until.ceil_div(10), total - 9)
+  min(decade * 10 + max(total - digit_sum(decade), 0), until)
 }
 
 fn first_day_of_year_with_load(calendar: Calendar, from: Date, year: Int, load: Int) -> Date? {
@@ -169,15 +158,17 @@ fn first_day_of_year_with_load(calendar: Calendar, from: Date, year: Int, load: 
   none
 }
 
-// Returns the most that the day and month rails can hold together.
-fn greatest_load_within_a_year(calendar: Calendar) -> Int {
+// Returns the most that the day and month rails can hold together, in a leap year or a common one.
+fn greatest_load_within_a_year(calendar: Calendar, is_leap: Bool) -> Int {
   claim every date: Date {
-    if calendar.has(date) { (date.day - 1) + (date.month - 1) <= result }
+    if calendar.has(date) and calendar.is_leap(date.year) == is_leap {
+      (date.day - 1) + (date.month - 1) <= result
+    }
   }
 
   var greatest = 0
   for index, month in calendar.months {
-    greatest = max(greatest, index + max(month.common, month.leap) - 1)
+    greatest = max(greatest, index + (if is_leap { month.leap } else { month.common }) - 1)
   }
 
   greatest
