@@ -5,15 +5,12 @@
 // that a lap does is to shuffle the tray and pass one ball on, in a way that doesn't depend on
 // which balls they are. A day's shuffle is found by stepping a tray of position numbers through it,
 // and each longer lap's is put together from those of the rail above. Each is found once, and then
-// remembered.
+// remembered. A shuffle leaves the ball that's passed on at the tray's end.
 import ./calendar { Date, Instant, day, nowruz }
 import ./cam { Cam }
 import ./machine { Ball, Machine }
 import ./sculpture { Sculpture }
-
-// A permutation of the tray. The ball at position `carried` leaves it, and the new tray has the
-// balls from the positions in `kept`.
-type Shuffle { carried: u16, kept: List<u16> }
+import ./shuffle { Shuffle }
 
 // Laps that agree in these have the same shuffle. `pattern` stands for the lengths of their months.
 type Lap { level: Int, pattern: Int, tray_size: Int }
@@ -21,7 +18,11 @@ type Lap { level: Int, pattern: Int, tray_size: Int }
 // `room` is how many more positions may be remembered for days and months. It only runs out if a
 // year has thousands of days, and the rest are then found afresh. Years are too dear for that.
 // `spare` is scratch space, which saves an allocation for each lap.
-type Shuffles { known: Map<Lap, Shuffle> = Map(), room: Int = 1 << 25, spare: List<Ball> = [] }
+type Shuffles {
+  known: Map<Lap, Frozen<Shuffle>> = Map(),
+  room: Int = 1 << 25,
+  spare: List<Ball> = [],
+}
 
 // Each place in the leap cycle has its own shuffles for decades and longer laps. If the cycle times
 // the number of balls is above this, they'd take too much memory, and years are passed one by one.
@@ -96,21 +97,31 @@ fn Shuffles.pass_lap(
   level: Int,
   start: Date,
 ) -> Ball {
-  lap = Lap { level, pattern: lap_pattern(sculpture, level, start), tray_size: tray.size }
-  if @known.get(lap) is some(shuffle) { return shuffle.apply(edit tray, edit @spare) }
+  shuffle = @of_lap(sculpture, tray.size, level, start)
+  shuffle.apply(edit tray, edit @spare)
+  tray.remove(tray.size - 1)
+}
 
-  found = @find(sculpture, tray.size, level, start)
-  ball = found.apply(edit tray, edit @spare)
+fn Shuffles.of_lap(
+  edit self,
+  sculpture: Sculpture,
+  tray_size: Int,
+  level: Int,
+  start: Date,
+) -> Frozen<Shuffle> {
+  lap = Lap { level, pattern: lap_pattern(sculpture, level, start), tray_size }
+  if @known.get(lap) is some(shuffle) { return shuffle }
+
+  found = Frozen.of(@find(sculpture, tray_size, level, start))
   if level < sculpture.layout.year_rail() {
-    if @room < found.kept.size { return ball }
-    @room -= found.kept.size
+    if @room < tray_size { return found }
+    @room -= tray_size
   }
 
   @known[lap] = found
-  ball
+  found
 }
 
-// Runs a lap on a machine whose balls are numbered by their positions in the tray.
 fn Shuffles.find(
   edit self,
   sculpture: Sculpture,
@@ -118,34 +129,34 @@ fn Shuffles.find(
   level: Int,
   start: Date,
 ) -> Shuffle {
+  if level == sculpture.layout.day_rail { return day_shuffle(sculpture, tray_size, start) }
+
+  // Each of the shorter laps leaves its ball just behind the tray that the next one shuffles. So
+  // those balls end up last on first, as they would be by tipping.
+  month_length = sculpture.design.calendar.month_length(start.year, start.month)
+  parts = sculpture.layout.capacity(level - 1, month_length) + 1
+  var whole = Shuffle.identity(tray_size), date = start
+  for done in 0..parts {
+    part = @of_lap(sculpture, tray_size - done, level - 1, date)
+    whole.then(part, edit @spare)
+    date = lap_end(sculpture, level - 1, date)
+  }
+
+  whole.then_send_back(tray_size - parts)
+  whole
+}
+
+// Runs a day on a machine whose balls are numbered by their positions in the tray.
+fn day_shuffle(sculpture: Sculpture, tray_size: Int, start: Date) -> Shuffle {
+  level = sculpture.layout.day_rail
   var machine = Machine {
     tray: List.filled_by(tray_size, position => Ball(position)),
     rails: List.filled_by(level, _ => List<Ball>()),
     cam: Cam.new(sculpture.design.calendar, start),
   }
 
-  if level == sculpture.layout.day_rail {
-    machine.step(sculpture, day / sculpture.design.timing.beat - 1)
-    carried = machine.tray.remove(0)
-    if not machine.roll(sculpture, carried, 0, level) { panic("midnight tips every clock rail") }
-    return Shuffle { carried, kept: machine.tray }
-  }
-
-  var date = start
-  loop {
-    carried = @pass_lap(sculpture, edit machine.tray, level - 1, date)
-    if machine.roll(sculpture, carried, level - 1, level) {
-      return Shuffle { carried, kept: machine.tray }
-    }
-
-    date = lap_end(sculpture, level - 1, date)
-  }
-}
-
-fn Shuffle.apply(self, edit tray: List<Ball>, edit spare: List<Ball>) -> Ball {
-  spare.clear()
-  spare.extend(tray)
-  tray.truncate(@kept.size)
-  for position, source in @kept { tray[position] = spare[source] }
-  spare[@carried]
+  machine.step(sculpture, day / sculpture.design.timing.beat - 1)
+  carried = machine.tray.remove(0)
+  if not machine.roll(sculpture, carried, 0, level) { panic("midnight tips every clock rail") }
+  Shuffle.of(machine.tray + [carried])
 }

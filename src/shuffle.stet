@@ -1,0 +1,90 @@
+// Permutations of the tray's positions, and how they're put together.
+import ./machine { Ball }
+
+const row = 64  // the bytes in a vector
+const max_narrow = 4 * row
+
+// After a shuffle, each position has the ball that was at its source. A small tray's sources are
+// bytes, which can be looked up a row at a time. They're padded to whole rows with positions that
+// don't move.
+type Sources = narrow(List<u8>) | wide(List<u16>)
+
+pub type Shuffle { pub readonly size: Size, sources: Sources }
+
+pub fn Shuffle.identity(size: Size) -> Shuffle {
+  if size > max_narrow {
+    return Shuffle { size, sources: :wide(List.filled_by(size, at => u16(at))) }
+  }
+
+  Shuffle { size, sources: :narrow(copy unmoved[..size.round_up(row)]) }
+}
+
+const unmoved: List<u8> = List.filled_by(max_narrow, at => u8(at))
+
+pub fn Shuffle.of(positions: [u16]) -> Shuffle {
+  var shuffle = Shuffle.identity(positions.size)
+  match edit shuffle.sources {
+    :narrow(sources) => for at, position in positions { sources[at] = u8(position) }
+    :wide(sources) => sources.copy_from(positions)
+  }
+
+  shuffle
+}
+
+// Shuffles the first `size` balls. `spare` is scratch space, which saves an allocation.
+pub fn Shuffle.apply(self, edit balls: [Ball], edit spare: List<Ball>) {
+  spare.clear()
+  spare.extend(balls[..@size])
+  edit shuffled = balls[..@size]
+  match @sources {
+    :narrow(sources) => for at, source in sources[..@size] { shuffled[at] = spare[source] }
+    :wide(sources) => for at, source in sources[..@size] { shuffled[at] = spare[source] }
+  }
+}
+
+// Goes on to do `next`, which may leave out some positions at the end.
+pub fn Shuffle.then(edit self, next: Shuffle, edit spare: List<Ball>) {
+  require next.size <= @size
+
+  match edit @sources {
+    :wide(sources) => next.apply(edit sources, edit spare)
+    :narrow(sources) => {
+      :narrow(next_sources) = next.sources else panic("a smaller shuffle is narrow too")
+      look_up(edit sources[..next_sources.size], next_sources)
+    }
+  }
+}
+
+// Goes on to move the ball at `position` to the end, and close the gap.
+pub fn Shuffle.then_send_back(edit self, position: Int) {
+  match edit @sources {
+    :narrow(sources) => sources[position..@size].rotate_left(1)
+    :wide(sources) => sources[position..@size].rotate_left(1)
+  }
+}
+
+// Replaces each item with the one that was at its source. A vector instruction can only look within
+// one row, so this looks in all four, and then chooses.
+simd fn look_up(edit items: [u8], sources: [u8]) {
+  require items.size == sources.size, items.size <= max_narrow, items.size % row == 0
+
+  var before = [[u8(0); row]; 4]
+  for part in 0..4 {
+    if part * row < items.size {
+      for k in 0..row { before[part][k] = items[part * row + k] }
+    }
+  }
+
+  for first in 0..items.size by row {
+    var wanted = [u8(0); row], found = [u8(0); row]
+    for k in 0..row { wanted[k] = sources[first + k] }
+    for k in 0..row {
+      column = Int(wanted[k] & 63)
+      (a, b, c, d) = (before[0][column], before[1][column], before[2][column], before[3][column])
+      (low, high) = if (wanted[k] & 64) == 0 { (a, c) } else { (b, d) }
+      found[k] = if wanted[k] < 128 { low } else { high }
+    }
+
+    for k in 0..row { items[first + k] = found[k] }
+  }
+}
