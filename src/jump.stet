@@ -24,8 +24,8 @@ type Shuffles {
   spare: List<Ball> = [],
 }
 
-// Each place in the leap cycle has its own shuffles for decades and longer laps. If the cycle times
-// the number of balls is above this, they'd take too much memory, and years are passed one by one.
+// Each place in the leap cycle where a decade can begin has its own shuffles for decades and longer
+// laps. If those places times the number of balls is above this, they'd take too much memory.
 const long_lap_budget = 1 << 19
 
 // Returns the sculpture as it is once the ball for `target` has settled.
@@ -54,8 +54,7 @@ pub fn machine_at(sculpture: Sculpture, target: Instant) -> Machine {
 // Returns the lowest rail whose lap begins on `date`, and ends by `limit`.
 fn longest_lap(sculpture: Sculpture, date: Date, limit: Date) -> Int {
   layout = sculpture.layout
-  has_long_laps = sculpture.design.calendar.cycle * sculpture.balls <= long_lap_budget
-  lowest = if has_long_laps { layout.rails.size - 1 } else { layout.year_rail() }
+  lowest = layout.rails.size - 1
   for level in layout.day_rail..lowest {
     begins = match layout.rails[level + 1].role {
       :years(worth) => date == nowruz(date.year) and date.year % worth == 0
@@ -79,14 +78,25 @@ fn lap_end(sculpture: Sculpture, level: Int, start: Date) -> Date {
   }
 }
 
-fn lap_pattern(sculpture: Sculpture, level: Int, start: Date) -> Int {
+// Returns none if the lap isn't worth remembering.
+fn lap_pattern(sculpture: Sculpture, level: Int, start: Date) -> Int? {
   calendar = sculpture.design.calendar
   match sculpture.layout.rails[level].role {
     :clock(_) | :days => 0
     :months => calendar.month_length(start.year, start.month)
     :years(1) => Int(calendar.is_leap(start.year))
-    :years(_) => start.year % calendar.cycle
+    :years(_) if has_short_cycle(sculpture) => start.year % calendar.cycle
+    :years(worth) => {
+      // Laps that have no leap year are all alike.
+      if calendar.next_leap(start.year) is some(leap) and leap < start.year + worth { return none }
+      0
+    }
   }
+}
+
+fn has_short_cycle(sculpture: Sculpture) -> Bool {
+  cycle = sculpture.design.calendar.cycle
+  cycle / cycle.gcd(10) * sculpture.balls <= long_lap_budget
 }
 
 // Puts the tray through the lap that begins on `start`, and returns the ball that's passed on.
@@ -109,7 +119,9 @@ fn Shuffles.of_lap(
   level: Int,
   start: Date,
 ) -> Frozen<Shuffle> {
-  lap = Lap { level, pattern: lap_pattern(sculpture, level, start), tray_size }
+  pattern = lap_pattern(sculpture, level, start)
+    else return Frozen.of(@find(sculpture, tray_size, level, start))
+  lap = Lap { level, pattern, tray_size }
   if @known.get(lap) is some(shuffle) { return shuffle }
 
   found = Frozen.of(@find(sculpture, tray_size, level, start))

@@ -23,7 +23,16 @@ test "a jump leaves each ball where stepping does" (sketch: Sketch, spare: Spare
 }
 
 test "so does one over centuries and millennia, whatever the leap years" {
-  leap_years = each("leap 3\ncycle 4", "leap 1 5 9 13 17 22 26 30\ncycle 33", "leap 950 2000 2001")
+  leap_years = each(
+    "leap 3\ncycle 4",
+    "leap 1 5 9 13 17 22 26 30\ncycle 33",
+    "leap 950 2000 2001",
+    "leap 999 1099 1100 3999",
+    "leap 0 9 500\ncycle 1001\nballs 600",
+    "leap 0 9 25\ncycle 30\nballs 270",
+    "",
+  )
+
   text = "month A 2\nmonth B 1 3\n{leap_years}\nstart 887-1-2 12:00\nuntil 4321\nbeat 12h"
   compare_with_stepping(sculpture.accept(design.parse(text)), 997)
 }

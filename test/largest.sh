@@ -16,6 +16,9 @@ expect_reading() {
 { persian_months; echo 'until 999999999'; } > design
 expect_reading 999999998-12-29 23:59:30 23:59
 
+{ persian_months | grep -v cycle; printf 'leap 1408 999999998\nuntil 999999999\n'; } > design
+expect_reading 999999998-12-30 23:59:30 23:59
+
 { persian_months; printf 'until 3000\nballs 65535\n'; } > design
 expect_reading 2999-12-29 23:59:30 23:59
 "$PROGRAM" show design 3000-01-01 00:00:30 --svg > out
