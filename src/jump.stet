@@ -3,11 +3,12 @@
 // A rail's lap is the time in which it gains one ball: a day for the day rail, a month for the
 // month rail, and so on. The rails above it are empty when a lap begins and when it ends. So all
 // that a lap does is to shuffle the tray and pass one ball on, in a way that doesn't depend on
-// which balls they are. A day's shuffle is found by stepping a tray of position numbers through it,
+// which balls they are. A day's shuffle is found by running a tray of position numbers through it,
 // and each longer lap's is put together from those of the rail above. Each is found once, and then
 // remembered. A shuffle leaves the ball that's passed on at the tray's end.
 import ./calendar { Date, Instant, day, nowruz }
 import ./cam { Cam }
+import ./clockwork { Clockwork }
 import ./machine { Ball, Machine }
 import ./sculpture { Sculpture }
 import ./shuffle { Shuffle }
@@ -19,6 +20,7 @@ type Lap { level: Int, pattern: Int, tray_size: Int }
 // year has thousands of days, and the rest are then found afresh. Years are too dear for that.
 // `spare` is scratch space, which saves an allocation for each lap.
 type Shuffles {
+  clockwork: Clockwork,
   known: Map<Lap, Frozen<Shuffle>> = Map(),
   room: Int = 1 << 25,
   spare: List<Ball> = [],
@@ -37,7 +39,7 @@ pub fn machine_at(sculpture: Sculpture, target: Instant) -> Machine {
     now = Instant { date: design.calendar.day_after(now.date), time: 0 }
   }
 
-  var shuffles = Shuffles {}
+  var shuffles = Shuffles { clockwork: Clockwork.new(sculpture.layout) }
   while now.date < target.date {
     level = longest_lap(sculpture, now.date, target.date)
     ball = shuffles.pass_lap(sculpture, edit machine.tray, level, now.date)
@@ -141,7 +143,7 @@ fn Shuffles.find(
   level: Int,
   start: Date,
 ) -> Shuffle {
-  if level == sculpture.layout.day_rail { return day_shuffle(sculpture, tray_size, start) }
+  if level == sculpture.layout.day_rail { return @find_day(tray_size) }
 
   // Each of the shorter laps leaves its ball just behind the tray that the next one shuffles. So
   // those balls end up last on first, as they would be by tipping.
@@ -158,17 +160,13 @@ fn Shuffles.find(
   whole
 }
 
-// Runs a day on a machine whose balls are numbered by their positions in the tray.
-fn day_shuffle(sculpture: Sculpture, tray_size: Int, start: Date) -> Shuffle {
-  level = sculpture.layout.day_rail
-  var machine = Machine {
-    tray: List.filled_by(tray_size, position => Ball(position)),
-    rails: List.filled_by(level, _ => List<Ball>()),
-    cam: Cam.new(sculpture.design.calendar, start),
-  }
-
-  machine.step(sculpture, day / sculpture.design.timing.beat - 1)
-  carried = machine.tray.remove(0)
-  if not machine.roll(sculpture, carried, 0, level) { panic("midnight tips every clock rail") }
-  Shuffle.of(machine.tray + [carried])
+// Runs a day on balls that are numbered by their positions in the tray.
+fn Shuffles.find_day(edit self, tray_size: Int) -> Shuffle {
+  @spare.clear()
+  for position in 0..tray_size { @spare.push(Ball(position)) }
+  @clockwork.run_day(edit @spare)
+  beats = @clockwork.beats()
+  carried = @spare[beats - 1]
+  @spare.push(carried)
+  Shuffle.of(@spare[beats..])
 }
