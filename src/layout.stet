@@ -64,6 +64,12 @@ pub fn Layout.capacity(self, level: Int, month_length: Int) -> Int {
   if level == @day_rail { month_length - 1 } else { @rails[level].slots }
 }
 
+// A round begins when the top rail tips, and lasts until it tips again. With one ball a day there
+// are no clock rails, and each beat is a round.
+pub fn Layout.beats_in_round(self) -> Int {
+  if @day_rail == 0 { 1 } else { @rails[0].slots + 1 }
+}
+
 // Returns how many balls the clock rails hold just before midnight.
 pub fn Layout.clock_slots(self) -> Int { @rails[..@day_rail].sum(rail => rail.slots) }
 

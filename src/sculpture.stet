@@ -56,9 +56,8 @@ fn Sculpture.check_timing(self) {
   timing = @design.timing
   if timing.pace() > timing.beat { fail Rejection.beat_too_short(timing.beat, timing.pace()) }
 
-  // With one ball a day there are no clock rails, and any lateness would show the wrong date.
-  beats_between_carries = if @layout.day_rail == 0 { 1 } else { @layout.rails[0].slots + 1 }
-  latest = timing.latest_drop(beats_between_carries)
+  // With one ball a day that allows no lateness, since any would show the wrong date.
+  latest = timing.latest_drop(@layout.beats_in_round())
   for carry in @carries {
     next_drop = @schedule(carry.loads).next_drop
     if next_drop > latest {

@@ -48,27 +48,30 @@ pub type Simulation {
 }
 
 // Returns the sculpture at `instant`, with everything that happens just then still to come.
-pub fn Simulation.new(sculpture: Sculpture, instant: Instant) -> Simulation {
-  design = sculpture.design
-  beat = design.timing.beat
-
-  // Midnight's ball is always on time, and finds the rails at rest. So nothing that was moving on
-  // the day before matters, and the simulation can begin from a jump to that day's last beat.
-  from = if instant.date == design.start.date {
-    design.start
-  } else {
-    Instant { date: design.calendar.day_before(instant.date), time: day - beat }
-  }
-
+pub fn Simulation.new(take sculpture: Sculpture, instant: Instant) -> Simulation {
+  from = beat_before_round(sculpture, instant)
   machine = jump.machine_at(sculpture, from)
-  var simulation = Simulation { sculpture, machine, now: from, due: beat }
-  simulation.begin(:waiting, beat - design.timing.lift)
+  timing = sculpture.design.timing
+  var simulation = Simulation { sculpture, machine, now: from, due: timing.beat }
+  simulation.begin(:waiting, timing.beat - timing.lift)
 
   lead = instant.time - from.time + (if instant.date == from.date { 0 } else { day })
   if lead > 0 { simulation.run_as_planned(lead - 1) }
 
   simulation.set_clock(lead)
   simulation
+}
+
+// A round's first ball is always on time, and finds the rails at rest. So nothing that was moving
+// before it matters, and a simulation can begin from a jump to the beat before.
+fn beat_before_round(sculpture: Sculpture, instant: Instant) -> Instant {
+  design = sculpture.design
+  beat = design.timing.beat
+  round = beat * sculpture.layout.beats_in_round()
+  began = if instant.date.year == design.until { 0 } else { instant.time / round * round }
+  if Instant { ..instant, time: began } <= design.start { return design.start }
+  if began > 0 { return Instant { ..instant, time: began - beat } }
+  Instant { date: design.calendar.day_before(instant.date), time: day - beat }
 }
 
 // Runs through `duration`, including its last instant, or to the end of the last Nowruz. If it

@@ -94,6 +94,23 @@ test "a chosen moment is the same by jumping as by running from the start" (
   }
 }
 
+test "so is a moment near any beat of the first days" (
+  sketch: Sketch,
+  speeds: Speeds,
+  waits: [u8; 30],
+) {
+  built = sculpture.accept(build(sketch, speeds)) catch _ { return }
+  beat = built.design.timing.beat
+  var running = Simulation.new(built, built.design.start)
+  for wait in waits {
+    running.pass(Int(wait) / 16 * (beat / 4) + Int(wait) % 4)
+    var jumped = Simulation.new(built, running.now)
+    jumped.pass(0)
+    expect (jumped.machine, jumped.pose(), jumped.reading())
+      == (running.machine, running.pose(), running.reading())
+  }
+}
+
 test "a design that's one ball short runs empty where its rejection says" (
   sketch: Sketch,
   speeds: Speeds,
