@@ -106,6 +106,42 @@ pub fn Calendar.days_to_nowruz(self, date: Date) -> Int {
   days
 }
 
+// Counts the days from the Nowruz of year 0.
+pub fn Calendar.day_number(self, date: Date) -> Int {
+  require @has(date)
+
+  @nowruz_number(date.year + 1, @year_lengths()) - @days_to_nowruz(date)
+}
+
+// Returns the date that has that `day_number`.
+pub fn Calendar.date_of(self, number: Int) -> Date {
+  lengths = @year_lengths()
+  var year = 0, too_late = max_year + 1
+  while year + 1 < too_late {
+    middle = (year + too_late) / 2
+    if @nowruz_number(middle, lengths) <= number { year = middle } else { too_late = middle }
+  }
+
+  var date = Date { year, month: 1, day: 1 + number - @nowruz_number(year, lengths) }
+  while date.day > @month_length(year, date.month) {
+    date.day -= @month_length(year, date.month)
+    date.month += 1
+  }
+
+  date
+}
+
+type YearLengths { common: Int, leap: Int }
+
+fn Calendar.year_lengths(self) -> YearLengths {
+  YearLengths { common: @months.sum(month => month.common), leap: @months.sum(month => month.leap) }
+}
+
+fn Calendar.nowruz_number(self, year: Int, lengths: YearLengths) -> Int {
+  leap_years = year / @cycle * @leap_places.size + @leap_places_before(year % @cycle)
+  leap_years * lengths.leap + (year - leap_years) * lengths.common
+}
+
 // A name in Persian script would pull the numbers after it into its own direction, so it's followed
 // by a left-to-right mark.
 pub fn Calendar.month_name(self, month: Int) -> Text {

@@ -36,6 +36,21 @@ test "a cycle of 33 years has 12,053 days, which can be walked both ways" {
   expect date == nowruz(1436)
 }
 
+test "days are numbered one after another" (era: Era) {
+  wanted = era.design()
+  calendar = wanted.calendar
+  expect calendar.day_number(nowruz(0)) == 0
+  var date = wanted.start.date
+  first = calendar.day_number(date)
+  for number in first..first + 300 {
+    expect calendar.day_number(date) == number and calendar.date_of(number) == date
+    date = calendar.day_after(date)
+  }
+}
+
+expect persian.day_number(nowruz(999_999_990)) == 999_999_990 / 33 * 12_053
+expect persian.date_of(persian.day_number(nowruz(max_year))) == nowruz(max_year)
+
 test "counting the days to Nowruz" {
   expect persian.days_to_nowruz(Date { year: 1405, month: 10, day: 19 }) == 71
   expect persian.days_to_nowruz(Date { year: 1405, month: 12, day: 29 }) == 1

@@ -16,22 +16,30 @@ pub fn all(design: Design, layout: Layout) -> List<Carry> {
     carries.push(Carry { loads: layout.rails[..depth].map(rail => rail.slots), first: none })
   }
 
-  for (depth, month_length), first in month_ends(design, layout) {
-    loads = List.filled_by(depth, level => layout.capacity(level, month_length))
-    carries.push(Carry { loads, first })
-  }
-
+  carries.append(at_month_ends(design.calendar, layout, design.start.date, design.until))
   carries.sorted_by(carry => (carry.loads.size, carry.loads.sum()))
 }
 
+// Returns those that come after `start`, up to the Nowruz of `until`, in the order that they're
+// met.
+pub fn at_month_ends(calendar: Calendar, layout: Layout, start: Date, until: Int) -> List<Carry> {
+  month_ends(calendar, layout, start, until).map(((depth, month_length), first) => Carry {
+    loads: List.filled_by(depth, level => layout.capacity(level, month_length)),
+    first,
+  })
+}
+
 // Maps the rails that are tipped, and the length of the month, to the first date that follows one.
-fn month_ends(design: Design, layout: Layout) -> Map<(Int, Int), Date> {
-  calendar = design.calendar
-  start = design.start.date
+fn month_ends(
+  calendar: Calendar,
+  layout: Layout,
+  start: Date,
+  until: Int,
+) -> Map<(Int, Int), Date> {
   last_month = calendar.months.size
   var ends = Map<(Int, Int), Date>()
 
-  for year in novel_years(calendar, start.year, design.until) {
+  for year in novel_years(calendar, start.year, until) {
     year_rails = trailing_zeros(year + 1)
     for month in (if year == start.year { start.month } else { 1 })..=last_month {
       (depth, next) = if month < last_month {

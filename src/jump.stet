@@ -19,7 +19,7 @@ type Lap { level: Int, pattern: Int, tray_size: Int }
 // `room` is how many more positions may be remembered for days and months. It only runs out if a
 // year has thousands of days, and the rest are then found afresh. Years are too dear for that.
 // `spare` is scratch space, which saves an allocation for each lap.
-type Shuffles {
+pub type Shuffles {
   clockwork: Clockwork,
   known: Map<Lap, Frozen<Shuffle>> = Map(),
   room: Int = 1 << 25,
@@ -32,17 +32,34 @@ const long_lap_budget = 1 << 19
 
 // Returns the sculpture as it is once the ball for `target` has settled.
 pub fn machine_at(sculpture: Sculpture, target: Instant) -> Machine {
+  var machine = Machine.new(sculpture), shuffles = Shuffles.new(sculpture)
+  shuffles.jump(sculpture, edit machine, sculpture.design.start, target)
+  machine
+}
+
+pub fn Shuffles.new(sculpture: Sculpture) -> Shuffles {
+  Shuffles { clockwork: Clockwork.new(sculpture.layout) }
+}
+
+// Takes a machine that has settled at the beat `from` on to the beat `target`. It may have had
+// balls taken out, but it has to have enough.
+pub fn Shuffles.jump(
+  edit self,
+  sculpture: Sculpture,
+  edit machine: Machine,
+  from: Instant,
+  target: Instant,
+) {
   design = sculpture.design
-  var machine = Machine.new(sculpture), now = design.start
+  var now = from
   if now.time > 0 and now.date < target.date {
     machine.step(sculpture, (day - now.time) / design.timing.beat)
     now = Instant { date: design.calendar.day_after(now.date), time: 0 }
   }
 
-  var shuffles = Shuffles { clockwork: Clockwork.new(sculpture.layout) }
   while now.date < target.date {
     level = longest_lap(sculpture, now.date, target.date)
-    ball = shuffles.pass_lap(sculpture, edit machine.tray, level, now.date)
+    ball = @pass_lap(sculpture, edit machine.tray, level, now.date)
     now.date = lap_end(sculpture, level, now.date)
     if level > sculpture.layout.day_rail { machine.cam = Cam.new(design.calendar, now.date) }
     machine.carry(sculpture, ball, from: level)
@@ -50,7 +67,6 @@ pub fn machine_at(sculpture: Sculpture, target: Instant) -> Machine {
 
   machine.step(sculpture, (target.time - now.time) / design.timing.beat)
   if machine.reading(sculpture) != target { panic("the rails show the wrong date") }
-  machine
 }
 
 // Returns the lowest rail whose lap begins on `date`, and ends by `limit`.

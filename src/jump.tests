@@ -49,7 +49,7 @@ test "a year's shuffle is the same if there's no room to remember its days" {
   built = sculpture.accept(samples.nowruz())
   var trays = List<List<Ball>>()
   for room in [0, 1000, 1 << 25] {
-    var shuffles = Shuffles { clockwork: Clockwork.new(built.layout), room }
+    var shuffles = Shuffles { ..Shuffles.new(built), room }
     var tray = List.filled_by(90, index => Ball(index))
     carried = shuffles.pass_lap(built, edit tray, built.layout.year_rail(), nowruz(1408))
     trays.push(tray + [carried])
