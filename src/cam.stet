@@ -8,6 +8,9 @@ pub fn Cam.new(calendar: Calendar, date: Date) -> Cam {
   Cam { year: date.year, month: date.month, length: calendar.month_length(date.year, date.month) }
 }
 
+// Returns a cam that's set by hand, for trying out a carry.
+pub fn Cam.of_length(length: MonthLength) -> Cam { Cam { year: 0, month: 1, length } }
+
 pub fn Cam.turn(edit self, calendar: Calendar) {
   (@year, @month) = if @month < calendar.months.size { (@year, @month + 1) } else { (@year + 1, 1) }
   @length = calendar.month_length(@year, @month)

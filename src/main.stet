@@ -5,6 +5,7 @@ import system
 import ./calendar { Instant, nowruz }
 import ./design { Design }
 import ./drawing
+import ./long_run
 import ./narration
 import ./notation
 import ./picture
@@ -101,9 +102,7 @@ fn run(file: cli.File, date: Str, time: Str?, trial: Trial) {
 
   var fault: Text? = none
   io.with_stdout(add => {
-    state.run(duration, (current, event) => {
-      if not trial.quiet { add(narration.event_line(current, event)) }
-    }) catch Fault(found) {
+    follow(edit state, duration, trial.quiet, add) catch Fault(found) {
       fault = narration.fault_text(state, found)
     }
 
@@ -116,6 +115,14 @@ fn run(file: cli.File, date: Str, time: Str?, trial: Trial) {
   if fault is some(text) {
     fail Failure.unworkable("{notation.instant_text(state.now)}: {text}")
   }
+}
+
+fn follow(edit state: Simulation, duration: Int, is_quiet: Bool, add: fn([u8]) fails io.Error) {
+  if is_quiet {
+    return long_run.run(edit state, duration, (_, _) => {})
+  }
+
+  state.run(duration, (current, event) => add(narration.event_line(current, event)))
 }
 
 fn complain(exit_code: u8, message: Str) -> u8 {

@@ -63,6 +63,28 @@ pub fn Sketch.design(self) -> Design {
   }
 }
 
+// Each part's time, as a share of the beat. They're slow enough that the lift is often held, and
+// round enough that events often tie.
+type Share = Int where 1 <= it <= 12
+pub data Speeds { lift: Share, ramp: Share, tip: Share, gap: Share, chute: Share, cam: Share }
+
+pub fn Sketch.design_with(self, speeds: Speeds) -> Design {
+  var wanted = @design()
+  beat = wanted.timing.beat
+  unit = beat / 240
+  wanted.timing = Timing {
+    beat,
+    lift: speeds.lift * 20 * unit,
+    ramp: speeds.ramp * unit,
+    tip: speeds.tip * unit,
+    gap: speeds.gap * unit,
+    chute: speeds.chute * unit,
+    cam: speeds.cam * 10 * unit,
+  }
+
+  wanted
+}
+
 // Lists every beat from the start to the last Nowruz, straight from the months' lengths.
 pub fn every_beat(design: Design) -> List<Instant> {
   var beats = List<Instant>()

@@ -62,6 +62,24 @@ pub fn Simulation.new(take sculpture: Sculpture, instant: Instant) -> Simulation
   simulation
 }
 
+// Starts again from a machine that has settled at `beat`. It keeps the controls.
+pub fn Simulation.resume(edit self, take machine: Machine, beat: Instant) {
+  timing = @sculpture.design.timing
+  (@machine, @now, @clock, @due) = (machine, beat, 0, timing.beat)
+  @motions.clear()
+  @gates.clear()
+  @begin(:waiting, timing.beat - timing.lift)
+}
+
+// If all is at rest and the lift will drop its ball on time in the next millisecond, this returns
+// the machine as it was before that ball left the tray.
+pub fn Simulation.machine_before_drop(self) -> Machine? {
+  [motion] = @motions else return none
+  :lifting(ball) = motion.activity else return none
+  if motion.ends != @clock + 1 or motion.ends != @due { return none }
+  Machine { ..@machine, tray: [ball] + @machine.tray }
+}
+
 // A round's first ball is always on time, and finds the rails at rest. So nothing that was moving
 // before it matters, and a simulation can begin from a jump to the beat before.
 fn beat_before_round(sculpture: Sculpture, instant: Instant) -> Instant {

@@ -1,30 +1,7 @@
 import ./calendar { Date, nowruz }
 import ./design
-import ./samples { Sketch }
-import ./schedule { Timing }
+import ./samples { Sketch, Speeds }
 import ./sculpture
-
-// Each part's time, as a share of the beat. They're slow enough that the lift is often held, and
-// round enough that events often tie.
-type Share = Int where 1 <= it <= 12
-type Speeds { lift: Share, ramp: Share, tip: Share, gap: Share, chute: Share, cam: Share }
-
-fn build(sketch: Sketch, speeds: Speeds) -> design.Design {
-  var wanted = sketch.design()
-  beat = wanted.timing.beat
-  unit = beat / 240
-  wanted.timing = Timing {
-    beat,
-    lift: speeds.lift * 20 * unit,
-    ramp: speeds.ramp * unit,
-    tip: speeds.tip * unit,
-    gap: speeds.gap * unit,
-    chute: speeds.chute * unit,
-    cam: speeds.cam * 10 * unit,
-  }
-
-  wanted
-}
 
 fn Simulation.pass(edit self, duration: Int) {
   @run(duration, (_, _) => {})
@@ -48,7 +25,7 @@ test "an accepted design runs to its end without a fault, in step with the plain
   sketch: Sketch,
   speeds: Speeds,
 ) {
-  built = sculpture.accept(build(sketch, speeds)) catch _ { return }
+  built = sculpture.accept(sketch.design_with(speeds)) catch _ { return }
   beats = samples.every_beat(built.design)
   var simulation = Simulation.new(built, built.design.start)
   var stepped = Machine.new(built), dropped = 0
@@ -75,7 +52,7 @@ test "a chosen moment is the same by jumping as by running from the start" (
   speeds: Speeds,
   waits: [u16; 4],
 ) {
-  built = sculpture.accept(build(sketch, speeds)) catch _ { return }
+  built = sculpture.accept(sketch.design_with(speeds)) catch _ { return }
   beat = built.design.timing.beat
   var running = Simulation.new(built, built.design.start)
   for wait in waits {
@@ -99,7 +76,7 @@ test "so is a moment near any beat of the first days" (
   speeds: Speeds,
   waits: [u8; 30],
 ) {
-  built = sculpture.accept(build(sketch, speeds)) catch _ { return }
+  built = sculpture.accept(sketch.design_with(speeds)) catch _ { return }
   beat = built.design.timing.beat
   var running = Simulation.new(built, built.design.start)
   for wait in waits {
@@ -115,7 +92,7 @@ test "a design that's one ball short runs empty where its rejection says" (
   sketch: Sketch,
   speeds: Speeds,
 ) {
-  var built = sculpture.accept(build(sketch, speeds)) catch _ { return }
+  var built = sculpture.accept(sketch.design_with(speeds)) catch _ { return }
   if built.balls == 1 { return }
   built.balls -= 1
   var simulation = Simulation.new(built, built.design.start), dropped = 0
@@ -139,7 +116,7 @@ test "whatever is switched off or taken out, rails that are at rest show the dat
   controls: Controls,
   taken: u8,
 ) {
-  built = sculpture.accept(build(sketch, speeds)) catch _ { return }
+  built = sculpture.accept(sketch.design_with(speeds)) catch _ { return }
   var simulation = Simulation.new(built, built.design.start)
   simulation.controls = controls
   simulation.take_out(min(Int(taken) % 4, simulation.machine.tray.size))

@@ -27,14 +27,18 @@ pub fn balls_needed(design: Design, layout: Layout) -> Int {
 // Returns the first beat that leaves no ball for the lift.
 pub fn first_shortage(design: Design, layout: Layout, balls: Int) -> Instant? {
   start = design.start
-  load = balls - layout.clock_slots()
-  date = try first_day_with_load(design.calendar, start.date, design.until, load)
+  date = try first_day_holding(design, layout, start.date, balls)
   for time in (if date == start.date { start.time } else { 0 })..day by design.timing.beat {
     instant = Instant { date, time }
     if layout.counts_at(instant).sum() >= balls { return instant }
   }
 
   panic("the clock rails are full at the last beat of a day")
+}
+
+// Returns the first day, from `from` on, whose last beat has at least that many balls on the rails.
+pub fn first_day_holding(design: Design, layout: Layout, from: Date, balls: Int) -> Date? {
+  first_day_with_load(design.calendar, from, design.until, balls - layout.clock_slots())
 }
 
 spec fn is_within(calendar: Calendar, from: Date, until: Int, date: Date) -> Bool {

@@ -28,8 +28,14 @@ expect_reading 2999-12-29 23:59:30 23:59
 for part in lift ramp tip gap chute cam; do echo "$part 20ms"; done >> design
 expect_reading 1499-12-29 23:59:59.5 23:59:59
 
-# A jump of two years, and running every ball through them, end in the same drawing.
+# A jump of two years, and a run through them, end in the same drawing.
 { persian_months; echo 'until 1500'; } > design
 "$PROGRAM" show design 1407-10-19 00:00:20 > jumped
 "$PROGRAM" run design 1405-10-19 00:00:20 --for 730d --quiet > ran
 cmp jumped ran
+
+# The longest run that can be asked for.
+{ persian_months; echo 'until 999999999'; } > design
+"$PROGRAM" run design 1405-10-19 --for 9223372036854775807ms --quiet > ran
+moment=$(sed -n 's/.*rails read \(.*\) 07:12\.$/\1/p' ran)
+"$PROGRAM" show design "$moment" 07:12:55.807 | cmp - ran

@@ -1,0 +1,87 @@
+import ./design
+import ./samples { Sketch, Speeds }
+import ./sculpture
+import ./simulation { Activity, Controls, Fault }
+
+// The motions, with their times counted from now.
+fn pose(state: Simulation) -> List<(Activity, Int, Int)> {
+  state.motions.map(
+    motion => (motion.activity, motion.begins - state.clock, motion.ends - state.clock)
+  )
+}
+
+// The plain version is `Simulation.run`, which follows every event.
+fn compare_with_every_event(start: Simulation, duration: Int) -> Fault? {
+  var plain = copy start, plain_fault: Fault? = none
+  plain.run(duration, (_, _) => {}) catch fault { plain_fault = fault }
+  var fast = copy start, fast_fault: Fault? = none
+  run(edit fast, duration, (_, _) => {}) catch fault { fast_fault = fault }
+
+  expect fast_fault == plain_fault
+  expect (fast.now, fast.machine, pose(fast)) == (plain.now, plain.machine, pose(plain))
+  expect fast.overdue_balls() == plain.overdue_balls()
+  fast_fault
+}
+
+test "a long run ends as it does event by event, whatever is switched off or taken out" (
+  sketch: Sketch,
+  speeds: Speeds,
+  controls: Controls,
+  spare: u8,
+  taken: u8,
+  days: u8,
+  time: u16,
+) {
+  var built = sculpture.accept(sketch.design_with(speeds)) catch _ { return }
+  built.balls += Int(spare) % 4
+  var state = Simulation.new(built, built.design.start)
+  state.run_as_planned(Int(taken) * 100_000)
+  state.controls = controls
+  state.take_out(min(Int(taken) % 4, state.machine.tray.size))
+  _ = compare_with_every_event(state, days * day + time * 1500)
+}
+
+fn starting(text: Str, controls: Controls) -> Simulation {
+  built = sculpture.accept(design.parse(text))
+  var state = Simulation.new(built, built.design.start)
+  state.controls = controls
+  state
+}
+
+const short_years = "month A 3\nmonth B 2 4\nleap 3\ncycle 4\nstart 61-1-2\nuntil 130\nbeat 6h\n"
+
+test "a run can end just before, at or after a midnight" {
+  state = starting(short_years, Controls {})
+  expect compare_with_every_event(state, each(1, 2, 3, 100, 377, 378, 379) * day + each(-2..=1))
+    is none
+}
+
+test "a collision is found in a carry that only comes after decades" {
+  state = starting("{short_years}gap 15m\nballs 50", Controls { holds_lift: false })
+  expect compare_with_every_event(state, Int.max_value()) is some(:unfinished_carry(_))
+}
+
+test "a shortage is found on a day that only comes after decades" {
+  var state = starting(short_years, Controls { holds_lift: each(true, false) })
+  state.take_out(each(1..5))
+  expect compare_with_every_event(state, Int.max_value()) == :empty_lift
+}
+
+// The chute is so slow that the lower rails' balls get home first, without touching the others.
+test "without the gates, balls may come home in another order" {
+  text = "{short_years}gap 1ms\nchute 1m"
+  var gated = starting(text, Controls {}), ungated = starting(text, Controls { uses_gates: false })
+  expect compare_with_every_event(ungated, 100 * day) is none
+  run(edit gated, 100 * day, (_, _) => {})
+  run(edit ungated, 100 * day, (_, _) => {})
+  expect gated.machine.tray != ungated.machine.tray
+}
+
+test "a century of the sample only has a few days that are followed event by event" {
+  var state = starting(samples.nowruz_text, Controls {}), days = Set<Date>()
+  run(edit state, 34_000 * day, (current, _) => days.add(current.now.date))
+  expect days.size == 2
+  var jumped = Simulation.new(state.sculpture, state.now)
+  jumped.run_as_planned(0)
+  expect state.machine == jumped.machine
+}

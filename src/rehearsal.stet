@@ -1,0 +1,64 @@
+// Tries out one round of each kind on the moving parts, so that a long run needn't repeat it.
+//
+// A round begins as the top rail's tipping ball drops, and ends just before the next one does. What
+// happens in it depends only on the switches and on the rails that tip, and not on which balls they
+// hold. So if one round has no fault and ends as stepping does, then so does every one like it.
+import ./calendar { Date, Instant }
+import ./cam { Cam }
+import ./carries
+import ./machine { Ball, Machine }
+import ./sculpture { Sculpture }
+import ./simulation { Simulation }
+
+// A round is rehearsed with this many balls off the rails, counting its first. It goes the same way
+// with more, since the lift can only be waiting for one of them while others are moving.
+pub const least_supply = 2
+
+// Every round before the midnight that begins `covers` is of a kind that went as planned.
+pub data Rehearsal { covers: Date }
+
+// Rehearses the rounds that `state` will meet after today, until the day `end` begins.
+pub fn rehearse(state: Simulation, end: Date) -> Rehearsal {
+  design = state.sculpture.design
+  layout = state.sculpture.layout
+  today = state.now.date
+  var stage = copy state
+  for depth in min(1, layout.day_rail)..=layout.day_rail {
+    loads = layout.rails[..depth].map(rail => rail.slots)
+    if not goes_as_planned(edit stage, loads) { return Rehearsal { covers: today } }
+  }
+
+  until = min(end.year + 1, design.until)
+  for carry in carries.at_month_ends(design.calendar, layout, today, until) {
+    first = carry.first else panic("a month ends on a date")
+    if first >= end { break }
+    if not goes_as_planned(edit stage, carry.loads) { return Rehearsal { covers: first } }
+  }
+
+  Rehearsal { covers: end }
+}
+
+fn goes_as_planned(edit stage: Simulation, loads: [Int]) -> Bool {
+  beat = stage.sculpture.design.timing.beat
+  beats = stage.sculpture.layout.beats_in_round()
+  var stepped = machine_with(stage.sculpture, loads)
+
+  // The round takes place in the first day, since the lift is sure to be running then.
+  stage.resume(stepped, Instant { date: stage.sculpture.design.start.date, time: -beat })
+  stage.run((1 + beats) * beat - 1, (_, _) => {}) catch _ { return false }
+  stepped.step(stage.sculpture, beats)
+  stage.machine_before_drop() == stepped
+}
+
+// Returns a machine whose next ball tips rails with those loads, and stops on the one below.
+fn machine_with(sculpture: Sculpture, loads: [Int]) -> Machine {
+  var tray = List.filled_by(least_supply + loads.sum(), number => Ball(number))
+  rails = List.filled_by(
+    sculpture.layout.rails.size,
+    level => tray.split_off(tray.size - (loads.get(level) else 0)),
+  )
+
+  // If the day rail doesn't tip, any month with room for a ball will do.
+  month_length = if loads.get(sculpture.layout.day_rail) is some(load) { load + 1 } else { 2 }
+  Machine { tray, rails, cam: Cam.of_length(month_length) }
+}
