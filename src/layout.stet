@@ -101,6 +101,11 @@ pub fn Layout.read(self, counts: [Int]) -> Instant {
   shown
 }
 
+// Returns whether this is a clock rail that the ball for that time of day tips.
+pub fn Rail.tips_at(self, time: Int) -> Bool {
+  @role is :clock(worth) and time % (worth * (@slots + 1)) == 0
+}
+
 // Names a rail by what each of its balls is worth, as in "10-minute".
 pub fn Rail.name(self) -> Text {
   (amount, unit) = match @role {

@@ -3,32 +3,46 @@
 // met by the moving parts themselves.
 import ./calendar { Date, Instant, day, nowruz }
 import ./jump { Shuffles }
-import ./rehearsal { least_supply }
+import ./machine { Machine }
+import ./rehearsal { Rehearsal, least_supply }
 import ./simulation { Event, Simulation }
 import ./supply
 
-// Leaves `state` as `Simulation.run` does, and fails with the same Fault. It doesn't call
-// `on_event` on the days that it passes over.
-pub fn run<E>(edit state: Simulation, duration: Int, on_event: fn(Simulation, Event) fails E) {
+// The days `from..stop`, which are being passed over. `machine` is at the beat before them.
+pub data Stretch { machine: Machine, from: Date, stop: Date }
+
+pub type Progress = event(Event) | stretch(read Stretch, read Rehearsal)
+
+// Leaves `state` as `Simulation.run` does, and fails with the same Fault. It reports a stretch just
+// before it passes over it, in place of its events.
+pub fn run<E>(edit state: Simulation, duration: Int, report: fn(Simulation, Progress) fails E) {
   tonight = day - 1 - state.now.time
   end = first_day_left_over(state, duration - tonight)
   if end <= state.sculpture.design.calendar.day_after(state.now.date) {
-    return state.run(duration, on_event)
+    return follow(edit state, duration, report)
   }
 
   // From here on, the simulation only pauses in a day's last millisecond.
-  state.run(tonight, on_event)
+  follow(edit state, tonight, report)
   rehearsed = rehearsal.rehearse(state, end)
   var left = duration - tonight, shuffles = Shuffles.new(state.sculpture)
   while state.now.date < rehearsed.covers and left >= day {
-    left -= day * pass_over(edit state, edit shuffles, rehearsed.covers)
+    if next_stretch(state, rehearsed.covers) is some(stretch) {
+      report(state, :stretch(stretch, rehearsed))
+      left -= day * pass_over(edit state, edit shuffles, stretch)
+    }
+
     if left >= day {
-      state.run(day, on_event)
+      follow(edit state, day, report)
       left -= day
     }
   }
 
-  state.run(left, on_event)
+  follow(edit state, left, report)
+}
+
+fn follow<E>(edit state: Simulation, duration: Int, report: fn(Simulation, Progress) fails E) {
+  state.run(duration, (current, event) => report(current, :event(event)))
 }
 
 // Returns the first day after today that isn't wholly within that long after tonight. The last
@@ -41,24 +55,33 @@ fn first_day_left_over(state: Simulation, duration: Int) -> Date {
   calendar.date_of(min(number, calendar.day_number(nowruz(design.until))))
 }
 
-// Passes over as many of the days before `limit` as it can, and returns how many.
-fn pass_over(edit state: Simulation, edit shuffles: Shuffles, limit: Date) -> Int {
-  var machine = state.machine_before_drop() else return 0
+// Returns the days from tomorrow on that can be passed over, up to `limit`.
+fn next_stretch(state: Simulation, limit: Date) -> Stretch? {
+  machine = try state.machine_before_drop()
   design = state.sculpture.design
-  calendar = design.calendar
-  today = state.now.date
 
   // Tonight's carry also needs its spare ball, so the search includes today.
   balls = machine.tray.size + machine.rails.sum(rail => rail.size)
   too_full = balls - least_supply + 1
-  tight = supply.first_day_holding(design, state.sculpture.layout, today, too_full)
+  tight = supply.first_day_holding(design, state.sculpture.layout, state.now.date, too_full)
+  from = design.calendar.day_after(state.now.date)
   stop = min(tight else limit, limit)
-  days = calendar.day_number(stop) - calendar.day_number(today) - 1
-  if days <= 0 { return 0 }
+  if from < stop { Stretch { machine, from, stop } } else { none }
+}
 
+// Jumps to the stretch's last millisecond, and returns how many days it has.
+fn pass_over(edit state: Simulation, edit shuffles: Shuffles, stretch: Stretch) -> Int {
+  design = state.sculpture.design
   beat = design.timing.beat
-  last_beat = Instant { date: calendar.day_before(stop), time: day - beat }
-  shuffles.jump(state.sculpture, edit machine, Instant { ..last_beat, date: today }, last_beat)
+  days = design.calendar.day_number(stretch.stop) - design.calendar.day_number(stretch.from)
+  last_beat = Instant { date: design.calendar.day_before(stretch.stop), time: day - beat }
+  var machine = stretch.machine
+  shuffles.jump(
+    state.sculpture,
+    edit machine,
+    Instant { ..last_beat, date: state.now.date },
+    last_beat,
+  )
   state.resume(machine, last_beat)
   state.run_as_planned(beat - 1)
   days

@@ -5,6 +5,7 @@ import system
 import ./calendar { Instant, nowruz }
 import ./design { Design }
 import ./drawing
+import ./listing
 import ./long_run
 import ./narration
 import ./notation
@@ -119,10 +120,10 @@ fn run(file: cli.File, date: Str, time: Str?, trial: Trial) {
 
 fn follow(edit state: Simulation, duration: Int, is_quiet: Bool, add: fn([u8]) fails io.Error) {
   if is_quiet {
-    return long_run.run(edit state, duration, (_, _) => {})
+    long_run.run(edit state, duration, (_, _) => {})
+  } else {
+    listing.run(edit state, duration, add)
   }
-
-  state.run(duration, (current, event) => add(narration.event_line(current, event)))
 }
 
 fn complain(exit_code: u8, message: Str) -> u8 {

@@ -1,6 +1,9 @@
 // Says in words what a simulation is doing.
 import ./calendar { nowruz }
+import ./cam { Cam }
+import ./machine { Ball }
 import ./notation
+import ./sculpture { Sculpture }
 import ./simulation { Event, Fault, Simulation }
 
 // As in "19 Dey 1405, 09:00".
@@ -29,37 +32,55 @@ pub fn status(state: Simulation) -> Text {
 }
 
 // As in "Dey, 30 days".
-pub fn cam_setting(state: Simulation) -> Text {
-  cam = state.machine.cam
-  name = state.sculpture.design.calendar.month_name(cam.month)
-  "{name}, {cam.length.with_noun("day", "days")}"
+pub fn cam_setting(sculpture: Sculpture, cam: Cam) -> Text {
+  "{sculpture.design.calendar.month_name(cam.month)}, {cam.length.with_noun("day", "days")}"
+}
+
+// An event in words, on either side of the number of its ball.
+pub data Phrase { before: Text, ball: Ball? = none, after: Text = "" }
+
+pub fn phrase(sculpture: Sculpture, cam: Cam, event: Event) -> Phrase {
+  match event {
+    :picked_up(ball) => Phrase { before: "the lift takes ball ", ball, after: " from the tray" }
+    :dropped(ball, 0) => Phrase { before: "the lift drops ball ", ball }
+    :dropped(ball, late_by) => Phrase {
+      before: "the lift drops ball ",
+      ball,
+      after: ", {notation.duration_text(late_by)} late",
+    }
+    :stopped(ball, level) => Phrase {
+      before: "ball ",
+      ball,
+      after: " stops on the {rail(sculpture, level)}",
+    }
+    :tipped(ball, level) => Phrase {
+      before: "ball ",
+      ball,
+      after: " tips the {rail(sculpture, level)}",
+    }
+    :gate_opened(level, balls) => Phrase {
+      before: "the {rail(sculpture, level)}'s gate opens for {balls.with_noun("ball", "balls")}",
+    }
+    :cam_turned => Phrase { before: "the cam has turned to {cam_setting(sculpture, cam)}" }
+    :carry_finished => Phrase { before: "the carry has finished" }
+  }
 }
 
 pub fn event_line(state: Simulation, event: Event) -> Text {
-  what: Text = match event {
-    :picked_up(ball) => "the lift takes ball {ball} from the tray"
-    :dropped(ball, 0) => "the lift drops ball {ball}"
-    :dropped(ball, late_by) => "the lift drops ball {ball}, {notation.duration_text(late_by)} late"
-    :stopped(ball, level) => "ball {ball} stops on the {rail(state, level)}"
-    :tipped(ball, level) => "ball {ball} tips the {rail(state, level)}"
-    :gate_opened(level, balls) =>
-      "the {rail(state, level)}'s gate opens for {balls.with_noun("ball", "balls")}"
-    :cam_turned => "the cam has turned to {cam_setting(state)}"
-    :carry_finished => "the carry has finished"
-  }
-
-  "{notation.date_text(state.now.date)} {notation.exact_time_text(state.now.time)}  {what}\n"
+  words = phrase(state.sculpture, state.machine.cam, event)
+  var line = "{notation.date_text(state.now.date)} {notation.exact_time_text(state.now.time)}"
+  line.add("  {words.before}")
+  if words.ball is some(ball) { line.add_int(ball) }
+  line.add("{words.after}\n")
+  line
 }
 
 pub fn fault_text(state: Simulation, fault: Fault) -> Text {
   match fault {
     :empty_lift => "shortage: the lift finds the tray empty"
-    :collision(ball, level, other) =>
-      "collision: ball {ball} leaves the {rail(state, level)} and hits ball {other} in the chute"
+    :collision(ball, level, other) => "collision: ball {ball} leaves the {rail(state.sculpture, level)} and hits ball {other} in the chute"
     :unfinished_carry(ball) => "collision: the lift drops ball {ball} into an unfinished carry"
   }
 }
 
-fn rail(state: Simulation, level: Int) -> Text {
-  "{state.sculpture.layout.rails[level].name()} rail"
-}
+fn rail(sculpture: Sculpture, level: Int) -> Text { "{sculpture.layout.rails[level].name()} rail" }

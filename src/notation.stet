@@ -62,7 +62,15 @@ fn western_digits(text: Str) -> Text {
 }
 
 pub fn date_text(date: Date) -> Text {
-  "{date.year}-{date.month.zero_pad(2)}-{date.day.zero_pad(2)}"
+  var text = "{date.year}"
+  add_field(edit text, '-', date.month, 2)
+  add_field(edit text, '-', date.day, 2)
+  text
+}
+
+fn add_field(edit text: Text, separator: Ascii, number: Int, digits: Int) {
+  text.push(separator)
+  text.add_padded(number, digits)
 }
 
 // Leaves out the seconds, or their fraction, if they're zero.
@@ -77,8 +85,11 @@ pub fn time_text(time: Int) -> Text {
 }
 
 pub fn exact_time_text(time: Int) -> Text {
-  fields = [time / hour, time % hour / minute, time % minute / second].map(n => n.zero_pad(2))
-  "{fields.join(":")}.{(time % second).zero_pad(3)}"
+  var text = (time / hour).zero_pad(2)
+  add_field(edit text, ':', time % hour / minute, 2)
+  add_field(edit text, ':', time % minute / second, 2)
+  add_field(edit text, '.', time % second, 3)
+  text
 }
 
 pub fn instant_text(instant: Instant) -> Text {

@@ -240,7 +240,8 @@ fn cam(state: Simulation, frame: Frame) -> Html {
   }
 
   rod = line([center, far_end(state, frame, level)], steel, 4)
-  caption = label(narration.cam_setting(state), center.moved(0, 78), 14, brass, "middle")
+  caption =
+    label(narration.cam_setting(state.sculpture, setting), center.moved(0, 78), 14, brass, "middle")
   "{rod}{shape(outline, brass)}{dot(center, 7, night)}{caption}"
 }
 

@@ -8,46 +8,66 @@ import ./cam { Cam }
 import ./carries
 import ./machine { Ball, Machine }
 import ./sculpture { Sculpture }
-import ./simulation { Simulation }
+import ./simulation { Event, Simulation }
 
 // A round is rehearsed with this many balls off the rails, counting its first. It goes the same way
 // with more, since the lift can only be waiting for one of them while others are moving.
 pub const least_supply = 2
 
-// Every round before the midnight that begins `covers` is of a kind that went as planned.
-pub data Rehearsal { covers: Date }
+// An event, and how long after its round began. If it names a ball, `ball` is how many of the
+// round's balls were lifted before that one.
+pub data Cue { time: Int, event: Event, ball: Int }
+
+// Every round before the midnight that begins `covers` is of a kind that went as planned. `rounds`
+// has their events, by the number of balls on each rail that tips.
+pub type Rehearsal { pub readonly covers: Date, rounds: Map<List<Int>, List<Cue>> }
+
+pub fn Rehearsal.cues(self, loads: [Int]) -> [Cue] {
+  @rounds.get(loads) else panic("only rounds that were rehearsed are passed over")
+}
 
 // Rehearses the rounds that `state` will meet after today, until the day `end` begins.
 pub fn rehearse(state: Simulation, end: Date) -> Rehearsal {
   design = state.sculpture.design
   layout = state.sculpture.layout
   today = state.now.date
-  var stage = copy state
+  var stage = copy state, rounds = Map<List<Int>, List<Cue>>()
   for depth in min(1, layout.day_rail)..=layout.day_rail {
     loads = layout.rails[..depth].map(rail => rail.slots)
-    if not goes_as_planned(edit stage, loads) { return Rehearsal { covers: today } }
+    rounds[loads] = try_round(edit stage, loads) else return Rehearsal { covers: today, rounds }
   }
 
   until = min(end.year + 1, design.until)
   for carry in carries.at_month_ends(design.calendar, layout, today, until) {
     first = carry.first else panic("a month ends on a date")
     if first >= end { break }
-    if not goes_as_planned(edit stage, carry.loads) { return Rehearsal { covers: first } }
+    cues = try_round(edit stage, carry.loads) else return Rehearsal { covers: first, rounds }
+    rounds[carry.loads] = cues
   }
 
-  Rehearsal { covers: end }
+  Rehearsal { covers: end, rounds }
 }
 
-fn goes_as_planned(edit stage: Simulation, loads: [Int]) -> Bool {
+// Returns the round's events, or none if it has a fault or doesn't end as stepping does.
+fn try_round(edit stage: Simulation, loads: [Int]) -> List<Cue>? {
   beat = stage.sculpture.design.timing.beat
   beats = stage.sculpture.layout.beats_in_round()
   var stepped = machine_with(stage.sculpture, loads)
 
   // The round takes place in the first day, since the lift is sure to be running then.
   stage.resume(stepped, Instant { date: stage.sculpture.design.start.date, time: -beat })
-  stage.run((1 + beats) * beat - 1, (_, _) => {}) catch _ { return false }
+  stage.run_as_planned(beat - 1)
+  var cues = List<Cue>(), dropped = 0
+  stage.run(beats * beat, (current, event) => {
+    if event is :dropped(_, _) { dropped += 1 }
+    ball = if event is :picked_up(_) { dropped } else { dropped - 1 }
+    cues.push(Cue { time: current.now.time, event, ball })
+  }) catch _ {
+    return none
+  }
+
   stepped.step(stage.sculpture, beats)
-  stage.machine_before_drop() == stepped
+  if stage.machine_before_drop() == stepped { cues } else { none }
 }
 
 // Returns a machine whose next ball tips rails with those loads, and stops on the one below.

@@ -1,0 +1,245 @@
+// Lists the events of whole days quickly. Rounds of one kind have the same lines, apart from their
+// balls and the leading digits of their times. So each kind is worded once, as a template whose
+// pieces can be copied at a fixed width.
+import ./calendar { day, hour, minute, second }
+import ./cam { Cam }
+import ./clockwork { Clockwork }
+import ./long_run { Stretch }
+import ./machine { Ball, Machine }
+import ./narration
+import ./notation
+import ./rehearsal { Cue, Rehearsal }
+import ./sculpture { Sculpture }
+import ./simulation { Simulation }
+
+const width = 32
+const page_size = 64 * 1024  // about how much is written at a time
+
+type Width = u8 where it <= width
+
+// Text that's padded, so that it can be copied in one go. What follows overwrites the padding.
+type Snippet { bytes: [u8; width], size: Width }
+
+fn Snippet.of(text: [u8]) -> Snippet {
+  var bytes = [u8(0); width]
+  bytes[..text.size].copy_from(text)
+  Snippet { bytes, size: Width(text.size) }
+}
+
+// A piece is the round's stamp, `lead`, the number of the round's `ball`th ball, and `tail`. Each
+// mask is 0 to leave its part out, or else 255. Most lines are one piece.
+type Piece { lead: Snippet, tail: Snippet, stamp_mask: u8, ball_mask: u8, ball: u8 }
+
+// A round's stamp is its date and the digits of the time that stay the same all through it. Those
+// are the first `digits` characters, if the round is within one `period`.
+table Stamping | period: Int | digits: Int {
+  ten_seconds  | 10 * second | 7
+  one_minute   | minute      | 6
+  ten_minutes  | 10 * minute | 4
+  one_hour     | hour        | 3
+  one_day      | day         | 0
+}
+
+// One of a day's rounds. `time` has the characters of "HH:MM:SS" as it begins.
+type Slot { time: u64, template: Int }
+
+// Runs a simulation, and calls `add` with a line for each event.
+pub fn run<E>(edit state: Simulation, duration: Int, add: fn([u8]) fails E) {
+  long_run.run(edit state, duration, (current, progress) => match progress {
+    :event(event) => add(narration.event_line(current, event))
+    :stretch(stretch, rehearsed) => list_days(current.sculpture, rehearsed, stretch, add)
+  })
+}
+
+fn list_days<E>(
+  sculpture: Sculpture,
+  rehearsed: Rehearsal,
+  stretch: Stretch,
+  add: fn([u8]) fails E,
+) {
+  var machine = stretch.machine
+  layout = sculpture.layout
+  beats = layout.beats_in_round()
+  stamping = stamping_for(beats * sculpture.design.timing.beat)
+  (slots, templates) = plan_day(sculpture, rehearsed, stamping, machine.cam)
+  numerals = List.filled_by(sculpture.balls + 1, numeral)
+  clockwork = Clockwork.new(layout)
+  var page = Page { bytes: [], size: 0 }, queue = List<Ball>(), date = stretch.from
+
+  var ball = machine.tray.remove(0)
+  if not machine.roll(sculpture, ball, 0, layout.day_rail) { panic("midnight tips the clock") }
+  while date < stretch.stop {
+    // The cam's line names the month, so a month's first round is worded afresh.
+    loads = if date.day == 1 { some(midnight_loads(sculpture, machine)) } else { none }
+    machine.carry(sculpture, ball, from: layout.day_rail)
+    new_month =
+      loads.map(tipped => template(sculpture, rehearsed.cues(tipped), 0, stamping, machine.cam))
+
+    // This lists the day's balls from one midnight's to the next.
+    clockwork.run_day(edit machine.tray)
+    queue.clear()
+    queue.push(ball)
+    queue.extend(machine.tray[..clockwork.beats()])
+    machine.tray.remove_range(0, clockwork.beats())
+
+    var stamp = Snippet.of("{notation.date_text(date)} ")
+    time_at = Int(stamp.size)
+    stamp.size = Width(time_at + stamping.digits)
+    for round, slot in slots {
+      stamp.bytes.store_le64(time_at, slot.time)
+      pieces = if round == 0 and new_month is some(fresh) {
+        fresh[..]
+      } else {
+        templates[slot.template][..]
+      }
+
+      page.add_round(pieces, stamp, queue[round * beats..], numerals)
+      if page.size >= page_size { page.flush(add) }
+    }
+
+    ball = queue[clockwork.beats()]
+    date = sculpture.design.calendar.day_after(date)
+  }
+
+  page.flush(add)
+}
+
+fn stamping_for(round_length: Int) -> Stamping {
+  Stamping.all.first_where(each => each.period % round_length == 0) else :one_day
+}
+
+// Returns the rounds of a day that doesn't begin a month, and the templates that they refer to.
+fn plan_day(
+  sculpture: Sculpture,
+  rehearsed: Rehearsal,
+  stamping: Stamping,
+  cam: Cam,
+) -> (List<Slot>, List<List<Piece>>) {
+  clock_rails = sculpture.layout.rails[..sculpture.layout.day_rail]
+  beat = sculpture.design.timing.beat
+  var slots = List<Slot>(), templates = List<List<Piece>>(), known = Map<(Int, Int), Int>()
+  for time in 0..day by beat * sculpture.layout.beats_in_round() {
+    depth = clock_rails.count(rail => rail.tips_at(time))
+    begins = time % stamping.period
+    index = known.get_or_insert((depth, begins), templates.size)
+    if index == templates.size {
+      cues = rehearsed.cues(clock_rails[..depth].map(rail => rail.slots))
+      templates.push(template(sculpture, cues, begins, stamping, cam))
+    }
+
+    slots.push(Slot { time: notation.exact_time_text(time).load_le64(0), template: index })
+  }
+
+  (slots, templates)
+}
+
+// Returns the balls on each rail that midnight tips, when the clock rails have just done so.
+fn midnight_loads(sculpture: Sculpture, machine: Machine) -> List<Int> {
+  layout = sculpture.layout
+  var loads = layout.rails[..layout.day_rail].map(rail => rail.slots)
+  while machine.rails[loads.size].size == layout.capacity(loads.size, machine.cam.length) {
+    loads.push(machine.rails[loads.size].size)
+  }
+
+  loads
+}
+
+// Words a round that begins at that time of day, or a whole number of periods later.
+fn template(
+  sculpture: Sculpture,
+  cues: [Cue],
+  begins: Int,
+  stamping: Stamping,
+  cam: Cam,
+) -> List<Piece> {
+  var pieces = List<Piece>()
+  for cue in cues {
+    phrase = narration.phrase(sculpture, cam, cue.event)
+    time = notation.exact_time_text(begins + cue.time)
+    lead = "{time[stamping.digits..]}  {phrase.before}"
+    tail = "{phrase.after}\n"
+    var stamp_mask: u8 = 255, rest = lead.bytes
+
+    // The ball's number has to come between a lead and a tail.
+    while rest.size > width {
+      pieces.push(Piece {
+        lead: Snippet.of(rest[..width]),
+        tail: Snippet.of(""),
+        stamp_mask,
+        ball_mask: 0,
+        ball: 0,
+      })
+
+      (stamp_mask, rest) = (0, rest[width..])
+    }
+
+    pieces.push(Piece {
+      lead: Snippet.of(rest),
+      tail: Snippet.of(tail.bytes.first_items(width)),
+      stamp_mask,
+      ball_mask: if phrase.ball is none { 0 } else { 255 },
+      ball: u8(cue.ball),
+    })
+
+    for more in tail.bytes[min(width, tail.size)..].chunks(width) {
+      pieces.push(Piece {
+        lead: Snippet.of(more),
+        tail: Snippet.of(""),
+        stamp_mask: 0,
+        ball_mask: 0,
+        ball: 0,
+      })
+    }
+  }
+
+  pieces
+}
+
+// Packs a ball's digits into the low bytes of a word, and their count into the top byte.
+fn numeral(ball: Int) -> u64 {
+  digits = "{ball}"
+  digits.load_le64_padded() | (u64(digits.size) << 56)
+}
+
+// The first `size` bytes are waiting to be written.
+type Page { bytes: List<u8>, size: Size }
+
+const max_piece = 3 * width + 8
+
+fn Page.add_round(edit self, pieces: [Piece], stamp: Snippet, balls: [Ball], numerals: [u64]) {
+  @bytes.grow_to(page_size + pieces.size * max_piece, 0)
+  @size = fill_in(edit @bytes, @size, pieces, stamp, balls, numerals)
+}
+
+fn Page.flush<E>(edit self, add: fn([u8]) fails E) {
+  add(@bytes[..@size])
+  @size = 0
+}
+
+// Writes the pieces at `start`, and returns where they end.
+simd fn fill_in(
+  edit out: [u8],
+  start: Size,
+  pieces: [Piece],
+  stamp: Snippet,
+  balls: [Ball],
+  numerals: [u64],
+) -> Size {
+  stamp_bytes = copy stamp.bytes
+  var end = start
+  for piece in pieces {
+    number = numerals[balls[piece.ball]]
+    lead_at = Int(stamp.size & piece.stamp_mask)
+    number_at = lead_at + piece.lead.size
+    tail_at = number_at + (u8(number >> 56) & piece.ball_mask & 7)
+
+    edit line = out[end..end + max_piece]
+    line[..width].copy_from(stamp_bytes)
+    line[lead_at..lead_at + width].copy_from(piece.lead.bytes)
+    line.store_le64(number_at, number)
+    line[tail_at..tail_at + width].copy_from(piece.tail.bytes)
+    end += tail_at + piece.tail.size
+  }
+
+  end
+}
