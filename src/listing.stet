@@ -26,9 +26,18 @@ fn Snippet.of(text: [u8]) -> Snippet {
   Snippet { bytes, size: Width(text.size) }
 }
 
-// A piece is the round's stamp, `lead`, the number of the round's `ball`th ball, and `tail`. Each
-// mask is 0 to leave its part out, or else 255. Most lines are one piece.
-type Piece { lead: Snippet, tail: Snippet, stamp_mask: u8, ball_mask: u8, ball: u8 }
+// A round lifts up to 24 balls after its first. One more place is kept blank.
+const blank = 31
+
+type Place = u8 where it <= blank
+
+// A piece is the round's stamp, `lead`, the number of the ball at that place in the round, and
+// `tail`. The mask is 0 to leave out the stamp, or else 255. Most lines are one piece.
+type Piece { lead: Snippet, tail: Snippet, stamp_mask: u8, ball: Place }
+
+fn Piece.of(text: [u8], stamp_mask: u8) -> Piece {
+  Piece { lead: Snippet.of(text), tail: Snippet.of(""), stamp_mask, ball: blank }
+}
 
 // A round's stamp is its date and the digits of the time that stay the same all through it. Those
 // are the first `digits` characters, if the round is within one `period`.
@@ -62,9 +71,9 @@ fn list_days<E>(
   beats = layout.beats_in_round()
   stamping = stamping_for(beats * sculpture.design.timing.beat)
   (slots, templates) = plan_day(sculpture, rehearsed, stamping, machine.cam)
-  numerals = List.filled_by(sculpture.balls + 1, numeral)
+  numerals = List.filled_by(sculpture.balls + 1, Numeral.of)
   clockwork = Clockwork.new(layout)
-  var page = Page { bytes: [], size: 0 }, queue = List<Ball>(), date = stretch.from
+  var page = Page {}, queue = List<Ball>(), date = stretch.from
 
   var ball = machine.tray.remove(0)
   if not machine.roll(sculpture, ball, 0, layout.day_rail) { panic("midnight tips the clock") }
@@ -93,7 +102,7 @@ fn list_days<E>(
         templates[slot.template][..]
       }
 
-      page.add_round(pieces, stamp, queue[round * beats..], numerals)
+      page.add_round(pieces, stamp, queue[round * beats..][..beats + 1], numerals)
       if page.size >= page_size { page.flush(add) }
     }
 
@@ -162,14 +171,7 @@ fn template(
 
     // The ball's number has to come between a lead and a tail.
     while rest.size > width {
-      pieces.push(Piece {
-        lead: Snippet.of(rest[..width]),
-        tail: Snippet.of(""),
-        stamp_mask,
-        ball_mask: 0,
-        ball: 0,
-      })
-
+      pieces.push(Piece.of(rest[..width], stamp_mask))
       (stamp_mask, rest) = (0, rest[width..])
     }
 
@@ -177,69 +179,64 @@ fn template(
       lead: Snippet.of(rest),
       tail: Snippet.of(tail.bytes.first_items(width)),
       stamp_mask,
-      ball_mask: if phrase.ball is none { 0 } else { 255 },
-      ball: u8(cue.ball),
+      ball: if phrase.ball is none { blank } else { Place(cue.ball) },
     })
 
-    for more in tail.bytes[min(width, tail.size)..].chunks(width) {
-      pieces.push(Piece {
-        lead: Snippet.of(more),
-        tail: Snippet.of(""),
-        stamp_mask: 0,
-        ball_mask: 0,
-        ball: 0,
-      })
-    }
+    for more in tail.bytes[min(width, tail.size)..].chunks(width) { pieces.push(Piece.of(more, 0)) }
   }
 
   pieces
 }
 
-// Packs a ball's digits into the low bytes of a word, and their count into the top byte.
-fn numeral(ball: Int) -> u64 {
+// A ball's digits, from the low byte up.
+type Numeral { digits: u64, size: u8 } where size <= 5
+
+fn Numeral.of(ball: Int) -> Numeral {
   digits = "{ball}"
-  digits.load_le64_padded() | (u64(digits.size) << 56)
+  Numeral { digits: digits.load_le64_padded(), size: u8(digits.size) }
 }
 
-// The first `size` bytes are waiting to be written.
-type Page { bytes: List<u8>, size: Size }
+// The first `size` bytes are waiting to be written. `numerals` are those of the current round.
+type Page {
+  bytes: List<u8> = [],
+  size: Size = 0,
+  numerals: [Numeral; blank + 1] = [Numeral { digits: 0, size: 0 }; blank + 1],
+}
 
 const max_piece = 3 * width + 8
-
-fn Page.add_round(edit self, pieces: [Piece], stamp: Snippet, balls: [Ball], numerals: [u64]) {
-  @bytes.grow_to(page_size + pieces.size * max_piece, 0)
-  @size = fill_in(edit @bytes, @size, pieces, stamp, balls, numerals)
-}
 
 fn Page.flush<E>(edit self, add: fn([u8]) fails E) {
   add(@bytes[..@size])
   @size = 0
 }
 
-// Writes the pieces at `start`, and returns where they end.
-simd fn fill_in(
-  edit out: [u8],
-  start: Size,
+simd fn Page.add_round(
+  edit self,
   pieces: [Piece],
   stamp: Snippet,
   balls: [Ball],
-  numerals: [u64],
-) -> Size {
+  numerals: [Numeral],
+) {
+  require balls.size <= blank
+
+  for place, ball in balls { @numerals[place] = numerals[ball] }
+  @bytes.grow_to(page_size + pieces.size * max_piece, 0)
+  edit out = @bytes[..]
   stamp_bytes = copy stamp.bytes
-  var end = start
+  var end = @size
   for piece in pieces {
-    number = numerals[balls[piece.ball]]
+    numeral = @numerals[piece.ball]
     lead_at = Int(stamp.size & piece.stamp_mask)
-    number_at = lead_at + piece.lead.size
-    tail_at = number_at + (u8(number >> 56) & piece.ball_mask & 7)
+    numeral_at = lead_at + piece.lead.size
+    tail_at = numeral_at + numeral.size
 
     edit line = out[end..end + max_piece]
     line[..width].copy_from(stamp_bytes)
     line[lead_at..lead_at + width].copy_from(piece.lead.bytes)
-    line.store_le64(number_at, number)
+    line.store_le64(numeral_at, numeral.digits)
     line[tail_at..tail_at + width].copy_from(piece.tail.bytes)
     end += tail_at + piece.tail.size
   }
 
-  end
+  @size = end
 }
