@@ -58,7 +58,8 @@ fn Calendar.leap_places_before(self, place: Int) -> Int {
 pub fn Calendar.month_length(self, year: Int, month: Int) -> MonthLength {
   require 1 <= month <= @months.size
 
-  if @is_leap(year) { @months[month - 1].leap } else { @months[month - 1].common }
+  lengths = @months[month - 1]
+  if lengths.leap != lengths.common and @is_leap(year) { lengths.leap } else { lengths.common }
 }
 
 pub fn Calendar.has(self, date: Date) -> Bool {

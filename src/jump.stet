@@ -9,19 +9,18 @@
 import ./calendar { Date, Instant, day, nowruz }
 import ./cam { Cam }
 import ./clockwork { Clockwork }
+import ./design { max_balls }
 import ./machine { Ball, Machine }
 import ./sculpture { Sculpture }
 import ./shuffle { Shuffle }
-
-// Laps that agree in these have the same shuffle. `pattern` stands for the lengths of their months.
-type Lap { level: Int, pattern: Int, tray_size: Int }
 
 // `room` is how many more positions may be remembered for days and months. It only runs out if a
 // year has thousands of days, and the rest are then found afresh. Years are too dear for that.
 // `spare` is scratch space, which saves an allocation for each lap.
 pub type Shuffles {
   clockwork: Clockwork,
-  known: Map<Lap, Frozen<Shuffle>> = Map(),
+  has_short_cycle: Bool,
+  known: Map<Int, Frozen<Shuffle>> = Map(),
   room: Int = 1 << 25,
   spare: List<Ball> = [],
 }
@@ -38,7 +37,11 @@ pub fn machine_at(sculpture: Sculpture, target: Instant) -> Machine {
 }
 
 pub fn Shuffles.new(sculpture: Sculpture) -> Shuffles {
-  Shuffles { clockwork: Clockwork.new(sculpture.layout) }
+  cycle = sculpture.design.calendar.cycle
+  Shuffles {
+    clockwork: Clockwork.new(sculpture.layout),
+    has_short_cycle: cycle / cycle.gcd(10) * sculpture.balls <= long_lap_budget,
+  }
 }
 
 // Takes a machine that has settled at the beat `from` on to the beat `target`. It may have had
@@ -90,31 +93,27 @@ fn lap_end(sculpture: Sculpture, level: Int, start: Date) -> Date {
   match sculpture.layout.rails[level].role {
     :clock(_) => panic("a lap is at least a day")
     :days => calendar.day_after(start)
-    :months =>
-      calendar.day_after(Date { ..start, day: calendar.month_length(start.year, start.month) })
+    :months if start.month < calendar.months.size => Date { ..start, month: start.month + 1 }
+    :months => nowruz(start.year + 1)
     :years(worth) => nowruz(start.year + worth)
   }
 }
 
-// Returns none if the lap isn't worth remembering.
-fn lap_pattern(sculpture: Sculpture, level: Int, start: Date) -> Int? {
+// Returns a number that stands for the lengths of a lap's months, or none if the lap isn't worth
+// remembering.
+fn Shuffles.lap_pattern(self, sculpture: Sculpture, level: Int, start: Date) -> Int? {
   calendar = sculpture.design.calendar
   match sculpture.layout.rails[level].role {
     :clock(_) | :days => 0
     :months => calendar.month_length(start.year, start.month)
     :years(1) => Int(calendar.is_leap(start.year))
-    :years(_) if has_short_cycle(sculpture) => start.year % calendar.cycle
+    :years(_) if @has_short_cycle => start.year % calendar.cycle
     :years(worth) => {
       // Laps that have no leap year are all alike.
       if calendar.next_leap(start.year) is some(leap) and leap < start.year + worth { return none }
       0
     }
   }
-}
-
-fn has_short_cycle(sculpture: Sculpture) -> Bool {
-  cycle = sculpture.design.calendar.cycle
-  cycle / cycle.gcd(10) * sculpture.balls <= long_lap_budget
 }
 
 // Puts the tray through the lap that begins on `start`, and returns the ball that's passed on.
@@ -137,9 +136,11 @@ fn Shuffles.of_lap(
   level: Int,
   start: Date,
 ) -> Frozen<Shuffle> {
-  pattern = lap_pattern(sculpture, level, start)
+  pattern = @lap_pattern(sculpture, level, start)
     else return Frozen.of(@find(sculpture, tray_size, level, start))
-  lap = Lap { level, pattern, tray_size }
+
+  // Laps that agree in these three have the same shuffle.
+  lap = (pattern * sculpture.layout.rails.size + level) * (max_balls + 1) + tray_size
   if @known.get(lap) is some(shuffle) { return shuffle }
 
   found = Frozen.of(@find(sculpture, tray_size, level, start))
@@ -169,7 +170,9 @@ fn Shuffles.find(
   for done in 0..parts {
     part = @of_lap(sculpture, tray_size - done, level - 1, date)
     whole.then(part, edit @spare)
-    date = lap_end(sculpture, level - 1, date)
+
+    // All days are alike, so they needn't be dated.
+    if level > sculpture.layout.month_rail() { date = lap_end(sculpture, level - 1, date) }
   }
 
   whole.then_send_back(tray_size - parts)
