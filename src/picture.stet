@@ -1,11 +1,11 @@
 // Draws a moment as an SVG picture. The lift is on the left and the chute on the right. Balls roll
 // onto each rail from its right end, and leave by the same end when it tips.
-import markup
 import math { tau }
 import ./calendar { nowruz }
 import ./machine { Ball }
 import ./narration
 import ./simulation { Motion, Simulation }
+import ./svg { Point, Svg }
 
 const radius = 13
 const pitch = 2 * radius + 2  // from one ball to the next
@@ -25,41 +25,34 @@ const green = "#9ad17b"
 const turquoise = "#3fd0c9"
 const glazes = [turquoise, "#f7c948", "#f49a8a", green, "#9db8ff", ivory, "#d9a7e8"]
 
-// Tracks are given by where a ball's center is as it rolls along them.
-type Point { x: Int, y: Int }
-
-fn Point.moved(self, right: Int, down: Int) -> Point { Point { x: @x + right, y: @y + down } }
-
-// `mouth_x` is where the rails' right ends are.
+// `mouth_x` is where the rails' right ends are. Tracks are given by where a ball's center is as it
+// rolls along them.
 type Frame { rails: Int, mouth_x: Int, chute_x: Int, tray_columns: Int, tray_rows: Int }
 
 pub fn draw(state: Simulation) -> Text {
   frame = Frame.new(state)
-  var parts: List<Html> = [lift(frame), tray(frame), cam(state, frame)]
-  parts.append(sabzeh(state, frame))
-  for level in 0..frame.rails {
-    parts.push(track(frame.ramp_to(level), steel))
-    parts.push(track(frame.chute_from(level), steel))
-  }
-
-  for level in 0..frame.rails { parts.append(rail(state, frame, level)) }
-  for position, number in state.machine.tray { parts.push(ball(number, frame.tray_slot(position))) }
-  for motion in state.motions {
-    if moving_ball(state, frame, motion) is some(moving) { parts.push(moving) }
-  }
-
   width = frame.chute_x + 200
-  height = frame.tray_slot(0).y + 50
-  picture: Html = """
-    <svg xmlns="http://www.w3.org/2000/svg" viewBox="0 0 {width} {height}" font-family="sans-serif">
-    <rect width="{width}" height="{height}" fill="{night}"/>
-    {label(narration.moment(state), Point { x: 36, y: 52 }, 28, ivory, "start")}
-    {label(narration.countdown(state), Point { x: width - 36, y: 52 }, 28, brass, "end")}
-    {label(narration.status(state), Point { x: 36, y: 82 }, 16, ivory, "start")}
-    {parts}</svg>
+  var out = Svg.new(width, frame.tray_slot(0).y + 50, night, 16_000 + 160 * state.sculpture.balls)
+  out.label(narration.moment(state), Point { x: 36, y: 52 }, 28, ivory, "start")
+  out.blank_line()
+  out.label(narration.countdown(state), Point { x: width - 36, y: 52 }, 28, brass, "end")
+  out.blank_line()
+  out.label(narration.status(state), Point { x: 36, y: 82 }, 16, ivory, "start")
+  out.blank_line()
 
-    """
-  picture.xml()
+  lift(edit out, frame)
+  tray(edit out, frame)
+  cam(edit out, state, frame)
+  sabzeh(edit out, state, frame)
+  for level in 0..frame.rails {
+    track(edit out, frame.ramp_to(level), steel)
+    track(edit out, frame.chute_from(level), steel)
+  }
+
+  for level in 0..frame.rails { rail(edit out, state, frame, level) }
+  for position, number in state.machine.tray { ball(edit out, number, frame.tray_slot(position)) }
+  for motion in state.motions { moving_ball(edit out, state, frame, motion) }
+  out.finish()
 }
 
 fn Frame.new(state: Simulation) -> Frame {
@@ -123,16 +116,16 @@ fn along(points: [Point], done: Int, whole: Int) -> Point {
   }
 }
 
-fn moving_ball(state: Simulation, frame: Frame, motion: Motion) -> Html? {
+fn moving_ball(edit out: Svg, state: Simulation, frame: Frame, motion: Motion) {
   (number, points) = match motion.activity {
     :lifting(number) => (number, frame.lift_shaft())
     :rolling(number, level) => (number, frame.ramp_to(level))
     :tipping(number, level) => (number, frame.lip(level))
     :falling(number, level) => (number, frame.chute_from(level))
-    :waiting | :gated(_) | :draining(_) | :turning => return none
+    :waiting | :gated(_) | :draining(_) | :turning => return
   }
 
-  ball(number, along(points, state.clock - motion.begins, motion.ends - motion.begins))
+  ball(edit out, number, along(points, state.clock - motion.begins, motion.ends - motion.begins))
 }
 
 // Returns how far a rail's right end is below level.
@@ -154,69 +147,63 @@ fn far_end(state: Simulation, frame: Frame, level: Int) -> Point {
   Point { x: frame.mouth_x - (capacity + 1) * pitch, y: rail_y(level) - tilt_of(state, level) }
 }
 
-fn rail(state: Simulation, frame: Frame, level: Int) -> List<Html> {
+fn rail(edit out: Svg, state: Simulation, frame: Frame, level: Int) {
   balls = state.machine.rails[level]
   capacity = state.sculpture.layout.capacity(level, state.machine.cam.length)
   ends = [far_end(state, frame, level), frame.mouth(level, tilt_of(state, level))]
   pivot = along(ends, 1, 2).moved(0, radius + 4)
   is_open = state.motions.any(motion => motion.activity == :draining(level))
-  var parts: List<Html> = [
-    shape([pivot, pivot.moved(-8, 13), pivot.moved(8, 13)], steel),
-    track([ends[0].moved(0, -18), ends[0], ends[1]], brass),
-    gate(frame, level, is_open),
-    readout(state, frame, level),
-  ]
+  out.shape([pivot, pivot.moved(-8, 13), pivot.moved(8, 13)], steel)
+  track(edit out, [ends[0].moved(0, -18), ends[0], ends[1]], brass)
+  gate(edit out, frame, level, is_open)
+  readout(edit out, state, frame, level)
 
   // While a rail empties, its balls have rolled down to the gate.
   first_slot = if is_open { capacity - balls.size } else { 0 }
   for slot in 0..capacity {
     center = along(ends, 3 * slot + 2, 3 * (capacity + 1))
     number = balls.get(slot - first_slot)
-    parts.push(if number is some(n) { ball(n, center) } else { dot(center, 2, steel) })
+    if number is some(n) { ball(edit out, n, center) } else { out.dot(center, 2, steel) }
   }
-
-  parts
 }
 
 // An open gate has swung up out of the way.
-fn gate(frame: Frame, level: Int, is_open: Bool) -> Html {
+fn gate(edit out: Svg, frame: Frame, level: Int, is_open: Bool) {
   hinge = frame.mouth(level, lean).moved(52, 12)
   (tip, color) = if is_open { (hinge.moved(22, -4), turquoise) } else { (hinge.moved(0, 24), red) }
-  "{line([hinge, tip], color, 4)}{dot(hinge, 4, color)}"
+  out.line([hinge, tip], color, 4)
+  out.dot(hinge, 4, color)
 }
 
 // An empty rail shows the first day or the first month, so those read one more than they hold.
-fn readout(state: Simulation, frame: Frame, level: Int) -> Html {
+fn readout(edit out: Svg, state: Simulation, frame: Frame, level: Int) {
   shown = state.sculpture.layout.rails[level]
   value = state.machine.rails[level].size + Int(shown.role is :days | :months)
   at = Point { x: frame.chute_x + 64, y: rail_y(level) + 8 }
-  "{label("{value}", at, 22, ivory, "end")}{label(shown.name(), at.moved(10, 0), 14, brass, "start")}"
+  out.number(value, at, 22, ivory, "end")
+  out.label(shown.name(), at.moved(10, 0), 14, brass, "start")
 }
 
 // The dish of wheat sprouts that's grown for Nowruz. Here it grows all year, and is tallest that
 // day.
-fn sabzeh(state: Simulation, frame: Frame) -> List<Html> {
+fn sabzeh(edit out: Svg, state: Simulation, frame: Frame) {
   calendar = state.sculpture.design.calendar
   date = state.now.date
   year_length = calendar.days_to_nowruz(nowruz(date.year))
   days_left = calendar.days_to_nowruz(date) % year_length
   height = 80 - 70 * days_left / year_length
   rim = Point { x: cam_x, y: rail_y(frame.rails) - 34 }
-  var parts = List<Html>()
   for blade in -12..=12 {
     root = rim.moved(3 * blade, 0)
     top = root.moved(blade * height / 60, -height + (blade * 7).floor_mod(5) * height / 20)
-    parts.push(line([root, top], green, 2))
+    out.line([root, top], green, 2)
   }
 
-  parts.push(
-    shape([rim.moved(-48, 0), rim.moved(48, 0), rim.moved(30, 18), rim.moved(-30, 18)], turquoise)
-  )
-  parts
+  out.shape([rim.moved(-48, 0), rim.moved(48, 0), rim.moved(30, 18), rim.moved(-30, 18)], turquoise)
 }
 
 // A longer month has a taller lobe. The current month's faces the rod that sets the day rail.
-fn cam(state: Simulation, frame: Frame) -> Html {
+fn cam(edit out: Svg, state: Simulation, frame: Frame) {
   calendar = state.sculpture.design.calendar
   setting = state.machine.cam
   level = state.sculpture.layout.day_rail
@@ -239,10 +226,11 @@ fn cam(state: Simulation, frame: Frame) -> Html {
     }
   }
 
-  rod = line([center, far_end(state, frame, level)], steel, 4)
-  caption =
-    label(narration.cam_setting(state.sculpture, setting), center.moved(0, 78), 14, brass, "middle")
-  "{rod}{shape(outline, brass)}{dot(center, 7, night)}{caption}"
+  out.line([center, far_end(state, frame, level)], steel, 4)
+  out.shape(outline, brass)
+  out.dot(center, 7, night)
+  caption = narration.cam_setting(state.sculpture, setting)
+  out.label(caption, center.moved(0, 78), 14, brass, "middle")
 }
 
 fn polar(center: Point, distance: Int, angle: F64) -> Point {
@@ -251,12 +239,13 @@ fn polar(center: Point, distance: Int, angle: F64) -> Point {
   center.moved(x, y)
 }
 
-fn lift(frame: Frame) -> Html {
+fn lift(edit out: Svg, frame: Frame) {
   shaft = frame.lift_shaft()
-  "{line(shaft, steel, 4)}{dot(shaft[0], 9, brass)}{dot(shaft[1], 9, brass)}"
+  out.line(shaft, steel, 4)
+  for end in shaft { out.dot(end, 9, brass) }
 }
 
-fn tray(frame: Frame) -> Html {
+fn tray(edit out: Svg, frame: Frame) {
   var points: List<Point> = [frame.lift_shaft()[0]]
   for row in 0..frame.tray_rows {
     // Each bend is outside the last ball of its row.
@@ -269,34 +258,16 @@ fn tray(frame: Frame) -> Html {
   }
 
   points.push(Point { x: frame.chute_x, y: rail_y(frame.rails) - 16 })
-  track(points, steel)
+  track(edit out, points, steel)
 }
 
 // Draws the wire that's under a ball's path.
-fn track(points: [Point], color: Str) -> Html {
-  line(points.map(point => point.moved(0, radius + 2)), color, 3)
+fn track(edit out: Svg, points: [Point], color: Str) {
+  out.line(points.map(point => point.moved(0, radius + 2)), color, 3)
 }
 
-fn ball(number: Ball, center: Point) -> Html {
+fn ball(edit out: Svg, number: Ball, center: Point) {
   size = if number < 1000 { 11 } else { 7 }
-  digits = label("{number}", center.moved(0, size / 3 + 1), size, night, "middle")
-  "{dot(center, radius, glazes[Int(number) % glazes.size])}{digits}"
-}
-
-fn coordinates(points: [Point]) -> Text { points.map(point => "{point.x},{point.y}").join(" ") }
-
-fn line(points: [Point], color: Str, width: Int) -> Html {
-  "<polyline points='{coordinates(points)}' fill='none' stroke='{color}' stroke-width='{width}'/>\n"
-}
-
-fn shape(points: [Point], color: Str) -> Html {
-  "<polygon points='{coordinates(points)}' fill='{color}'/>\n"
-}
-
-fn dot(center: Point, size: Int, color: Str) -> Html {
-  "<circle cx='{center.x}' cy='{center.y}' r='{size}' fill='{color}'/>\n"
-}
-
-fn label(words: Str, at: Point, size: Int, color: Str, anchor: Str) -> Html {
-  "<text x='{at.x}' y='{at.y}' font-size='{size}' fill='{color}' text-anchor='{anchor}'>{words}</text>\n"
+  out.dot(center, radius, glazes[Int(number) % glazes.size])
+  out.number(number, center.moved(0, size / 3 + 1), size, night, "middle")
 }

@@ -34,3 +34,11 @@ test "a month's name is escaped" {
   picture = picture_at(built, built.design.start)
   expect picture.contains("1 &lt;b&gt;&amp;c 1, 00:00") and not picture.contains("<b>")
 }
+
+const expected_picture: Str = embed "../test/expected/show.svg"
+
+test "a small design's picture, in the middle of a carry" {
+  months = "month <b>&c 2\nmonth \"B'\u{a0}دی 3\n"
+  built = sculpture.accept(design.parse("{months}start 8-1-1\nuntil 12\nbeat 8h"))
+  expect picture_at(built, Instant { date: nowruz(10), time: 7700 }) == expected_picture
+}
