@@ -46,6 +46,12 @@ pub fn Calendar.is_leap(self, year: Int) -> Bool {
 pub fn Calendar.next_leap(self, year: Int) -> Int? {
   require year >= 0
 
+  // No leap year is passed over.
+  claim if result is some(next) { year <= next }
+  claim every other: Int {
+    if year <= other and @is_leap(other) { result is some(next) and next <= other }
+  }
+
   place = year % @cycle
   next_place = @leap_places.get(@leap_places_before(place)) else (@cycle + try @leap_places.first())
   year + (next_place - place)

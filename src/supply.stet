@@ -100,7 +100,7 @@ fn first_day_with_load(calendar: Calendar, from: Date, until: Int, load: Int) ->
     is_within(calendar, from, until, first) and balls_to_show(first) >= load
   }
 
-  tested claim every date: Date {
+  claim every date: Date {
     if is_within(calendar, from, until, date) and balls_to_show(date) >= load {
       result is some(first) and first <= date
     }
@@ -130,13 +130,23 @@ fn first_day_with_load(calendar: Calendar, from: Date, until: Int, load: Int) ->
 // Returns the first year in `from..until` whose digits add up to at least `total`, or else `until`.
 fn first_year_with_digits(from: Int, until: Int, total: Int) -> Int {
   require 0 <= from < until
+  claim from <= result <= until
+  claim result == until or digits_total(result) >= total
+  claim every year in from..result { digits_total(year) < total }
 
   if digit_sum(from) >= total { return from }
   if from + 1 == until { return until }
 
   // The last digit can make up nine, so this finds the first decade that has the rest.
   decade = first_year_with_digits(from / 10, until.ceil_div(10), total - 9)
-  min(decade * 10 + max(total - digit_sum(decade), 0), until)
+  first = decade * 10 + max(total - digit_sum(decade), 0)
+  prove every year in from..min(first, until) { digits_total(year) < total } by {
+    prove digits_total(year) == digits_total(year / 10) + year % 10
+    prove year / 10 <= decade
+    prove if year / 10 < decade { digits_total(year / 10) < total - 9 }
+  }
+
+  min(first, until)
 }
 
 fn first_day_of_year_with_load(calendar: Calendar, from: Date, year: Int, load: Int) -> Date? {
