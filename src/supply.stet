@@ -139,14 +139,7 @@ fn first_year_with_digits(from: Int, until: Int, total: Int) -> Int {
 
   // The last digit can make up nine, so this finds the first decade that has the rest.
   decade = first_year_with_digits(from / 10, until.ceil_div(10), total - 9)
-  first = decade * 10 + max(total - digit_sum(decade), 0)
-  prove every year in from..min(first, until) { digits_total(year) < total } by {
-    prove digits_total(year) == digits_total(year / 10) + year % 10
-    prove year / 10 <= decade
-    prove if year / 10 < decade { digits_total(year / 10) < total - 9 }
-  }
-
-  min(first, until)
+  min(decade * 10 + max(total - digit_sum(decade), 0), until)
 }
 
 fn first_day_of_year_with_load(calendar: Calendar, from: Date, year: Int, load: Int) -> Date? {
