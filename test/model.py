@@ -1,7 +1,8 @@
 #!/usr/bin/env python3
-# Compares the built program's drawings with a model that shares nothing with it, and that lifts every
+# Compares the built program's output with a model that shares nothing with it, and that lifts every
 # ball of the Persian calendar for five years, into a leap year and a new decade.
 import os
+import re
 import subprocess
 from collections import deque
 
@@ -36,10 +37,12 @@ NAMES = ["minute", "10-minute", "hour", "day", "month", "year", "10-year", "100-
 start = drawn("1405-12-01")
 tray = deque(start["tray"])
 rails = [start[name] for name in NAMES]
+lifted = []
 
 
 def lift(month_length):
     ball = tray.popleft()
+    lifted.append(ball)
     for rail, capacity in zip(rails, [9, 5, 23, month_length - 1, 11, 9, 9, 9, 9]):
         if len(rail) < capacity:
             rail.append(ball)
@@ -62,3 +65,9 @@ for year in range(1405, 1411):
                     digits = [int(digit) for digit in reversed(str(year))]
                     assert [len(rail) for rail in rails] == [7, 3, 12, day - 1, month - 1, *digits]
                 lift(length)
+
+# A run over the first Nowruz lists the same balls, in the same order.
+command = [os.environ["PROGRAM"], "run", "design", "1405-12-01", "--for", "40d"]
+listing = subprocess.run(command, check=True, capture_output=True).stdout.decode()
+for words in ["the lift takes ball", "the lift drops ball"]:
+    assert [int(ball) for ball in re.findall(words + r" (\d+)", listing)] == lifted[: 40 * 1440], words
