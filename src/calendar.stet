@@ -18,7 +18,7 @@ pub data Month { name: Text, common: MonthLength, leap: MonthLength }
 pub data Calendar { months: List<Month>, cycle: Int, leap_places: List<Int> }
   where months.size > 0,
     cycle > 0,
-    leap_places.is_sorted(),
+    every at in 1..leap_places.size { leap_places[at - 1] < leap_places[at] },
     leap_places.all(place => 0 <= place < cycle)
 
 // Months and days are counted from 1.
@@ -31,13 +31,33 @@ pub Instant is Ordered
 
 // With no cycle, only the years that are listed are leap years.
 pub fn Calendar.new(take months: List<Month>, leap_years: [Year], cycle: Year?) -> Calendar {
+  claim result.months == months
+
+  // The leap years are those that the family lists, and those that are whole cycles from them.
+  claim every year: Year {
+    result.has_leap_year(year) == match cycle {
+      some(years) => leap_years.any(listed => listed % years == year % years)
+      none => leap_years.has(year)
+    }
+  }
+
   period = cycle else (max_year + 1)
   var leap_places = leap_years.map(year => year % period).sorted()
   leap_places.dedup()
   Calendar { months, cycle: period, leap_places }
 }
 
+pub spec fn Calendar.has_leap_year(self, year: Int) -> Bool { @leap_places.has(year % @cycle) }
+
+pub spec fn Calendar.days_in(self, year: Int, month: Int) -> Int {
+  require 1 <= month <= @months.size
+
+  if @has_leap_year(year) { @months[month - 1].leap } else { @months[month - 1].common }
+}
+
 pub fn Calendar.is_leap(self, year: Int) -> Bool {
+  claim result == @has_leap_year(year)
+
   place = year % @cycle
   @leap_places.get(@leap_places_before(place)) == place
 }
@@ -47,9 +67,9 @@ pub fn Calendar.next_leap(self, year: Int) -> Int? {
   require year >= 0
 
   // No leap year is passed over.
-  claim if result is some(next) { year <= next }
+  claim if result is some(next) { year <= next and @has_leap_year(next) }
   claim every other: Int {
-    if year <= other and @is_leap(other) { result is some(next) and next <= other }
+    if year <= other and @has_leap_year(other) { result is some(next) and next <= other }
   }
 
   place = year % @cycle
@@ -63,6 +83,7 @@ fn Calendar.leap_places_before(self, place: Int) -> Int {
 
 pub fn Calendar.month_length(self, year: Int, month: Int) -> MonthLength {
   require 1 <= month <= @months.size
+  claim result == @days_in(year, month)
 
   lengths = @months[month - 1]
   if lengths.leap != lengths.common and @is_leap(year) { lengths.leap } else { lengths.common }
