@@ -1,4 +1,5 @@
 // The family's calendar: its months, its leap years, and the dates and times in it.
+part proofs/calendar
 
 pub const second = 1000  // All times are in milliseconds.
 pub const minute = 60 * second
@@ -106,6 +107,8 @@ pub fn Calendar.day_after(self, date: Date) -> Date {
     if @has(other) and date < other { result <= other }
   }
 
+  claim @days_before(result) == @days_before(date) + 1
+
   if date.day < @month_length(date.year, date.month) { return Date { ..date, day: date.day + 1 } }
   if date.month < @months.size { return Date { ..date, month: date.month + 1, day: 1 } }
   nowruz(date.year + 1)
@@ -125,33 +128,76 @@ pub fn Calendar.day_before(self, date: Date) -> Date {
   Date { year, month, day: @month_length(year, month) }
 }
 
+// How many days there are from the Nowruz of year 0 to a date, counted month by month.
+pub spec fn Calendar.days_before(self, date: Date) -> Int {
+  require @has(date)
+
+  @days_before_year(date.year) + @days_in_months(date.year, date.month - 1) + (date.day - 1)
+}
+
+pub spec fn Calendar.days_before_year(self, year: Int) -> Int {
+  if year <= 0 {
+    0
+  } else {
+    @days_before_year(year - 1) + @days_in_months(year - 1, @months.size)
+  }
+}
+
+// How many days there are in that many of a year's first months.
+pub spec fn Calendar.days_in_months(self, year: Int, months: Int) -> Int {
+  require 0 <= months <= @months.size
+  claim result >= months
+
+  if months == 0 { 0 } else { @days_in_months(year, months - 1) + @days_in(year, months) }
+}
+
 // Returns how many midnights there are before the next year begins.
 pub fn Calendar.days_to_nowruz(self, date: Date) -> Int {
   require @has(date)
+  claim result == @days_before_year(date.year + 1) - @days_before(date)
 
   var days = 1 - date.day
-  for month in date.month..=@months.size { days += @month_length(date.year, month) }
+  for month in date.month..@months.size + 1 {
+    invariant @days_before(date) + days
+      == @days_before_year(date.year) + @days_in_months(date.year, month - 1)
+
+    days += @month_length(date.year, month)
+  }
+
   days
 }
 
 // Counts the days from the Nowruz of year 0.
 pub fn Calendar.day_number(self, date: Date) -> Int {
   require @has(date)
+  claim result == @days_before(date)
 
   @nowruz_number(date.year + 1, @year_lengths()) - @days_to_nowruz(date)
 }
 
 // Returns the date that has that `day_number`.
 pub fn Calendar.date_of(self, number: Int) -> Date {
+  claim if 0 <= number < @days_before_year(max_year + 1) {
+    @has(result) and @days_before(result) == number
+  }
+
   lengths = @year_lengths()
   var year = 0, too_late = max_year + 1
   while year + 1 < too_late {
+    invariant if 0 <= number < @days_before_year(max_year + 1) {
+      @days_before_year(year) <= number < @days_before_year(too_late)
+    }
+
     middle = (year + too_late) / 2
     if @nowruz_number(middle, lengths) <= number { year = middle } else { too_late = middle }
   }
 
   var date = Date { year, month: 1, day: 1 + number - @nowruz_number(year, lengths) }
   while date.day > @month_length(year, date.month) {
+    invariant date.year == year and 1 <= date.month <= @months.size + 1
+    invariant number + 1
+      == @days_before_year(year) + @days_in_months(year, date.month - 1) + date.day
+
     date.day -= @month_length(year, date.month)
     date.month += 1
   }
@@ -166,6 +212,13 @@ fn Calendar.year_lengths(self) -> YearLengths {
 }
 
 fn Calendar.nowruz_number(self, year: Int, lengths: YearLengths) -> Int {
+  proved require year >= 0
+  proved require lengths.common == @months.sum(month => month.common)
+  proved require lengths.leap == @months.sum(month => month.leap)
+  claim result == @days_before_year(year)
+
+  proof years_add_up(self, year)
+  proof search_counts_places(self, year % @cycle)
   leap_years = year / @cycle * @leap_places.size + @leap_places_before(year % @cycle)
   leap_years * lengths.leap + (year - leap_years) * lengths.common
 }

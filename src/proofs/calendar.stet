@@ -1,0 +1,90 @@
+// Why the arithmetic on leap years gives the same as counting the days.
+part of calendar
+
+spec fn Calendar.places_below(self, place: Int) -> Int {
+  @leap_places.count(other => other < place)
+}
+
+spec fn Calendar.leap_years_before(self, year: Int) -> Int {
+  year / @cycle * @leap_places.size + @places_below(year % @cycle)
+}
+
+proof fn search_counts_places(calendar: Calendar, place: Int) {
+  claim calendar.leap_places_before(place) == calendar.places_below(place)
+
+  found = calendar.leap_places_before(place)
+  prove calendar.leap_places[..found].count(other => other < place) == found
+  prove calendar.leap_places[found..].count(other => other < place) == 0
+}
+
+proof fn one_more_place(places: [Int], place: Int) {
+  require every at in 1..places.size { places[at - 1] < places[at] }
+  claim places.count(other => other < place + 1)
+    == places.count(other => other < place) + Int(places.has(place))
+
+  if places.size > 0 { one_more_place(places[..places.size - 1], place) }
+}
+
+proof fn one_more_year(calendar: Calendar, year: Int) {
+  require year >= 0
+  claim calendar.leap_years_before(year + 1)
+    == calendar.leap_years_before(year) + Int(calendar.has_leap_year(year))
+
+  cycle = calendar.cycle
+  one_more_place(calendar.leap_places, year % cycle)
+  if year % cycle + 1 == cycle {
+    division_is_unique(year + 1, cycle, year / cycle + 1, 0)
+    prove calendar.places_below(cycle) == calendar.leap_places.size
+    prove calendar.places_below(0) == 0
+  } else {
+    division_is_unique(year + 1, cycle, year / cycle, year % cycle + 1)
+  }
+}
+
+proof fn months_add_up(calendar: Calendar, year: Int, months: Int) {
+  require 0 <= months <= calendar.months.size
+  claim calendar.days_in_months(year, months)
+    == if calendar.has_leap_year(year) {
+      calendar.months[..months].sum(month => month.leap)
+    } else {
+      calendar.months[..months].sum(month => month.common)
+    }
+}
+
+proof fn years_add_up(calendar: Calendar, year: Int) {
+  require year >= 0
+  claim calendar.days_before_year(year)
+    == calendar.leap_years_before(year) * calendar.months.sum(month => month.leap)
+      + (year - calendar.leap_years_before(year)) * calendar.months.sum(month => month.common)
+
+  if year > 0 {
+    years_add_up(calendar, year - 1)
+    one_more_year(calendar, year - 1)
+    months_add_up(calendar, year - 1, calendar.months.size)
+  } else {
+    prove calendar.places_below(0) == 0
+  }
+}
+
+proof fn later_months(calendar: Calendar, year: Int, fewer: Int, more: Int) {
+  require 0 <= fewer <= more <= calendar.months.size
+  claim calendar.days_in_months(year, fewer) <= calendar.days_in_months(year, more)
+}
+
+pub proof fn later_years(calendar: Calendar, earlier: Int, later: Int) {
+  require earlier <= later
+  claim calendar.days_before_year(earlier) <= calendar.days_before_year(later)
+}
+
+// Days are numbered in the order that they come, so no two have the same number.
+pub proof fn days_are_in_order(calendar: Calendar, earlier: Date, later: Date) {
+  require calendar.has(earlier), calendar.has(later), earlier < later
+  claim calendar.days_before(earlier) < calendar.days_before(later)
+
+  if earlier.year < later.year {
+    later_months(calendar, earlier.year, earlier.month, calendar.months.size)
+    later_years(calendar, earlier.year + 1, later.year)
+  } else if earlier.month < later.month {
+    later_months(calendar, earlier.year, earlier.month, later.month - 1)
+  }
+}
