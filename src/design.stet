@@ -1,4 +1,6 @@
 // What the family asks for, and the file that they write it in.
+part proofs/design
+
 import ./calendar { Calendar, Date, Instant, Month, MonthLength, Year, day, second }
 import ./notation
 import ./schedule { Span, Timing }
@@ -15,6 +17,47 @@ pub data Design {
   until: Year,
   balls: BallCount?,
   timing: Timing,
+}
+  where calendar.has(start.date),
+    start.date.year < until,
+    day % timing.beat == 0,
+    0 <= start.time < day,
+    start.time % timing.beat == 0
+
+// Whether a ball is due at that instant. The start and the last Nowruz both count.
+pub spec fn Design.has_beat(self, instant: Instant) -> Bool {
+  @calendar.has(instant.date)
+    and 0 <= instant.time < day
+    and instant.time % @timing.beat == 0
+    and @start <= instant <= Instant { date: calendar.nowruz(@until), time: 0 }
+}
+
+// Whether it's a beat that another one follows.
+pub spec fn Design.runs_on_from(self, instant: Instant) -> Bool {
+  @has_beat(instant) and instant.date.year < @until
+}
+
+pub spec fn Design.beat_after(self, instant: Instant) -> Instant {
+  require @runs_on_from(instant)
+
+  if instant.time + @timing.beat < day {
+    Instant { date: instant.date, time: instant.time + @timing.beat }
+  } else {
+    Instant { date: @calendar.day_after(instant.date), time: 0 }
+  }
+}
+
+// How many beats there are from the Nowruz of year 0 to this one.
+pub spec fn Design.beats_before(self, instant: Instant) -> Int {
+  require @calendar.has(instant.date)
+
+  @calendar.days_before(instant.date) * (day / @timing.beat) + instant.time / @timing.beat
+}
+
+pub spec fn Design.beats_between(self, from: Instant, to: Instant) -> Int {
+  require @calendar.has(from.date), @calendar.has(to.date)
+
+  @beats_before(to) - @beats_before(from)
 }
 
 pub data Mistake { line: Int?, message: Text }

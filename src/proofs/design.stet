@@ -1,0 +1,60 @@
+// A design's beats come one after another, and are numbered in that order.
+part of design
+
+import ./arithmetic
+
+pub proof fn next_beat(design: Design, instant: Instant) {
+  require design.runs_on_from(instant)
+  claim design.has_beat(design.beat_after(instant)) and instant < design.beat_after(instant)
+  claim design.beats_between(instant, design.beat_after(instant)) == 1
+  claim instant.time + design.timing.beat <= day
+
+  beat = design.timing.beat
+  arithmetic.next_multiple(instant.time, day, beat)
+  if instant.time + beat == day {
+    prove design.calendar.has(calendar.nowruz(design.until))
+    multiply_both_sides(
+      design.calendar.days_before(design.beat_after(instant).date),
+      design.calendar.days_before(instant.date) + 1,
+      day / beat,
+    )
+  }
+}
+
+pub proof fn beats_are_in_order(design: Design, earlier: Instant, later: Instant) {
+  require design.has_beat(earlier), design.has_beat(later), earlier < later
+  claim design.beats_between(earlier, later) > 0
+
+  beat = design.timing.beat
+  if earlier.date < later.date {
+    calendar.days_are_in_order(design.calendar, earlier.date, later.date)
+    arithmetic.next_multiple(earlier.time, day, beat)
+    mul_monotonic(
+      design.calendar.days_before(earlier.date) + 1,
+      design.calendar.days_before(later.date),
+      day / beat,
+    )
+  } else {
+    arithmetic.next_multiple(earlier.time, later.time, beat)
+  }
+}
+
+// Returns the beat that `instant` follows.
+pub spec fn Design.beat_before(self, instant: Instant) -> Instant {
+  require @has_beat(instant), @start < instant
+  claim @runs_on_from(result) and @beat_after(result) == instant
+
+  beat = @timing.beat
+  if instant.time > 0 {
+    proof arithmetic.previous_multiple(instant.time, beat)
+    proof if instant.date == @start.date {
+      arithmetic.next_multiple(@start.time, instant.time, beat)
+    }
+
+    return Instant { date: instant.date, time: instant.time - beat }
+  }
+
+  proof arithmetic.previous_multiple(day, beat)
+  proof arithmetic.next_multiple(@start.time, day, beat)
+  Instant { date: @calendar.day_before(instant.date), time: day - beat }
+}
