@@ -1,5 +1,7 @@
 // The rails, from the top one down. A ball that reaches a full rail tips it and goes on to the
 // next, and the rail's own balls go back to the tray. So the rails count like an odometer.
+part proofs/layout
+
 import ./calendar { Date, Instant, day, hour, minute, second }
 import ./design { Design }
 
@@ -13,12 +15,63 @@ pub data Rail { role: Role, slots: Int }
 // of the year.
 pub data Layout { rails: List<Rail>, day_rail: Size }
 
+// Each rail's ball is worth one more than a full rail above it.
+pub spec fn Layout.is_odometer(self) -> Bool {
+  @day_rail + 2 < @rails.size
+    and (every level in 0..@day_rail {
+      @rails[level].role is :clock(worth)
+        and worth > 0
+        and day % worth == 0
+        and @rails[level].slots > 0
+        and @rails[level + 1].worth() == worth * (@rails[level].slots + 1)
+    })
+    and @rails[@day_rail].role == :days
+    and @rails[@day_rail + 1].role == :months
+    and @rails[@day_rail + 2].role == :years(1)
+    and every level in @day_rail + 2..@rails.size {
+      @rails[level].role is :years(worth)
+        and worth > 0
+        and @rails[level].slots == 9
+        and (level + 1 == @rails.size or @rails[level + 1].worth() == worth * 10)
+    }
+}
+
+// The top rail counts beats, and there's room for every month and year.
+pub spec fn Layout.fits(self, design: Design) -> Bool {
+  @is_odometer()
+    and @rails[0].worth() == design.timing.beat
+    and @rails[@day_rail + 1].slots == design.calendar.months.size - 1
+    and design.until < @rails[@rails.size - 1].worth() * 10
+}
+
+// In milliseconds down to the day rail, and then in months and years.
+pub spec fn Rail.worth(self) -> Int {
+  match @role {
+    :clock(worth) | :years(worth) => worth
+    :days => day
+    :months => 1
+  }
+}
+
 // Rails that are worth these read like the digits of a clock.
 const familiar_worths = [10 * second, minute, 10 * minute, hour, day]
 
 pub fn Layout.new(design: Design) -> Layout {
+  claim result.fits(design)
+
   var rails = List<Rail>(), worth: Int = design.timing.beat
   while worth < day {
+    invariant 0 < worth <= day and day % worth == 0
+    invariant (if rails.is_empty() { worth } else { rails[0].worth() }) == design.timing.beat
+    invariant every level, rail in rails {
+      rail.role is :clock(each)
+        and each > 0
+        and day % each == 0
+        and rail.slots > 0
+        and each * (rail.slots + 1)
+          == if level + 1 < rails.size { rails[level + 1].worth() } else { worth }
+    }
+
     ratio = ratio_to_next_rail(worth)
     rails.push(Rail { role: :clock(worth), slots: ratio - 1 })
     worth *= ratio
@@ -32,7 +85,17 @@ pub fn Layout.new(design: Design) -> Layout {
   rails.push(Rail { role: :months, slots: months.size - 1 })
 
   var years = 1
+  spec above_years = rails
   while years <= design.until {
+    invariant years > 0 and above_years.is_prefix_of(rails)
+    invariant (if rails.size == day_rail + 2 { years } else { rails[day_rail + 2].worth() }) == 1
+    invariant every level in day_rail + 2..rails.size {
+      rails[level].role is :years(each)
+        and each > 0
+        and rails[level].slots == 9
+        and each * 10 == if level + 1 < rails.size { rails[level + 1].worth() } else { years }
+    }
+
     rails.push(Rail { role: :years(years), slots: 9 })
     years *= 10
   }
@@ -44,11 +107,15 @@ pub fn Layout.new(design: Design) -> Layout {
 // the way, since two short rails need fewer balls than a long one.
 fn ratio_to_next_rail(worth: Int) -> Int {
   require 0 < worth < day, day % worth == 0
+  claim result >= 2 and worth * result <= day and day % (worth * result) == 0
 
   target = familiar_worths.first_where(next => next > worth and next % worth == 0) else day
+  prove worth < target <= day and day % target == 0 and target % worth == 0
   ratio = target / worth
+  proof part_of_ratio(worth, target, ratio)
   if ratio <= 24 { return ratio }
   for part in reverse 2..=12 {
+    proof part_of_ratio(worth, target, part)
     if ratio % part == 0 { return part }
   }
 
@@ -73,9 +140,25 @@ pub fn Layout.beats_in_round(self) -> Int {
 // Returns how many balls the clock rails hold just before midnight.
 pub fn Layout.clock_slots(self) -> Int { @rails[..@day_rail].sum(rail => rail.slots) }
 
-// Returns how many balls each rail needs to show an instant. An empty rail shows the first day or
-// the first month.
+// How many balls a rail needs to show an instant. An empty rail shows the first day or the first
+// month.
+pub spec fn Rail.count_at(self, instant: Instant) -> Int {
+  match @role {
+    :clock(worth) => instant.time / max(worth, 1) % max(@slots + 1, 1)
+    :days => instant.date.day - 1
+    :months => instant.date.month - 1
+    :years(worth) => instant.date.year / max(worth, 1) % 10
+  }
+}
+
+pub spec fn Layout.counts(self, instant: Instant) -> List<Int> {
+  @rails.map(rail => rail.count_at(instant))
+}
+
+// Returns how many balls each rail needs to show an instant.
 pub fn Layout.counts_at(self, instant: Instant) -> List<Int> {
+  claim if @is_odometer() { result == @counts(instant) }
+
   @rails.map(rail => match rail.role {
     :clock(worth) => instant.time / worth % (rail.slots + 1)
     :days => instant.date.day - 1
@@ -87,9 +170,22 @@ pub fn Layout.counts_at(self, instant: Instant) -> List<Int> {
 // Returns what someone would read from rails that hold these numbers of balls.
 pub fn Layout.read(self, counts: [Int]) -> Instant {
   require counts.size == @rails.size
+  claim if @is_odometer() {
+    result.time == @total_worth(counts, 0, @day_rail)
+      and result.date.day == 1 + counts[@day_rail]
+      and result.date.month == 1 + counts[@month_rail()]
+      and result.date.year == @total_worth(counts, @year_rail(), @rails.size)
+  }
 
   var shown = Instant { date: Date { year: 0, month: 1, day: 1 }, time: 0 }
   for level, rail in @rails {
+    invariant if @is_odometer() {
+      shown.time == @total_worth(counts, 0, min(level, @day_rail))
+        and shown.date.day == 1 + (if level > @day_rail { counts[@day_rail] } else { 0 })
+        and shown.date.month == 1 + (if level > @month_rail() { counts[@month_rail()] } else { 0 })
+        and shown.date.year == @total_worth(counts, @year_rail(), level)
+    }
+
     match rail.role {
       :clock(worth) => shown.time += counts[level] * worth
       :days => shown.date.day += counts[level]
@@ -99,6 +195,13 @@ pub fn Layout.read(self, counts: [Int]) -> Instant {
   }
 
   shown
+}
+
+pub spec fn Layout.total_worth(self, counts: [Int], from: Int, to: Int) -> Int {
+  require 0 <= from, to <= counts.size, to <= @rails.size
+
+  if to <= from { return 0 }
+  @total_worth(counts, from, to - 1) + counts[to - 1] * @rails[to - 1].worth()
 }
 
 // Returns whether this is a clock rail that the ball for that time of day tips.

@@ -3,6 +3,7 @@
 // off.
 import ./calendar { Instant }
 import ./cam { Cam }
+import ./layout
 import ./sculpture { Sculpture }
 
 pub type Ball = u16
@@ -23,6 +24,15 @@ pub fn Machine.new(sculpture: Sculpture) -> Machine {
 }
 
 pub fn Machine.reading(self, sculpture: Sculpture) -> Instant {
+  claim every instant: Instant {
+    if sculpture.design.has_beat(instant)
+        and @rails.map(rail => rail.size) == sculpture.layout.counts(instant) {
+      result == instant
+    }
+  } by {
+    layout.reads_back(sculpture.layout, sculpture.design, instant)
+  }
+
   sculpture.layout.read(@rails.map(rail => rail.size))
 }
 

@@ -7,13 +7,14 @@ import ./notation { duration_text }
 import ./schedule { Schedule }
 import ./supply
 
-pub data Sculpture {
-  design: Design,
-  layout: Layout,
-  balls: BallCount,
-  balls_needed: Int,
-  carries: List<Carry>,
+pub type Sculpture {
+  pub readonly design: Design,
+  pub readonly layout: Layout,
+  pub balls: BallCount,
+  pub readonly balls_needed: Int,
+  pub readonly carries: List<Carry>,
 }
+  claim @layout.fits(@design)
 
 pub type Rejection =
   | runs_empty(after: Instant, balls: Int, needed: Int)
