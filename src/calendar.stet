@@ -52,8 +52,23 @@ pub spec fn Calendar.has_leap_year(self, year: Int) -> Bool { @leap_places.has(y
 
 pub spec fn Calendar.days_in(self, year: Int, month: Int) -> Int {
   require 1 <= month <= @months.size
+  claim 1 <= result <= 65_535
 
   if @has_leap_year(year) { @months[month - 1].leap } else { @months[month - 1].common }
+}
+
+// A month's number, counted from the first month of year 0.
+pub spec fn Calendar.months_before(self, year: Int, month: Int) -> Int {
+  year * @months.size + (month - 1)
+}
+
+// The days in the month that has that number.
+pub spec fn Calendar.length_of(self, month: Int) -> Int {
+  opaque
+
+  claim 1 <= result <= 65_535
+
+  @days_in(max(month, 0) / @months.size, max(month, 0) % @months.size + 1)
 }
 
 pub fn Calendar.is_leap(self, year: Int) -> Bool {

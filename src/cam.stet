@@ -4,6 +4,10 @@ import ./calendar { Calendar, Date, MonthLength }
 
 pub type Cam { pub readonly year: Int, pub readonly month: Int, pub readonly length: MonthLength }
 
+pub spec fn Cam.suits(self, calendar: Calendar) -> Bool {
+  @year >= 0 and 1 <= @month <= calendar.months.size and @length == calendar.days_in(@year, @month)
+}
+
 pub fn Cam.new(calendar: Calendar, date: Date) -> Cam {
   Cam { year: date.year, month: date.month, length: calendar.month_length(date.year, date.month) }
 }

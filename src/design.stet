@@ -37,6 +37,10 @@ pub spec fn Design.runs_on_from(self, instant: Instant) -> Bool {
   @has_beat(instant) and instant.date.year < @until
 }
 
+pub spec fn Design.spans(self, from: Instant, to: Instant) -> Bool {
+  @has_beat(from) and @has_beat(to) and from <= to
+}
+
 pub spec fn Design.beat_after(self, instant: Instant) -> Instant {
   require @runs_on_from(instant)
 

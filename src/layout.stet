@@ -151,6 +151,19 @@ pub spec fn Rail.count_at(self, instant: Instant) -> Int {
   }
 }
 
+// Whether the ball that's due at that instant gets as far as this rail.
+pub spec fn Rail.is_reached_at(self, instant: Instant) -> Bool {
+  match @role {
+    :clock(worth) => instant.time % max(worth, 1) == 0
+    :days => instant.time == 0
+    :months => instant.time == 0 and instant.date.day == 1
+    :years(worth) => instant.time == 0
+      and instant.date.day == 1
+      and instant.date.month == 1
+      and instant.date.year % max(worth, 1) == 0
+  }
+}
+
 pub spec fn Layout.counts(self, instant: Instant) -> List<Int> {
   @rails.map(rail => rail.count_at(instant))
 }

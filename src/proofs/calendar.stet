@@ -88,3 +88,12 @@ pub proof fn days_are_in_order(calendar: Calendar, earlier: Date, later: Date) {
     later_months(calendar, earlier.year, earlier.month, later.month - 1)
   }
 }
+
+pub proof fn month_numbers_split(calendar: Calendar, year: Int, month: Int) {
+  require year >= 0, 1 <= month <= calendar.months.size
+  claim calendar.months_before(year, month) >= 0
+  claim calendar.length_of(calendar.months_before(year, month)) == calendar.days_in(year, month)
+
+  index_splits(year, month - 1, calendar.months.size)
+  unfold calendar.length_of(calendar.months_before(year, month))
+}

@@ -58,3 +58,14 @@ pub spec fn Design.beat_before(self, instant: Instant) -> Instant {
   proof arithmetic.next_multiple(@start.time, day, beat)
   Instant { date: @calendar.day_before(instant.date), time: day - beat }
 }
+
+pub proof fn beat_before_is_within(design: Design, from: Instant, to: Instant) {
+  require design.has_beat(from), design.has_beat(to), from < to
+
+  spec last = design.beat_before(to)
+  claim from <= last and 0 <= design.beats_between(from, last) == design.beats_between(from, to) - 1
+
+  next_beat(design, last)
+  beats_are_in_order(design, from, to)
+  if last < from { beats_are_in_order(design, last, from) }
+}

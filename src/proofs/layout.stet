@@ -2,6 +2,7 @@
 part of layout
 
 import ./arithmetic
+import ../design { next_beat }
 
 proof fn part_of_ratio(worth: Int, target: Int, part: Int) {
   require 0 < worth < target <= day, day % target == 0, target % worth == 0
@@ -54,4 +55,83 @@ pub proof fn reads_back(layout: Layout, design: Design, instant: Instant) {
     0,
     instant.date.year,
   )
+}
+
+pub proof fn worths_are_whole_beats(layout: Layout, design: Design, level: Int) {
+  require layout.fits(design), 0 <= level <= layout.day_rail
+  claim layout.rails[level].worth() > 0 and layout.rails[level].worth() % design.timing.beat == 0
+
+  if level > 0 {
+    worths_are_whole_beats(layout, design, level - 1)
+    above = layout.rails[level - 1]
+    arithmetic.product_is_multiple(above.worth(), above.slots + 1)
+    arithmetic.multiple_of_multiple(layout.rails[level].worth(), above.worth(), design.timing.beat)
+  }
+}
+
+// From one beat to the next, a rail that the ball reaches gains it, or else is full and tips.
+pub proof fn rail_counts_up(layout: Layout, design: Design, before: Instant, level: Int) {
+  require layout.fits(design), design.runs_on_from(before), 0 <= level < layout.rails.size
+
+  spec after = design.beat_after(before)
+  spec rail = layout.rails[level]
+  spec capacity = if level == layout.day_rail {
+    design.calendar.days_in(before.date.year, before.date.month) - 1
+  } else {
+    rail.slots
+  }
+
+  spec is_full = rail.count_at(before) == capacity
+  claim 0 <= rail.count_at(before) <= capacity
+  claim level > 0 or rail.is_reached_at(after)
+  claim (rail.is_reached_at(after) and is_full)
+    == (level + 1 < layout.rails.size and layout.rails[level + 1].is_reached_at(after))
+
+  claim rail.count_at(after)
+    == if not rail.is_reached_at(after) {
+      rail.count_at(before)
+    } else if is_full {
+      0
+    } else {
+      rail.count_at(before) + 1
+    }
+
+  next_beat(design, before)
+  if level < layout.day_rail {
+    worths_are_whole_beats(layout, design, level)
+    worths_are_whole_beats(layout, design, level + 1)
+    arithmetic.digit_counts_up(before.time, design.timing.beat, rail.worth(), rail.slots + 1)
+    prove day % layout.rails[level + 1].worth() == 0
+    arithmetic.digit_splits(day, rail.worth(), rail.slots + 1)
+  } else if level >= layout.year_rail() {
+    arithmetic.digit_counts_up(before.date.year, 1, rail.worth(), 10)
+    arithmetic.digit_splits(after.date.year, rail.worth(), 10)
+    if level + 1 == layout.rails.size {
+      division_is_unique(before.date.year + 1, rail.worth() * 10, 0, before.date.year + 1)
+    }
+  }
+}
+
+// A ball that doesn't reach one rail leaves all those below it alone.
+pub proof fn lower_rails_wait(
+  layout: Layout,
+  design: Design,
+  before: Instant,
+  upper: Int,
+  lower: Int,
+) {
+  require layout.fits(design), design.runs_on_from(before), 0 <= upper <= lower < layout.rails.size
+
+  spec after = design.beat_after(before)
+
+  require not layout.rails[upper].is_reached_at(after)
+
+  claim not layout.rails[lower].is_reached_at(after)
+  claim layout.rails[lower].count_at(after) == layout.rails[lower].count_at(before)
+
+  rail_counts_up(layout, design, before, lower)
+  if lower > upper {
+    lower_rails_wait(layout, design, before, upper, lower - 1)
+    rail_counts_up(layout, design, before, lower - 1)
+  }
 }
