@@ -168,6 +168,10 @@ pub spec fn Layout.counts(self, instant: Instant) -> List<Int> {
   @rails.map(rail => rail.count_at(instant))
 }
 
+pub spec fn Layout.balls_held(self, instant: Instant) -> Int {
+  @rails.sum(rail => rail.count_at(instant))
+}
+
 // Returns how many balls each rail needs to show an instant.
 pub fn Layout.counts_at(self, instant: Instant) -> List<Int> {
   claim if @is_odometer() { result == @counts(instant) }

@@ -29,13 +29,18 @@ pub spec fn Model.carried(self, sculpture: Sculpture, ball: Ball, level: Int) ->
     return Model { ..self, rails: @rails.with_item_at(level, rail + [ball]) }
   }
 
-  tipped = Model {
-    tray: @tray + rail.reversed(),
+  @tipped(sculpture, level).carried(sculpture, ball, level + 1)
+}
+
+// A rail's balls go to the back of the tray, last on first. The day rail also turns the cam.
+pub spec fn Model.tipped(self, sculpture: Sculpture, level: Int) -> Model {
+  require 0 <= level < @rails.size
+
+  Model {
+    tray: @tray + @rails[level].reversed(),
     rails: @rails.with_item_at(level, []),
     month: @month + Int(level == sculpture.layout.day_rail),
   }
-
-  tipped.carried(sculpture, ball, level + 1)
 }
 
 pub spec fn capacity(sculpture: Sculpture, level: Int, month: Int) -> Int {
@@ -86,6 +91,38 @@ pub proof fn stepping_shows_the_date(
         last,
         0,
       )
+    }
+  }
+}
+
+pub spec fn Model.ball_count(self) -> Int { @tray.size + @rails.sum(rail => rail.size) }
+
+// Stepping gets from one beat to another, if the rails never need every ball on the way.
+pub proof fn stepping_gets_there(sculpture: Sculpture, model: Model, from: Instant, to: Instant) {
+  spec design = sculpture.design
+
+  require design.spans(from, to), model.shows(sculpture, from)
+  require every beat: Instant {
+    if design.spans(from, beat) and beat < to {
+      sculpture.layout.balls_held(beat) < model.ball_count()
+    }
+  }
+
+  decreases design.beats_between(from, to)
+
+  claim model.stepped(sculpture, design.beats_between(from, to)) is some(after)
+    and after.ball_count() == model.ball_count()
+
+  if from < to {
+    last = design.beat_before(to)
+    beat_before_is_within(design, from, to)
+    stepping_gets_there(sculpture, model, from, last)
+    stepping_shows_the_date(sculpture, model, from, last)
+    if model.stepped(sculpture, design.beats_between(from, last)) is some(before) {
+      rails_hold_what_they_show(sculpture, before, last)
+      lifted = Model { ..before, tray: before.tray[1..] }
+      carry_counts_up(sculpture, lifted, before.tray[0], last, 0)
+      carry_adds_a_ball(sculpture, lifted, before.tray[0], 0)
     }
   }
 }

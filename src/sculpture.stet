@@ -21,15 +21,28 @@ pub type Rejection =
   | beat_too_short(beat: Int, pace: Int)
   | carry_too_long(carry: Text, next_drop: Int, latest: Int)
 
+// Whether the rails leave a ball for the lift after every beat of the calendar.
+pub spec fn Sculpture.has_enough_balls(self) -> Bool {
+  every beat: Instant {
+    if @design.runs_on_from(beat) { @layout.balls_held(beat) < @balls }
+  }
+}
+
 // Fails unless the design would work for the whole of its calendar.
 pub fn accept(take design: Design) -> Sculpture {
-  claim if succeeds {
-    result.balls >= supply.balls_needed(result.design, result.layout)
-  }
+  claim if succeeds { result.design == design and result.has_enough_balls() }
+  claim if succeeds and design.balls is some(balls) { result.balls == balls }
 
-  claim if fails Rejection.runs_empty(_, balls, _) {
-    balls == ((old design).balls else max_balls)
-      and balls < supply.balls_needed(old design, Layout.new(old design))
+  // A design is only called short after the first beat that really leaves no ball for the lift.
+  claim if fails Rejection.runs_empty(after, balls, _) {
+    balls == (design.balls else max_balls)
+      and design.runs_on_from(after)
+      and Layout.new(design).balls_held(after) >= balls
+      and every beat: Instant {
+        if design.runs_on_from(beat) and beat < after {
+          Layout.new(design).balls_held(beat) < balls
+        }
+      }
   }
 
   sculpture = lay_out(design)

@@ -1,35 +1,63 @@
 // Finds how many balls a design needs. The lift waits for tipped balls to come home, so it runs
 // empty just when the rails hold every ball and another one is due.
+part proofs/supply
+
 import ./calendar { Calendar, Date, Instant, day }
 import ./design { Design }
 import ./layout { Layout }
 
 // Returns the fewest balls that keep the lift supplied until the last Nowruz.
 pub fn balls_needed(design: Design, layout: Layout) -> Int {
-  require design.calendar.has(design.start.date), design.start.date.year < design.until
+  proved require layout.fits(design)
 
-  // Even in a day's last beat, when the clock rails are full, a ball is left for the lift.
-  claim every date: Date {
-    if is_within(design.calendar, design.start.date, design.until, date) {
-      balls_to_show(date) + layout.clock_slots() < result
-    }
+  // After every beat, the rails leave a ball for the lift.
+  claim every beat: Instant {
+    if design.runs_on_from(beat) { layout.balls_held(beat) < result }
+  } by {
+    rails_hold_the_load(design, layout, beat)
   }
 
-  // On some day, it's the only one.
-  claim any date: Date {
-    is_within(design.calendar, design.start.date, design.until, date)
-      and balls_to_show(date) + layout.clock_slots() + 1 == result
+  // After some beat, it's the only one.
+  claim any beat: Instant {
+    design.runs_on_from(beat) and layout.balls_held(beat) + 1 == result
   }
 
-  heaviest_load(design.calendar, design.start.date, design.until) + layout.clock_slots() + 1
+  heaviest = heaviest_day(design.calendar, design.start.date, design.until)
+  proof last_beat_is_fullest(design, layout, heaviest)
+  load_of(heaviest) + layout.clock_slots() + 1
 }
 
 // Returns the first beat that leaves no ball for the lift.
 pub fn first_shortage(design: Design, layout: Layout, balls: Int) -> Instant? {
+  proved require layout.fits(design)
+  claim if result is some(first) {
+    design.runs_on_from(first) and layout.balls_held(first) >= balls
+  }
+
+  claim every beat: Instant {
+    if design.runs_on_from(beat) and layout.balls_held(beat) >= balls {
+      result is some(first) and first <= beat
+    }
+  }
+
   start = design.start
   date = try first_day_holding(design, layout, start.date, balls)
   for time in (if date == start.date { start.time } else { 0 })..day by design.timing.beat {
+    invariant time >= 0 and time % design.timing.beat == 0
+    invariant every beat: Instant {
+      if design.runs_on_from(beat) and beat.date == date and beat.time < time {
+        layout.balls_held(beat) < balls
+      }
+    }
+
     instant = Instant { date, time }
+    prove every later: Int {
+      if later % design.timing.beat == 0 and time < later { time + design.timing.beat <= later }
+    } by {
+      arithmetic.next_multiple(time, later, design.timing.beat)
+    }
+
+    proof arithmetic.next_multiple(time, day, design.timing.beat)
     if layout.counts_at(instant).sum() >= balls { return instant }
   }
 
@@ -38,10 +66,20 @@ pub fn first_shortage(design: Design, layout: Layout, balls: Int) -> Instant? {
 
 // Returns the first day, from `from` on, whose last beat has at least that many balls on the rails.
 pub fn first_day_holding(design: Design, layout: Layout, from: Date, balls: Int) -> Date? {
+  proved require layout.fits(design)
+  claim if result is some(first) { is_within(design.calendar, from, design.until, first) }
+  claim every beat: Instant {
+    if design.runs_on_from(beat) and from <= beat.date and layout.balls_held(beat) >= balls {
+      result is some(first) and first <= beat.date
+    }
+  } by {
+    rails_hold_the_load(design, layout, beat)
+  }
+
   first_day_with_load(design.calendar, from, design.until, balls - layout.clock_slots())
 }
 
-spec fn is_within(calendar: Calendar, from: Date, until: Int, date: Date) -> Bool {
+pub spec fn is_within(calendar: Calendar, from: Date, until: Int, date: Date) -> Bool {
   calendar.has(date) and from <= date and date.year < until
 }
 
@@ -68,15 +106,12 @@ fn digit_sum(year: Int) -> Int {
   sum
 }
 
-// Returns the greatest load of any day from `from` up to the Nowruz of `until`.
-fn heaviest_load(calendar: Calendar, from: Date, until: Int) -> Int {
+// Returns a day with the greatest load, from `from` up to the Nowruz of `until`.
+fn heaviest_day(calendar: Calendar, from: Date, until: Int) -> Date {
   require calendar.has(from), from.year < until
+  claim is_within(calendar, from, until, result)
   claim every date: Date {
-    if is_within(calendar, from, until, date) { balls_to_show(date) <= result }
-  }
-
-  claim any date: Date {
-    is_within(calendar, from, until, date) and balls_to_show(date) == result
+    if is_within(calendar, from, until, date) { balls_to_show(date) <= balls_to_show(result) }
   }
 
   var heaviest = from
@@ -90,7 +125,7 @@ fn heaviest_load(calendar: Calendar, from: Date, until: Int) -> Int {
     heaviest = heavier
   }
 
-  load_of(heaviest)
+  heaviest
 }
 
 // Returns the first day, from `from` up to the Nowruz of `until`, that has at least that load.

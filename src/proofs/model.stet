@@ -46,13 +46,7 @@ proof fn carry_counts_up(
       lower_rails_wait(layout, sculpture.design, before, level + 1, lower)
     }
   } else {
-    tipped = Model {
-      tray: model.tray + rail.reversed(),
-      rails: model.rails.with_item_at(level, []),
-      month: model.month + Int(level == layout.day_rail),
-    }
-
-    carry_counts_up(sculpture, tipped, ball, before, level + 1)
+    carry_counts_up(sculpture, model.tipped(sculpture, level), ball, before, level + 1)
   }
 }
 
@@ -84,13 +78,26 @@ pub proof fn carry_ignores_the_tray(
   }
 
   if 0 <= level < min(model.rails.size, sculpture.layout.rails.size) {
-    tipped = Model {
-      tray: model.tray + model.rails[level].reversed(),
-      rails: model.rails.with_item_at(level, []),
-      month: model.month + Int(level == sculpture.layout.day_rail),
-    }
-
+    tipped = model.tipped(sculpture, level)
     prove tipped.tray[lifted..] == model.tray[lifted..] + model.rails[level].reversed()
     carry_ignores_the_tray(sculpture, tipped, ball, level + 1, lifted)
+  }
+}
+
+pub proof fn rails_hold_what_they_show(sculpture: Sculpture, model: Model, instant: Instant) {
+  require model.shows(sculpture, instant)
+  claim model.ball_count() == model.tray.size + sculpture.layout.balls_held(instant)
+
+  prove model.rails.map(rail => rail.size) == sculpture.layout.counts(instant)
+}
+
+proof fn carry_adds_a_ball(sculpture: Sculpture, model: Model, ball: Ball, level: Int) {
+  decreases sculpture.layout.rails.size - level
+  claim if model.carried(sculpture, ball, level) is some(after) {
+    after.ball_count() == model.ball_count() + 1
+  }
+
+  if 0 <= level < min(model.rails.size, sculpture.layout.rails.size) {
+    carry_adds_a_ball(sculpture, model.tipped(sculpture, level), ball, level + 1)
   }
 }
