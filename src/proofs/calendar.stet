@@ -97,3 +97,27 @@ pub proof fn month_numbers_split(calendar: Calendar, year: Int, month: Int) {
   index_splits(year, month - 1, calendar.months.size)
   unfold calendar.length_of(calendar.months_before(year, month))
 }
+
+// How many days come before the month that has that number.
+pub spec fn Calendar.days_before_month(self, month: Int) -> Int {
+  if month <= 0 { 0 } else { @days_before_month(month - 1) + @length_of(month - 1) }
+}
+
+pub proof fn later_month_numbers(calendar: Calendar, earlier: Int, later: Int) {
+  require earlier <= later
+  claim calendar.days_before_month(earlier) <= calendar.days_before_month(later)
+}
+
+pub proof fn month_numbers_count_days(calendar: Calendar, year: Int, months: Int) {
+  require year >= 0, 0 <= months <= calendar.months.size
+  decreases (year, months)
+  claim calendar.days_before_month(calendar.months_before(year, months + 1))
+    == calendar.days_before_year(year) + calendar.days_in_months(year, months)
+
+  if months > 0 {
+    month_numbers_count_days(calendar, year, months - 1)
+    month_numbers_split(calendar, year, months)
+  } else if year > 0 {
+    month_numbers_count_days(calendar, year - 1, calendar.months.size)
+  }
+}

@@ -1,0 +1,266 @@
+// What a rail's lap does to the tray, and why stepping through the lap does the same. A lap is
+// given by its rail's level, and the number of the month that it begins in.
+import ./arithmetic
+import ../calendar { day }
+import ../layout { worths_are_whole_beats }
+import ../machine { Ball }
+import ../model { Model, capacity }
+import ../sculpture { Sculpture }
+
+// The tray after a lap, followed by the ball that the lap passes on.
+pub spec fn lapped(sculpture: Sculpture, level: Int, month: Int, tray: [Ball]) -> List<Ball> {
+  require 0 <= level < sculpture.layout.rails.size
+  decreases (level, 0)
+  claim result.size == tray.size
+
+  if level == 0 { return with_sent_back(tray, 0) }
+  parts = capacity(sculpture, level - 1, month) + 1
+  with_sent_back(after_laps(sculpture, level - 1, month, tray, parts), tray.size - parts)
+}
+
+// The tray after that many laps, followed by the balls that they passed on, last first.
+pub spec fn after_laps(
+  sculpture: Sculpture,
+  level: Int,
+  month: Int,
+  tray: [Ball],
+  laps: Int,
+) -> List<Ball> {
+  require 0 <= level < sculpture.layout.rails.size
+  decreases (level, max(laps, 0))
+  claim result.size == tray.size
+
+  if laps <= 0 { return tray }
+  before = after_laps(sculpture, level, month, tray, laps - 1)
+  left = max(tray.size - (laps - 1), 0)
+  lapped(sculpture, level, month_after(sculpture, level, month, laps - 1), before[..left])
+    + before[left..]
+}
+
+pub spec fn with_sent_back(balls: [Ball], position: Int) -> List<Ball> {
+  claim result.size == balls.size
+
+  if not (0 <= position < balls.size) { return balls }
+  balls[..position] + balls[position + 1..] + [balls[position]]
+}
+
+// How many times the cam turns before a lap's ball reaches its rail.
+pub spec fn months_in_lap(sculpture: Sculpture, level: Int) -> Int {
+  require 0 <= level < sculpture.layout.rails.size
+
+  layout = sculpture.layout
+  if level <= layout.day_rail { return 0 }
+  if level == layout.day_rail + 1 { return 1 }
+  layout.rails[level].worth() * sculpture.design.calendar.months.size
+}
+
+pub spec fn month_after(sculpture: Sculpture, level: Int, month: Int, laps: Int) -> Int {
+  require 0 <= level < sculpture.layout.rails.size
+
+  month + laps * months_in_lap(sculpture, level)
+}
+
+pub spec fn beats_in_laps(sculpture: Sculpture, level: Int, month: Int, laps: Int) -> Int {
+  opaque
+
+  require 0 <= level < sculpture.layout.rails.size
+
+  design = sculpture.design
+  if level <= sculpture.layout.day_rail {
+    return laps * (sculpture.layout.rails[level].worth() / design.timing.beat)
+  }
+
+  end = month_after(sculpture, level, month, laps)
+  days = design.calendar.days_before_month(end) - design.calendar.days_before_month(month)
+  days * (day / design.timing.beat)
+}
+
+// A lap is made of the laps that fill the rail above, and one more that tips it.
+pub proof fn lap_has_parts(sculpture: Sculpture, level: Int, month: Int) {
+  require 0 < level < sculpture.layout.rails.size, month >= 0
+
+  spec parts = capacity(sculpture, level - 1, month) + 1
+  claim parts >= 1
+  claim month_after(sculpture, level, month, 1)
+    == month_after(sculpture, level - 1, month, parts) + Int(level - 1 == sculpture.layout.day_rail)
+  claim beats_in_laps(sculpture, level, month, 1)
+    == beats_in_laps(sculpture, level - 1, month, parts)
+
+  layout = sculpture.layout
+  beat = sculpture.design.timing.beat
+  unfold beats_in_laps(sculpture, level, month, 1)
+  unfold beats_in_laps(sculpture, level - 1, month, parts)
+  if level <= layout.day_rail {
+    worths_are_whole_beats(layout, sculpture.design, level - 1)
+    above = layout.rails[level - 1].worth()
+    multiply_both_sides(above, above / beat * beat, parts)
+    arithmetic.product_is_multiple(beat, parts * (above / beat))
+  }
+}
+
+proof fn one_more_lap(sculpture: Sculpture, level: Int, month: Int, laps: Int) {
+  require 0 <= level < sculpture.layout.rails.size, month >= 0, laps >= 0
+
+  spec later = month_after(sculpture, level, month, laps)
+  claim later >= month and beats_in_laps(sculpture, level, month, 0) == 0
+  claim beats_in_laps(sculpture, level, month, laps) >= 0
+  claim beats_in_laps(sculpture, level, month, laps + 1)
+    == beats_in_laps(sculpture, level, month, laps) + beats_in_laps(sculpture, level, later, 1)
+  claim month_after(sculpture, level, month, laps + 1) == month_after(sculpture, level, later, 1)
+
+  design = sculpture.design
+  unfold beats_in_laps(sculpture, level, month, 0)
+  unfold beats_in_laps(sculpture, level, month, laps)
+  unfold beats_in_laps(sculpture, level, month, laps + 1)
+  unfold beats_in_laps(sculpture, level, later, 1)
+  prove months_in_lap(sculpture, level) >= 0
+  mul_nonnegative(laps, months_in_lap(sculpture, level))
+  calendar.later_month_numbers(design.calendar, month, later)
+}
+
+// Stepping can be done in two parts.
+pub proof fn steps_add_up(sculpture: Sculpture, model: Model, first: Int, second: Int) {
+  require first >= 0, second >= 0
+  claim model.stepped(sculpture, first + second) == match model.stepped(sculpture, first) {
+    some(between) => between.stepped(sculpture, second)
+    none => none
+  }
+
+  if second > 0 { steps_add_up(sculpture, model, first, second - 1) }
+}
+
+pub spec fn is_empty_above(model: Model, level: Int) -> Bool {
+  level <= model.rails.size and every at in 0..level { model.rails[at].size == 0 }
+}
+
+// Puts the tray through a lap, and carries on the ball that's passed.
+pub spec fn jumped(sculpture: Sculpture, model: Model, level: Int) -> Model? {
+  require 0 <= level < sculpture.layout.rails.size
+
+  balls = lapped(sculpture, level, model.month, model.tray)
+  ball = try balls.last()
+  month = month_after(sculpture, level, model.month, 1)
+  Model { tray: balls[..balls.size - 1], rails: model.rails, month }.carried(sculpture, ball, level)
+}
+
+pub proof fn stepping_does_a_lap(sculpture: Sculpture, model: Model, level: Int) {
+  require 0 <= level < sculpture.layout.rails.size, model.rails.size == sculpture.layout.rails.size
+  require model.month >= 0, is_empty_above(model, level)
+  decreases (level, 0)
+  claim if model.stepped(sculpture, beats_in_laps(sculpture, level, model.month, 1))
+      is some(after) {
+    jumped(sculpture, model, level) == after
+  }
+
+  month = model.month
+  if level == 0 {
+    unfold beats_in_laps(sculpture, 0, month, 1)
+    prove beats_in_laps(sculpture, 0, month, 1) == 1
+    unfold model.stepped(sculpture, 1) 2
+    if model.tray.size > 0 {
+      prove lapped(sculpture, 0, month, model.tray)[..model.tray.size - 1] == model.tray[1..]
+    }
+  } else {
+    parts = capacity(sculpture, level - 1, month) + 1
+    lap_has_parts(sculpture, level, month)
+    stepping_does_laps(sculpture, model, level - 1, parts)
+    if parts <= model.tray.size {
+      balls = after_laps(sculpture, level - 1, month, model.tray, parts)
+      left = balls.size - parts
+      full = holding(sculpture, model, level - 1, parts, parts - 1)
+      reversed_twice(balls[left + 1..])
+      tipped = full.tipped(sculpture, level - 1)
+      prove tipped.tray == lapped(sculpture, level, month, model.tray)[..balls.size - 1]
+      prove tipped.rails == model.rails
+      prove full.carried(sculpture, balls[left], level - 1)
+        == tipped.carried(sculpture, balls[left], level)
+    }
+  }
+}
+
+// The sculpture after that many laps, once the first `held` of their balls are on the rail.
+spec fn holding(sculpture: Sculpture, model: Model, level: Int, laps: Int, held: Int) -> Model {
+  require 0 <= level < sculpture.layout.rails.size, level < model.rails.size
+  require 0 <= held <= laps <= model.tray.size
+
+  balls = after_laps(sculpture, level, model.month, model.tray, laps)
+  Model {
+    tray: balls[..balls.size - laps],
+    rails: model.rails.with_item_at(level, balls[balls.size - held..].reversed()),
+    month: month_after(sculpture, level, model.month, laps),
+  }
+}
+
+proof fn stepping_does_laps(sculpture: Sculpture, model: Model, level: Int, laps: Int) {
+  require 0 <= level < sculpture.layout.rails.size, model.rails.size == sculpture.layout.rails.size
+  require model.month >= 0, is_empty_above(model, level + 1)
+  require 1 <= laps <= capacity(sculpture, level, model.month) + 1
+  decreases (level, laps)
+
+  spec balls = after_laps(sculpture, level, model.month, model.tray, laps)
+  claim if model.stepped(sculpture, beats_in_laps(sculpture, level, model.month, laps))
+      is some(after) {
+    laps <= balls.size
+      and holding(sculpture, model, level, laps, laps - 1)
+          .carried(sculpture, balls[balls.size - laps], level)
+        == after
+  }
+
+  month = model.month
+  done = laps - 1
+  later = month_after(sculpture, level, month, done)
+  one_more_lap(sculpture, level, month, done)
+  one_more_lap(sculpture, level, later, 1)
+  steps_add_up(
+    sculpture,
+    model,
+    beats_in_laps(sculpture, level, month, done),
+    beats_in_laps(sculpture, level, later, 1),
+  )
+  if model.stepped(sculpture, beats_in_laps(sculpture, level, month, done)) is some(between) {
+    if done > 0 {
+      stepping_does_laps(sculpture, model, level, done)
+      ball_stops(sculpture, model, level, done)
+    } else {
+      prove model.rails.with_item_at(level, []) == model.rails
+    }
+
+    prove done <= model.tray.size and between == holding(sculpture, model, level, done, done)
+    stepping_does_a_lap(sculpture, between, level)
+    if laps <= model.tray.size { next_lap(sculpture, model, level, done) }
+  }
+}
+
+proof fn ball_stops(sculpture: Sculpture, model: Model, level: Int, laps: Int) {
+  require 0 <= level < sculpture.layout.rails.size, level < model.rails.size
+  require 1 <= laps <= min(capacity(sculpture, level, model.month), model.tray.size)
+
+  spec balls = after_laps(sculpture, level, model.month, model.tray, laps)
+  spec before = holding(sculpture, model, level, laps, laps - 1)
+  claim before.carried(sculpture, balls[balls.size - laps], level)
+    == holding(sculpture, model, level, laps, laps)
+
+  left = balls.size - laps
+  prove balls[left..].reversed() == balls[left + 1..].reversed() + [balls[left]]
+  prove capacity(sculpture, level, before.month) == capacity(sculpture, level, model.month)
+  prove before.rails.with_item_at(level, balls[left..].reversed())
+    == holding(sculpture, model, level, laps, laps).rails
+}
+
+proof fn next_lap(sculpture: Sculpture, model: Model, level: Int, done: Int) {
+  require 0 <= level < sculpture.layout.rails.size, level < model.rails.size
+  require 0 <= done < model.tray.size
+
+  spec balls = after_laps(sculpture, level, model.month, model.tray, done + 1)
+  spec before = holding(sculpture, model, level, done, done)
+  spec after = holding(sculpture, model, level, done + 1, done)
+  claim jumped(sculpture, before, level)
+    == after.carried(sculpture, balls[balls.size - done - 1], level)
+
+  left = balls.size - done
+  shuffled = lapped(sculpture, level, before.month, before.tray)
+  prove balls == shuffled + after_laps(sculpture, level, model.month, model.tray, done)[left..]
+  prove after.tray == shuffled[..left - 1]
+  prove after.rails == before.rails
+  prove after.month == month_after(sculpture, level, before.month, 1)
+}
