@@ -137,6 +137,12 @@ pub fn Layout.beats_in_round(self) -> Int {
   if @day_rail == 0 { 1 } else { @rails[0].slots + 1 }
 }
 
+pub spec fn Layout.slots_above(self, level: Int) -> Int {
+  require 0 <= level <= @rails.size
+
+  @rails[..level].sum(rail => rail.slots)
+}
+
 // Returns how many balls the clock rails hold just before midnight.
 pub fn Layout.clock_slots(self) -> Int { @rails[..@day_rail].sum(rail => rail.slots) }
 

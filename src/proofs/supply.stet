@@ -7,7 +7,7 @@ import ../layout { worths_are_whole_beats }
 proof fn rails_hold_the_load(design: Design, layout: Layout, beat: Instant) {
   require layout.fits(design), design.has_beat(beat)
 
-  spec most = balls_to_show(beat.date) + layout.rails[..layout.day_rail].sum(rail => rail.slots)
+  spec most = balls_to_show(beat.date) + layout.slots_above(layout.day_rail)
   claim layout.balls_held(beat) <= most
   claim if beat.time + design.timing.beat == day { layout.balls_held(beat) == most }
 
@@ -23,7 +23,7 @@ proof fn clock_holds_its_slots(design: Design, layout: Layout, beat: Instant, ra
   require layout.fits(design), design.has_beat(beat), 0 <= rails <= layout.day_rail
 
   spec held = layout.rails[..rails].sum(rail => rail.count_at(beat))
-  spec slots = layout.rails[..rails].sum(rail => rail.slots)
+  spec slots = layout.slots_above(rails)
   claim held <= slots
   claim if beat.time + design.timing.beat == day { held == slots }
 
@@ -58,8 +58,7 @@ proof fn last_beat_is_fullest(design: Design, layout: Layout, date: Date) {
 
   spec last = Instant { date, time: day - design.timing.beat }
   claim design.runs_on_from(last)
-  claim layout.balls_held(last)
-    == balls_to_show(date) + layout.rails[..layout.day_rail].sum(rail => rail.slots)
+  claim layout.balls_held(last) == balls_to_show(date) + layout.slots_above(layout.day_rail)
 
   arithmetic.previous_multiple(day, design.timing.beat)
   arithmetic.next_multiple(design.start.time, day, design.timing.beat)
