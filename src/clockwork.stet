@@ -62,14 +62,14 @@ pub fn Clockwork.run_day(self, edit queue: List<Ball>) {
   claim queue.size == (old queue).size + @homecomings.size
 
   // The tray that's left, and the ball that goes on, are those of a lap of the day rail.
-  claim every sculpture: Sculpture, month: Int {
+  claim every sculpture: Sculpture {
     if @suits(sculpture.layout)
         and (old queue).size > sculpture.layout.slots_above(sculpture.layout.day_rail) {
       queue[@homecomings.size + 1..] + [queue[@homecomings.size]]
-        == lapped(sculpture, sculpture.layout.day_rail, month, old queue)
+        == lapped(sculpture, sculpture.layout.day_rail, 0, old queue)
     }
   } by {
-    queue_does_a_day(sculpture, month, @homecomings, old queue, queue)
+    queue_does_a_day(sculpture, 0, @homecomings, old queue, queue)
   }
 
   tray_size = queue.size

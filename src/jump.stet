@@ -6,11 +6,14 @@
 // which balls they are. A day's shuffle is found by running a tray of position numbers through it,
 // and each longer lap's is put together from those of the rail above. Each is found once, and then
 // remembered. A shuffle leaves the ball that's passed on at the tray's end.
+part proofs/jump
+
 import ./calendar { Date, Instant, day, nowruz }
 import ./cam { Cam }
 import ./clockwork { Clockwork }
-import ./design { max_balls }
+import ./design { BallCount, max_balls }
 import ./machine { Ball, Machine }
+import ./proofs/laps { after_laps, lapped, month_after }
 import ./sculpture { Sculpture }
 import ./shuffle { Shuffle }
 
@@ -25,6 +28,11 @@ pub type Shuffles {
   spare: List<Ball> = [],
 }
 
+// Whether these are the clockwork and the laps of that sculpture.
+pub spec fn Shuffles.suit(self, sculpture: Sculpture) -> Bool {
+  @clockwork.suits(sculpture.layout) and are_right(sculpture, @has_short_cycle, @known)
+}
+
 // Each place in the leap cycle where a decade can begin has its own shuffles for decades and longer
 // laps. If those places times the number of balls is above this, they'd take too much memory.
 const long_lap_budget = 1 << 19
@@ -37,6 +45,8 @@ pub fn machine_at(sculpture: Sculpture, target: Instant) -> Machine {
 }
 
 pub fn Shuffles.new(sculpture: Sculpture) -> Shuffles {
+  claim result.suit(sculpture)
+
   cycle = sculpture.design.calendar.cycle
   Shuffles {
     clockwork: Clockwork.new(sculpture.layout),
@@ -53,6 +63,10 @@ pub fn Shuffles.jump(
   from: Instant,
   target: Instant,
 ) {
+  require sculpture.design.calendar.has(from.date)
+  proved require @suit(sculpture)
+  claim @suit(sculpture)
+
   design = sculpture.design
   var now = from
   if now.time > 0 and now.date < target.date {
@@ -61,6 +75,8 @@ pub fn Shuffles.jump(
   }
 
   while now.date < target.date {
+    invariant @suit(sculpture) and design.calendar.has(now.date)
+
     level = longest_lap(sculpture, now.date, target.date)
     ball = @pass_lap(sculpture, edit machine.tray, level, now.date)
     now.date = lap_end(sculpture, level, now.date)
@@ -74,6 +90,9 @@ pub fn Shuffles.jump(
 
 // Returns the lowest rail whose lap begins on `date`, and ends by `limit`.
 fn longest_lap(sculpture: Sculpture, date: Date, limit: Date) -> Int {
+  proved require sculpture.design.calendar.has(date)
+  claim can_begin(sculpture, result, date)
+
   layout = sculpture.layout
   lowest = layout.rails.size - 1
   for level in layout.day_rail..lowest {
@@ -89,6 +108,13 @@ fn longest_lap(sculpture: Sculpture, date: Date, limit: Date) -> Int {
 }
 
 fn lap_end(sculpture: Sculpture, level: Int, start: Date) -> Date {
+  claim if level > sculpture.layout.day_rail and can_begin(sculpture, level, start) {
+    can_begin(sculpture, level, result)
+      and start < result
+      and month_of(sculpture, result)
+        == month_after(sculpture, level, month_of(sculpture, start), 1)
+  }
+
   calendar = sculpture.design.calendar
   match sculpture.layout.rails[level].role {
     :clock(_) => panic("a lap is at least a day")
@@ -102,6 +128,11 @@ fn lap_end(sculpture: Sculpture, level: Int, start: Date) -> Date {
 // Returns a number that stands for the lengths of a lap's months, or none if the lap isn't worth
 // remembering.
 fn Shuffles.lap_pattern(self, sculpture: Sculpture, level: Int, start: Date) -> Int? {
+  proved require can_begin(sculpture, level, start)
+  claim if result is some(pattern) {
+    has_pattern(sculpture, @has_short_cycle, level, start, pattern)
+  }
+
   calendar = sculpture.design.calendar
   match sculpture.layout.rails[level].role {
     :clock(_) | :days => 0
@@ -124,7 +155,12 @@ fn Shuffles.pass_lap(
   level: Int,
   start: Date,
 ) -> Ball {
+  proved require @suit(sculpture), can_begin(sculpture, level, start)
+  claim @suit(sculpture)
+  claim tray + [result] == lapped(sculpture, level, month_of(sculpture, start), old tray)
+
   shuffle = @of_lap(sculpture, tray.size, level, start)
+  proof shuffle_does_the_lap(sculpture, shuffle, level, month_of(sculpture, start), tray)
   shuffle.apply(edit tray, edit @spare)
   tray.remove(tray.size - 1)
 }
@@ -132,21 +168,35 @@ fn Shuffles.pass_lap(
 fn Shuffles.of_lap(
   edit self,
   sculpture: Sculpture,
-  tray_size: Int,
+  tray_size: BallCount,
   level: Int,
   start: Date,
 ) -> Frozen<Shuffle> {
+  proved require @suit(sculpture), can_begin(sculpture, level, start)
+  claim @suit(sculpture) and @has_short_cycle == old @has_short_cycle
+  claim is_lap(sculpture, result, tray_size, level, month_of(sculpture, start))
+
   pattern = @lap_pattern(sculpture, level, start)
     else return Frozen.of(@find(sculpture, tray_size, level, start))
 
   // Laps that agree in these three have the same shuffle.
   lap = (pattern * sculpture.layout.rails.size + level) * (max_balls + 1) + tray_size
+  spec wanted = Lap { level, start, tray_size, pattern }
+  prove wanted.is_real(sculpture, @has_short_cycle) and wanted.key(sculpture) == lap
   if @known.get(lap) is some(shuffle) { return shuffle }
 
   found = Frozen.of(@find(sculpture, tray_size, level, start))
   if level < sculpture.layout.year_rail() {
     if @room < tray_size { return found }
     @room -= tray_size
+  }
+
+  prove every other: Lap {
+    if other.is_real(sculpture, @has_short_cycle) and other.key(sculpture) == lap {
+      is_lap(sculpture, found, other.tray_size, other.level, month_of(sculpture, other.start))
+    }
+  } by {
+    same_key_same_lap(sculpture, @has_short_cycle, wanted, other)
   }
 
   @known[lap] = found
@@ -156,19 +206,37 @@ fn Shuffles.of_lap(
 fn Shuffles.find(
   edit self,
   sculpture: Sculpture,
-  tray_size: Int,
+  tray_size: BallCount,
   level: Int,
   start: Date,
 ) -> Shuffle {
-  if level == sculpture.layout.day_rail { return @find_day(tray_size) }
+  proved require @suit(sculpture), can_begin(sculpture, level, start)
+  spec month = month_of(sculpture, start)
+  claim @suit(sculpture) and @has_short_cycle == old @has_short_cycle
+  claim is_lap(sculpture, result, tray_size, level, month)
+
+  if level == sculpture.layout.day_rail {
+    proof laps.same_months_same_lap(sculpture, level, month, 0, positions(tray_size))
+    return @find_day(sculpture, tray_size)
+  }
 
   // Each of the shorter laps leaves its ball just behind the tray that the next one shuffles. So
   // those balls end up last on first, as they would be by tipping.
   month_length = sculpture.design.calendar.month_length(start.year, start.month)
   parts = sculpture.layout.capacity(level - 1, month_length) + 1
   var whole = Shuffle.identity(tray_size), date = start
+  proof month_numbers_split(sculpture.design.calendar, start.year, start.month)
   for done in 0..parts {
+    invariant @suit(sculpture) and @has_short_cycle == old @has_short_cycle
+    invariant can_begin(sculpture, level - 1, date)
+    invariant month_of(sculpture, date) == month_after(sculpture, level - 1, month, done)
+    invariant has_sources(
+      whole,
+      after_laps(sculpture, level - 1, month, positions(tray_size), done),
+    )
+
     part = @of_lap(sculpture, tray_size - done, level - 1, date)
+    proof shuffles_add_up(sculpture, whole, part, level - 1, month, done)
     whole.then(part, edit @spare)
 
     // All days are alike, so they needn't be dated.
@@ -180,12 +248,19 @@ fn Shuffles.find(
 }
 
 // Runs a day on balls that are numbered by their positions in the tray.
-fn Shuffles.find_day(edit self, tray_size: Int) -> Shuffle {
+fn Shuffles.find_day(edit self, sculpture: Sculpture, tray_size: BallCount) -> Shuffle {
+  require tray_size > sculpture.layout.clock_slots()
+  proved require @suit(sculpture)
+  claim @suit(sculpture) and @has_short_cycle == old @has_short_cycle
+  claim is_lap(sculpture, result, tray_size, sculpture.layout.day_rail, 0)
+
   @spare.clear()
   for position in 0..tray_size { @spare.push(Ball(position)) }
+  prove @spare == positions(tray_size)
   @clockwork.run_day(edit @spare)
   beats = @clockwork.beats()
   carried = @spare[beats - 1]
   @spare.push(carried)
+  prove @spare[beats..] == lapped(sculpture, sculpture.layout.day_rail, 0, positions(tray_size))
   Shuffle.of(@spare[beats..])
 }

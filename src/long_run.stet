@@ -27,6 +27,8 @@ pub fn run<E>(edit state: Simulation, duration: Int, report: fn(Simulation, Prog
   rehearsed = rehearsal.rehearse(state, end)
   var left = duration - tonight, shuffles = Shuffles.new(state.sculpture)
   while state.now.date < rehearsed.covers and left >= day {
+    invariant shuffles.suit(state.sculpture)
+
     if next_stretch(state, rehearsed.covers) is some(stretch) {
       report(state, :stretch(stretch, rehearsed))
       left -= day * pass_over(edit state, edit shuffles, stretch)
@@ -71,6 +73,9 @@ fn next_stretch(state: Simulation, limit: Date) -> Stretch? {
 
 // Jumps to the stretch's last millisecond, and returns how many days it has.
 fn pass_over(edit state: Simulation, edit shuffles: Shuffles, stretch: Stretch) -> Int {
+  proved require shuffles.suit(state.sculpture)
+  claim shuffles.suit(state.sculpture)
+
   design = state.sculpture.design
   beat = design.timing.beat
   days = design.calendar.day_number(stretch.stop) - design.calendar.day_number(stretch.from)

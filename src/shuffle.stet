@@ -45,7 +45,7 @@ pub fn Shuffle.identity(size: Size) -> Shuffle {
 const unmoved: List<u8> = List.filled_by(max_narrow, at => u8(at))
 
 pub fn Shuffle.of(positions: [u16]) -> Shuffle {
-  require every position in positions { position < positions.size }
+  proved require every position in positions { position < positions.size }
   claim result.size == positions.size
   claim every at, position in positions { result.source(at) == position }
 

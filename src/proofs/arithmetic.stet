@@ -100,3 +100,16 @@ pub proof fn remainder_counts_up(number: Int, base: Int) {
     division_is_unique(number + 1, base, number / base, number % base + 1)
   }
 }
+
+pub proof fn remainders_stay_equal(first: Int, second: Int, more: Int, divisor: Int) {
+  require first >= 0, second >= 0, more >= 0, divisor > 0
+  claim if first % divisor == second % divisor {
+    (first + more) % divisor == (second + more) % divisor
+  }
+
+  rest = first % divisor + more
+  division_is_unique(first + more, divisor, first / divisor + rest / divisor, rest % divisor)
+  if first % divisor == second % divisor {
+    division_is_unique(second + more, divisor, second / divisor + rest / divisor, rest % divisor)
+  }
+}

@@ -11,7 +11,7 @@ import ../sculpture { Sculpture }
 pub spec fn lapped(sculpture: Sculpture, level: Int, month: Int, tray: [Ball]) -> List<Ball> {
   require 0 <= level < sculpture.layout.rails.size
   decreases (level, 0)
-  claim result.size == tray.size
+  claim result.size == tray.size and is_permutation(result, tray)
 
   if level == 0 { return with_sent_back(tray, 0) }
   parts = capacity(sculpture, level - 1, month) + 1
@@ -28,7 +28,7 @@ pub spec fn after_laps(
 ) -> List<Ball> {
   require 0 <= level < sculpture.layout.rails.size
   decreases (level, max(laps, 0))
-  claim result.size == tray.size
+  claim result.size == tray.size and is_permutation(result, tray)
 
   if laps <= 0 { return tray }
   before = after_laps(sculpture, level, month, tray, laps - 1)
@@ -38,7 +38,7 @@ pub spec fn after_laps(
 }
 
 pub spec fn with_sent_back(balls: [Ball], position: Int) -> List<Ball> {
-  claim result.size == balls.size
+  claim result.size == balls.size and is_permutation(result, balls)
 
   if not (0 <= position < balls.size) { return balls }
   balls[..position] + balls[position + 1..] + [balls[position]]
@@ -263,4 +263,125 @@ proof fn next_lap(sculpture: Sculpture, model: Model, level: Int, done: Int) {
   prove after.tray == shuffled[..left - 1]
   prove after.rails == before.rails
   prove after.month == month_after(sculpture, level, before.month, 1)
+}
+
+pub spec fn have_same_lengths(sculpture: Sculpture, first: Int, second: Int, months: Int) -> Bool {
+  calendar = sculpture.design.calendar
+  every month in first..first + months {
+    calendar.length_of(month) == calendar.length_of(month - first + second)
+  }
+}
+
+// A lap depends only on how long its months are.
+pub proof fn same_months_same_lap(
+  sculpture: Sculpture,
+  level: Int,
+  first: Int,
+  second: Int,
+  tray: [Ball],
+) {
+  require 0 <= level < sculpture.layout.rails.size
+  require have_same_lengths(sculpture, first, second, months_in_lap(sculpture, level))
+  decreases (level, 0)
+  claim lapped(sculpture, level, first, tray) == lapped(sculpture, level, second, tray)
+
+  if level > 0 {
+    parts = capacity(sculpture, level - 1, first) + 1
+    prove capacity(sculpture, level - 1, second) + 1 == parts
+    prove parts * months_in_lap(sculpture, level - 1) <= months_in_lap(sculpture, level)
+    same_months_same_laps(sculpture, level - 1, first, second, tray, parts)
+  }
+}
+
+proof fn same_months_same_laps(
+  sculpture: Sculpture,
+  level: Int,
+  first: Int,
+  second: Int,
+  tray: [Ball],
+  laps: Int,
+) {
+  require 0 <= level < sculpture.layout.rails.size
+  require have_same_lengths(sculpture, first, second, laps * months_in_lap(sculpture, level))
+  decreases (level, max(laps, 0))
+  claim after_laps(sculpture, level, first, tray, laps)
+    == after_laps(sculpture, level, second, tray, laps)
+
+  if laps > 0 {
+    months = months_in_lap(sculpture, level)
+    prove months >= 0
+    mul_nonnegative(laps - 1, months)
+    same_months_same_laps(sculpture, level, first, second, tray, laps - 1)
+    same_months_same_lap(
+      sculpture,
+      level,
+      month_after(sculpture, level, first, laps - 1),
+      month_after(sculpture, level, second, laps - 1),
+      after_laps(sculpture, level, first, tray, laps - 1)[..max(tray.size - (laps - 1), 0)],
+    )
+  }
+}
+
+pub spec fn balls_at(tray: [Ball], positions: [Ball]) -> List<Ball> {
+  positions.map(position => tray.get(position) else 0)
+}
+
+// Nor does it depend on which balls they are.
+pub proof fn lap_moves_positions(
+  sculpture: Sculpture,
+  level: Int,
+  month: Int,
+  tray: [Ball],
+  positions: [Ball],
+) {
+  require 0 <= level < sculpture.layout.rails.size
+  decreases (level, 0)
+  claim lapped(sculpture, level, month, balls_at(tray, positions))
+    == balls_at(tray, lapped(sculpture, level, month, positions))
+
+  if level > 0 {
+    parts = capacity(sculpture, level - 1, month) + 1
+    laps_move_positions(sculpture, level - 1, month, tray, positions, parts)
+    sending_back_moves_positions(
+      tray,
+      after_laps(sculpture, level - 1, month, positions, parts),
+      positions.size - parts,
+    )
+  } else {
+    sending_back_moves_positions(tray, positions, 0)
+  }
+}
+
+proof fn sending_back_moves_positions(tray: [Ball], positions: [Ball], position: Int) {
+  claim with_sent_back(balls_at(tray, positions), position)
+    == balls_at(tray, with_sent_back(positions, position))
+}
+
+proof fn laps_move_positions(
+  sculpture: Sculpture,
+  level: Int,
+  month: Int,
+  tray: [Ball],
+  positions: [Ball],
+  laps: Int,
+) {
+  require 0 <= level < sculpture.layout.rails.size
+  decreases (level, max(laps, 0))
+  claim after_laps(sculpture, level, month, balls_at(tray, positions), laps)
+    == balls_at(tray, after_laps(sculpture, level, month, positions, laps))
+
+  if laps > 0 {
+    before = after_laps(sculpture, level, month, positions, laps - 1)
+    left = max(positions.size - (laps - 1), 0)
+    laps_move_positions(sculpture, level, month, tray, positions, laps - 1)
+    lap_moves_positions(
+      sculpture,
+      level,
+      month_after(sculpture, level, month, laps - 1),
+      tray,
+      before[..left],
+    )
+    prove balls_at(tray, before)[..left] == balls_at(tray, before[..left])
+    prove balls_at(tray, before)[left..] == balls_at(tray, before[left..])
+  }
 }
