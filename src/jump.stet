@@ -13,6 +13,7 @@ import ./cam { Cam }
 import ./clockwork { Clockwork }
 import ./design { BallCount, max_balls }
 import ./machine { Ball, Machine }
+import ./model { Model }
 import ./proofs/laps { after_laps, lapped, month_after }
 import ./sculpture { Sculpture }
 import ./shuffle { Shuffle }
@@ -39,7 +40,27 @@ const long_lap_budget = 1 << 19
 
 // Returns the sculpture as it is once the ball for `target` has settled.
 pub fn machine_at(sculpture: Sculpture, target: Instant) -> Machine {
+  // If the design has enough balls, stepping gets to each of its beats. The jump leaves every ball
+  // just where that does, and the rails show that beat.
+  spec design = sculpture.design
+  claim if sculpture.has_enough_balls() and design.has_beat(target) {
+    Machine.new(sculpture)
+          .model(sculpture)
+          .stepped(sculpture, design.beats_between(design.start, target))
+        == result.model(sculpture)
+      and result.shows(sculpture, target)
+  }
+
+  // Each ball is in exactly one place.
+  claim every number: Ball {
+    result.copies_of(number) == Int(1 <= number <= sculpture.balls)
+  }
+
   var machine = Machine.new(sculpture), shuffles = Shuffles.new(sculpture)
+  proof if sculpture.has_enough_balls() and design.has_beat(target) {
+    model.stepping_gets_there(sculpture, machine.model(sculpture), design.start, target)
+  }
+
   shuffles.jump(sculpture, edit machine, sculpture.design.start, target)
   machine
 }
@@ -67,31 +88,90 @@ pub fn Shuffles.jump(
   proved require @suit(sculpture)
   claim @suit(sculpture)
 
+  // If stepping would get there, this leaves every ball where that would.
+  claim if can_step(sculpture, old machine, from, target) {
+    (old machine).model(sculpture).stepped(sculpture, sculpture.design.beats_between(from, target))
+        == machine.model(sculpture)
+      and machine.shows(sculpture, target)
+  }
+
+  // No ball is lost or doubled.
+  claim every number: Ball { machine.copies_of(number) == (old machine).copies_of(number) }
+
   design = sculpture.design
+  spec is_sound = can_step(sculpture, machine, from, target)
+  spec goal = if is_sound {
+    outcome(sculpture, machine.model(sculpture), from, target)
+  } else {
+    none
+  }
+
   var now = from
   if now.time > 0 and now.date < target.date {
+    proof if is_sound {
+      step_to_midnight(sculpture, machine.model(sculpture), now, target)
+    }
+
     machine.step(sculpture, (day - now.time) / design.timing.beat)
     now = Instant { date: design.calendar.day_after(now.date), time: 0 }
   }
 
   while now.date < target.date {
     invariant @suit(sculpture) and design.calendar.has(now.date)
+    invariant every number: Ball { machine.copies_of(number) == (old machine).copies_of(number) }
+    invariant if is_sound {
+      can_step(sculpture, machine, now, target)
+        and outcome(sculpture, machine.model(sculpture), now, target) == goal
+        and (now.time == 0 or now.date == target.date)
+    }
 
     level = longest_lap(sculpture, now.date, target.date)
+    spec before = machine
+    spec began = now
     ball = @pass_lap(sculpture, edit machine.tray, level, now.date)
+    prove every number: Ball {
+      machine.tray.count_of(number) + Int(number == ball) == before.tray.count_of(number)
+    } by {
+      permutation_count_of(machine.tray + [ball], before.tray, number)
+    }
+
     now.date = lap_end(sculpture, level, now.date)
+    proof if is_sound {
+      jump_a_lap(sculpture, before.model(sculpture), level, began, now, target)
+    }
+
     if level > sculpture.layout.day_rail { machine.cam = Cam.new(design.calendar, now.date) }
+    prove if is_sound {
+      machine.suits(sculpture)
+        and machine.model(sculpture).carried(sculpture, ball, level)
+          == laps.jumped(sculpture, before.model(sculpture), level)
+    }
+
     machine.carry(sculpture, ball, from: level)
   }
 
+  proof if is_sound { beats_within_a_day(design, now, target) }
   machine.step(sculpture, (target.time - now.time) / design.timing.beat)
   if machine.reading(sculpture) != target { panic("the rails show the wrong date") }
+}
+
+// Whether the machine shows one beat, and has the balls to step from there to another.
+pub spec fn can_step(sculpture: Sculpture, machine: Machine, from: Instant, to: Instant) -> Bool {
+  sculpture.design.spans(from, to)
+    and machine.shows(sculpture, from)
+    and machine.model(sculpture).stepped(sculpture, sculpture.design.beats_between(from, to))
+      is not none
 }
 
 // Returns the lowest rail whose lap begins on `date`, and ends by `limit`.
 fn longest_lap(sculpture: Sculpture, date: Date, limit: Date) -> Int {
   proved require sculpture.design.calendar.has(date)
   claim can_begin(sculpture, result, date)
+  claim every level in sculpture.layout.day_rail..result + 1 {
+    sculpture.layout.rails[level].is_reached_at(Instant { date, time: 0 })
+  }
+
+  claim result == sculpture.layout.day_rail or lap_end(sculpture, result, date) <= limit
 
   layout = sculpture.layout
   lowest = layout.rails.size - 1
@@ -108,7 +188,12 @@ fn longest_lap(sculpture: Sculpture, date: Date, limit: Date) -> Int {
 }
 
 fn lap_end(sculpture: Sculpture, level: Int, start: Date) -> Date {
-  claim if level > sculpture.layout.day_rail and can_begin(sculpture, level, start) {
+  proved require can_begin(sculpture, level, start)
+  claim if level == sculpture.layout.day_rail {
+    result == sculpture.design.calendar.day_after(start)
+  }
+
+  claim if level > sculpture.layout.day_rail {
     can_begin(sculpture, level, result)
       and start < result
       and month_of(sculpture, result)

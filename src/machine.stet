@@ -33,6 +33,7 @@ pub spec fn Machine.shows(self, sculpture: Sculpture, instant: Instant) -> Bool 
 // the rails.
 pub fn Machine.new(sculpture: Sculpture) -> Machine {
   claim result.shows(sculpture, sculpture.design.start)
+  claim result.model(sculpture).ball_count() == sculpture.balls
   claim every number: Ball {
     result.copies_of(number) == Int(1 <= number <= sculpture.balls)
   }
@@ -50,6 +51,7 @@ pub fn Machine.new(sculpture: Sculpture) -> Machine {
 
   for level, count in reverse counts {
     invariant rails.size == counts.size - level
+    invariant tray.size + rails.sum(rail => rail.size) == sculpture.balls
     invariant every at, rail in rails { rail.size == counts[counts.size - 1 - at] }
     invariant every number: Ball {
       tray.count_of(number) + rails.sum(rail => rail.count_of(number)) == balls.count_of(number)

@@ -113,3 +113,10 @@ pub proof fn remainders_stay_equal(first: Int, second: Int, more: Int, divisor: 
     division_is_unique(second + more, divisor, second / divisor + rest / divisor, rest % divisor)
   }
 }
+
+pub proof fn multiples_differ(lower: Int, higher: Int, unit: Int) {
+  require unit > 0, 0 <= lower <= higher, lower % unit == 0, higher % unit == 0
+  claim (higher - lower) / unit == higher / unit - lower / unit
+
+  division_is_unique(higher - lower, unit, higher / unit - lower / unit, 0)
+}

@@ -1,8 +1,10 @@
-// Why each shuffle, whether it's found or remembered, is its lap's.
+// Why each shuffle, whether it's found or remembered, is its lap's, and why a jump's laps add up to
+// stepping.
 part of jump
 
 import ./arithmetic
-import ../calendar { Calendar, month_numbers_split }
+import ../calendar { Calendar, month_numbers_count_days, month_numbers_split }
+import ../design { Design, beats_are_in_order }
 
 spec fn month_of(sculpture: Sculpture, date: Date) -> Int {
   sculpture.design.calendar.months_before(date.year, date.month)
@@ -177,4 +179,104 @@ proof fn same_years_same_months(
   quotient_bound(months, size, years)
   month_numbers_split(calendar, first + months / size, months % size + 1)
   month_numbers_split(calendar, second + months / size, months % size + 1)
+}
+
+spec fn outcome(sculpture: Sculpture, model: Model, from: Instant, to: Instant) -> Model? {
+  require sculpture.design.spans(from, to)
+
+  model.stepped(sculpture, sculpture.design.beats_between(from, to))
+}
+
+proof fn stop_on_the_way(
+  sculpture: Sculpture,
+  start: Model,
+  from: Instant,
+  stop: Instant,
+  to: Instant,
+) {
+  spec design = sculpture.design
+
+  require design.spans(from, stop), design.spans(stop, to), start.shows(sculpture, from)
+  require outcome(sculpture, start, from, to) is not none
+
+  claim outcome(sculpture, start, from, stop) is some(between)
+    and between.shows(sculpture, stop)
+    and outcome(sculpture, between, stop, to) == outcome(sculpture, start, from, to)
+
+  if from < stop { beats_are_in_order(design, from, stop) }
+  if stop < to { beats_are_in_order(design, stop, to) }
+  laps.steps_add_up(
+    sculpture,
+    start,
+    design.beats_between(from, stop),
+    design.beats_between(stop, to),
+  )
+  model.stepping_shows_the_date(sculpture, start, from, stop)
+}
+
+proof fn beats_within_a_day(design: Design, from: Instant, to: Instant) {
+  require design.spans(from, to), from.date == to.date
+  claim design.beats_between(from, to) == (to.time - from.time) / design.timing.beat
+
+  arithmetic.multiples_differ(from.time, to.time, design.timing.beat)
+}
+
+proof fn step_to_midnight(sculpture: Sculpture, start: Model, from: Instant, to: Instant) {
+  spec design = sculpture.design
+
+  require design.spans(from, to), from.date < to.date, start.shows(sculpture, from)
+  require outcome(sculpture, start, from, to) is not none
+
+  spec midnight = Instant { date: design.calendar.day_after(from.date), time: 0 }
+  claim design.spans(midnight, to)
+    and start.stepped(sculpture, (day - from.time) / design.timing.beat) is some(between)
+    and between.shows(sculpture, midnight)
+    and outcome(sculpture, between, midnight, to) == outcome(sculpture, start, from, to)
+
+  stop_on_the_way(sculpture, start, from, midnight, to)
+  arithmetic.multiples_differ(from.time, day, design.timing.beat)
+  prove design.beats_between(from, midnight) == (day - from.time) / design.timing.beat
+}
+
+proof fn jump_a_lap(
+  sculpture: Sculpture,
+  start: Model,
+  level: Int,
+  from: Instant,
+  end: Instant,
+  to: Instant,
+) {
+  spec design = sculpture.design
+  spec layout = sculpture.layout
+
+  require design.spans(from, end), design.spans(end, to), from.time == 0, end.time == 0
+  require start.shows(sculpture, from), outcome(sculpture, start, from, to) is not none
+  require can_begin(sculpture, level, from.date)
+  require every above in layout.day_rail..level + 1 { layout.rails[above].is_reached_at(from) }
+  require if level == layout.day_rail {
+    design.calendar.days_before(end.date) == design.calendar.days_before(from.date) + 1
+  } else {
+    end.date.day == 1
+      and month_of(sculpture, end.date) == month_after(sculpture, level, start.month, 1)
+  }
+
+  claim laps.jumped(sculpture, start, level) is some(between)
+    and between.shows(sculpture, end)
+    and outcome(sculpture, between, end, to) == outcome(sculpture, start, from, to)
+
+  stop_on_the_way(sculpture, start, from, end, to)
+  month_numbers_split(design.calendar, from.date.year, from.date.month)
+  month_numbers_count_days(design.calendar, from.date.year, from.date.month - 1)
+  month_numbers_count_days(design.calendar, end.date.year, end.date.month - 1)
+  unfold laps.beats_in_laps(sculpture, level, start.month, 1)
+  prove design.beats_between(from, end) == laps.beats_in_laps(sculpture, level, start.month, 1)
+  prove every above in 0..level { layout.rails[above].count_at(from) == 0 } by {
+    if above >= layout.year_rail() {
+      arithmetic.digit_splits(from.date.year, layout.rails[above].worth(), 10)
+    }
+
+    prove above < layout.day_rail or layout.rails[above + 1].is_reached_at(from)
+  }
+
+  laps.stepping_does_a_lap(sculpture, start, level)
 }
