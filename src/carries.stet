@@ -1,6 +1,8 @@
 // Lists the different carries that a design will meet. There are few, since a carry depends only on
 // how many rails it tips and on how long the month was.
-import ./calendar { Calendar, Date, nowruz }
+part proofs/carries
+
+import ./calendar { Calendar, Date, Instant, nowruz }
 import ./design { Design }
 import ./layout { Layout }
 import ./notation
@@ -36,6 +38,8 @@ fn month_ends(
   start: Date,
   until: Int,
 ) -> Map<(Int, Int), Date> {
+  require calendar.has(start), start.year < until
+
   last_month = calendar.months.size
   var ends = Map<(Int, Int), Date>()
 
@@ -58,8 +62,27 @@ fn month_ends(
 // Returns the years that may bring a new carry, in order. A year can't if there has been a whole
 // one like it, leap or common, whose Nowruz tipped as many year rails. The first may not be whole.
 fn novel_years(calendar: Calendar, first: Int, until: Int) -> List<Int> {
+  proved require 0 <= first < until
+  claim result.has(first) and every year in result { first <= year < until }
+  claim every later in 0..result.size, earlier in 0..later { result[earlier] < result[later] }
+  claim every year in first + 1..until { has_year_like(calendar, result, first, year) }
+
   var years: List<Int> = [first], worth = 1
+  spec var zeros = 0
   while worth <= until {
+    invariant zeros >= 0 and worth == 10.power(zeros) and worth > 0
+    invariant years.has(first) and every year in years { first <= year < until }
+    invariant every year in first + 1..until {
+      zeros_of(year + 1) >= zeros or has_year_like(calendar, years, first, year)
+    }
+
+    prove every year in first + 1..until {
+      ends_in_carry(year, worth) == (zeros_of(year + 1) == zeros)
+    } by {
+      zeros_divide(year + 1, zeros)
+      zeros_divide(year + 1, zeros + 1)
+    }
+
     for is_leap in [false, true] {
       if first_year_like(calendar, first + 1, until, worth, is_leap) is some(year) {
         years.push(year)
@@ -67,19 +90,52 @@ fn novel_years(calendar: Calendar, first: Int, until: Int) -> List<Int> {
     }
 
     worth *= 10
+    spec zeros += 1
   }
 
-  years.sorted()
+  prove every year in first + 1..until { zeros_of(year + 1) < zeros } by {
+    zeros_divide(year + 1, zeros)
+  }
+
+  years.sort()
+  years.dedup()
+  years
 }
 
 // Returns the first leap or common year in `from..until` that ends with a carry to the rail whose
 // balls are worth that many years.
 fn first_year_like(calendar: Calendar, from: Int, until: Int, worth: Int, is_leap: Bool) -> Int? {
+  proved require from >= 0, worth > 0
+  claim if result is some(year) {
+    from <= year < until and is_like(calendar, year, worth, is_leap)
+  }
+
+  claim every year in from..until {
+    if is_like(calendar, year, worth, is_leap) { result is some(first) and first <= year }
+  }
+
   // Leap years and carries both repeat after this many years, so the search needn't go further.
   period = calendar.cycle / calendar.cycle.gcd(10 * worth) * 10 * worth
+  proof is_common_multiple(calendar.cycle, 10 * worth, calendar.cycle.gcd(10 * worth))
   var year = from
   loop {
+    invariant year >= from
+      and every passed in from..year { not is_like(calendar, passed, worth, is_leap) }
+
+    spec before = year
     year = (year + 1).round_up(worth) - 1
+    prove every passed in before..year { (passed + 1) % worth != 0 } by {
+      if (passed + 1) % worth == 0 { arithmetic.next_multiple(passed + 1, year + 1, worth) }
+    }
+
+    prove if year >= from + period {
+      every later in from..until { not is_like(calendar, later, worth, is_leap) }
+    } by {
+      prove every later in from..until { not is_like(calendar, later, worth, is_leap) } by {
+        none_in_a_period(calendar, from, period, later, worth, is_leap)
+      }
+    }
+
     if year >= min(until, from + period) { return none }
     if (year + 1) % (10 * worth) != 0 and calendar.is_leap(year) == is_leap { return year }
     year = if is_leap { try calendar.next_leap(year + 1) } else { year + 1 }
@@ -88,9 +144,12 @@ fn first_year_like(calendar: Calendar, from: Int, until: Int, worth: Int, is_lea
 
 fn trailing_zeros(year: Int) -> Int {
   require year > 0
+  claim result == zeros_of(year)
 
   var zeros = 0, rest = year
   while rest % 10 == 0 {
+    invariant rest > 0 and zeros + zeros_of(rest) == zeros_of(year)
+
     zeros += 1
     rest /= 10
   }
