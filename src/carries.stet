@@ -11,25 +11,106 @@ import ./notation
 // ends a month, `first` is the first date that it brings in.
 pub data Carry { loads: List<Int>, first: Date? }
 
+// Whether it's the carry that really brings in its first date.
+pub spec fn Carry.is_real(self, design: Design, layout: Layout) -> Bool {
+  date = @first else return false
+  midnight = Instant { date, time: 0 }
+  design.has_beat(midnight)
+    and design.start < midnight
+    and @loads == layout.tipped_after(design.calendar, design.beat_before(midnight))
+}
+
 // Returns them from the shortest to the longest.
 pub fn all(design: Design, layout: Layout) -> List<Carry> {
+  proved require layout.fits(design)
+
+  // Whatever any ball of the calendar tips is listed.
+  claim every beat: Instant {
+    if design.runs_on_from(beat) {
+      loads = layout.tipped_after(design.calendar, beat)
+      loads.is_empty() or any carry in result { carry.loads == loads }
+    }
+  }
+
+  claim every carry in result { carry.first is none or carry.is_real(design, layout) }
+
   var carries = List<Carry>()
-  for depth in 1..=layout.day_rail {
+  for depth in 1..layout.day_rail + 1 {
+    invariant carries.size == depth - 1
+    invariant every at, carry in carries {
+      carry.first is none and carry.loads == layout.rails[..at + 1].map(rail => rail.slots)
+    }
+
     carries.push(Carry { loads: layout.rails[..depth].map(rail => rail.slots), first: none })
   }
 
-  carries.append(at_month_ends(design.calendar, layout, design.start.date, design.until))
+  prove every beat: Instant {
+    if design.runs_on_from(beat) {
+      loads = layout.tipped_after(design.calendar, beat)
+      not (0 < loads.size <= layout.day_rail) or carries[loads.size - 1].loads == loads
+    }
+  } by {
+    clock_carry(design, layout, beat)
+  }
+
+  carries.append(at_month_ends(design, layout, design.start.date, design.until))
+  prove every beat: Instant {
+    if design.runs_on_from(beat) {
+      loads = layout.tipped_after(design.calendar, beat)
+      loads.is_empty() or any carry in carries { carry.loads == loads }
+    }
+  } by {
+    cases layout.tipped_after(design.calendar, beat).size <= layout.day_rail
+  }
+
   carries.sorted_by(carry => (carry.loads.size, carry.loads.sum()))
 }
 
 // Returns those that come after `start`, up to the Nowruz of `until`, in the order that they're
 // met.
-pub fn at_month_ends(calendar: Calendar, layout: Layout, start: Date, until: Int) -> List<Carry> {
-  month_ends(calendar, layout, start, until).map(((depth, month_length), first) => Carry {
+pub fn at_month_ends(design: Design, layout: Layout, start: Date, until: Int) -> List<Carry> {
+  require design.start.date <= start, until <= design.until
+  proved require layout.fits(design)
+  claim every carry in result { carry.is_real(design, layout) }
+  claim every later in 0..result.size, earlier in 0..later {
+    result[later].first is some(date) and result[earlier].is_met_by(date)
+  }
+
+  // No month's carry is missing, or is dated after the first time that it happens.
+  claim every beat: Instant {
+    if design.runs_on_from(beat) and start <= beat.date and beat.date.year < until {
+      loads = layout.tipped_after(design.calendar, beat)
+      loads.size <= layout.day_rail or any carry in result {
+        carry.loads == loads and carry.is_met_by(design.beat_after(beat).date)
+      }
+    }
+  } by {
+    month_carry(design, layout, beat)
+  }
+
+  ends = month_ends(design.calendar, layout, start, until)
+  prove every kind, first in ends {
+    midnight = Instant { date: first, time: 0 }
+    design.has_beat(midnight)
+      and loads_of(layout, kind)
+        == layout.tipped_after(design.calendar, design.beat_before(midnight))
+  } by {
+    month_carry(design, layout, design.beat_before(Instant { date: first, time: 0 }))
+  }
+
+  carries = ends.map(((depth, month_length), first) => Carry {
     loads: List.filled_by(depth, level => layout.capacity(level, month_length)),
     first,
   })
+
+  prove every at, entry in ends.entry_list() {
+    carries[at].loads == loads_of(layout, entry.key) and carries[at].first == entry.value
+  }
+
+  carries
 }
+
+pub spec fn Carry.is_met_by(self, date: Date) -> Bool { @first is some(first) and first <= date }
 
 // Maps the rails that are tipped, and the length of the month, to the first date that follows one.
 fn month_ends(
@@ -39,13 +120,42 @@ fn month_ends(
   until: Int,
 ) -> Map<(Int, Int), Date> {
   require calendar.has(start), start.year < until
+  claim are_real(calendar, layout, start, until, result) and are_in_order(result)
+  claim every date: Date {
+    if begins_month(calendar, start, until, date) { is_met(calendar, layout, result, date) }
+  }
 
   last_month = calendar.months.size
   var ends = Map<(Int, Int), Date>()
 
-  for year in novel_years(calendar, start.year, until) {
+  years = novel_years(calendar, start.year, until)
+  for at, year in years {
+    invariant are_real(calendar, layout, start, until, ends) and are_in_order(ends)
+    invariant every _, first in ends { at > 0 and first <= nowruz(years[at - 1] + 1) }
+    invariant every date: Date {
+      if begins_month(calendar, start, until, date) and years[..at].has(year_ended_by(date)) {
+        is_met(calendar, layout, ends, date)
+      }
+    }
+
     year_rails = trailing_zeros(year + 1)
-    for month in (if year == start.year { start.month } else { 1 })..=last_month {
+    for month in (if year == start.year { start.month } else { 1 })..last_month + 1 {
+      spec reached = if month <= last_month {
+        Date { year, month, day: 1 }
+      } else {
+        nowruz(year + 1)
+      }
+
+      invariant are_real(calendar, layout, start, until, ends) and are_in_order(ends)
+      invariant every _, first in ends { first <= reached }
+      invariant every date: Date {
+        if begins_month(calendar, start, until, date)
+            and (years[..at].has(year_ended_by(date))
+              or (year_ended_by(date) == year and date <= reached)) {
+          is_met(calendar, layout, ends, date)
+        }
+      }
+
       (depth, next) = if month < last_month {
         (layout.month_rail(), Date { year, month: month + 1, day: 1 })
       } else {
@@ -54,6 +164,12 @@ fn month_ends(
 
       _ = ends.get_or_insert((depth, calendar.month_length(year, month)), next)
     }
+  }
+
+  prove every date: Date {
+    if begins_month(calendar, start, until, date) { is_met(calendar, layout, ends, date) }
+  } by {
+    met_in_a_like_year(calendar, layout, start, until, years, ends, date)
   }
 
   ends

@@ -2,7 +2,7 @@
 // next, and the rail's own balls go back to the tray. So the rails count like an odometer.
 part proofs/layout
 
-import ./calendar { Date, Instant, day, hour, minute, second }
+import ./calendar { Calendar, Date, Instant, day, hour, minute, second }
 import ./design { Design }
 
 // What one ball on a rail stands for: some milliseconds, a day, a month or some years.
@@ -172,6 +172,32 @@ pub spec fn Rail.is_reached_at(self, instant: Instant) -> Bool {
 
 pub spec fn Layout.counts(self, instant: Instant) -> List<Int> {
   @rails.map(rail => rail.count_at(instant))
+}
+
+pub spec fn Layout.is_full(self, calendar: Calendar, instant: Instant, level: Int) -> Bool {
+  require calendar.has(instant.date), 0 <= level < @rails.size
+
+  days = calendar.days_in(instant.date.year, instant.date.month)
+  @rails[level].count_at(instant) >= @capacity(level, days)
+}
+
+// The balls on each rail that the next ball will tip, when the rails show that instant.
+pub spec fn Layout.tipped_after(self, calendar: Calendar, instant: Instant) -> List<Int> {
+  opaque
+
+  require calendar.has(instant.date)
+  claim result.size <= @rails.size
+  claim every level, load in result {
+    load == @rails[level].count_at(instant) and @is_full(calendar, instant, level)
+  }
+
+  claim result.size == @rails.size or not @is_full(calendar, instant, result.size)
+
+  for level in 0..@rails.size {
+    if not @is_full(calendar, instant, level) { return @counts(instant)[..level] }
+  }
+
+  @counts(instant)
 }
 
 pub spec fn Layout.balls_held(self, instant: Instant) -> Int {

@@ -38,7 +38,7 @@ pub fn rehearse(state: Simulation, end: Date) -> Rehearsal {
   }
 
   until = min(end.year + 1, design.until)
-  for carry in carries.at_month_ends(design.calendar, layout, today, until) {
+  for carry in carries.at_month_ends(design, layout, today, until) {
     first = carry.first else panic("a month ends on a date")
     if first >= end { break }
     cues = try_round(edit stage, carry.loads) else return Rehearsal { covers: first, rounds }

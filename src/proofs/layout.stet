@@ -135,3 +135,38 @@ pub proof fn lower_rails_wait(
     rail_counts_up(layout, design, before, lower - 1)
   }
 }
+
+// A ball gets as far as the first rail that isn't full, and there always is one.
+pub proof fn ball_reaches(layout: Layout, design: Design, before: Instant, level: Int) {
+  require layout.fits(design), design.runs_on_from(before), 0 <= level < layout.rails.size
+
+  spec loads = layout.tipped_after(design.calendar, before)
+  claim layout.rails[level].is_reached_at(design.beat_after(before)) == (level <= loads.size)
+  claim level < layout.rails.size - 1 or loads.size < layout.rails.size
+
+  rail_counts_up(layout, design, before, level)
+  if level > 0 {
+    ball_reaches(layout, design, before, level - 1)
+    rail_counts_up(layout, design, before, level - 1)
+  }
+}
+
+pub proof fn tipped_rails_are_full(layout: Layout, design: Design, before: Instant) {
+  require layout.fits(design), design.runs_on_from(before)
+
+  spec loads = layout.tipped_after(design.calendar, before)
+  spec days = design.calendar.days_in(before.date.year, before.date.month)
+  claim loads.size < layout.rails.size
+  claim every level, load in loads { load >= 0 and load == layout.capacity(level, days) } by {
+    rail_counts_up(layout, design, before, level)
+  }
+
+  ball_reaches(layout, design, before, layout.rails.size - 1)
+}
+
+pub proof fn years_are_worth_powers(layout: Layout, level: Int) {
+  require layout.is_odometer(), layout.year_rail() <= level < layout.rails.size
+  claim layout.rails[level].worth() == 10.power(level - layout.year_rail())
+
+  if level > layout.year_rail() { years_are_worth_powers(layout, level - 1) }
+}
