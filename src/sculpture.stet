@@ -1,4 +1,6 @@
 // A design that has been laid out, given its balls and checked against its whole calendar.
+part proofs/sculpture
+
 import ./calendar { Instant }
 import ./carries { Carry }
 import ./design { BallCount, Design, max_balls }
@@ -28,10 +30,39 @@ pub spec fn Sculpture.has_enough_balls(self) -> Bool {
   }
 }
 
+// How late the lift drops the ball that follows `shown`. The first is on time, and each other waits
+// for its beat and for the schedule of the ball before it.
+pub spec fn Sculpture.lateness(self, shown: Instant) -> Int {
+  require @design.has_beat(shown)
+  decreases @design.beats_between(@design.start, shown)
+
+  if shown == @design.start { return 0 }
+  proof beat_before_is_within(@design, @design.start, shown)
+  before = @design.beat_before(shown)
+  loads = @layout.tipped_after(@design.calendar, before)
+
+  // A proof has to allow for `schedule` running out of memory.
+  if not (@schedule(loads) returns _) { return 0 }
+  max(@lateness(before) + @schedule(loads).next_drop - @design.timing.beat, 0)
+}
+
 // Fails unless the design would work for the whole of its calendar.
 pub fn accept(take design: Design) -> Sculpture {
   claim if succeeds { result.design == design and result.has_enough_balls() }
   claim if succeeds and design.balls is some(balls) { result.balls == balls }
+
+  // The lift always catches up: every ball that tips a rail or changes the date is on time.
+  claim if succeeds {
+    every shown: Instant {
+      if design.runs_on_from(shown)
+          and (not result.layout.tipped_after(design.calendar, shown).is_empty()
+            or design.beat_after(shown).date != shown.date) {
+        result.lateness(shown) == 0
+      }
+    }
+  } by {
+    lift_catches_up(result, shown)
+  }
 
   // A design is only called short after the first beat that really leaves no ball for the lift.
   claim if fails Rejection.runs_empty(after, balls, _) {
@@ -67,6 +98,8 @@ fn Sculpture.check_supply(self) {
 
 // Every ball that tips a rail is then on time, so the date never changes late.
 fn Sculpture.check_timing(self) {
+  claim succeeds == is_quick_enough(self)
+
   timing = @design.timing
   if timing.pace() > timing.beat { fail Rejection.beat_too_short(timing.beat, timing.pace()) }
 
