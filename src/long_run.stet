@@ -1,10 +1,11 @@
 // Runs a simulation for days or years. It passes over the days whose rounds have all been rehearsed
 // and that have a ball to spare, and follows every other day event by event. So a fault is always
 // met by the moving parts themselves.
-import ./calendar { Date, Instant, day, nowruz }
+import ./calendar { Date, Instant, day, later_years, max_year, nowruz }
 import ./jump { Shuffles }
 import ./machine { Machine }
 import ./rehearsal { Rehearsal, least_supply }
+import ./sculpture { Sculpture }
 import ./simulation { Event, Simulation }
 import ./supply
 
@@ -25,13 +26,14 @@ pub fn run<E>(edit state: Simulation, duration: Int, report: fn(Simulation, Prog
   // From here on, the simulation only pauses in a day's last millisecond.
   follow(edit state, tonight, report)
   rehearsed = rehearsal.rehearse(state, end)
+  spec rehearsed_on = state.now.date
   var left = duration - tonight, shuffles = Shuffles.new(state.sculpture)
   while state.now.date < rehearsed.covers and left >= day {
-    invariant shuffles.suit(state.sculpture)
+    invariant shuffles.suit(state.sculpture) and rehearsed_on <= state.now.date
 
     if next_stretch(state, rehearsed.covers) is some(stretch) {
       report(state, :stretch(stretch, rehearsed))
-      left -= day * pass_over(edit state, edit shuffles, stretch)
+      left -= day * pass_over(edit state, edit shuffles, stretch, proof_only(rehearsed))
     }
 
     if left >= day {
@@ -50,15 +52,41 @@ fn follow<E>(edit state: Simulation, duration: Int, report: fn(Simulation, Progr
 // Returns the first day after today that isn't wholly within that long after tonight. The last
 // Nowruz is never whole, since the lift stops on it.
 fn first_day_left_over(state: Simulation, duration: Int) -> Date {
+  spec wanted = state.sculpture.design
+  claim if duration >= day {
+    wanted.calendar.has(result)
+      and wanted.calendar.days_before(result) == min(
+        wanted.calendar.days_before(state.now.date) + 1 + duration / day,
+        wanted.calendar.days_before_year(wanted.until),
+      )
+  }
+
   design = state.sculpture.design
   calendar = design.calendar
   if duration < day { return state.now.date }
   number = calendar.day_number(state.now.date) + 1 + duration / day
+  proof later_years(calendar, design.until, max_year + 1)
+  proof later_years(calendar, state.now.date.year, state.now.date.year)
   calendar.date_of(min(number, calendar.day_number(nowruz(design.until))))
+}
+
+// Whether the rails leave a round's worth of balls, from that day until the stretch is over.
+spec fn Stretch.has_balls_to_spare(self, sculpture: Sculpture, today: Date) -> Bool {
+  every beat: Instant {
+    if sculpture.design.runs_on_from(beat) and today <= beat.date < @stop {
+      sculpture.layout.balls_held(beat) + least_supply <= @machine.model(sculpture).ball_count()
+    }
+  }
 }
 
 // Returns the days from tomorrow on that can be passed over, up to `limit`.
 fn next_stretch(state: Simulation, limit: Date) -> Stretch? {
+  claim if result is some(stretch) {
+    state.now.date < stretch.from < stretch.stop <= limit
+      and stretch.from == state.sculpture.design.calendar.day_after(state.now.date)
+      and stretch.has_balls_to_spare(state.sculpture, state.now.date)
+  }
+
   machine = try state.machine_before_drop()
   design = state.sculpture.design
 
@@ -72,8 +100,21 @@ fn next_stretch(state: Simulation, limit: Date) -> Stretch? {
 }
 
 // Jumps to the stretch's last millisecond, and returns how many days it has.
-fn pass_over(edit state: Simulation, edit shuffles: Shuffles, stretch: Stretch) -> Int {
+fn pass_over(
+  edit state: Simulation,
+  edit shuffles: Shuffles,
+  stretch: Stretch,
+  rehearsed: ProofOnly<Rehearsal>,
+) -> Int {
   proved require shuffles.suit(state.sculpture)
+
+  // A day is only passed over if it has a ball to spare, and each of its rounds was rehearsed.
+  proved require stretch.has_balls_to_spare(state.sculpture, state.now.date)
+  proved require rehearsed.has_rounds_from(state.sculpture, state.now.date)
+  proved require state.now.date < stretch.from < stretch.stop <= rehearsed.covers
+  spec calendar = (old state).sculpture.design.calendar
+  claim result == calendar.days_before(stretch.stop) - calendar.days_before(stretch.from)
+  claim state.now.date >= old state.now.date
   claim shuffles.suit(state.sculpture)
 
   design = state.sculpture.design

@@ -22,23 +22,67 @@ pub data Cue { time: Int, event: Event, ball: Int }
 // has their events, by the number of balls on each rail that tips.
 pub type Rehearsal { pub readonly covers: Date, rounds: Map<List<Int>, List<Cue>> }
 
+// Whether it has the round that would begin with the ball after `beat`, if one does.
+pub spec fn Rehearsal.has_round_after(self, sculpture: Sculpture, beat: Instant) -> Bool {
+  require sculpture.design.runs_on_from(beat)
+
+  loads = sculpture.layout.tipped_after(sculpture.design.calendar, beat)
+  (loads.is_empty() and sculpture.layout.day_rail > 0) or @rounds.has(loads)
+}
+
+// Whether it has every round from that day on, up to `covers`.
+pub spec fn Rehearsal.has_rounds_from(self, sculpture: Sculpture, today: Date) -> Bool {
+  design = sculpture.design
+  every beat: Instant {
+    if design.runs_on_from(beat) and today <= beat.date and design.beat_after(beat).date < @covers {
+      @has_round_after(sculpture, beat)
+    }
+  }
+}
+
 pub fn Rehearsal.cues(self, loads: [Int]) -> [Cue] {
   @rounds.get(loads) else panic("only rounds that were rehearsed are passed over")
 }
 
 // Rehearses the rounds that `state` will meet after today, until the day `end` begins.
 pub fn rehearse(state: Simulation, end: Date) -> Rehearsal {
+  claim result.has_rounds_from(state.sculpture, state.now.date)
+  claim result.covers <= max(end, state.now.date)
+
+  // A round only counts as rehearsed if it was tried, and went as planned.
+  claim every loads, cues in result.rounds {
+    any try_round(_, tried) returned found { tried == loads and found == cues }
+  }
+
   design = state.sculpture.design
   layout = state.sculpture.layout
   today = state.now.date
   var stage = copy state, rounds = Map<List<Int>, List<Cue>>()
-  for depth in min(1, layout.day_rail)..=layout.day_rail {
+  for depth in min(1, layout.day_rail)..layout.day_rail + 1 {
+    invariant every tried in min(1, layout.day_rail)..depth {
+      rounds.has(layout.rails[..tried].map(rail => rail.slots))
+    }
+
     loads = layout.rails[..depth].map(rail => rail.slots)
     rounds[loads] = try_round(edit stage, loads) else return Rehearsal { covers: today, rounds }
   }
 
   until = min(end.year + 1, design.until)
-  for carry in carries.at_month_ends(design, layout, today, until) {
+  month_ends = carries.at_month_ends(design, layout, today, until)
+  prove every beat: Instant {
+    if design.runs_on_from(beat) {
+      loads = layout.tipped_after(design.calendar, beat)
+      not (min(1, layout.day_rail) <= loads.size <= layout.day_rail) or rounds.has(loads)
+    }
+  } by {
+    carries.clock_carry(design, layout, beat)
+  }
+
+  spec clock_rounds = rounds
+  for at, carry in month_ends {
+    invariant every loads, _ in clock_rounds { rounds.has(loads) }
+    invariant every earlier in 0..at { rounds.has(month_ends[earlier].loads) }
+
     first = carry.first else panic("a month ends on a date")
     if first >= end { break }
     cues = try_round(edit stage, carry.loads) else return Rehearsal { covers: first, rounds }

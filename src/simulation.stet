@@ -96,6 +96,7 @@ fn beat_before_round(sculpture: Sculpture, instant: Instant) -> Instant {
 // fails with a Fault, it stays at the moment of the fault.
 pub fn Simulation.run<E>(edit self, duration: Int, on_event: fn(Simulation, Event) fails E) {
   require duration >= 0
+  claim @now.date >= old @now.date
 
   began = @clock
   while @next_motion() is some(next) and @motions[next].ends - began <= duration {
@@ -158,6 +159,8 @@ fn Simulation.next_motion(self) -> Int? {
 }
 
 fn Simulation.set_clock(edit self, clock: Int) {
+  claim @now.date >= old @now.date
+
   @now.time += clock - @clock
   @clock = clock
   while @now.time >= day {

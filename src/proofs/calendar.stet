@@ -73,7 +73,10 @@ proof fn later_months(calendar: Calendar, year: Int, fewer: Int, more: Int) {
 
 pub proof fn later_years(calendar: Calendar, earlier: Int, later: Int) {
   require earlier <= later
-  claim calendar.days_before_year(earlier) <= calendar.days_before_year(later)
+  claim 0 <= calendar.days_before_year(earlier) <= calendar.days_before_year(later)
+  claim if 0 <= earlier < later {
+    calendar.days_before_year(earlier) < calendar.days_before_year(later)
+  }
 }
 
 // Days are numbered in the order that they come, so no two have the same number.
