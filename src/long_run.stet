@@ -3,7 +3,7 @@
 // met by the moving parts themselves.
 import ./calendar { Date, Instant, day, later_years, max_year, nowruz }
 import ./jump { Shuffles }
-import ./machine { Machine }
+import ./machine { Ball, Machine }
 import ./rehearsal { Rehearsal, least_supply }
 import ./sculpture { Sculpture }
 import ./simulation { Event, Simulation }
@@ -17,6 +17,9 @@ pub type Progress = event(Event) | stretch(read Stretch, read Rehearsal)
 // Leaves `state` as `Simulation.run` does, and fails with the same Fault. It reports a stretch just
 // before it passes over it, in place of its events.
 pub fn run<E>(edit state: Simulation, duration: Int, report: fn(Simulation, Progress) fails E) {
+  // No ball is lost or doubled, whatever is switched off.
+  claim every number: Ball { state.copies_of(number) == (old state).copies_of(number) }
+
   tonight = day - 1 - state.now.time
   end = first_day_left_over(state, duration - tonight)
   if end <= state.sculpture.design.calendar.day_after(state.now.date) {
@@ -30,6 +33,7 @@ pub fn run<E>(edit state: Simulation, duration: Int, report: fn(Simulation, Prog
   var left = duration - tonight, shuffles = Shuffles.new(state.sculpture)
   while state.now.date < rehearsed.covers and left >= day {
     invariant shuffles.suit(state.sculpture) and rehearsed_on <= state.now.date
+    invariant every number: Ball { state.copies_of(number) == (old state).copies_of(number) }
 
     if next_stretch(state, rehearsed.covers) is some(stretch) {
       report(state, :stretch(stretch, rehearsed))
@@ -85,6 +89,7 @@ fn next_stretch(state: Simulation, limit: Date) -> Stretch? {
     state.now.date < stretch.from < stretch.stop <= limit
       and stretch.from == state.sculpture.design.calendar.day_after(state.now.date)
       and stretch.has_balls_to_spare(state.sculpture, state.now.date)
+      and every number: Ball { stretch.machine.copies_of(number) == state.copies_of(number) }
   }
 
   machine = try state.machine_before_drop()
@@ -115,6 +120,7 @@ fn pass_over(
   spec calendar = (old state).sculpture.design.calendar
   claim result == calendar.days_before(stretch.stop) - calendar.days_before(stretch.from)
   claim state.now.date >= old state.now.date
+  claim every number: Ball { state.copies_of(number) == stretch.machine.copies_of(number) }
   claim shuffles.suit(state.sculpture)
 
   design = state.sculpture.design

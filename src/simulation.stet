@@ -47,8 +47,25 @@ pub type Simulation {
   gates: List<Int> = [],  // when this carry's gates are to open
 }
 
+// How many balls have that number, at rest or moving.
+pub spec fn Simulation.copies_of(self, number: Ball) -> Int {
+  @machine.copies_of(number) + @motions.count(motion => moves(motion.activity, number))
+}
+
+spec fn moves(activity: Activity, number: Ball) -> Bool {
+  match activity {
+    :lifting(ball) | :rolling(ball, _) | :tipping(ball, _) | :falling(ball, _) => ball == number
+    :waiting | :gated(_) | :draining(_) | :turning => false
+  }
+}
+
 // Returns the sculpture at `instant`, with everything that happens just then still to come.
 pub fn Simulation.new(take sculpture: Sculpture, instant: Instant) -> Simulation {
+  // Each ball is in exactly one place.
+  claim every number: Ball {
+    result.copies_of(number) == Int(1 <= number <= sculpture.balls)
+  }
+
   from = beat_before_round(sculpture, instant)
   machine = jump.machine_at(sculpture, from)
   timing = sculpture.design.timing
@@ -64,6 +81,8 @@ pub fn Simulation.new(take sculpture: Sculpture, instant: Instant) -> Simulation
 
 // Starts again from a machine that has settled at `beat`. It keeps the controls.
 pub fn Simulation.resume(edit self, take machine: Machine, beat: Instant) {
+  claim every number: Ball { @copies_of(number) == machine.copies_of(number) }
+
   timing = @sculpture.design.timing
   (@machine, @now, @clock, @due) = (machine, beat, 0, timing.beat)
   @motions.clear()
@@ -74,6 +93,10 @@ pub fn Simulation.resume(edit self, take machine: Machine, beat: Instant) {
 // If all is at rest and the lift will drop its ball on time in the next millisecond, this returns
 // the machine as it was before that ball left the tray.
 pub fn Simulation.machine_before_drop(self) -> Machine? {
+  claim if result is some(machine) {
+    every number: Ball { machine.copies_of(number) == @copies_of(number) }
+  }
+
   [motion] = @motions else return none
   :lifting(ball) = motion.activity else return none
   if motion.ends != @clock + 1 or motion.ends != @due { return none }
@@ -98,8 +121,13 @@ pub fn Simulation.run<E>(edit self, duration: Int, on_event: fn(Simulation, Even
   require duration >= 0
   claim @now.date >= old @now.date
 
+  // No ball is lost or doubled, even by a fault.
+  claim every number: Ball { @copies_of(number) == (old self).copies_of(number) }
+
   began = @clock
   while @next_motion() is some(next) and @motions[next].ends - began <= duration {
+    invariant every number: Ball { @copies_of(number) == (old self).copies_of(number) }
+
     motion = @motions[next]
     @set_clock(motion.ends)
     if @fault_at_end_of(motion.activity) is some(fault) { fail fault }
@@ -118,6 +146,8 @@ pub fn Simulation.run<E>(edit self, duration: Int, on_event: fn(Simulation, Even
 
 // Runs a sculpture that was accepted and hasn't been tampered with, so a fault is a bug.
 pub fn Simulation.run_as_planned(edit self, duration: Int) {
+  claim every number: Ball { @copies_of(number) == (old self).copies_of(number) }
+
   @run(duration, (_, _) => {}) catch fault { panic("the plan didn't prevent {fault}") }
 }
 
@@ -207,6 +237,10 @@ fn Simulation.collision_at(self, level: Int) -> Fault? {
 
 // Begins whatever follows a motion that has just ended.
 fn Simulation.finish(edit self, motion: Motion) -> Event? {
+  claim every number: Ball {
+    @copies_of(number) == (old self).copies_of(number) + Int(moves(motion.activity, number))
+  }
+
   timing = @sculpture.design.timing
   match motion.activity {
     :waiting => {
@@ -255,6 +289,8 @@ fn Simulation.finish(edit self, motion: Motion) -> Event? {
 
 // Sets the gates for the ball that has just been dropped, and the lift for the next.
 fn Simulation.plan_carry(edit self) {
+  claim every number: Ball { @copies_of(number) == (old self).copies_of(number) }
+
   var loads = List<Int>()
   while @is_full(loads.size) { loads.push(@machine.rails[loads.size].size) }
   schedule = @sculpture.schedule(loads)
@@ -269,6 +305,8 @@ fn Simulation.plan_carry(edit self) {
 
 // Lets one ball through a rail's gate. Once it's empty the rail swings back, which frees the cam.
 fn Simulation.drain(edit self, level: Int) {
+  claim every number: Ball { @copies_of(number) == (old self).copies_of(number) }
+
   timing = @sculpture.design.timing
   if @machine.rails[level].pop() is some(ball) {
     @begin(:falling(ball, level), @fall_from(level))
