@@ -150,6 +150,17 @@ pub spec fn Calendar.days_before(self, date: Date) -> Int {
   @days_before_year(date.year) + @days_in_months(date.year, date.month - 1) + (date.day - 1)
 }
 
+// The same for an instant, in milliseconds.
+pub spec fn Calendar.time_before(self, instant: Instant) -> Int {
+  require @has(instant.date)
+
+  @days_before(instant.date) * day + instant.time
+}
+
+pub spec fn Calendar.has_instant(self, instant: Instant) -> Bool {
+  @has(instant.date) and 0 <= instant.time < day
+}
+
 pub spec fn Calendar.days_before_year(self, year: Int) -> Int {
   if year <= 0 {
     0

@@ -16,6 +16,11 @@ pub fn Cam.new(calendar: Calendar, date: Date) -> Cam {
 pub fn Cam.of_length(length: MonthLength) -> Cam { Cam { year: 0, month: 1, length } }
 
 pub fn Cam.turn(edit self, calendar: Calendar) {
+  claim if (old self).suits(calendar) {
+    @suits(calendar)
+      and calendar.months_before(@year, @month) == calendar.months_before(old @year, old @month) + 1
+  }
+
   (@year, @month) = if @month < calendar.months.size { (@year, @month + 1) } else { (@year + 1, 1) }
   @length = calendar.month_length(@year, @month)
 }

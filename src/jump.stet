@@ -40,16 +40,14 @@ const long_lap_budget = 1 << 19
 
 // Returns the sculpture as it is once the ball for `target` has settled.
 pub fn machine_at(sculpture: Sculpture, target: Instant) -> Machine {
-  // If the design has enough balls, stepping gets to each of its beats. The jump leaves every ball
-  // just where that does, and the rails show that beat.
   spec design = sculpture.design
-  claim if sculpture.has_enough_balls() and design.has_beat(target) {
-    Machine.new(sculpture)
-          .model(sculpture)
-          .stepped(sculpture, design.beats_between(design.start, target))
-        == result.model(sculpture)
-      and result.shows(sculpture, target)
-  }
+  proved require sculpture.has_enough_balls(), design.has_beat(target)
+
+  // Stepping gets there too, and leaves every ball in the same place. The rails show that beat.
+  spec first = Machine.new(sculpture).model(sculpture)
+  claim first.stepped(sculpture, design.beats_between(design.start, target))
+    == result.model(sculpture)
+  claim result.shows(sculpture, target) and result.model(sculpture).ball_count() == sculpture.balls
 
   // Each ball is in exactly one place.
   claim every number: Ball {
@@ -57,10 +55,7 @@ pub fn machine_at(sculpture: Sculpture, target: Instant) -> Machine {
   }
 
   var machine = Machine.new(sculpture), shuffles = Shuffles.new(sculpture)
-  proof if sculpture.has_enough_balls() and design.has_beat(target) {
-    model.stepping_gets_there(sculpture, machine.model(sculpture), design.start, target)
-  }
-
+  proof model.stepping_gets_there(sculpture, machine.model(sculpture), design.start, target)
   shuffles.jump(sculpture, edit machine, sculpture.design.start, target)
   machine
 }

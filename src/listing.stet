@@ -54,6 +54,8 @@ type Slot { time: u64, template: Int }
 
 // Runs a simulation, and calls `add` with a line for each event.
 pub fn run<E>(edit state: Simulation, duration: Int, add: fn([u8]) fails E) {
+  proved require state.is_in_step()
+
   long_run.run(edit state, duration, (current, progress) => match progress {
     :event(event) => add(narration.event_line(current, event))
     :stretch(stretch, rehearsed) => list_days(current.sculpture, rehearsed, stretch, add)

@@ -1,9 +1,10 @@
 // Runs a simulation for days or years. It passes over the days whose rounds have all been rehearsed
 // and that have a ball to spare, and follows every other day event by event. So a fault is always
 // met by the moving parts themselves.
-import ./calendar { Date, Instant, day, later_years, max_year, nowruz }
+import ./calendar { Date, Instant, dates_compare_as_numbers, day, later_years, max_year, nowruz }
 import ./jump { Shuffles }
 import ./machine { Ball, Machine }
+import ./model
 import ./rehearsal { Rehearsal, least_supply }
 import ./sculpture { Sculpture }
 import ./simulation { Event, Simulation }
@@ -17,7 +18,10 @@ pub type Progress = event(Event) | stretch(read Stretch, read Rehearsal)
 // Leaves `state` as `Simulation.run` does, and fails with the same Fault. It reports a stretch just
 // before it passes over it, in place of its events.
 pub fn run<E>(edit state: Simulation, duration: Int, report: fn(Simulation, Progress) fails E) {
-  // No ball is lost or doubled, whatever is switched off.
+  proved require state.is_in_step()
+
+  // Whatever is switched off, settled rails show the date, and no ball is lost or doubled.
+  claim if succeeds { state.shows_the_date() }
   claim every number: Ball { state.copies_of(number) == (old state).copies_of(number) }
 
   tonight = day - 1 - state.now.time
@@ -29,10 +33,12 @@ pub fn run<E>(edit state: Simulation, duration: Int, report: fn(Simulation, Prog
   // From here on, the simulation only pauses in a day's last millisecond.
   follow(edit state, tonight, report)
   rehearsed = rehearsal.rehearse(state, end)
+  prove end <= nowruz(state.sculpture.design.until)
   spec rehearsed_on = state.now.date
   var left = duration - tonight, shuffles = Shuffles.new(state.sculpture)
   while state.now.date < rehearsed.covers and left >= day {
     invariant shuffles.suit(state.sculpture) and rehearsed_on <= state.now.date
+    invariant state.is_in_step() and state.now.time == day - 1
     invariant every number: Ball { state.copies_of(number) == (old state).copies_of(number) }
 
     if next_stretch(state, rehearsed.covers) is some(stretch) {
@@ -57,6 +63,10 @@ fn follow<E>(edit state: Simulation, duration: Int, report: fn(Simulation, Progr
 // Nowruz is never whole, since the lift stops on it.
 fn first_day_left_over(state: Simulation, duration: Int) -> Date {
   spec wanted = state.sculpture.design
+  claim if duration >= day { result <= nowruz(wanted.until) } by {
+    dates_compare_as_numbers(wanted.calendar, nowruz(wanted.until), result)
+  }
+
   claim if duration >= day {
     wanted.calendar.has(result)
       and wanted.calendar.days_before(result) == min(
@@ -83,12 +93,23 @@ spec fn Stretch.has_balls_to_spare(self, sculpture: Sculpture, today: Date) -> B
   }
 }
 
+spec fn last_beat_of(sculpture: Sculpture, date: Date) -> Instant {
+  Instant { date, time: day - sculpture.design.timing.beat }
+}
+
+spec fn Stretch.begins_tonight(self, state: Simulation) -> Bool {
+  tonight = last_beat_of(state.sculpture, state.now.date)
+  state.sculpture.design.runs_on_from(tonight) and @machine.shows(state.sculpture, tonight)
+}
+
 // Returns the days from tomorrow on that can be passed over, up to `limit`.
 fn next_stretch(state: Simulation, limit: Date) -> Stretch? {
+  proved require state.is_in_step(), state.now.time == day - 1
   claim if result is some(stretch) {
     state.now.date < stretch.from < stretch.stop <= limit
       and stretch.from == state.sculpture.design.calendar.day_after(state.now.date)
       and stretch.has_balls_to_spare(state.sculpture, state.now.date)
+      and stretch.begins_tonight(state)
       and every number: Ball { stretch.machine.copies_of(number) == state.copies_of(number) }
   }
 
@@ -111,7 +132,8 @@ fn pass_over(
   stretch: Stretch,
   rehearsed: ProofOnly<Rehearsal>,
 ) -> Int {
-  proved require shuffles.suit(state.sculpture)
+  proved require shuffles.suit(state.sculpture), state.is_in_step(), stretch.begins_tonight(state)
+  proved require stretch.stop <= nowruz(state.sculpture.design.until)
 
   // A day is only passed over if it has a ball to spare, and each of its rounds was rehearsed.
   proved require stretch.has_balls_to_spare(state.sculpture, state.now.date)
@@ -119,6 +141,8 @@ fn pass_over(
   proved require state.now.date < stretch.from < stretch.stop <= rehearsed.covers
   spec calendar = (old state).sculpture.design.calendar
   claim result == calendar.days_before(stretch.stop) - calendar.days_before(stretch.from)
+  claim state.is_in_step()
+    and state.now == Instant { date: calendar.day_before(stretch.stop), time: day - 1 }
   claim state.now.date >= old state.now.date
   claim every number: Ball { state.copies_of(number) == stretch.machine.copies_of(number) }
   claim shuffles.suit(state.sculpture)
@@ -128,6 +152,15 @@ fn pass_over(
   days = design.calendar.day_number(stretch.stop) - design.calendar.day_number(stretch.from)
   last_beat = Instant { date: design.calendar.day_before(stretch.stop), time: day - beat }
   var machine = stretch.machine
+  spec tonight = last_beat_of(state.sculpture, state.now.date)
+  prove design.spans(tonight, last_beat) and design.runs_on_from(last_beat)
+  proof model.stepping_gets_there(
+    state.sculpture,
+    machine.model(state.sculpture),
+    tonight,
+    last_beat,
+  )
+  prove jump.can_step(state.sculpture, machine, tonight, last_beat)
   shuffles.jump(
     state.sculpture,
     edit machine,
@@ -136,5 +169,6 @@ fn pass_over(
   )
   state.resume(machine, last_beat)
   state.run_as_planned(beat - 1)
+  proof dates_compare_as_numbers(calendar, state.now.date, last_beat.date)
   days
 }

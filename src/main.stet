@@ -55,6 +55,8 @@ fn read_sculpture(file: cli.File) -> Sculpture {
 
 // Returns the sculpture at a moment that the user chose.
 fn simulation_at(file: cli.File, date: Str, time: Str?) -> Simulation {
+  claim if succeeds { result.is_in_step() }
+
   instant = Instant {
     date: notation.parse_date(date) else fail Failure.bad_input("write the date as in 1405-10-19"),
     time: notation.parse_time(time else "00:00")
@@ -119,6 +121,8 @@ fn run(file: cli.File, date: Str, time: Str?, trial: Trial) {
 }
 
 fn follow(edit state: Simulation, duration: Int, is_quiet: Bool, add: fn([u8]) fails io.Error) {
+  proved require state.is_in_step()
+
   if is_quiet {
     long_run.run(edit state, duration, (_, _) => {})
   } else {

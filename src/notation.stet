@@ -18,6 +18,8 @@ pub fn parse_date(text: Str) -> Date? {
 
 // Reads HH:MM, HH:MM:SS or HH:MM:SS.mmm, and returns the time since midnight.
 pub fn parse_time(text: Str) -> Int? {
+  claim if result is some(time) { 0 <= time < calendar.day }
+
   (hours_text, rest) = text.cut(':')
   (minutes_text, seconds_text) = (try rest).cut(':')
   hours = try parse_number(hours_text)

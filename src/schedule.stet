@@ -39,6 +39,7 @@ pub fn plan(timing: Timing, loads: [Int], rails: Int, day_rail: Int) -> Schedule
   require loads.size < rails, every load in loads { load >= 0 }
   claim result.gates.size == loads.size
   claim if loads.is_empty() { result.next_drop == timing.pace() }
+  claim result.next_drop >= timing.lift
 
   // No gate opens before its rail has tipped.
   claim every level in 0..loads.size { result.gates[level] >= timing.reach(level) + timing.tip }

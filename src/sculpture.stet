@@ -1,7 +1,7 @@
 // A design that has been laid out, given its balls and checked against its whole calendar.
 part proofs/sculpture
 
-import ./calendar { Instant }
+import ./calendar { Instant, day }
 import ./carries { Carry }
 import ./design { BallCount, Design, max_balls }
 import ./layout { Layout }
@@ -30,6 +30,25 @@ pub spec fn Sculpture.has_enough_balls(self) -> Bool {
   }
 }
 
+// Whether every beat's carry is over soon enough for the lift to catch up within the round.
+pub spec fn Sculpture.keeps_time(self) -> Bool {
+  timing = @design.timing
+  latest = timing.beat + (@layout.beats_in_round() - 1) * (timing.beat - timing.pace())
+  timing.pace() <= timing.beat and every beat: Instant {
+    if @design.runs_on_from(beat)
+        and @schedule(@layout.tipped_after(@design.calendar, beat)) returns planned {
+      planned.next_drop <= latest
+    }
+  }
+}
+
+// Whether that instant can be drawn: it's from the start to the end of the last Nowruz.
+pub spec fn Sculpture.has_moment(self, instant: Instant) -> Bool {
+  @design.calendar.has_instant(instant)
+    and @design.start <= instant
+    and instant.date <= calendar.nowruz(@design.until)
+}
+
 // How late the lift drops the ball that follows `shown`. The first is on time, and each other waits
 // for its beat and for the schedule of the ball before it.
 pub spec fn Sculpture.lateness(self, shown: Instant) -> Int {
@@ -48,7 +67,10 @@ pub spec fn Sculpture.lateness(self, shown: Instant) -> Int {
 
 // Fails unless the design would work for the whole of its calendar.
 pub fn accept(take design: Design) -> Sculpture {
-  claim if succeeds { result.design == design and result.has_enough_balls() }
+  claim if succeeds {
+    result.design == design and result.has_enough_balls() and result.keeps_time()
+  }
+
   claim if succeeds and design.balls is some(balls) { result.balls == balls }
 
   // The lift always catches up: every ball that tips a rail or changes the date is on time.

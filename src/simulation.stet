@@ -1,6 +1,8 @@
 // Runs the lift, the ramps, the gates and the cam together, one event at a time. It takes only the
 // gates' and the lift's times from the plan, and finds for itself whether the balls get through.
-import ./calendar { Instant, day }
+part proofs/simulation
+
+import ./calendar { Instant, dates_compare_as_numbers, day }
 import ./jump
 import ./machine { Ball, Machine }
 import ./sculpture { Sculpture }
@@ -45,6 +47,7 @@ pub type Simulation {
   pub controls: Controls = Controls {},
   due: Int,               // the beat of the lift's next ball
   gates: List<Int> = [],  // when this carry's gates are to open
+  latest: ProofOnly<Drop>,
 }
 
 // How many balls have that number, at rest or moving.
@@ -59,8 +62,29 @@ spec fn moves(activity: Activity, number: Ball) -> Bool {
   }
 }
 
+// Whether the rails, if they're at rest, show today's date and the time of the latest ball. Once
+// the lift has stopped, they show the last Nowruz.
+pub spec fn Simulation.shows_the_date(self) -> Bool {
+  design = @sculpture.design
+  @is_rolling() or any beat: Instant {
+    design.has_beat(beat)
+      and @machine.shows(@sculpture, beat)
+      and if @is_complete() {
+        beat.date == calendar.nowruz(design.until)
+      } else {
+        beat.date == @now.date
+          and beat.time <= @now.time
+          and (@now.time < beat.time + design.timing.beat) == (@clock < @due)
+      }
+  }
+}
+
 // Returns the sculpture at `instant`, with everything that happens just then still to come.
 pub fn Simulation.new(take sculpture: Sculpture, instant: Instant) -> Simulation {
+  proved require sculpture.has_enough_balls(), sculpture.has_moment(instant)
+  proved require sculpture.keeps_time()
+  claim result.now == instant and result.is_in_step()
+
   // Each ball is in exactly one place.
   claim every number: Ball {
     result.copies_of(number) == Int(1 <= number <= sculpture.balls)
@@ -69,22 +93,41 @@ pub fn Simulation.new(take sculpture: Sculpture, instant: Instant) -> Simulation
   from = beat_before_round(sculpture, instant)
   machine = jump.machine_at(sculpture, from)
   timing = sculpture.design.timing
-  var simulation = Simulation { sculpture, machine, now: from, due: timing.beat }
+  var simulation = Simulation {
+    sculpture,
+    machine,
+    now: from,
+    due: timing.beat,
+    latest: proof_only(Drop { beat: from }),
+  }
+
   simulation.begin(:waiting, timing.beat - timing.lift)
+  proof starts_in_step(simulation)
 
   lead = instant.time - from.time + (if instant.date == from.date { 0 } else { day })
   if lead > 0 { simulation.run_as_planned(lead - 1) }
 
+  spec before = simulation
   simulation.set_clock(lead)
+  proof time_passes(before, simulation)
+  proof dates_compare_as_numbers(
+    simulation.sculpture.design.calendar, simulation.now.date, instant.date,
+  )
   simulation
 }
 
 // Starts again from a machine that has settled at `beat`. It keeps the controls.
 pub fn Simulation.resume(edit self, take machine: Machine, beat: Instant) {
   claim every number: Ball { @copies_of(number) == machine.copies_of(number) }
+  claim if @sculpture.keeps_time()
+      and @sculpture.design.runs_on_from(beat)
+      and machine.shows(@sculpture, beat) {
+    @is_in_step()
+  }
 
   timing = @sculpture.design.timing
   (@machine, @now, @clock, @due) = (machine, beat, 0, timing.beat)
+  @latest = proof_only(Drop { beat })
   @motions.clear()
   @gates.clear()
   @begin(:waiting, timing.beat - timing.lift)
@@ -97,6 +140,13 @@ pub fn Simulation.machine_before_drop(self) -> Machine? {
     every number: Ball { machine.copies_of(number) == @copies_of(number) }
   }
 
+  claim if result is some(machine) and @is_in_step() and @now.time == day - 1 {
+    last_beat = Instant { date: @now.date, time: day - @sculpture.design.timing.beat }
+    @sculpture.design.runs_on_from(last_beat) and machine.shows(@sculpture, last_beat)
+  } by {
+    settled_rails_show_the_date(self)
+  }
+
   [motion] = @motions else return none
   :lifting(ball) = motion.activity else return none
   if motion.ends != @clock + 1 or motion.ends != @due { return none }
@@ -106,11 +156,19 @@ pub fn Simulation.machine_before_drop(self) -> Machine? {
 // A round's first ball is always on time, and finds the rails at rest. So nothing that was moving
 // before it matters, and a simulation can begin from a jump to the beat before.
 fn beat_before_round(sculpture: Sculpture, instant: Instant) -> Instant {
+  proved require sculpture.has_moment(instant)
+  claim sculpture.design.runs_on_from(result) and result <= instant
+  claim result.date == instant.date
+    or sculpture.design.calendar.day_after(result.date) == instant.date
+
   design = sculpture.design
   beat = design.timing.beat
   round = beat * sculpture.layout.beats_in_round()
+  proof round_begins_on_a_beat(design, sculpture.layout.beats_in_round(), instant.time)
   began = if instant.date.year == design.until { 0 } else { instant.time / round * round }
   if Instant { ..instant, time: began } <= design.start { return design.start }
+  spec last = design.beat_before(Instant { ..instant, time: began })
+  prove design.runs_on_from(last)
   if began > 0 { return Instant { ..instant, time: began - beat } }
   Instant { date: design.calendar.day_before(instant.date), time: day - beat }
 }
@@ -121,6 +179,12 @@ pub fn Simulation.run<E>(edit self, duration: Int, on_event: fn(Simulation, Even
   require duration >= 0
   claim @now.date >= old @now.date
 
+  claim if (old self).is_in_step() { @is_in_step() }
+  claim if succeeds and (old self).is_in_step() { has_run_for(old self, self, duration) }
+  claim if succeeds and (old self).is_in_step() { @shows_the_date() } by {
+    settled_rails_show_the_date(self)
+  }
+
   // No ball is lost or doubled, even by a fault.
   claim every number: Ball { @copies_of(number) == (old self).copies_of(number) }
 
@@ -128,11 +192,20 @@ pub fn Simulation.run<E>(edit self, duration: Int, on_event: fn(Simulation, Even
   while @next_motion() is some(next) and @motions[next].ends - began <= duration {
     invariant every number: Ball { @copies_of(number) == (old self).copies_of(number) }
 
+    invariant @clock - began <= duration
+    invariant if (old self).is_in_step() {
+      @is_in_step() and @clock >= began and @epoch() == (old self).epoch()
+    }
+
     motion = @motions[next]
+    spec before = self
     @set_clock(motion.ends)
+    proof if before.is_in_step() { time_passes(before, self) }
     if @fault_at_end_of(motion.activity) is some(fault) { fail fault }
 
+    spec whole = self
     _ = @motions.remove(next)
+    proof if whole.is_in_step() { one_is_taken(whole, self, next) }
     if @finish(motion) is some(event) { on_event(self, event) }
     if not @gates.is_empty() and not @is_rolling() {
       @gates.clear()
@@ -141,12 +214,17 @@ pub fn Simulation.run<E>(edit self, duration: Int, on_event: fn(Simulation, Even
   }
 
   left = duration - (@clock - began)
+  spec before = self
   @set_clock(@clock + if @motions.is_empty() { min(left, day - 1 - @now.time) } else { left })
+  proof if before.is_in_step() { time_passes(before, self) }
 }
 
 // Runs a sculpture that was accepted and hasn't been tampered with, so a fault is a bug.
 pub fn Simulation.run_as_planned(edit self, duration: Int) {
   claim every number: Ball { @copies_of(number) == (old self).copies_of(number) }
+  claim if (old self).is_in_step() {
+    @is_in_step() and has_run_for(old self, self, duration) and @shows_the_date()
+  }
 
   @run(duration, (_, _) => {}) catch fault { panic("the plan didn't prevent {fault}") }
 }
@@ -177,6 +255,7 @@ pub fn Simulation.reading(self) -> Instant? {
 // Takes balls from the back of the tray, to see what a shortage does.
 pub fn Simulation.take_out(edit self, balls: Int) {
   require 0 <= balls <= @machine.tray.size
+  claim if (old self).is_in_step() { @is_in_step() }
 
   @machine.tray.truncate(@machine.tray.size - balls)
 }
@@ -185,11 +264,23 @@ fn is_lift(activity: Activity) -> Bool { activity is :waiting | :lifting(_) }
 
 // In a tie the lift goes last, so a ball that comes home just as it leaves is in time.
 fn Simulation.next_motion(self) -> Int? {
+  claim (result is none) == @motions.is_empty()
+  claim if result is some(next) {
+    0 <= next < @motions.size and every other in @motions {
+      @motions[next].ends < other.ends
+        or (@motions[next].ends == other.ends
+          and (is_lift(other.activity) or not is_lift(@motions[next].activity)))
+    }
+  }
+
   @motions.find_min_by(motion => (motion.ends, is_lift(motion.activity)))
 }
 
 fn Simulation.set_clock(edit self, clock: Int) {
-  claim @now.date >= old @now.date
+  claim @now.date >= old @now.date and @clock == clock
+  claim if @sculpture.design.calendar.has_instant(old @now) and clock >= old @clock {
+    @sculpture.design.calendar.has_instant(@now) and @epoch() == (old self).epoch()
+  }
 
   @now.time += clock - @clock
   @clock = clock
@@ -241,6 +332,9 @@ fn Simulation.finish(edit self, motion: Motion) -> Event? {
     @copies_of(number) == (old self).copies_of(number) + Int(moves(motion.activity, number))
   }
 
+  claim if is_about_to_finish(old self, motion) { @is_in_step() }
+
+  proof counts_with(@motions, motion)
   timing = @sculpture.design.timing
   match motion.activity {
     :waiting => {
@@ -269,11 +363,11 @@ fn Simulation.finish(edit self, motion: Motion) -> Event? {
     }
     :gated(level) => {
       balls = @machine.rails[level].size
-      @drain(level)
+      @drain(level, proof_only(motion))
       :gate_opened(level, balls)
     }
     :draining(level) => {
-      @drain(level)
+      @drain(level, proof_only(motion))
       none
     }
     :falling(ball, _) => {
@@ -290,10 +384,12 @@ fn Simulation.finish(edit self, motion: Motion) -> Event? {
 // Sets the gates for the ball that has just been dropped, and the lift for the next.
 fn Simulation.plan_carry(edit self) {
   claim every number: Ball { @copies_of(number) == (old self).copies_of(number) }
+  claim if has_just_dropped(old self) { @is_in_step() }
 
-  var loads = List<Int>()
-  while @is_full(loads.size) { loads.push(@machine.rails[loads.size].size) }
+  loads = @loads_to_tip()
   schedule = @sculpture.schedule(loads)
+  proof if has_just_dropped(self) { ball_drops(self, loads, schedule.next_drop) }
+  @latest = proof_only(Drop { beat: next_beat_of(self), loads })
   @gates = schedule.gates.map(gate => @clock + gate)
   if @now.date.year == @sculpture.design.until { return }
 
@@ -303,10 +399,22 @@ fn Simulation.plan_carry(edit self) {
   @begin(:waiting, max(@due - @clock, soonest) - timing.lift)
 }
 
-// Lets one ball through a rail's gate. Once it's empty the rail swings back, which frees the cam.
-fn Simulation.drain(edit self, level: Int) {
-  claim every number: Ball { @copies_of(number) == (old self).copies_of(number) }
+// Returns the balls on each rail that a ball would tip if it were dropped now.
+fn Simulation.loads_to_tip(self) -> List<Int> {
+  claim are_loads_to_tip(self, result)
 
+  var loads = List<Int>()
+  while @is_full(loads.size) { loads.push(@machine.rails[loads.size].size) }
+  loads
+}
+
+// Lets one ball through a rail's gate. Once it's empty the rail swings back, which frees the cam.
+fn Simulation.drain(edit self, level: Int, ended: ProofOnly<Motion>) {
+  proved require ended.activity == :gated(level) or ended.activity == :draining(level)
+  claim every number: Ball { @copies_of(number) == (old self).copies_of(number) }
+  claim if is_about_to_finish(old self, ended) { @is_in_step() }
+
+  proof counts_with(@motions, ended)
   timing = @sculpture.design.timing
   if @machine.rails[level].pop() is some(ball) {
     @begin(:falling(ball, level), @fall_from(level))

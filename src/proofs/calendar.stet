@@ -124,3 +124,12 @@ pub proof fn month_numbers_count_days(calendar: Calendar, year: Int, months: Int
     month_numbers_count_days(calendar, year - 1, calendar.months.size)
   }
 }
+
+pub proof fn dates_compare_as_numbers(calendar: Calendar, one: Date, other: Date) {
+  require calendar.has(one), calendar.has(other)
+  claim (one < other) == (calendar.days_before(one) < calendar.days_before(other))
+  claim (one == other) == (calendar.days_before(one) == calendar.days_before(other))
+
+  if one < other { days_are_in_order(calendar, one, other) }
+  if other < one { days_are_in_order(calendar, other, one) }
+}

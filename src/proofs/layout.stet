@@ -170,3 +170,24 @@ pub proof fn years_are_worth_powers(layout: Layout, level: Int) {
 
   if level > layout.year_rail() { years_are_worth_powers(layout, level - 1) }
 }
+
+// What the rails and the cam have to show at the next beat.
+pub proof fn next_counts(layout: Layout, design: Design, before: Instant) {
+  require layout.fits(design), design.runs_on_from(before)
+
+  spec after = design.beat_after(before)
+  spec depth = layout.tipped_after(design.calendar, before).size
+  claim every level, rail in layout.rails {
+    rail.count_at(after)
+      == if level < depth { 0 } else { rail.count_at(before) + Int(level == depth) }
+  } by {
+    rail_counts_up(layout, design, before, level)
+    ball_reaches(layout, design, before, level)
+  }
+
+  claim design.calendar.months_before(after.date.year, after.date.month)
+      == design.calendar.months_before(before.date.year, before.date.month)
+        + Int(depth > layout.day_rail) by {
+    ball_reaches(layout, design, before, layout.month_rail())
+  }
+}

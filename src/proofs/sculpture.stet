@@ -1,6 +1,7 @@
 // Why a lift that's quick enough after each kind of carry is never late for the next one.
 part of sculpture
 
+import ./arithmetic
 import ../design { beat_before_is_within, next_beat }
 import ../layout { ball_reaches, rail_counts_up }
 
@@ -18,62 +19,80 @@ spec fn is_quick_enough(sculpture: Sculpture) -> Bool {
     }
 }
 
-spec fn lists_every_carry(sculpture: Sculpture) -> Bool {
-  every beat: Instant {
-    if sculpture.design.runs_on_from(beat) {
-      loads = sculpture.layout.tipped_after(sculpture.design.calendar, beat)
-      loads.is_empty() or any carry in sculpture.carries { carry.loads == loads }
-    }
-  }
-}
-
 // The time that the lift can make up before the top rail tips.
-spec fn slack(sculpture: Sculpture, shown: Instant) -> Int {
-  if sculpture.layout.day_rail == 0 { return 0 }
-  top = sculpture.layout.rails[0]
-  (top.slots - top.count_at(shown))
-    * (sculpture.design.timing.beat - sculpture.design.timing.pace())
+pub spec fn Sculpture.slack(self, shown: Instant) -> Int {
+  opaque
+  if @layout.day_rail == 0 { return 0 }
+  top = @layout.rails[0]
+  (top.slots - top.count_at(shown)) * (@design.timing.beat - @design.timing.pace())
 }
 
-proof fn lateness_is_within_slack(sculpture: Sculpture, shown: Instant) {
+// A ball that's late by no more than that still drops on its own day.
+pub proof fn slack_is_short(sculpture: Sculpture, shown: Instant) {
   spec design = sculpture.design
 
-  require design.runs_on_from(shown), is_quick_enough(sculpture), lists_every_carry(sculpture)
-  decreases design.beats_between(design.start, shown)
+  require sculpture.keeps_time(), design.runs_on_from(shown)
 
-  claim 0 <= sculpture.lateness(shown) <= slack(sculpture, shown)
+  spec slack = sculpture.slack(shown)
+  claim slack >= 0 and design.beat_after(shown).time + slack < day
+  claim if design.beat_after(shown).time == 0
+      or not sculpture.layout.tipped_after(design.calendar, shown).is_empty() {
+    slack == 0
+  }
 
+  unfold sculpture.slack(shown)
+  next_beat(design, shown)
   rail_counts_up(sculpture.layout, design, shown, 0)
-  prove slack(sculpture, shown) >= 0
-  if shown != design.start {
-    before = design.beat_before(shown)
-    beat_before_is_within(design, design.start, shown)
-    lateness_is_within_slack(sculpture, before)
-    rail_counts_up(sculpture.layout, design, before, 0)
-    loads = sculpture.layout.tipped_after(design.calendar, before)
-    if sculpture.schedule(loads) returns _ {
-      if loads.is_empty() {
-        prove sculpture.schedule(loads).next_drop == design.timing.pace()
-      } else {
-        prove sculpture.schedule(loads).next_drop <= latest_drop(sculpture)
-        prove slack(sculpture, before) == 0
-        prove slack(sculpture, shown) == latest_drop(sculpture) - design.timing.beat
-      }
+  ball_reaches(sculpture.layout, design, shown, sculpture.layout.day_rail)
+  if sculpture.layout.day_rail > 0 {
+    beat = design.timing.beat
+    top = sculpture.layout.rails[0]
+    round = beat * (top.slots + 1)
+    prove day % round == 0
+    arithmetic.digit_splits(shown.time, beat, top.slots + 1)
+    arithmetic.product_is_multiple(round, shown.time / round)
+    arithmetic.next_multiple(round * (shown.time / round), day, round)
+    prove shown.time + beat + (top.slots - top.count_at(shown)) * beat <= day
+    mul_nonnegative(top.slots - top.count_at(shown), beat - design.timing.pace())
+    if top.count_at(shown) < top.slots {
+      mul_monotonic(1, top.slots - top.count_at(shown), design.timing.pace())
     }
   }
+}
+
+// If one ball is late by no more than its slack, then so is the next.
+pub proof fn slack_is_kept(sculpture: Sculpture, shown: Instant) {
+  spec design = sculpture.design
+
+  require sculpture.keeps_time(), design.runs_on_from(shown)
+
+  spec loads = sculpture.layout.tipped_after(design.calendar, shown)
+  claim if sculpture.schedule(loads) returns planned {
+    sculpture.slack(shown) + planned.next_drop - design.timing.beat
+      <= sculpture.slack(design.beat_after(shown))
+  }
+
+  unfold sculpture.slack(shown)
+  unfold sculpture.slack(design.beat_after(shown))
+  rail_counts_up(sculpture.layout, design, shown, 0)
 }
 
 proof fn lift_catches_up(sculpture: Sculpture, shown: Instant) {
   spec design = sculpture.design
 
-  require design.runs_on_from(shown), is_quick_enough(sculpture), lists_every_carry(sculpture)
+  require sculpture.keeps_time(), design.runs_on_from(shown)
+  decreases design.beats_between(design.start, shown)
 
-  claim if not sculpture.layout.tipped_after(design.calendar, shown).is_empty()
-      or design.beat_after(shown).date != shown.date {
+  claim 0 <= sculpture.lateness(shown) <= sculpture.slack(shown)
+  claim if design.beat_after(shown).time == 0
+      or not sculpture.layout.tipped_after(design.calendar, shown).is_empty() {
     sculpture.lateness(shown) == 0
   }
 
-  lateness_is_within_slack(sculpture, shown)
-  rail_counts_up(sculpture.layout, design, shown, 0)
-  ball_reaches(sculpture.layout, design, shown, sculpture.layout.day_rail)
+  slack_is_short(sculpture, shown)
+  if shown != design.start {
+    beat_before_is_within(design, design.start, shown)
+    lift_catches_up(sculpture, design.beat_before(shown))
+    slack_is_kept(sculpture, design.beat_before(shown))
+  }
 }
