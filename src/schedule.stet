@@ -62,6 +62,23 @@ pub fn plan(timing: Timing, loads: [Int], rails: Int, day_rail: Int) -> Schedule
     result.gates[day_rail] + loads[day_rail] * timing.gap + timing.cam < result.next_drop
   }
 
+  // Each rail is level again before the next drop, and its balls have passed each gate below before
+  // that opens.
+  claim every level, load in loads { result.gates[level] + load * timing.gap < result.next_drop }
+  claim every upper in 0..loads.size, lower in upper + 1..loads.size {
+    result.gates[upper] + loads[upper] * timing.gap + (lower - upper) * timing.chute
+      <= result.gates[lower]
+  }
+
+  claim every level, load in loads {
+    load == 0 or home_time(timing, result.gates[level], rails - level, load - 1) < result.next_drop
+  }
+
+  // The lift doesn't leave the tray before the first ball is home.
+  claim if loads.find_where(load => load > 0) is some(first) {
+    home_time(timing, result.gates[first], rails - first, 0) + timing.lift <= result.next_drop
+  }
+
   var gates = List<Int>(), chute_is_clear = 0, finish = timing.reach(loads.size)
   var first_home: Int? = none
   for level, load in loads {
@@ -72,6 +89,12 @@ pub fn plan(timing: Timing, loads: [Int], rails: Int, day_rail: Int) -> Schedule
     invariant every above in 0..level {
       loads[above] == 0
         or home_time(timing, gates[above], rails - above, loads[above] - 1) <= finish
+    }
+
+    invariant every above in 0..level { gates[above] + loads[above] * timing.gap <= finish }
+    invariant match loads[..level].find_where(each => each > 0) {
+      some(first) => first_home == gates[first] + (rails - first) * timing.chute
+      none => first_home is none
     }
 
     gate = max(timing.reach(level) + timing.tip, chute_is_clear)

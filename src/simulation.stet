@@ -1,6 +1,6 @@
 // Runs the lift, the ramps, the gates and the cam together, one event at a time. It takes only the
 // gates' and the lift's times from the plan, and finds for itself whether the balls get through.
-part proofs/simulation
+part proofs/simulation, proofs/no_faults
 
 import ./calendar { Instant, dates_compare_as_numbers, day }
 import ./jump
@@ -79,11 +79,16 @@ pub spec fn Simulation.shows_the_date(self) -> Bool {
   }
 }
 
+// Whether it's in step, and nothing has been switched off or taken out.
+pub spec fn Simulation.is_as_planned(self) -> Bool {
+  @is_in_step() and follows_plan(self, @motions)
+}
+
 // Returns the sculpture at `instant`, with everything that happens just then still to come.
 pub fn Simulation.new(take sculpture: Sculpture, instant: Instant) -> Simulation {
   proved require sculpture.has_enough_balls(), sculpture.has_moment(instant)
   proved require sculpture.keeps_time()
-  claim result.now == instant and result.is_in_step()
+  claim result.now == instant and result.is_as_planned()
 
   // Each ball is in exactly one place.
   claim every number: Ball {
@@ -103,6 +108,7 @@ pub fn Simulation.new(take sculpture: Sculpture, instant: Instant) -> Simulation
 
   simulation.begin(:waiting, timing.beat - timing.lift)
   proof starts_in_step(simulation)
+  proof starts_as_planned(simulation)
 
   lead = instant.time - from.time + (if instant.date == from.date { 0 } else { day })
   if lead > 0 { simulation.run_as_planned(lead - 1) }
@@ -179,6 +185,10 @@ pub fn Simulation.run<E>(edit self, duration: Int, on_event: fn(Simulation, Even
   require duration >= 0
   claim @now.date >= old @now.date
 
+  // With nothing switched off or taken out, no balls collide, every carry finishes before the next
+  // ball drops, and the lift is never empty.
+  claim if (old self).is_as_planned() { not fails Fault and @is_as_planned() }
+
   claim if (old self).is_in_step() { @is_in_step() }
   claim if succeeds and (old self).is_in_step() { has_run_for(old self, self, duration) }
   claim if succeeds and (old self).is_in_step() { @shows_the_date() } by {
@@ -197,15 +207,19 @@ pub fn Simulation.run<E>(edit self, duration: Int, on_event: fn(Simulation, Even
       @is_in_step() and @clock >= began and @epoch() == (old self).epoch()
     }
 
+    invariant if (old self).is_as_planned() { follows_plan(self, @motions) }
+
     motion = @motions[next]
     spec before = self
     @set_clock(motion.ends)
     proof if before.is_in_step() { time_passes(before, self) }
+    proof if before.is_as_planned() { nothing_goes_wrong(self, next) }
     if @fault_at_end_of(motion.activity) is some(fault) { fail fault }
 
     spec whole = self
     _ = @motions.remove(next)
     proof if whole.is_in_step() { one_is_taken(whole, self, next) }
+    proof if whole.is_as_planned() { plan_ignores_order(whole, self, next) }
     if @finish(motion) is some(event) { on_event(self, event) }
     if not @gates.is_empty() and not @is_rolling() {
       @gates.clear()
@@ -221,6 +235,7 @@ pub fn Simulation.run<E>(edit self, duration: Int, on_event: fn(Simulation, Even
 
 // Runs a sculpture that was accepted and hasn't been tampered with, so a fault is a bug.
 pub fn Simulation.run_as_planned(edit self, duration: Int) {
+  claim if (old self).is_as_planned() { @is_as_planned() }
   claim every number: Ball { @copies_of(number) == (old self).copies_of(number) }
   claim if (old self).is_in_step() {
     @is_in_step() and has_run_for(old self, self, duration) and @shows_the_date()
@@ -312,6 +327,12 @@ fn Simulation.fault_at_end_of(self, activity: Activity) -> Fault? {
 
 // Balls in the chute all go at one speed, so two are as far apart as their times of coming home.
 fn Simulation.collision_at(self, level: Int) -> Fault? {
+  claim result is none
+    or (not @machine.rails[level].is_empty() and any motion in @motions {
+      motion.activity is :falling(_, _)
+        and (motion.ends - (@clock + @fall_from(level))).abs() < @sculpture.design.timing.gap
+    })
+
   ball = try @machine.rails[level].last()
   home = @clock + @fall_from(level)
   var nearest: Fault? = none, distance: Int = @sculpture.design.timing.gap
@@ -333,6 +354,10 @@ fn Simulation.finish(edit self, motion: Motion) -> Event? {
   }
 
   claim if is_about_to_finish(old self, motion) { @is_in_step() }
+  claim if is_about_to_finish(old self, motion)
+      and follows_plan(old self, old @motions + [motion]) {
+    follows_plan(self, @motions)
+  }
 
   proof counts_with(@motions, motion)
   timing = @sculpture.design.timing
@@ -385,11 +410,20 @@ fn Simulation.finish(edit self, motion: Motion) -> Event? {
 fn Simulation.plan_carry(edit self) {
   claim every number: Ball { @copies_of(number) == (old self).copies_of(number) }
   claim if has_just_dropped(old self) { @is_in_step() }
+  claim if has_just_dropped(old self)
+      and has_its_balls(old self, old @motions)
+      and old @controls == Controls {} {
+    follows_plan(self, @motions)
+  }
 
   loads = @loads_to_tip()
   schedule = @sculpture.schedule(loads)
-  proof if has_just_dropped(self) { ball_drops(self, loads, schedule.next_drop) }
-  @latest = proof_only(Drop { beat: next_beat_of(self), loads })
+  proof if has_just_dropped(self) { ball_drops(self, loads, schedule) }
+  proof if has_just_dropped(self) and has_its_balls(self, @motions) {
+    plan_is_safe(self, loads, schedule)
+  }
+
+  @latest = proof_only(drop_of(self, loads, schedule))
   @gates = schedule.gates.map(gate => @clock + gate)
   if @now.date.year == @sculpture.design.until { return }
 
@@ -413,13 +447,19 @@ fn Simulation.drain(edit self, level: Int, ended: ProofOnly<Motion>) {
   proved require ended.activity == :gated(level) or ended.activity == :draining(level)
   claim every number: Ball { @copies_of(number) == (old self).copies_of(number) }
   claim if is_about_to_finish(old self, ended) { @is_in_step() }
+  claim if is_about_to_finish(old self, ended) and follows_plan(old self, old @motions + [ended]) {
+    follows_plan(self, @motions)
+  }
 
-  proof counts_with(@motions, ended)
   timing = @sculpture.design.timing
   if @machine.rails[level].pop() is some(ball) {
     @begin(:falling(ball, level), @fall_from(level))
     @begin(:draining(level), timing.gap)
+    proof if is_about_to_finish(old self, ended) {
+      ball_leaves_on_time(old self, self, ended, level, ball)
+    }
   } else if level == @sculpture.layout.day_rail {
     @begin(:turning, timing.cam)
+    proof if is_about_to_finish(old self, ended) { cam_is_freed(old self, self, ended) }
   }
 }

@@ -5,10 +5,18 @@ import ./arithmetic
 import ../calendar { month_numbers_split }
 import ../design { Design, next_beat }
 import ../layout { next_counts, tipped_rails_are_full }
+import ../schedule { Schedule }
 import ../sculpture { slack_is_kept, slack_is_short }
 
-// The latest ball that the lift has dropped: its beat, and the balls on each rail that it tips.
-spec data Drop { beat: Instant, loads: List<Int> = [] }
+// The latest ball that the lift has dropped: its beat, and the balls on each rail that it tips. The
+// rest is its schedule, as readings of the clock.
+spec data Drop {
+  beat: Instant,
+  loads: List<Int> = [],
+  time: Int = 0,
+  gates: List<Int> = [],
+  next_drop: Int = 0,
+}
 
 // Whether the rails are on their way to showing the latest ball's beat, and the lift is on time for
 // the next round.
@@ -248,12 +256,15 @@ spec fn has_just_dropped(state: Simulation) -> Bool {
     and is_on_time(state, state.clock)
 }
 
-spec fn next_beat_of(state: Simulation) -> Instant {
+spec fn drop_of(state: Simulation, loads: [Int], planned: Schedule) -> Drop {
   design = state.sculpture.design
-  if design.runs_on_from(state.latest.beat) {
-    design.beat_after(state.latest.beat)
-  } else {
-    state.latest.beat
+  shown = state.latest.beat
+  Drop {
+    beat: if design.runs_on_from(shown) { design.beat_after(shown) } else { shown },
+    loads,
+    time: state.clock,
+    gates: planned.gates.map(gate => state.clock + gate),
+    next_drop: state.clock + planned.next_drop,
   }
 }
 
@@ -265,21 +276,21 @@ spec fn are_loads_to_tip(state: Simulation, loads: [Int]) -> Bool {
     }
 }
 
-proof fn ball_drops(state: Simulation, loads: [Int], next_drop: Int) {
+proof fn ball_drops(state: Simulation, loads: [Int], planned: Schedule) {
   spec sculpture = state.sculpture
   spec design = sculpture.design
 
   require has_just_dropped(state), are_loads_to_tip(state, loads)
-  require sculpture.schedule(loads) returns _, sculpture.schedule(loads).next_drop == next_drop
+  require sculpture.schedule(loads) returns _, sculpture.schedule(loads) == planned
 
   spec beat = design.beat_after(state.latest.beat)
   claim loads == sculpture.layout.tipped_after(design.calendar, state.latest.beat)
   claim design.has_beat(beat) and state.now.date == beat.date
   claim design.calendar.time_before(beat)
     == design.calendar.time_before(state.latest.beat) + design.timing.beat
-  claim state.clock + next_drop - (state.due + design.timing.beat) <= sculpture.slack(beat)
+  claim state.clock + planned.next_drop - (state.due + design.timing.beat) <= sculpture.slack(beat)
   claim not design.runs_on_from(beat) or sculpture.slack(beat) >= 0
-  claim rails_are_in_step(sculpture, state.machine, Drop { beat, loads }, state.motions)
+  claim rails_are_in_step(sculpture, state.machine, drop_of(state, loads, planned), state.motions)
 
   shown = state.latest.beat
   next_beat(design, shown)
@@ -329,4 +340,67 @@ proof fn settled_rails_show_the_date(state: Simulation) {
     prove turning(state.motions) == 0
     prove state.machine.shows(state.sculpture, beat)
   }
+}
+
+// Whether the rail's last ball has gone through its gate, and nothing else has changed.
+spec fn has_left(before: Simulation, after: Simulation, level: Int, ball: Ball) -> Bool {
+  clock = before.clock
+  timing = before.sculpture.design.timing
+  identical(after, Simulation { ..before, machine: after.machine, motions: after.motions })
+    and after.machine.tray == before.machine.tray
+    and after.machine.cam == before.machine.cam
+    and 0 <= level < before.machine.rails.size
+    and after.machine.rails.size == before.machine.rails.size
+    and after.machine.rails == before.machine.rails.with_item_at(level, after.machine.rails[level])
+    and after.machine.rails[level].size + 1 == before.machine.rails[level].size
+    and after.motions.size == before.motions.size + 2
+    and after.motions
+      == before.motions
+        + [after.motions[before.motions.size]]
+        + [after.motions[before.motions.size + 1]]
+    and after.motions[before.motions.size].activity == :falling(ball, level)
+    and after.motions[before.motions.size].ends
+      == clock + (before.machine.rails.size - level) * timing.chute
+    and after.motions[before.motions.size + 1].activity == :draining(level)
+    and after.motions[before.motions.size + 1].ends == clock + timing.gap
+}
+
+proof fn ball_leaves(before: Simulation, after: Simulation, ended: Motion, level: Int, ball: Ball) {
+  require is_about_to_finish(before, ended), has_left(before, after, level, ball)
+  require ended.activity == :gated(level) or ended.activity == :draining(level)
+  claim after.is_in_step()
+  claim every other in before.motions { not empties(other.activity, level) }
+
+  falling = after.motions[before.motions.size]
+  counts_with(before.motions, ended)
+  counts_with(before.motions, falling)
+  counts_with(before.motions + [falling], after.motions[before.motions.size + 1])
+  prove every at: Int {
+    approaching(after.motions, at) == approaching(before.motions + [ended], at)
+      and emptying(after.motions, at) == emptying(before.motions + [ended], at)
+  }
+
+  prove turning(after.motions) == turning(before.motions + [ended])
+  prove emptying(before.motions, level) == 0
+  prove lift_is_in_step(after, after.motions)
+}
+
+proof fn cam_is_freed(before: Simulation, after: Simulation, ended: Motion) {
+  spec level = before.sculpture.layout.day_rail
+
+  require is_about_to_finish(before, ended), before.machine.rails[level].is_empty()
+  require ended.activity == :gated(level) or ended.activity == :draining(level)
+  require identical(after, Simulation { ..before, motions: after.motions })
+  require after.motions.size == before.motions.size + 1
+
+  spec turn = after.motions[before.motions.size]
+
+  require after.motions == before.motions + [turn], turn.activity is :turning
+  require turn.ends == before.clock + before.sculpture.design.timing.cam
+
+  claim after.is_in_step()
+  claim if follows_plan(before, before.motions + [ended]) { follows_plan(after, after.motions) }
+
+  counts_with(before.motions, ended)
+  counts_with(before.motions, turn)
 }
