@@ -7,7 +7,7 @@ import ./machine { Ball, Machine }
 import ./model
 import ./rehearsal { Rehearsal, least_supply }
 import ./sculpture { Sculpture }
-import ./simulation { Event, Simulation }
+import ./simulation { Event, Fault, Simulation, is_untouched }
 import ./supply
 
 // The days `from..stop`, which are being passed over. `machine` is at the beat before them.
@@ -20,9 +20,19 @@ pub type Progress = event(Event) | stretch(read Stretch, read Rehearsal)
 pub fn run<E>(edit state: Simulation, duration: Int, report: fn(Simulation, Progress) fails E) {
   proved require state.is_in_step()
 
+  // With nothing switched off or taken out, there's no fault on any day.
+  claim if (old state).is_as_planned() { not fails Fault and state.is_as_planned() }
+
   // Whatever is switched off, settled rails show the date, and no ball is lost or doubled.
   claim if succeeds { state.shows_the_date() }
   claim every number: Ball { state.copies_of(number) == (old state).copies_of(number) }
+
+  // Short of the last Nowruz, it lasts just as long as was asked.
+  spec wanted = (old state).sculpture.design
+  spec goal = wanted.calendar.time_before(old state.now) + duration
+  claim if succeeds and state.now.date < nowruz(wanted.until) {
+    wanted.calendar.time_before(state.now) == goal
+  }
 
   tonight = day - 1 - state.now.time
   end = first_day_left_over(state, duration - tonight)
@@ -39,11 +49,16 @@ pub fn run<E>(edit state: Simulation, duration: Int, report: fn(Simulation, Prog
   while state.now.date < rehearsed.covers and left >= day {
     invariant shuffles.suit(state.sculpture) and rehearsed_on <= state.now.date
     invariant state.is_in_step() and state.now.time == day - 1
+    invariant state.now.date >= nowruz(wanted.until)
+      or wanted.calendar.time_before(state.now) + left == goal
+    invariant if (old state).is_as_planned() { state.is_as_planned() }
     invariant every number: Ball { state.copies_of(number) == (old state).copies_of(number) }
 
     if next_stretch(state, rehearsed.covers) is some(stretch) {
       report(state, :stretch(stretch, rehearsed))
+      spec ends_at = wanted.calendar.time_before(state.now) + left
       left -= day * pass_over(edit state, edit shuffles, stretch, proof_only(rehearsed))
+      prove wanted.calendar.time_before(state.now) + left == ends_at
     }
 
     if left >= day {
@@ -110,6 +125,7 @@ fn next_stretch(state: Simulation, limit: Date) -> Stretch? {
       and stretch.from == state.sculpture.design.calendar.day_after(state.now.date)
       and stretch.has_balls_to_spare(state.sculpture, state.now.date)
       and stretch.begins_tonight(state)
+      and (not state.is_as_planned() or is_untouched(state, stretch.machine))
       and every number: Ball { stretch.machine.copies_of(number) == state.copies_of(number) }
   }
 
@@ -144,6 +160,7 @@ fn pass_over(
   claim state.is_in_step()
     and state.now == Instant { date: calendar.day_before(stretch.stop), time: day - 1 }
   claim state.now.date >= old state.now.date
+  claim if is_untouched(old state, stretch.machine) { state.is_as_planned() }
   claim every number: Ball { state.copies_of(number) == stretch.machine.copies_of(number) }
   claim shuffles.suit(state.sculpture)
 

@@ -84,6 +84,13 @@ pub spec fn Simulation.is_as_planned(self) -> Bool {
   @is_in_step() and follows_plan(self, @motions)
 }
 
+// Whether nothing is switched off, and that machine has all of an accepted design's balls.
+pub spec fn is_untouched(state: Simulation, machine: Machine) -> Bool {
+  state.controls == Controls {}
+    and state.sculpture.has_enough_balls()
+    and machine.model(state.sculpture).ball_count() == state.sculpture.balls
+}
+
 // Returns the sculpture at `instant`, with everything that happens just then still to come.
 pub fn Simulation.new(take sculpture: Sculpture, instant: Instant) -> Simulation {
   proved require sculpture.has_enough_balls(), sculpture.has_moment(instant)
@@ -128,7 +135,7 @@ pub fn Simulation.resume(edit self, take machine: Machine, beat: Instant) {
   claim if @sculpture.keeps_time()
       and @sculpture.design.runs_on_from(beat)
       and machine.shows(@sculpture, beat) {
-    @is_in_step()
+    @is_in_step() and (not is_untouched(self, machine) or @is_as_planned())
   }
 
   timing = @sculpture.design.timing
@@ -137,6 +144,12 @@ pub fn Simulation.resume(edit self, take machine: Machine, beat: Instant) {
   @motions.clear()
   @gates.clear()
   @begin(:waiting, timing.beat - timing.lift)
+  proof if @sculpture.keeps_time()
+      and @sculpture.design.runs_on_from(beat)
+      and @machine.shows(@sculpture, beat) {
+    starts_in_step(self)
+    if is_untouched(self, @machine) { starts_as_planned(self) }
+  }
 }
 
 // If all is at rest and the lift will drop its ball on time in the next millisecond, this returns
@@ -146,6 +159,7 @@ pub fn Simulation.machine_before_drop(self) -> Machine? {
     every number: Ball { machine.copies_of(number) == @copies_of(number) }
   }
 
+  claim if result is some(machine) and @is_as_planned() { is_untouched(self, machine) }
   claim if result is some(machine) and @is_in_step() and @now.time == day - 1 {
     last_beat = Instant { date: @now.date, time: day - @sculpture.design.timing.beat }
     @sculpture.design.runs_on_from(last_beat) and machine.shows(@sculpture, last_beat)
@@ -191,6 +205,12 @@ pub fn Simulation.run<E>(edit self, duration: Int, on_event: fn(Simulation, Even
 
   claim if (old self).is_in_step() { @is_in_step() }
   claim if succeeds and (old self).is_in_step() { has_run_for(old self, self, duration) }
+  claim if (old self).is_in_step() and @motions.is_empty() {
+    @now.date.year >= @sculpture.design.until
+  } by {
+    dates_compare_as_numbers(@sculpture.design.calendar, @now.date, @latest.beat.date)
+  }
+
   claim if succeeds and (old self).is_in_step() { @shows_the_date() } by {
     settled_rails_show_the_date(self)
   }
