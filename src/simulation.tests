@@ -125,6 +125,9 @@ test "whatever is switched off or taken out, rails that are at rest show the dat
 }
 
 fn sample_at(date: Date) -> Simulation {
+  require samples.persian_calendar().has(date)
+  require Date { year: 1405, month: 10, day: 19 } < date <= nowruz(1500)
+
   Simulation.new(sculpture.accept(samples.nowruz()), Instant { date, time: 0 })
 }
 
