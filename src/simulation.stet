@@ -345,18 +345,33 @@ fn Simulation.fault_at_end_of(self, activity: Activity) -> Fault? {
   }
 }
 
+// Whether a ball that left this rail now would come home a gap apart from that motion's.
+spec fn Simulation.is_clear_of(self, other: Motion, level: Int) -> Bool {
+  timing = @sculpture.design.timing
+  home = @clock + (@machine.rails.size - level) * timing.chute
+  other.activity is not :falling(_, _) or (other.ends - home).abs() >= timing.gap
+}
+
+spec fn Simulation.has_room_in_chute(self, level: Int) -> Bool {
+  @machine.rails.get(level)?.size == 0 or every other in @motions { @is_clear_of(other, level) }
+}
+
 // Balls in the chute all go at one speed, so two are as far apart as their times of coming home.
 fn Simulation.collision_at(self, level: Int) -> Fault? {
-  claim result is none
-    or (not @machine.rails[level].is_empty() and any motion in @motions {
-      motion.activity is :falling(_, _)
-        and (motion.ends - (@clock + @fall_from(level))).abs() < @sculpture.design.timing.gap
-    })
+  claim (result is none) == @has_room_in_chute(level)
 
   ball = try @machine.rails[level].last()
   home = @clock + @fall_from(level)
   var nearest: Fault? = none, distance: Int = @sculpture.design.timing.gap
-  for motion in @motions {
+  for at, motion in @motions {
+    invariant if nearest is none {
+      distance == @sculpture.design.timing.gap
+    } else {
+      distance < @sculpture.design.timing.gap
+    }
+
+    invariant (nearest is none) == every passed in @motions[..at] { @is_clear_of(passed, level) }
+
     :falling(other, _) = motion.activity else continue
     apart = (motion.ends - home).abs()
     if apart < distance {
@@ -369,6 +384,14 @@ fn Simulation.collision_at(self, level: Int) -> Fault? {
 
 // Begins whatever follows a motion that has just ended.
 fn Simulation.finish(edit self, motion: Motion) -> Event? {
+  // Whatever is switched off, a run never goes on past a shortage or a collision.
+  proved require match motion.activity {
+    :waiting => not @machine.tray.is_empty()
+    :lifting(_) => every other in @motions { is_lift(other.activity) }
+    :gated(level) | :draining(level) => @has_room_in_chute(level)
+    :rolling(_, _) | :tipping(_, _) | :falling(_, _) | :turning => true
+  }
+
   claim every number: Ball {
     @copies_of(number) == (old self).copies_of(number) + Int(moves(motion.activity, number))
   }

@@ -165,3 +165,25 @@ test "without the lift's holds, a ball arrives during a long carry" {
   expect simulation.pass(day) fails :unfinished_carry(_)
   expect simulation.now.time == calendar.minute
 }
+
+// The top rail's only ball leaves at 2.5s, and the next rail's at 5s. They're then 2.5s apart, less
+// the time that the first takes to pass a rail.
+test "balls collide if they're a millisecond closer than the gap" {
+  (chute, collides) = each(("1.8s", false), ("1.801s", true), ("3.199s", true), ("3.2s", false))
+  built =
+    sculpture.accept(design.parse("month A 2\nmonth B 2\nstart 1-1-2\nbeat 12h\nchute {chute}"))
+  var simulation = Simulation.new(built, built.design.start)
+  simulation.controls.uses_gates = false
+  if collides {
+    expect simulation.pass(day + 5000) fails :collision(_, 1, _)
+  } else {
+    simulation.pass(day + 5000)
+  }
+}
+
+test "balls are taken out from the back of the tray" {
+  var simulation = sample_at(nowruz(1406))
+  tray = copy simulation.machine.tray
+  simulation.take_out(3)
+  expect simulation.machine.tray == tray[..tray.size - 3]
+}
