@@ -44,6 +44,7 @@ const bad_lines: List<Text> = [
   "cycle 0",
   "start 7-1-1",
   "until 1000000000",
+  "until 10 20",
   "balls 0",
   "balls 65536",
   "beat 7s",
@@ -55,6 +56,22 @@ const bad_lines: List<Text> = [
 
 test "a bad line is named" {
   expect parse("{smallest}{each(bad_lines)}") fails Mistake { line: some(3), .. }
+}
+
+expect parse("month A 3\nstart 7-1-2 09:00 pm") fails Mistake { line: some(2), .. }
+
+// The claim on `Calendar.new` covers the rest of the way from these lines to each month's length.
+test "the leap years are those on every leap line, in any order" (
+  listed: List<Year>,
+  cycle: u8,
+  year: Year,
+) {
+  lines = listed.chunks(3).map(years => "leap {years.map(each => "{each}").join(" ")}\n").join("")
+  calendar = parse("{smallest}{lines}{if cycle > 0 { "cycle {cycle}" } else { "" }}").calendar
+  for tried in listed + [year] {
+    is_listed = listed.any(leap => leap == tried or (cycle > 0 and (tried - leap) % cycle == 0))
+    expect calendar.is_leap(tried) == is_listed
+  }
 }
 
 test "lines that don't agree are refused" {
