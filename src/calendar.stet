@@ -220,10 +220,6 @@ pub fn Calendar.date_of(self, number: Int) -> Date {
 
   var date = Date { year, month: 1, day: 1 + number - @nowruz_number(year, lengths) }
   while date.day > @month_length(year, date.month) {
-    invariant date.year == year and 1 <= date.month <= @months.size + 1
-    invariant number + 1
-      == @days_before_year(year) + @days_in_months(year, date.month - 1) + date.day
-
     date.day -= @month_length(year, date.month)
     date.month += 1
   }

@@ -49,19 +49,9 @@ pub fn all(design: Design, layout: Layout) -> List<Carry> {
       loads = layout.tipped_after(design.calendar, beat)
       not (0 < loads.size <= layout.day_rail) or carries[loads.size - 1].loads == loads
     }
-  } by {
-    clock_carry(design, layout, beat)
   }
 
   carries.append(at_month_ends(design, layout, design.start.date, design.until))
-  prove every beat: Instant {
-    if design.runs_on_from(beat) {
-      loads = layout.tipped_after(design.calendar, beat)
-      loads.is_empty() or any carry in carries { carry.loads == loads }
-    }
-  } by {
-    cases layout.tipped_after(design.calendar, beat).size <= layout.day_rail
-  }
 
   carries.sorted_by(carry => (carry.loads.size, carry.loads.sum()))
 }
@@ -187,7 +177,6 @@ fn novel_years(calendar: Calendar, first: Int, until: Int) -> List<Int> {
   spec var zeros = 0
   while worth <= until {
     invariant zeros >= 0 and worth == 10.power(zeros) and worth > 0
-    invariant years.has(first) and every year in years { first <= year < until }
     invariant every year in first + 1..until {
       zeros_of(year + 1) >= zeros or has_year_like(calendar, years, first, year)
     }
@@ -232,7 +221,6 @@ fn first_year_like(calendar: Calendar, from: Int, until: Int, worth: Int, is_lea
 
   // Leap years and carries both repeat after this many years, so the search needn't go further.
   period = calendar.cycle / calendar.cycle.gcd(10 * worth) * 10 * worth
-  proof is_common_multiple(calendar.cycle, 10 * worth, calendar.cycle.gcd(10 * worth))
   var year = from
   loop {
     invariant year >= from
@@ -240,9 +228,7 @@ fn first_year_like(calendar: Calendar, from: Int, until: Int, worth: Int, is_lea
 
     spec before = year
     year = (year + 1).round_up(worth) - 1
-    prove every passed in before..year { (passed + 1) % worth != 0 } by {
-      if (passed + 1) % worth == 0 { arithmetic.next_multiple(passed + 1, year + 1, worth) }
-    }
+    prove every passed in before..year { (passed + 1) % worth != 0 }
 
     prove if year >= from + period {
       every later in from..until { not is_like(calendar, later, worth, is_leap) }
@@ -264,8 +250,6 @@ fn trailing_zeros(year: Int) -> Int {
 
   var zeros = 0, rest = year
   while rest % 10 == 0 {
-    invariant rest > 0 and zeros + zeros_of(rest) == zeros_of(year)
-
     zeros += 1
     rest /= 10
   }

@@ -32,8 +32,6 @@ pub fn Clockwork.new(layout: Layout) -> Clockwork {
 
     prove repeated(above, 1) == above
     for done in 1..rail.slots + 1 {
-      invariant homecomings == repeated(above, done)
-
       for at in 0..lap - 1 {
         invariant homecomings == repeated(above, done) + shifted(above, done * lap)[..at]
 
@@ -75,12 +73,5 @@ pub fn Clockwork.run_day(self, edit queue: List<Ball>) {
   tray_size = queue.size
   queue.grow_by(@homecomings.size, 0)
   edit balls = queue[..]
-  for at, lifted in @homecomings {
-    invariant balls[..tray_size] == old queue
-    invariant every done in 0..at {
-      @homecomings[done] >= tray_size + done or balls[tray_size + done] == balls[@homecomings[done]]
-    }
-
-    balls[tray_size + at] = balls[lifted]
-  }
+  for at, lifted in @homecomings { balls[tray_size + at] = balls[lifted] }
 }

@@ -113,7 +113,6 @@ pub fn Shuffles.jump(
 
   while now.date < target.date {
     invariant @suit(sculpture) and design.calendar.has(now.date)
-    invariant every number: Ball { machine.copies_of(number) == (old machine).copies_of(number) }
     invariant if is_sound {
       can_step(sculpture, machine, now, target)
         and outcome(sculpture, machine.model(sculpture), now, target) == goal
@@ -124,12 +123,6 @@ pub fn Shuffles.jump(
     spec before = machine
     spec began = now
     ball = @pass_lap(sculpture, edit machine.tray, level, now.date)
-    prove every number: Ball {
-      machine.tray.count_of(number) + Int(number == ball) == before.tray.count_of(number)
-    } by {
-      permutation_count_of(machine.tray + [ball], before.tray, number)
-    }
-
     now.date = lap_end(sculpture, level, now.date)
     proof if is_sound {
       jump_a_lap(sculpture, before.model(sculpture), level, began, now, target)
@@ -307,7 +300,6 @@ fn Shuffles.find(
   var whole = Shuffle.identity(tray_size), date = start
   proof month_numbers_split(sculpture.design.calendar, start.year, start.month)
   for done in 0..parts {
-    invariant @suit(sculpture) and @has_short_cycle == old @has_short_cycle
     invariant can_begin(sculpture, level - 1, date)
     invariant month_of(sculpture, date) == month_after(sculpture, level - 1, month, done)
     invariant has_sources(

@@ -112,10 +112,8 @@ fn ratio_to_next_rail(worth: Int) -> Int {
   target = familiar_worths.first_where(next => next > worth and next % worth == 0) else day
   prove worth < target <= day and day % target == 0 and target % worth == 0
   ratio = target / worth
-  proof part_of_ratio(worth, target, ratio)
   if ratio <= 24 { return ratio }
   for part in reverse 2..=12 {
-    proof part_of_ratio(worth, target, part)
     if ratio % part == 0 { return part }
   }
 

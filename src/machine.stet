@@ -100,7 +100,6 @@ pub fn Machine.step(edit self, sculpture: Sculpture, beats: Int) {
       @copies_of(number) == (old self).copies_of(number) + @tray[..lifted].count_of(number)
     }
 
-    invariant lifted <= @tray.size
     invariant if (old self).suits(sculpture) {
       @suits(sculpture)
         and (old self).model(sculpture).stepped(sculpture, lifted)

@@ -62,16 +62,16 @@ pub fn plan(timing: Timing, loads: [Int], rails: Int, day_rail: Int) -> Schedule
     result.gates[day_rail] + loads[day_rail] * timing.gap + timing.cam < result.next_drop
   }
 
-  // Each rail is level again before the next drop, and its balls have passed each gate below before
-  // that opens.
+  // Each rail is level again before the next drop, and its last ball is home.
   claim every level, load in loads { result.gates[level] + load * timing.gap < result.next_drop }
+  claim every level, load in loads {
+    load == 0 or home_time(timing, result.gates[level], rails - level, load - 1) < result.next_drop
+  }
+
+  // A gate doesn't open until the balls from above have passed it.
   claim every upper in 0..loads.size, lower in upper + 1..loads.size {
     result.gates[upper] + loads[upper] * timing.gap + (lower - upper) * timing.chute
       <= result.gates[lower]
-  }
-
-  claim every level, load in loads {
-    load == 0 or home_time(timing, result.gates[level], rails - level, load - 1) < result.next_drop
   }
 
   // The lift doesn't leave the tray before the first ball is home.
@@ -91,7 +91,6 @@ pub fn plan(timing: Timing, loads: [Int], rails: Int, day_rail: Int) -> Schedule
         or home_time(timing, gates[above], rails - above, loads[above] - 1) <= finish
     }
 
-    invariant every above in 0..level { gates[above] + loads[above] * timing.gap <= finish }
     invariant match loads[..level].find_where(each => each > 0) {
       some(first) => first_home == gates[first] + (rails - first) * timing.chute
       none => first_home is none

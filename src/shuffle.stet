@@ -121,20 +121,14 @@ simd fn look_up(edit items: [u8], sources: [u8]) {
   }
 
   for first in 0..items.size by row {
-    invariant every at in 0..first { items[at] == (old items)[sources[at]] }
-
     var wanted = [u8(0); row], found = [u8(0); row]
     for k in 0..row { wanted[k] = sources[first + k] }
     for k in 0..row {
-      invariant every at in 0..k { found[at] == (old items)[wanted[at]] }
-
       column = Int(wanted[k] & 63)
-      prove column == wanted[k] % row and ((wanted[k] & 64) == 0) == (wanted[k] / row % 2 == 0)
       prove before[wanted[k] / row][column] == (old items)[wanted[k]]
       (a, b, c, d) = (before[0][column], before[1][column], before[2][column], before[3][column])
       (low, high) = if (wanted[k] & 64) == 0 { (a, c) } else { (b, d) }
       found[k] = if wanted[k] < 128 { low } else { high }
-      prove found[k] == before[wanted[k] / row][column] by { cases wanted[k] / row }
     }
 
     for k in 0..row { items[first + k] = found[k] }

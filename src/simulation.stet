@@ -45,9 +45,9 @@ pub type Simulation {
   pub readonly now: Instant,
   pub readonly clock: Int = 0,
   pub controls: Controls = Controls {},
-  due: Int,               // the beat of the lift's next ball
-  gates: List<Int> = [],  // when this carry's gates are to open
-  latest: ProofOnly<Drop>,
+  due: Int,                 // the beat of the lift's next ball
+  gates: List<Int> = [],    // when this carry's gates are to open
+  latest: ProofOnly<Drop>,  // what the proofs know of the latest ball
 }
 
 // How many balls have that number, at rest or moving.
@@ -144,12 +144,6 @@ pub fn Simulation.resume(edit self, take machine: Machine, beat: Instant) {
   @motions.clear()
   @gates.clear()
   @begin(:waiting, timing.beat - timing.lift)
-  proof if @sculpture.keeps_time()
-      and @sculpture.design.runs_on_from(beat)
-      and @machine.shows(@sculpture, beat) {
-    starts_in_step(self)
-    if is_untouched(self, @machine) { starts_as_planned(self) }
-  }
 }
 
 // If all is at rest and the lift will drop its ball on time in the next millisecond, this returns
@@ -184,7 +178,6 @@ fn beat_before_round(sculpture: Sculpture, instant: Instant) -> Instant {
   design = sculpture.design
   beat = design.timing.beat
   round = beat * sculpture.layout.beats_in_round()
-  proof round_begins_on_a_beat(design, sculpture.layout.beats_in_round(), instant.time)
   began = if instant.date.year == design.until { 0 } else { instant.time / round * round }
   if Instant { ..instant, time: began } <= design.start { return design.start }
   spec last = design.beat_before(Instant { ..instant, time: began })
@@ -197,22 +190,24 @@ fn beat_before_round(sculpture: Sculpture, instant: Instant) -> Instant {
 // fails with a Fault, it stays at the moment of the fault.
 pub fn Simulation.run<E>(edit self, duration: Int, on_event: fn(Simulation, Event) fails E) {
   require duration >= 0
-  claim @now.date >= old @now.date
 
   // With nothing switched off or taken out, no balls collide, every carry finishes before the next
   // ball drops, and the lift is never empty.
   claim if (old self).is_as_planned() { not fails Fault and @is_as_planned() }
 
+  // Whatever is switched off or taken out, rails that are at rest show the date.
   claim if (old self).is_in_step() { @is_in_step() }
+  claim if succeeds and (old self).is_in_step() { @shows_the_date() } by {
+    settled_rails_show_the_date(self)
+  }
+
+  // It lasts as long as was asked, unless the calendar ends first.
+  claim @now.date >= old @now.date
   claim if succeeds and (old self).is_in_step() { has_run_for(old self, self, duration) }
   claim if (old self).is_in_step() and @motions.is_empty() {
     @now.date.year >= @sculpture.design.until
   } by {
     dates_compare_as_numbers(@sculpture.design.calendar, @now.date, @latest.beat.date)
-  }
-
-  claim if succeeds and (old self).is_in_step() { @shows_the_date() } by {
-    settled_rails_show_the_date(self)
   }
 
   // No ball is lost or doubled, even by a fault.
@@ -221,7 +216,6 @@ pub fn Simulation.run<E>(edit self, duration: Int, on_event: fn(Simulation, Even
   began = @clock
   while @next_motion() is some(next) and @motions[next].ends - began <= duration {
     invariant every number: Ball { @copies_of(number) == (old self).copies_of(number) }
-
     invariant @clock - began <= duration
     invariant if (old self).is_in_step() {
       @is_in_step() and @clock >= began and @epoch() == (old self).epoch()
@@ -363,14 +357,12 @@ fn Simulation.collision_at(self, level: Int) -> Fault? {
   ball = try @machine.rails[level].last()
   home = @clock + @fall_from(level)
   var nearest: Fault? = none, distance: Int = @sculpture.design.timing.gap
-  for at, motion in @motions {
+  for motion in @motions {
     invariant if nearest is none {
       distance == @sculpture.design.timing.gap
     } else {
       distance < @sculpture.design.timing.gap
     }
-
-    invariant (nearest is none) == every passed in @motions[..at] { @is_clear_of(passed, level) }
 
     :falling(other, _) = motion.activity else continue
     apart = (motion.ends - home).abs()

@@ -53,11 +53,8 @@ pub fn first_shortage(design: Design, layout: Layout, balls: Int) -> Instant? {
     instant = Instant { date, time }
     prove every later: Int {
       if later % design.timing.beat == 0 and time < later { time + design.timing.beat <= later }
-    } by {
-      arithmetic.next_multiple(time, later, design.timing.beat)
     }
 
-    proof arithmetic.next_multiple(time, day, design.timing.beat)
     if layout.counts_at(instant).sum() >= balls { return instant }
   }
 

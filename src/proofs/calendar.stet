@@ -14,15 +14,6 @@ proof fn search_counts_places(calendar: Calendar, place: Int) {
 
   found = calendar.leap_places_before(place)
   prove calendar.leap_places[..found].count(other => other < place) == found
-  prove calendar.leap_places[found..].count(other => other < place) == 0
-}
-
-proof fn one_more_place(places: [Int], place: Int) {
-  require every at in 1..places.size { places[at - 1] < places[at] }
-  claim places.count(other => other < place + 1)
-    == places.count(other => other < place) + Int(places.has(place))
-
-  if places.size > 0 { one_more_place(places[..places.size - 1], place) }
 }
 
 proof fn one_more_year(calendar: Calendar, year: Int) {
@@ -31,14 +22,7 @@ proof fn one_more_year(calendar: Calendar, year: Int) {
     == calendar.leap_years_before(year) + Int(calendar.has_leap_year(year))
 
   cycle = calendar.cycle
-  one_more_place(calendar.leap_places, year % cycle)
-  if year % cycle + 1 == cycle {
-    division_is_unique(year + 1, cycle, year / cycle + 1, 0)
-    prove calendar.places_below(cycle) == calendar.leap_places.size
-    prove calendar.places_below(0) == 0
-  } else {
-    division_is_unique(year + 1, cycle, year / cycle, year % cycle + 1)
-  }
+  if year % cycle + 1 == cycle { division_is_unique(year + 1, cycle, year / cycle + 1, 0) }
 }
 
 proof fn months_add_up(calendar: Calendar, year: Int, months: Int) {
@@ -61,14 +45,7 @@ proof fn years_add_up(calendar: Calendar, year: Int) {
     years_add_up(calendar, year - 1)
     one_more_year(calendar, year - 1)
     months_add_up(calendar, year - 1, calendar.months.size)
-  } else {
-    prove calendar.places_below(0) == 0
   }
-}
-
-proof fn later_months(calendar: Calendar, year: Int, fewer: Int, more: Int) {
-  require 0 <= fewer <= more <= calendar.months.size
-  claim calendar.days_in_months(year, fewer) <= calendar.days_in_months(year, more)
 }
 
 pub proof fn later_years(calendar: Calendar, earlier: Int, later: Int) {
@@ -83,32 +60,17 @@ pub proof fn later_years(calendar: Calendar, earlier: Int, later: Int) {
 pub proof fn days_are_in_order(calendar: Calendar, earlier: Date, later: Date) {
   require calendar.has(earlier), calendar.has(later), earlier < later
   claim calendar.days_before(earlier) < calendar.days_before(later)
-
-  if earlier.year < later.year {
-    later_months(calendar, earlier.year, earlier.month, calendar.months.size)
-    later_years(calendar, earlier.year + 1, later.year)
-  } else if earlier.month < later.month {
-    later_months(calendar, earlier.year, earlier.month, later.month - 1)
-  }
 }
 
 pub proof fn month_numbers_split(calendar: Calendar, year: Int, month: Int) {
   require year >= 0, 1 <= month <= calendar.months.size
   claim calendar.months_before(year, month) >= 0
   claim calendar.length_of(calendar.months_before(year, month)) == calendar.days_in(year, month)
-
-  index_splits(year, month - 1, calendar.months.size)
-  unfold calendar.length_of(calendar.months_before(year, month))
 }
 
 // How many days come before the month that has that number.
 pub spec fn Calendar.days_before_month(self, month: Int) -> Int {
   if month <= 0 { 0 } else { @days_before_month(month - 1) + @length_of(month - 1) }
-}
-
-pub proof fn later_month_numbers(calendar: Calendar, earlier: Int, later: Int) {
-  require earlier <= later
-  claim calendar.days_before_month(earlier) <= calendar.days_before_month(later)
 }
 
 pub proof fn month_numbers_count_days(calendar: Calendar, year: Int, months: Int) {
@@ -119,7 +81,6 @@ pub proof fn month_numbers_count_days(calendar: Calendar, year: Int, months: Int
 
   if months > 0 {
     month_numbers_count_days(calendar, year, months - 1)
-    month_numbers_split(calendar, year, months)
   } else if year > 0 {
     month_numbers_count_days(calendar, year - 1, calendar.months.size)
   }
@@ -131,5 +92,4 @@ pub proof fn dates_compare_as_numbers(calendar: Calendar, one: Date, other: Date
   claim (one == other) == (calendar.days_before(one) == calendar.days_before(other))
 
   if one < other { days_are_in_order(calendar, one, other) }
-  if other < one { days_are_in_order(calendar, other, one) }
 }

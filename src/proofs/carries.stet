@@ -2,7 +2,6 @@
 part of carries
 
 import ./arithmetic
-import ../design { next_beat }
 import ../layout { ball_reaches, tipped_rails_are_full, years_are_worth_powers }
 
 spec fn zeros_of(year: Int) -> Int {
@@ -16,11 +15,7 @@ proof fn zeros_divide(year: Int, zeros: Int) {
   claim 10.power(zeros) > 0 and (year % 10.power(zeros) == 0) == (zeros <= zeros_of(year))
   claim zeros > zeros_of(year) or 10.power(zeros) <= year
 
-  if zeros > 0 {
-    zeros_divide(max(year / 10, 1), zeros - 1)
-    arithmetic.digit_splits(year, 10, 10.power(zeros - 1))
-    prove year / 10 % 10.power(zeros - 1) >= 0
-  }
+  if zeros > 0 { zeros_divide(max(year / 10, 1), zeros - 1) }
 }
 
 spec fn ends_in_carry(year: Int, worth: Int) -> Bool {
@@ -40,19 +35,6 @@ spec fn has_year_like(calendar: Calendar, years: [Int], first: Int, year: Int) -
   }
 }
 
-proof fn is_common_multiple(first: Int, second: Int, factor: Int) {
-  require first > 0, second > 0, factor > 0, first % factor == 0, second % factor == 0
-
-  spec multiple = first / factor * second
-  claim multiple > 0 and multiple % first == 0 and multiple % second == 0
-
-  arithmetic.next_multiple(0, first, factor)
-  arithmetic.product_is_multiple(second, first / factor)
-  arithmetic.product_is_multiple(first, second / factor)
-  multiply_both_sides(first, first / factor * factor, second / factor)
-  multiply_both_sides(second, second / factor * factor, first / factor)
-}
-
 proof fn none_in_a_period(
   calendar: Calendar,
   from: Int,
@@ -70,10 +52,7 @@ proof fn none_in_a_period(
   if year >= from + period {
     earlier = year - period
     none_in_a_period(calendar, from, period, earlier, worth, is_leap)
-    arithmetic.digit_splits(period, worth, 10)
-    arithmetic.remainders_stay_equal(0, period, earlier, calendar.cycle)
     arithmetic.remainders_stay_equal(0, period, earlier + 1, worth)
-    arithmetic.remainders_stay_equal(0, period, earlier + 1, 10 * worth)
   }
 }
 
@@ -181,7 +160,6 @@ proof fn month_carry(design: Design, layout: Layout, beat: Instant) {
       and loads == loads_of(layout, kind_before(design.calendar, layout, after.date))
   }
 
-  next_beat(design, beat)
   tipped_rails_are_full(layout, design, beat)
   ball_reaches(layout, design, beat, layout.month_rail())
   ball_reaches(layout, design, beat, layout.year_rail())
@@ -201,6 +179,4 @@ pub proof fn clock_carry(design: Design, layout: Layout, beat: Instant) {
 
   spec loads = layout.tipped_after(design.calendar, beat)
   claim loads.size > layout.day_rail or loads == layout.rails[..loads.size].map(rail => rail.slots)
-
-  tipped_rails_are_full(layout, design, beat)
 }

@@ -2,7 +2,6 @@
 part of clockwork
 
 import ./laps { after_laps, month_after }
-import ../model { capacity }
 
 // The table for one lap of the rail at that level.
 spec fn homecomings_above(layout: Layout, level: Int) -> List<Int> {
@@ -41,10 +40,7 @@ proof fn repeats_are_in_time(table: [Int], held: Int, laps: Int) {
   require is_in_time(table, held), laps >= 0
   claim is_in_time(repeated(table, laps), held + laps - 1)
 
-  if laps > 0 {
-    repeats_are_in_time(table, held, laps - 1)
-    mul_nonnegative(laps - 1, table.size + 1)
-  }
+  if laps > 0 { repeats_are_in_time(table, held, laps - 1) }
 }
 
 proof fn homecomings_are_in_time(layout: Layout, level: Int) {
@@ -57,9 +53,6 @@ proof fn homecomings_are_in_time(layout: Layout, level: Int) {
     slots = layout.rails[level - 1].slots
     homecomings_are_in_time(layout, level - 1)
     repeats_are_in_time(above, layout.slots_above(level - 1), slots + 1)
-    prove every lifted in passed_on(above.size + 1, slots) {
-      0 <= lifted < slots * (above.size + 1)
-    }
   }
 }
 
@@ -68,14 +61,6 @@ spec fn follows(queue: [Ball], front: Int, back: Int, table: [Int]) -> Bool {
   0 <= front < back and back + table.size <= queue.size and every at, lifted in table {
     0 <= front + lifted < queue.size and queue[back + at] == queue[front + lifted]
   }
-}
-
-proof fn follows_both(queue: [Ball], front: Int, back: Int, first: [Int], second: [Int]) {
-  require follows(queue, front, back, first + second)
-  claim follows(queue, front, back, first) and follows(queue, front, back + first.size, second)
-
-  prove every at, lifted in first { (first + second)[at] == lifted }
-  prove every at, lifted in second { (first + second)[first.size + at] == lifted }
 }
 
 spec fn picked(queue: [Ball], front: Int, table: [Int]) -> List<Ball> {
@@ -106,11 +91,9 @@ proof fn queue_does_a_lap(
     slots = sculpture.layout.rails[level - 1].slots
     beats = above.size + 1
     homecomings_are_in_time(sculpture.layout, level - 1)
-    follows_both(queue, front, back, repeated(above, slots + 1), passed_on(beats, slots))
     queue_does_laps(sculpture, level - 1, month, queue, front, back, slots + 1)
     tipped = back + (slots + 1) * above.size
     prove table.size + 1 == (slots + 1) * beats and tipped + slots == back + table.size
-    prove picked(queue, front, passed_on(beats, slots)) == queue[tipped..tipped + slots]
     one_more_passed(queue, front, beats, slots)
     prove after_laps(sculpture, level - 1, month, queue[front..back], slots + 1)
       == queue[front + table.size + 1..tipped]
@@ -123,8 +106,6 @@ proof fn one_more_passed(queue: [Ball], front: Int, beats: Int, laps: Int) {
   require laps >= 0, 0 <= front + (laps + 1) * beats - 1 < queue.size
   claim picked(queue, front, passed_on(beats, laps + 1))
     == [queue[front + (laps + 1) * beats - 1]] + picked(queue, front, passed_on(beats, laps))
-
-  prove passed_on(beats, laps + 1) == [(laps + 1) * beats - 1] + passed_on(beats, laps)
 }
 
 proof fn queue_does_laps(
@@ -154,16 +135,10 @@ proof fn queue_does_laps(
     home = done * table.size
     later = shifted(table, home + done)
     prove repeated(table, laps) == repeated(table, done) + later
-    follows_both(queue, front, back, repeated(table, done), later)
     queue_does_laps(sculpture, level, month, queue, front, back, done)
-    prove every at, lifted in table { later[at] == lifted + home + done }
     queue_does_a_lap(sculpture, level, month, queue, front + home + done, back + home)
     one_more_passed(queue, front, table.size + 1, done)
-    before = after_laps(sculpture, level, month, queue[front..back], done)
     prove month_after(sculpture, level, month, done) == month
-    prove before[..back - front - done] == queue[front + home + done..back + home]
-    prove before[back - front - done..] == picked(queue, front, passed_on(table.size + 1, done))
-    prove laps * table.size == home + table.size
   }
 }
 

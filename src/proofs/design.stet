@@ -11,31 +11,14 @@ pub proof fn next_beat(design: Design, instant: Instant) {
 
   beat = design.timing.beat
   arithmetic.next_multiple(instant.time, day, beat)
-  if instant.time + beat == day {
-    prove design.calendar.has(calendar.nowruz(design.until))
-    multiply_both_sides(
-      design.calendar.days_before(design.beat_after(instant).date),
-      design.calendar.days_before(instant.date) + 1,
-      day / beat,
-    )
-  }
 }
 
 pub proof fn beats_are_in_order(design: Design, earlier: Instant, later: Instant) {
   require design.has_beat(earlier), design.has_beat(later), earlier < later
   claim design.beats_between(earlier, later) > 0
 
-  beat = design.timing.beat
   if earlier.date < later.date {
     calendar.days_are_in_order(design.calendar, earlier.date, later.date)
-    arithmetic.next_multiple(earlier.time, day, beat)
-    mul_monotonic(
-      design.calendar.days_before(earlier.date) + 1,
-      design.calendar.days_before(later.date),
-      day / beat,
-    )
-  } else {
-    arithmetic.next_multiple(earlier.time, later.time, beat)
   }
 }
 
@@ -67,5 +50,4 @@ pub proof fn beat_before_is_within(design: Design, from: Instant, to: Instant) {
 
   next_beat(design, last)
   beats_are_in_order(design, from, to)
-  if last < from { beats_are_in_order(design, last, from) }
 }

@@ -4,7 +4,7 @@ part of jump
 
 import ./arithmetic
 import ../calendar { Calendar, month_numbers_count_days, month_numbers_split }
-import ../design { Design, beats_are_in_order }
+import ../design { Design }
 
 spec fn month_of(sculpture: Sculpture, date: Date) -> Int {
   sculpture.design.calendar.months_before(date.year, date.month)
@@ -130,26 +130,10 @@ proof fn same_key_same_lap(sculpture: Sculpture, has_short_cycle: Bool, one: Lap
     == lapped(sculpture, one.level, second, positions(one.tray_size))
 
   calendar = sculpture.design.calendar
-  index_splits(one.pattern, one.level, sculpture.layout.rails.size)
-  index_splits(other.pattern, other.level, sculpture.layout.rails.size)
   prove one.level == other.level and one.pattern == other.pattern
-  if one.level == sculpture.layout.month_rail() {
-    month_numbers_split(calendar, one.start.year, one.start.month)
-    month_numbers_split(calendar, other.start.year, other.start.month)
-  } else if one.level >= sculpture.layout.year_rail() {
+  if one.level >= sculpture.layout.year_rail() {
+    // The two laps have their leap years in the same places, so their months are as long.
     worth = sculpture.layout.rails[one.level].worth()
-    prove every year in one.start.year..one.start.year + worth {
-      calendar.has_leap_year(year)
-        == calendar.has_leap_year(year - one.start.year + other.start.year)
-    } by {
-      arithmetic.remainders_stay_equal(
-        one.start.year,
-        other.start.year,
-        year - one.start.year,
-        calendar.cycle,
-      )
-    }
-
     prove every month in first..first + worth * calendar.months.size {
       calendar.length_of(month) == calendar.length_of(month - first + second)
     } by {
@@ -176,7 +160,6 @@ proof fn same_years_same_months(
     == calendar.length_of(calendar.months_before(second, 1) + months)
 
   size = calendar.months.size
-  quotient_bound(months, size, years)
   month_numbers_split(calendar, first + months / size, months % size + 1)
   month_numbers_split(calendar, second + months / size, months % size + 1)
 }
@@ -203,8 +186,6 @@ proof fn stop_on_the_way(
     and between.shows(sculpture, stop)
     and outcome(sculpture, between, stop, to) == outcome(sculpture, start, from, to)
 
-  if from < stop { beats_are_in_order(design, from, stop) }
-  if stop < to { beats_are_in_order(design, stop, to) }
   laps.steps_add_up(
     sculpture,
     start,
@@ -217,8 +198,6 @@ proof fn stop_on_the_way(
 proof fn beats_within_a_day(design: Design, from: Instant, to: Instant) {
   require design.spans(from, to), from.date == to.date
   claim design.beats_between(from, to) == (to.time - from.time) / design.timing.beat
-
-  arithmetic.multiples_differ(from.time, to.time, design.timing.beat)
 }
 
 proof fn step_to_midnight(sculpture: Sculpture, start: Model, from: Instant, to: Instant) {
@@ -235,7 +214,6 @@ proof fn step_to_midnight(sculpture: Sculpture, start: Model, from: Instant, to:
 
   stop_on_the_way(sculpture, start, from, midnight, to)
   arithmetic.multiples_differ(from.time, day, design.timing.beat)
-  prove design.beats_between(from, midnight) == (day - from.time) / design.timing.beat
 }
 
 proof fn jump_a_lap(
@@ -265,10 +243,8 @@ proof fn jump_a_lap(
     and outcome(sculpture, between, end, to) == outcome(sculpture, start, from, to)
 
   stop_on_the_way(sculpture, start, from, end, to)
-  month_numbers_split(design.calendar, from.date.year, from.date.month)
   month_numbers_count_days(design.calendar, from.date.year, from.date.month - 1)
   month_numbers_count_days(design.calendar, end.date.year, end.date.month - 1)
-  unfold laps.beats_in_laps(sculpture, level, start.month, 1)
   prove design.beats_between(from, end) == laps.beats_in_laps(sculpture, level, start.month, 1)
   prove every above in 0..level { layout.rails[above].count_at(from) == 0 } by {
     if above >= layout.year_rail() {

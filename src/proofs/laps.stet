@@ -88,12 +88,9 @@ pub proof fn lap_has_parts(sculpture: Sculpture, level: Int, month: Int) {
 
   layout = sculpture.layout
   beat = sculpture.design.timing.beat
-  unfold beats_in_laps(sculpture, level, month, 1)
-  unfold beats_in_laps(sculpture, level - 1, month, parts)
   if level <= layout.day_rail {
     worths_are_whole_beats(layout, sculpture.design, level - 1)
     above = layout.rails[level - 1].worth()
-    multiply_both_sides(above, above / beat * beat, parts)
     arithmetic.product_is_multiple(beat, parts * (above / beat))
   }
 }
@@ -108,14 +105,8 @@ proof fn one_more_lap(sculpture: Sculpture, level: Int, month: Int, laps: Int) {
     == beats_in_laps(sculpture, level, month, laps) + beats_in_laps(sculpture, level, later, 1)
   claim month_after(sculpture, level, month, laps + 1) == month_after(sculpture, level, later, 1)
 
-  design = sculpture.design
   unfold beats_in_laps(sculpture, level, month, 0)
   unfold beats_in_laps(sculpture, level, month, laps)
-  unfold beats_in_laps(sculpture, level, month, laps + 1)
-  unfold beats_in_laps(sculpture, level, later, 1)
-  prove months_in_lap(sculpture, level) >= 0
-  mul_nonnegative(laps, months_in_lap(sculpture, level))
-  calendar.later_month_numbers(design.calendar, month, later)
 }
 
 // Stepping can be done in two parts.
@@ -154,26 +145,17 @@ pub proof fn stepping_does_a_lap(sculpture: Sculpture, model: Model, level: Int)
 
   month = model.month
   if level == 0 {
-    unfold beats_in_laps(sculpture, 0, month, 1)
     prove beats_in_laps(sculpture, 0, month, 1) == 1
-    unfold model.stepped(sculpture, 1) 2
-    if model.tray.size > 0 {
-      prove lapped(sculpture, 0, month, model.tray)[..model.tray.size - 1] == model.tray[1..]
-    }
   } else {
     parts = capacity(sculpture, level - 1, month) + 1
     lap_has_parts(sculpture, level, month)
     stepping_does_laps(sculpture, model, level - 1, parts)
     if parts <= model.tray.size {
       balls = after_laps(sculpture, level - 1, month, model.tray, parts)
-      left = balls.size - parts
       full = holding(sculpture, model, level - 1, parts, parts - 1)
-      reversed_twice(balls[left + 1..])
       tipped = full.tipped(sculpture, level - 1)
       prove tipped.tray == lapped(sculpture, level, month, model.tray)[..balls.size - 1]
       prove tipped.rails == model.rails
-      prove full.carried(sculpture, balls[left], level - 1)
-        == tipped.carried(sculpture, balls[left], level)
     }
   }
 }
@@ -210,7 +192,6 @@ proof fn stepping_does_laps(sculpture: Sculpture, model: Model, level: Int, laps
   done = laps - 1
   later = month_after(sculpture, level, month, done)
   one_more_lap(sculpture, level, month, done)
-  one_more_lap(sculpture, level, later, 1)
   steps_add_up(
     sculpture,
     model,
@@ -221,13 +202,9 @@ proof fn stepping_does_laps(sculpture: Sculpture, model: Model, level: Int, laps
     if done > 0 {
       stepping_does_laps(sculpture, model, level, done)
       ball_stops(sculpture, model, level, done)
-    } else {
-      prove model.rails.with_item_at(level, []) == model.rails
     }
 
-    prove done <= model.tray.size and between == holding(sculpture, model, level, done, done)
     stepping_does_a_lap(sculpture, between, level)
-    if laps <= model.tray.size { next_lap(sculpture, model, level, done) }
   }
 }
 
@@ -239,30 +216,6 @@ proof fn ball_stops(sculpture: Sculpture, model: Model, level: Int, laps: Int) {
   spec before = holding(sculpture, model, level, laps, laps - 1)
   claim before.carried(sculpture, balls[balls.size - laps], level)
     == holding(sculpture, model, level, laps, laps)
-
-  left = balls.size - laps
-  prove balls[left..].reversed() == balls[left + 1..].reversed() + [balls[left]]
-  prove capacity(sculpture, level, before.month) == capacity(sculpture, level, model.month)
-  prove before.rails.with_item_at(level, balls[left..].reversed())
-    == holding(sculpture, model, level, laps, laps).rails
-}
-
-proof fn next_lap(sculpture: Sculpture, model: Model, level: Int, done: Int) {
-  require 0 <= level < sculpture.layout.rails.size, level < model.rails.size
-  require 0 <= done < model.tray.size
-
-  spec balls = after_laps(sculpture, level, model.month, model.tray, done + 1)
-  spec before = holding(sculpture, model, level, done, done)
-  spec after = holding(sculpture, model, level, done + 1, done)
-  claim jumped(sculpture, before, level)
-    == after.carried(sculpture, balls[balls.size - done - 1], level)
-
-  left = balls.size - done
-  shuffled = lapped(sculpture, level, before.month, before.tray)
-  prove balls == shuffled + after_laps(sculpture, level, model.month, model.tray, done)[left..]
-  prove after.tray == shuffled[..left - 1]
-  prove after.rails == before.rails
-  prove after.month == month_after(sculpture, level, before.month, 1)
 }
 
 pub spec fn have_same_lengths(sculpture: Sculpture, first: Int, second: Int, months: Int) -> Bool {
@@ -287,8 +240,6 @@ pub proof fn same_months_same_lap(
 
   if level > 0 {
     parts = capacity(sculpture, level - 1, first) + 1
-    prove capacity(sculpture, level - 1, second) + 1 == parts
-    prove parts * months_in_lap(sculpture, level - 1) <= months_in_lap(sculpture, level)
     same_months_same_laps(sculpture, level - 1, first, second, tray, parts)
   }
 }
@@ -308,9 +259,6 @@ proof fn same_months_same_laps(
     == after_laps(sculpture, level, second, tray, laps)
 
   if laps > 0 {
-    months = months_in_lap(sculpture, level)
-    prove months >= 0
-    mul_nonnegative(laps - 1, months)
     same_months_same_laps(sculpture, level, first, second, tray, laps - 1)
     same_months_same_lap(
       sculpture,
@@ -347,8 +295,6 @@ pub proof fn lap_moves_positions(
       after_laps(sculpture, level - 1, month, positions, parts),
       positions.size - parts,
     )
-  } else {
-    sending_back_moves_positions(tray, positions, 0)
   }
 }
 
@@ -382,6 +328,5 @@ proof fn laps_move_positions(
       before[..left],
     )
     prove balls_at(tray, before)[..left] == balls_at(tray, before[..left])
-    prove balls_at(tray, before)[left..] == balls_at(tray, before[left..])
   }
 }

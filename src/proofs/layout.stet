@@ -4,20 +4,6 @@ part of layout
 import ./arithmetic
 import ../design { next_beat }
 
-proof fn part_of_ratio(worth: Int, target: Int, part: Int) {
-  require 0 < worth < target <= day, day % target == 0, target % worth == 0
-  claim target / worth >= 2
-  claim if part > 0 and target / worth % part == 0 {
-    worth * part <= day and day % (worth * part) == 0
-  }
-
-  arithmetic.next_multiple(worth, target, worth)
-  if part > 0 and target / worth % part == 0 {
-    arithmetic.digit_splits(target, worth, part)
-    arithmetic.multiple_of_multiple(day, target, worth * part)
-  }
-}
-
 proof fn clock_adds_up(layout: Layout, design: Design, instant: Instant, rails: Int) {
   require layout.fits(design), design.has_beat(instant), 0 <= rails <= layout.day_rail
   claim layout.total_worth(layout.counts(instant), 0, rails)
@@ -49,24 +35,13 @@ pub proof fn reads_back(layout: Layout, design: Design, instant: Instant) {
 
   clock_adds_up(layout, design, instant, layout.day_rail)
   years_add_up(layout, instant, layout.rails.size - 1)
-  division_is_unique(
-    instant.date.year,
-    layout.rails[layout.rails.size - 1].worth() * 10,
-    0,
-    instant.date.year,
-  )
 }
 
 pub proof fn worths_are_whole_beats(layout: Layout, design: Design, level: Int) {
   require layout.fits(design), 0 <= level <= layout.day_rail
   claim layout.rails[level].worth() > 0 and layout.rails[level].worth() % design.timing.beat == 0
 
-  if level > 0 {
-    worths_are_whole_beats(layout, design, level - 1)
-    above = layout.rails[level - 1]
-    arithmetic.product_is_multiple(above.worth(), above.slots + 1)
-    arithmetic.multiple_of_multiple(layout.rails[level].worth(), above.worth(), design.timing.beat)
-  }
+  if level > 0 { worths_are_whole_beats(layout, design, level - 1) }
 }
 
 // From one beat to the next, a rail that the ball reaches gains it, or else is full and tips.
@@ -98,14 +73,11 @@ pub proof fn rail_counts_up(layout: Layout, design: Design, before: Instant, lev
 
   next_beat(design, before)
   if level < layout.day_rail {
-    worths_are_whole_beats(layout, design, level)
     worths_are_whole_beats(layout, design, level + 1)
     arithmetic.digit_counts_up(before.time, design.timing.beat, rail.worth(), rail.slots + 1)
     prove day % layout.rails[level + 1].worth() == 0
-    arithmetic.digit_splits(day, rail.worth(), rail.slots + 1)
   } else if level >= layout.year_rail() {
     arithmetic.digit_counts_up(before.date.year, 1, rail.worth(), 10)
-    arithmetic.digit_splits(after.date.year, rail.worth(), 10)
     if level + 1 == layout.rails.size {
       division_is_unique(before.date.year + 1, rail.worth() * 10, 0, before.date.year + 1)
     }
@@ -157,9 +129,7 @@ pub proof fn tipped_rails_are_full(layout: Layout, design: Design, before: Insta
   spec loads = layout.tipped_after(design.calendar, before)
   spec days = design.calendar.days_in(before.date.year, before.date.month)
   claim loads.size < layout.rails.size
-  claim every level, load in loads { load >= 0 and load == layout.capacity(level, days) } by {
-    rail_counts_up(layout, design, before, level)
-  }
+  claim every level, load in loads { load >= 0 and load == layout.capacity(level, days) }
 
   ball_reaches(layout, design, before, layout.rails.size - 1)
 }

@@ -2,7 +2,7 @@
 part of model
 
 import ../calendar { month_numbers_split }
-import ../design { beat_before_is_within, next_beat }
+import ../design { beat_before_is_within }
 import ../layout { lower_rails_wait, rail_counts_up }
 
 // The ball that's due after `before` has tipped the rails above `level`.
@@ -36,7 +36,6 @@ proof fn carry_counts_up(
 
   rail_counts_up(layout, sculpture.design, before, level)
   month_numbers_split(calendar, before.date.year, before.date.month)
-  month_counts_up(sculpture, before)
   rail = model.rails[level]
   if rail.size < capacity(sculpture, level, model.month) {
     prove every lower in level + 1..layout.rails.size {
@@ -48,17 +47,6 @@ proof fn carry_counts_up(
   } else {
     carry_counts_up(sculpture, model.tipped(sculpture, level), ball, before, level + 1)
   }
-}
-
-proof fn month_counts_up(sculpture: Sculpture, before: Instant) {
-  spec calendar = sculpture.design.calendar
-
-  require sculpture.design.runs_on_from(before)
-
-  spec after = sculpture.design.beat_after(before)
-  claim calendar.months_before(after.date.year, after.date.month)
-    == calendar.months_before(before.date.year, before.date.month)
-      + Int(sculpture.layout.rails[sculpture.layout.day_rail + 1].is_reached_at(after))
 }
 
 // Balls at the front of the tray play no part in a carry.
@@ -87,8 +75,6 @@ pub proof fn carry_ignores_the_tray(
 pub proof fn rails_hold_what_they_show(sculpture: Sculpture, model: Model, instant: Instant) {
   require model.shows(sculpture, instant)
   claim model.ball_count() == model.tray.size + sculpture.layout.balls_held(instant)
-
-  prove model.rails.map(rail => rail.size) == sculpture.layout.counts(instant)
 }
 
 proof fn carry_adds_a_ball(sculpture: Sculpture, model: Model, ball: Ball, level: Int) {

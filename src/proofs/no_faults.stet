@@ -165,7 +165,6 @@ proof fn plan_is_safe(state: Simulation, loads: [Int], planned: Schedule) {
     counts = sculpture.layout.counts(shown)
     prove sculpture.layout.counts(drop.beat)
       == counts.with_item_at(loads.size, counts[loads.size] + 1)
-    prove sculpture.layout.counts(drop.beat).sum() == counts.sum() + 1
     prove sculpture.layout.balls_held(drop.beat) == sculpture.layout.balls_held(shown) + 1
   }
 }
@@ -179,24 +178,6 @@ proof fn ends_before_next_drop(state: Simulation, motion: Motion) {
 
   claim is_lift(motion.activity) or motion.ends < drop.next_drop
   claim if brings_a_ball(sculpture, drop, motion) { motion.ends <= first_home(sculpture, drop) }
-
-  timing = sculpture.design.timing
-  if motion.activity is :rolling(_, level)
-      | :tipping(_, level)
-      | :gated(level)
-      | :draining(level)
-      | :falling(_, level) {
-    mul_monotonic(level, drop.loads.size, timing.tip + timing.ramp)
-    mul_nonnegative(sculpture.layout.rails.size - first_loaded(drop), timing.chute)
-    if level <= first_loaded(drop) {
-      mul_monotonic(level, first_loaded(drop), timing.tip + timing.ramp)
-    }
-
-    if level < drop.loads.size {
-      mul_nonnegative(drop.loads[level], timing.gap)
-      mul_monotonic(gone_from(state, level), drop.loads[level], timing.gap)
-    }
-  }
 }
 
 proof fn balls_stay_apart(state: Simulation, level: Int, other: Motion, from: Int) {
@@ -213,10 +194,6 @@ proof fn balls_stay_apart(state: Simulation, level: Int, other: Motion, from: In
 
   spec home = leaves(sculpture, drop, level, gone_from(state, level)) + fall(sculpture, level)
   claim other.ends + gap <= home or home + gap <= other.ends
-
-  mul_nonnegative(gone_from(state, level), gap)
-  mul_monotonic(gone_from(state, level) + 1, drop.loads[level], gap)
-  mul_monotonic(gone_from(state, from), drop.loads[from], gap)
 }
 
 proof fn nothing_goes_wrong(state: Simulation, next: Int) {

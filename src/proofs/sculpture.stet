@@ -3,7 +3,7 @@ part of sculpture
 
 import ./arithmetic
 import ../design { beat_before_is_within, next_beat }
-import ../layout { ball_reaches, rail_counts_up }
+import ../layout { rail_counts_up }
 
 spec fn latest_drop(sculpture: Sculpture) -> Int {
   timing = sculpture.design.timing
@@ -40,23 +40,15 @@ pub proof fn slack_is_short(sculpture: Sculpture, shown: Instant) {
     slack == 0
   }
 
-  unfold sculpture.slack(shown)
   next_beat(design, shown)
   rail_counts_up(sculpture.layout, design, shown, 0)
-  ball_reaches(sculpture.layout, design, shown, sculpture.layout.day_rail)
   if sculpture.layout.day_rail > 0 {
     beat = design.timing.beat
     top = sculpture.layout.rails[0]
     round = beat * (top.slots + 1)
     prove day % round == 0
     arithmetic.digit_splits(shown.time, beat, top.slots + 1)
-    arithmetic.product_is_multiple(round, shown.time / round)
     arithmetic.next_multiple(round * (shown.time / round), day, round)
-    prove shown.time + beat + (top.slots - top.count_at(shown)) * beat <= day
-    mul_nonnegative(top.slots - top.count_at(shown), beat - design.timing.pace())
-    if top.count_at(shown) < top.slots {
-      mul_monotonic(1, top.slots - top.count_at(shown), design.timing.pace())
-    }
   }
 }
 
@@ -72,8 +64,6 @@ pub proof fn slack_is_kept(sculpture: Sculpture, shown: Instant) {
       <= sculpture.slack(design.beat_after(shown))
   }
 
-  unfold sculpture.slack(shown)
-  unfold sculpture.slack(design.beat_after(shown))
   rail_counts_up(sculpture.layout, design, shown, 0)
 }
 

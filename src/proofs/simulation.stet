@@ -1,7 +1,6 @@
 // What's true of the moving parts between any two events, whatever is switched off or taken out.
 part of simulation
 
-import ./arithmetic
 import ../calendar { month_numbers_split }
 import ../design { Design, next_beat }
 import ../layout { next_counts, tipped_rails_are_full }
@@ -187,8 +186,6 @@ proof fn starts_in_step(state: Simulation) {
   require state.motions[0].ends == design.timing.beat - design.timing.lift
 
   claim state.is_in_step()
-
-  slack_is_short(state.sculpture, state.now)
 }
 
 proof fn counts_with(motions: [Motion], motion: Motion) {
@@ -304,16 +301,6 @@ proof fn ball_drops(state: Simulation, loads: [Int], planned: Schedule) {
   slack_is_kept(sculpture, shown)
   if design.runs_on_from(beat) { slack_is_short(sculpture, beat) }
   dates_compare_as_numbers(design.calendar, state.now.date, beat.date)
-}
-
-proof fn round_begins_on_a_beat(design: Design, beats: Int, time: Int) {
-  require beats > 0, time >= 0
-
-  spec round = design.timing.beat * beats
-  claim 0 <= time / round * round <= time and (time / round * round) % design.timing.beat == 0
-
-  prove round > 0
-  arithmetic.product_is_multiple(design.timing.beat, beats * (time / round))
 }
 
 proof fn settled_rails_show_the_date(state: Simulation) {

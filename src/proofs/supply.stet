@@ -60,7 +60,5 @@ proof fn last_beat_is_fullest(design: Design, layout: Layout, date: Date) {
   claim design.runs_on_from(last)
   claim layout.balls_held(last) == balls_to_show(date) + layout.slots_above(layout.day_rail)
 
-  arithmetic.previous_multiple(day, design.timing.beat)
-  arithmetic.next_multiple(design.start.time, day, design.timing.beat)
   rails_hold_the_load(design, layout, last)
 }
