@@ -55,6 +55,7 @@ type Slot { time: u64, template: Int }
 // Runs a simulation, and calls `add` with a line for each event.
 pub fn run<E>(edit state: Simulation, duration: Int, add: fn([u8]) fails E) {
   proved require state.is_in_step()
+  claim if (old state).is_as_planned() { never fails simulation.Fault }
 
   long_run.run(edit state, duration, (current, progress) => match progress {
     :event(event) => add(narration.event_line(current, event))

@@ -55,7 +55,7 @@ fn read_sculpture(file: cli.File) -> Sculpture {
 
 // Returns the sculpture at a moment that the user chose.
 fn simulation_at(file: cli.File, date: Str, time: Str?) -> Simulation {
-  claim if succeeds { result.is_in_step() }
+  claim if succeeds { result.is_as_planned() }
 
   instant = Instant {
     date: notation.parse_date(date) else fail Failure.bad_input("write the date as in 1405-10-19"),
@@ -93,6 +93,11 @@ fn show(file: cli.File, date: Str, time: Str?, style: Style) {
 
 // Lists what happens, and draws the moment where it ends or goes wrong.
 fn run(file: cli.File, date: Str, time: Str?, trial: Trial) {
+  // A fault is only ever reported if something was switched off or taken out.
+  claim if not trial.no_gates and not trial.no_holds and trial.take_out == 0 {
+    narration.fault_text never called
+  }
+
   duration = notation.parse_duration(trial.duration)
     else fail Failure.bad_input("--for takes a duration such as 90s, 2h or 365d")
   var state = simulation_at(file, date, time)
@@ -122,6 +127,7 @@ fn run(file: cli.File, date: Str, time: Str?, trial: Trial) {
 
 fn follow(edit state: Simulation, duration: Int, is_quiet: Bool, add: fn([u8]) fails io.Error) {
   proved require state.is_in_step()
+  claim if (old state).is_as_planned() { never fails Fault }
 
   if is_quiet {
     long_run.run(edit state, duration, (_, _) => {})

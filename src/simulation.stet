@@ -285,6 +285,7 @@ pub fn Simulation.reading(self) -> Instant? {
 pub fn Simulation.take_out(edit self, balls: Int) {
   require 0 <= balls <= @machine.tray.size
   claim if (old self).is_in_step() { @is_in_step() }
+  claim if balls == 0 { identical(self, old self) }
 
   @machine.tray.truncate(@machine.tray.size - balls)
 }
