@@ -72,6 +72,13 @@ pub fn accept(take design: Design) -> Sculpture {
   }
 
   claim if succeeds and design.balls is some(balls) { result.balls == balls }
+  claim if succeeds {
+    result.balls_needed == supply.balls_needed(design, result.layout)
+  }
+
+  claim if fails Rejection.runs_empty(_, _, needed) {
+    needed == supply.balls_needed(design, Layout.new(design))
+  }
 
   // The lift always catches up: every ball that tips a rail or changes the date is on time.
   claim if succeeds {
