@@ -28,6 +28,14 @@ test "a design that can't be read" with scenarios {
   })
 }
 
+test "a comma between a month's lengths doesn't make every year a leap year" with scenarios {
+  with_tool(() => {
+    write_file("x", samples.nowruz_text.replace("29 30", "29, 30"))
+    form = "a name, its days, and its days in a leap year if they differ (1 to 65535)"
+    expect run_command("show x 1405-12-30") == refused(2, "x:14: month takes {form}")
+  })
+}
+
 test "a design is rejected if it's one ball short" with scenarios {
   with_tool(() => {
     write_file("x", samples.nowruz_text.replace("balls 110", "balls 100"))
