@@ -1,3 +1,4 @@
+import unicode
 import ./samples
 
 const smallest = "month Only 3\nstart 7-1-2\n"
@@ -28,6 +29,45 @@ test "a month's name can be in Persian, or have several words" {
     Month { name: "اردی\u{200c}بهشت", common: 31, leap: 31 },
     Month { name: "Five Gathas", common: 5, leap: 6 },
   ]
+}
+
+// A length as someone might type it: in any of three scripts, and with anything on either side.
+data TypedLength { days: MonthLength, script: Script, before: Stray?, after: Stray? }
+
+table Script | zero: Char {
+  western    | '0'
+  persian    | '۰'
+  arabic     | '٠'
+}
+
+type Stray = Char where not unicode.is_digit(it) and it != '#' and it != '\n'
+
+fn TypedLength.text(self) -> Text {
+  var typed = ""
+  if @before is some(stray) { typed.push_char(stray) }
+  for digit in "{@days}".bytes {
+    typed.push_char(Char.of(u32(Int(@script.zero) + digit - '0')) else panic("it's a digit"))
+  }
+
+  if @after is some(stray) { typed.push_char(stray) }
+  typed
+}
+
+fn TypedLength.is_plain(self) -> Bool { @script != :arabic and @before is none and @after is none }
+
+test "a month has the lengths that were typed, or its line is refused" (
+  common: TypedLength,
+  leap: TypedLength,
+) {
+  name = each("Esfand", "اسفند", "Five Gathas", "M12", "2nd Adar")
+  space = each(" ", "\t", "\u{a0}", ":")
+  design = parse("month {name}{space}{common.text()} {leap.text()}\nstart 1-1-1") catch _ {
+    expect not (space.is_blank() and common.is_plain() and leap.is_plain())
+    return
+  }
+
+  month = design.calendar.months[0]
+  expect (month.common, month.leap) == (common.days, leap.days)
 }
 
 const bad_lines: List<Text> = [
