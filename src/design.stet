@@ -1,6 +1,7 @@
 // What the family asks for, and the file that they write it in.
 part proofs/design
 
+import unicode
 import ./calendar { Calendar, Date, Instant, Month, MonthLength, Year, day, second }
 import ./notation
 import ./schedule { Span, Timing }
@@ -156,10 +157,22 @@ fn parse_month(values: [Str]) -> Month? {
   name_size = try values.find_where(value => notation.parse_number(value) is not none)
   name = values[..name_size].join(" ")
   lengths = values[name_size..]
-  if name.is_empty() or name.char_list().any(is_control) or lengths.size > 2 { return none }
+  if not is_name(name) or lengths.size > 2 { return none }
   common = try MonthLength.of(try notation.parse_number(lengths[0]))
   leap = try MonthLength.of(try notation.parse_number(lengths[lengths.size - 1]))
   Month { name, common, leap }
+}
+
+// Only its first word may have digits, as "M1" and "2nd Adar" do. Any others are likely to be a
+// length that was mistyped, as in "Esfand 29, 30", and the month would silently lose it.
+fn is_name(text: Str) -> Bool {
+  (first_word, rest) =
+    unicode.split_prefix_where(text, c => unicode.is_letter(c) or unicode.is_digit(c))
+  is_number = not first_word.is_empty() and first_word.char_list().all(unicode.is_digit)
+  not text.is_empty()
+    and not is_number
+    and not rest.char_list().any(unicode.is_digit)
+    and not text.char_list().any(is_control)
 }
 
 // Such a character would upset a terminal, or can't be written in an SVG file.

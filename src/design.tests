@@ -62,7 +62,7 @@ test "a month has the lengths that were typed, or its line is refused" (
   name = each("Esfand", "اسفند", "Five Gathas", "M12", "2nd Adar")
   space = each(" ", "\t", "\u{a0}", ":")
   design = parse("month {name}{space}{common.text()} {leap.text()}\nstart 1-1-1") catch _ {
-    expect not (space.is_blank() and common.is_plain() and leap.is_plain())
+    expect not (space is " " | "\t" and common.is_plain() and leap.is_plain())
     return
   }
 
@@ -78,6 +78,8 @@ const bad_lines: List<Text> = [
   "month A 1 2 3",
   "month A 1 x",
   "month A 65536",
+  "month A 99999999999999999999 3",
+  "month 29, 30",
   "month \u{1b} 3",
   "leap",
   "leap x",
