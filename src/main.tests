@@ -149,6 +149,15 @@ test "a run reveals collisions and shortages" with scenarios {
   })
 }
 
+test "a switch applies to a carry that's already under way" with scenarios {
+  with_tool(() => {
+    expect fault_of("1410-01-01 00:00:01 --no-holds")
+      == "ballcal: 1410-01-01 00:01: collision: the lift drops ball 73 into an unfinished carry\n"
+    expect run_command("run nowruz 1410-01-01 00:00:40 --no-gates").stdout
+      .starts_with("1410-01-01 00:00:40.000  the month rail's gate opens for 11 balls\n")
+  })
+}
+
 test "a run's options are checked" with scenarios {
   with_tool(() => {
     expect run_command("run nowruz 1406-01-01 --for 3")
