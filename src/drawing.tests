@@ -2,6 +2,7 @@ import ./calendar { Instant, nowruz }
 import ./design
 import ./samples { Sketch, Speeds }
 import ./sculpture { Sculpture }
+import ./simulation { Controls }
 
 // Reads back the balls that follow each label. A row may go on for several lines.
 fn rows_of(drawing: Str) -> Map<Text, List<Ball>> {
@@ -76,7 +77,7 @@ test "without the gates, the chute is still drawn in the order that its balls ge
     sculpture.accept(design.parse("month A 2\nmonth B 2\nstart 1-1-2 12:00\nbeat 12h\nchute 1m"))
   var state = Simulation.new(built, built.design.start)
   (first, second) = (state.machine.rails[0][0], state.machine.rails[1][0])
-  state.controls.uses_gates = false
+  state.switch_to(Controls { uses_gates: false })
   state.run(12 * calendar.hour + 10_000, (_, _) => {})
   expect rows_of(draw(state))["chute"] == [second, first]
 }

@@ -28,7 +28,7 @@ test "a long run lists every event, whatever is switched off or taken out" (
   var built = sculpture.accept(sketch.design_with(speeds)) catch _ { return }
   built.balls += spare
   var state = Simulation.new(built, built.design.start)
-  state.controls = controls
+  state.switch_to(controls)
   state.take_out(min(Int(taken) % 4, state.machine.tray.size))
   compare_with_every_event(state, Int(days) % 64 * day)
 }

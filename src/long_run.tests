@@ -36,7 +36,7 @@ test "a long run ends as it does event by event, whatever is switched off or tak
   built.balls += Int(spare) % 4
   var state = Simulation.new(built, built.design.start)
   state.run_as_planned(Int(taken) * 100_000)
-  state.controls = controls
+  state.switch_to(controls)
   state.take_out(min(Int(taken) % 4, state.machine.tray.size))
   _ = compare_with_every_event(state, days * day + time * 1500)
 }
@@ -44,7 +44,7 @@ test "a long run ends as it does event by event, whatever is switched off or tak
 fn starting(text: Str, controls: Controls) -> Simulation {
   built = sculpture.accept(design.parse(text))
   var state = Simulation.new(built, built.design.start)
-  state.controls = controls
+  state.switch_to(controls)
   state
 }
 

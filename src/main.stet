@@ -106,7 +106,7 @@ fn run(file: cli.File, date: Str, time: Str?, trial: Trial) {
   }
 
   state.take_out(trial.take_out)
-  state.controls = Controls { uses_gates: not trial.no_gates, holds_lift: not trial.no_holds }
+  state.switch_to(Controls { uses_gates: not trial.no_gates, holds_lift: not trial.no_holds })
 
   var fault: Text? = none
   io.with_stdout(add => {

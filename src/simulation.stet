@@ -44,7 +44,7 @@ pub type Simulation {
   pub readonly motions: List<Motion> = [],
   pub readonly now: Instant,
   pub readonly clock: Int = 0,
-  pub controls: Controls = Controls {},
+  pub readonly controls: Controls = Controls {},
   due: Int,                 // the beat of the lift's next ball
   gates: List<Int> = [],    // when this carry's gates are to open
   latest: ProofOnly<Drop>,  // what the proofs know of the latest ball
@@ -82,6 +82,19 @@ pub spec fn Simulation.shows_the_date(self) -> Bool {
 // Whether it's in step, and nothing has been switched off or taken out.
 pub spec fn Simulation.is_as_planned(self) -> Bool {
   @is_in_step() and follows_plan(self, @motions)
+}
+
+// Whether nothing is waiting for a part of the plan that's switched off. With no gates, no tipped
+// rail stays shut. With no holds, the lift only waits for its beat.
+pub spec fn Simulation.obeys_controls(self) -> Bool {
+  every motion in @motions {
+    match motion.activity {
+      :gated(_) => @controls.uses_gates or motion.ends <= @clock
+      :waiting =>
+        @controls.holds_lift or motion.ends <= max(@clock, @due - @sculpture.design.timing.lift)
+      else => true
+    }
+  }
 }
 
 // Whether nothing is switched off, and that machine has all of an accepted design's balls.
@@ -132,6 +145,7 @@ pub fn Simulation.new(take sculpture: Sculpture, instant: Instant) -> Simulation
 // Starts again from a machine that has settled at `beat`. It keeps the controls.
 pub fn Simulation.resume(edit self, take machine: Machine, beat: Instant) {
   claim every number: Ball { @copies_of(number) == machine.copies_of(number) }
+  claim @obeys_controls()
   claim if @sculpture.keeps_time()
       and @sculpture.design.runs_on_from(beat)
       and machine.shows(@sculpture, beat) {
@@ -201,6 +215,9 @@ pub fn Simulation.run<E>(edit self, duration: Int, on_event: fn(Simulation, Even
     settled_rails_show_the_date(self)
   }
 
+  // What's switched off stays off.
+  claim if (old self).is_in_step() and (old self).obeys_controls() { @obeys_controls() }
+
   // It lasts as long as was asked, unless the calendar ends first.
   claim @now.date >= old @now.date
   claim if succeeds and (old self).is_in_step() { has_run_for(old self, self, duration) }
@@ -222,6 +239,7 @@ pub fn Simulation.run<E>(edit self, duration: Int, on_event: fn(Simulation, Even
     }
 
     invariant if (old self).is_as_planned() { follows_plan(self, @motions) }
+    invariant if (old self).is_in_step() and (old self).obeys_controls() { @obeys_controls() }
 
     motion = @motions[next]
     spec before = self
@@ -279,6 +297,16 @@ pub fn Simulation.reading(self) -> Instant? {
   shown = @machine.reading(@sculpture)
   if shown != Instant { date: @now.date, time } { panic("the rails show the wrong date") }
   shown
+}
+
+// Switches parts of the plan off, from this moment on.
+pub fn Simulation.switch_to(edit self, controls: Controls) {
+  claim @controls == controls and @obeys_controls()
+  claim if (old self).is_in_step() { @is_in_step() }
+  claim if (old self).is_as_planned() and controls == Controls {} { @is_as_planned() }
+  claim every number: Ball { @copies_of(number) == (old self).copies_of(number) }
+
+  @controls = controls
 }
 
 // Takes balls from the back of the tray, to see what a shortage does.
@@ -389,6 +417,7 @@ fn Simulation.finish(edit self, motion: Motion) -> Event? {
     @copies_of(number) == (old self).copies_of(number) + Int(moves(motion.activity, number))
   }
 
+  claim if (old self).obeys_controls() { @obeys_controls() }
   claim if is_about_to_finish(old self, motion) { @is_in_step() }
   claim if is_about_to_finish(old self, motion)
       and follows_plan(old self, old @motions + [motion]) {
@@ -445,6 +474,7 @@ fn Simulation.finish(edit self, motion: Motion) -> Event? {
 // Sets the gates for the ball that has just been dropped, and the lift for the next.
 fn Simulation.plan_carry(edit self) {
   claim every number: Ball { @copies_of(number) == (old self).copies_of(number) }
+  claim if (old self).obeys_controls() { @obeys_controls() }
   claim if has_just_dropped(old self) { @is_in_step() }
   claim if has_just_dropped(old self)
       and has_its_balls(old self, old @motions)
@@ -482,6 +512,7 @@ fn Simulation.loads_to_tip(self) -> List<Int> {
 fn Simulation.drain(edit self, level: Int, ended: ProofOnly<Motion>) {
   proved require ended.activity == :gated(level) or ended.activity == :draining(level)
   claim every number: Ball { @copies_of(number) == (old self).copies_of(number) }
+  claim if (old self).obeys_controls() { @obeys_controls() }
   claim if is_about_to_finish(old self, ended) { @is_in_step() }
   claim if is_about_to_finish(old self, ended) and follows_plan(old self, old @motions + [ended]) {
     follows_plan(self, @motions)

@@ -118,7 +118,7 @@ test "whatever is switched off or taken out, rails that are at rest show the dat
 ) {
   built = sculpture.accept(sketch.design_with(speeds)) catch _ { return }
   var simulation = Simulation.new(built, built.design.start)
-  simulation.controls = controls
+  simulation.switch_to(controls)
   simulation.take_out(min(Int(taken) % 4, simulation.machine.tray.size))
   simulation.pass(30 * day) catch _ {}  // A fault is expected, and the drawing is of that moment.
   if simulation.reading() is some(shown) { expect shown.date == simulation.now.date }
@@ -154,14 +154,14 @@ test "the lift holds one ball back for a new decade, and then catches up" {
 
 test "without the gates, balls collide in the chute" {
   var simulation = sample_at(nowruz(1406))
-  simulation.controls.uses_gates = false
+  simulation.switch_to(Controls { uses_gates: false })
   expect simulation.pass(day) fails :collision(_, 1, _)
   expect simulation.now.time == 5000
 }
 
 test "without the lift's holds, a ball arrives during a long carry" {
   var simulation = sample_at(nowruz(1410))
-  simulation.controls.holds_lift = false
+  simulation.switch_to(Controls { holds_lift: false })
   expect simulation.pass(day) fails :unfinished_carry(_)
   expect simulation.now.time == calendar.minute
 }
@@ -173,7 +173,7 @@ test "balls collide if they're a millisecond closer than the gap" {
   built =
     sculpture.accept(design.parse("month A 2\nmonth B 2\nstart 1-1-2\nbeat 12h\nchute {chute}"))
   var simulation = Simulation.new(built, built.design.start)
-  simulation.controls.uses_gates = false
+  simulation.switch_to(Controls { uses_gates: false })
   if collides {
     expect simulation.pass(day + 5000) fails :collision(_, 1, _)
   } else {
