@@ -28,4 +28,5 @@
   balls to spare. The next ball drops at least one `gap` after the carry has finished.
 - A moment includes what happens just then, so at 00:00 the midnight ball has only just dropped.
 - Moments can be chosen up to the end of the last Nowruz, and a longer run stops there.
-- `run`'s switches apply from the chosen moment on. Until then the sculpture ran as planned.
+- `run`'s switches apply from the chosen moment on. Until then the sculpture ran as planned. In the
+  middle of a carry, `--no-gates` opens every shut gate at once, and `--no-holds` frees a held lift.

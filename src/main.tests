@@ -153,8 +153,9 @@ test "a switch applies to a carry that's already under way" with scenarios {
   with_tool(() => {
     expect fault_of("1410-01-01 00:00:01 --no-holds")
       == "ballcal: 1410-01-01 00:01: collision: the lift drops ball 73 into an unfinished carry\n"
-    expect run_command("run nowruz 1410-01-01 00:00:40 --no-gates").stdout
-      .starts_with("1410-01-01 00:00:40.000  the month rail's gate opens for 11 balls\n")
+    expect fault_of("1410-01-01 00:00:40 --no-gates")
+      == "ballcal: 1410-01-01 00:00:40: "
+        + "collision: ball 34 leaves the month rail and hits ball 4 in the chute\n"
   })
 }
 

@@ -299,7 +299,7 @@ pub fn Simulation.reading(self) -> Instant? {
   shown
 }
 
-// Switches parts of the plan off, from this moment on.
+// Switches parts of the plan off. That also frees a gate or a lift that they're holding just now.
 pub fn Simulation.switch_to(edit self, controls: Controls) {
   claim @controls == controls and @obeys_controls()
   claim if (old self).is_in_step() { @is_in_step() }
@@ -307,6 +307,14 @@ pub fn Simulation.switch_to(edit self, controls: Controls) {
   claim every number: Ball { @copies_of(number) == (old self).copies_of(number) }
 
   @controls = controls
+  on_beat = max(@clock, @due - @sculpture.design.timing.lift)
+  for edit motion in @motions {
+    match motion.activity {
+      :gated(_) if not controls.uses_gates => motion.ends = @clock
+      :waiting if not controls.holds_lift => motion.ends = on_beat
+      else => {}
+    }
+  }
 }
 
 // Takes balls from the back of the tray, to see what a shortage does.
