@@ -18,6 +18,16 @@ test "the sample's plan" with scenarios {
   })
 }
 
+// After a month of 30 days the cam starts to turn at 50.2s, and a gap has to follow it.
+test "a lift that's just in time isn't called held" with scenarios {
+  with_tool(() => {
+    (cam, held) = each(("9.1s", "-"), ("9.101s", "0.001s"))
+    write_file("x", samples.nowruz_text.replace("cam 4s", "cam {cam}"))
+    row = run_command("plan x").stdout.lines().first_where(line => line.contains("1405-11-01"))
+    expect row?.words().get(6) == held
+  })
+}
+
 test "a design that can't be read" with scenarios {
   with_tool(() => {
     expect run_command("plan x") == refused(2, "\"x\": no such file or folder")
@@ -156,6 +166,14 @@ test "a switch applies to a carry that's already under way" with scenarios {
     expect fault_of("1410-01-01 00:00:40 --no-gates")
       == "ballcal: 1410-01-01 00:00:40: "
         + "collision: ball 34 leaves the month rail and hits ball 4 in the chute\n"
+  })
+}
+
+// Balls 14 and 4 will be home at 42s and 42.7s, and the month rail's ball 2.5s after it leaves.
+test "a collision names the nearer of two balls" with scenarios {
+  with_tool(() => {
+    expect fault_of("1410-01-01 00:00:39.849 --no-gates").contains("hits ball 14 ")
+    expect fault_of("1410-01-01 00:00:39.851 --no-gates").contains("hits ball 4 ")
   })
 }
 

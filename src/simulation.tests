@@ -166,6 +166,21 @@ test "without the lift's holds, a ball arrives during a long carry" {
   expect simulation.now.time == calendar.minute
 }
 
+// The lift is quicker than its pace, since a ball needs longer to clear the first ramp.
+test "without its holds, a late lift goes as fast as it can" {
+  built = sculpture.accept(
+    design.parse(samples.nowruz_text.replace("gap 700ms", "gap 2s").replace("lift 12s", "lift 3s"))
+  )
+  var simulation = Simulation.new(built, Instant { date: nowruz(1410), time: 177_000 })
+  var drops = List<Int>()
+  simulation.switch_to(Controls { holds_lift: false })
+  simulation.run(10_000, (state, event) => {
+    if event is :dropped(_, _) { drops.push(state.now.time) }
+  })
+
+  expect drops == [177_000, 180_000, 183_000]
+}
+
 // The top rail's only ball leaves at 2.5s, and the next rail's at 5s. They're then 2.5s apart, less
 // the time that the first takes to pass a rail.
 test "balls collide if they're a millisecond closer than the gap" {
