@@ -8,6 +8,17 @@
   finished, and then catches up. Meanwhile the time of day on the rails lags, but never the date.
 - **How real is the physics?** Each part takes a fixed time that the family can set. There's no
   friction or momentum.
+- **Should a doubtful calendar be questioned?** It's taken at its word, and `plan` doesn't list the
+  months. So `month Adar 2 29` is Adar with 2 days, or 29 in a leap year. A leap length with no
+  `leap` line is never used, and with no `cycle` there are no leap years after the last one listed.
+  `plan` could print the months and the leap years instead, or such a design could be refused.
+- **Is "too slow" too strict?** Two of the rules below reject designs that could be made to work.
+  With `gap 6s` and `until 1410`, the sample is rejected for its very last carry, which no ball
+  follows. With `lift 59.5s` it's rejected even with 1,000 balls, since the lift waits for a tipped
+  ball that it doesn't need. Either rule could be dropped, and the second would change the plans.
+- **Do the slow cases matter?** README.md lists them, and they're taken to be beyond a family's
+  needs. With the sample's cycle, a jump of a billion years takes 0.4 s with 15,887 balls, and would
+  take two hours with one more. Remembering more shuffles would cure that, for hundreds of MB.
 
 ## Rules that must always hold
 1. Once the balls settle, the rails show exactly the date that our calendar gives.
