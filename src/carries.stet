@@ -37,9 +37,6 @@ pub fn all(design: Design, layout: Layout) -> List<Carry> {
   var carries = List<Carry>()
   for depth in 1..layout.day_rail + 1 {
     invariant carries.size == depth - 1
-    invariant every at, carry in carries {
-      carry.first is none and carry.loads == layout.rails[..at + 1].map(rail => rail.slots)
-    }
 
     carries.push(Carry { loads: layout.rails[..depth].map(rail => rail.slots), first: none })
   }

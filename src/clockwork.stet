@@ -30,7 +30,6 @@ pub fn Clockwork.new(layout: Layout) -> Clockwork {
 
     invariant homecomings == above and lap == above.size + 1
 
-    prove repeated(above, 1) == above
     for done in 1..rail.slots + 1 {
       for at in 0..lap - 1 {
         invariant homecomings == repeated(above, done) + shifted(above, done * lap)[..at]

@@ -125,6 +125,8 @@ simd fn look_up(edit items: [u8], sources: [u8]) {
     for k in 0..row { wanted[k] = sources[first + k] }
     for k in 0..row {
       column = Int(wanted[k] & 63)
+
+      // The item is in this column of the row that the top two bits choose.
       prove before[wanted[k] / row][column] == (old items)[wanted[k]]
       (a, b, c, d) = (before[0][column], before[1][column], before[2][column], before[3][column])
       (low, high) = if (wanted[k] & 64) == 0 { (a, c) } else { (b, d) }

@@ -194,8 +194,6 @@ fn beat_before_round(sculpture: Sculpture, instant: Instant) -> Instant {
   round = beat * sculpture.layout.beats_in_round()
   began = if instant.date.year == design.until { 0 } else { instant.time / round * round }
   if Instant { ..instant, time: began } <= design.start { return design.start }
-  spec last = design.beat_before(Instant { ..instant, time: began })
-  prove design.runs_on_from(last)
   if began > 0 { return Instant { ..instant, time: began - beat } }
   Instant { date: design.calendar.day_before(instant.date), time: day - beat }
 }

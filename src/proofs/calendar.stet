@@ -20,9 +20,6 @@ proof fn one_more_year(calendar: Calendar, year: Int) {
   require year >= 0
   claim calendar.leap_years_before(year + 1)
     == calendar.leap_years_before(year) + Int(calendar.has_leap_year(year))
-
-  cycle = calendar.cycle
-  if year % cycle + 1 == cycle { division_is_unique(year + 1, cycle, year / cycle + 1, 0) }
 }
 
 proof fn months_add_up(calendar: Calendar, year: Int, months: Int) {

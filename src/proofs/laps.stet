@@ -106,7 +106,6 @@ proof fn one_more_lap(sculpture: Sculpture, level: Int, month: Int, laps: Int) {
   claim month_after(sculpture, level, month, laps + 1) == month_after(sculpture, level, later, 1)
 
   unfold beats_in_laps(sculpture, level, month, 0)
-  unfold beats_in_laps(sculpture, level, month, laps)
 }
 
 // Stepping can be done in two parts.

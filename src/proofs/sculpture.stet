@@ -46,7 +46,6 @@ pub proof fn slack_is_short(sculpture: Sculpture, shown: Instant) {
     beat = design.timing.beat
     top = sculpture.layout.rails[0]
     round = beat * (top.slots + 1)
-    prove day % round == 0
     arithmetic.digit_splits(shown.time, beat, top.slots + 1)
     arithmetic.next_multiple(round * (shown.time / round), day, round)
   }
