@@ -24,7 +24,8 @@ test "each time goes to its own part" {
 }
 
 test "a month's name can be in Persian, or have several words" {
-  design = parse("\u{feff}month اردی\u{200c}بهشت ۳۱\r\nmonth Five  Gathas 5 6\r\nstart 1-1-1")
+  months = "month اردی\u{200c}بهشت ۳۱\r\nmonth Five  Gathas 5 6\r\n"
+  design = parse("\u{feff}{months}leap 4\r\nstart 1-1-1")
   expect design.calendar.months == [
     Month { name: "اردی\u{200c}بهشت", common: 31, leap: 31 },
     Month { name: "Five Gathas", common: 5, leap: 6 },
@@ -61,7 +62,10 @@ test "a month has the lengths that were typed, or its line is refused" (
 ) {
   name = each("Esfand", "اسفند", "Five Gathas", "M12", "2nd Adar")
   space = each(" ", "\t", "\u{a0}", ":")
-  design = parse("month {name}{space}{common.text()} {leap.text()}\nstart 1-1-1") catch _ {
+
+  // The other month needs the leap line, so the design is whole however this one is read.
+  rest = "month Other 1 2\nleap 4\nstart 1-1-1"
+  design = parse("month {name}{space}{common.text()} {leap.text()}\n{rest}") catch _ {
     expect not (space is " " | "\t" and common.is_plain() and leap.is_plain())
     return
   }
@@ -109,7 +113,9 @@ test "the leap years are those on every leap line, in any order" (
   year: Year,
 ) {
   lines = listed.chunks(3).map(years => "leap {years.map(each => "{each}").join(" ")}\n").join("")
-  calendar = parse("{smallest}{lines}{if cycle > 0 { "cycle {cycle}" } else { "" }}").calendar
+  month = if listed.is_empty() { "" } else { "month Other 1 2\n" }
+  repeat = if cycle > 0 and not listed.is_empty() { "cycle {cycle}" } else { "" }
+  calendar = parse("{smallest}{month}{lines}{repeat}").calendar
   for tried in listed + [year] {
     is_listed = listed.any(leap => leap == tried or (cycle > 0 and (tried - leap) % cycle == 0))
     expect calendar.is_leap(tried) == is_listed

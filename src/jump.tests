@@ -30,10 +30,15 @@ test "so does one over centuries and millennia, whatever the leap years" {
     "leap 999 1099 1100 3999",
     "leap 0 9 500\ncycle 1001\nballs 600",
     "leap 0 9 25\ncycle 30\nballs 270",
-    "",
+    "leap 5000",
   )
 
   text = "month A 2\nmonth B 1 3\n{leap_years}\nstart 887-1-2 12:00\nuntil 4321\nbeat 12h"
+  compare_with_stepping(sculpture.accept(design.parse(text)), 997)
+}
+
+test "so does one over millennia in a calendar with no leap years" {
+  text = "month A 2\nmonth B 1\nstart 887-1-2 12:00\nuntil 4321\nbeat 12h"
   compare_with_stepping(sculpture.accept(design.parse(text)), 997)
 }
 
