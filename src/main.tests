@@ -46,6 +46,30 @@ test "a comma between a month's lengths doesn't make every year a leap year" wit
   })
 }
 
+test "every command refuses a design whose leap lines don't agree with its months" with scenarios {
+  with_tool(() => {
+    leap_line = "leap 1403 1408 1412 1416 1420 1424 1428 1432\n"
+    (text, message) = each(
+      (
+        samples.nowruz_text.replace("{leap_line}cycle 33\n", ""),
+        "Esfand has a different length in a leap year, but there's no leap line",
+      ),
+      (
+        samples.nowruz_text.replace("Esfand       29 30", "Esfand29 30"),
+        "there's a leap line, but no month has a different length in a leap year",
+      ),
+      (
+        "month A 3\nmonth B 2 2\ncycle 4\nstart 1-1-1\nbeat 24h\n",
+        "there's a cycle line, but no leap line",
+      ),
+    )
+
+    write_file("x", text)
+    command = each("plan x", "show x 1406-01-01 12:00:30", "run x 1-1-2 -q")
+    expect run_command(command) == refused(2, "x: {message}")
+  })
+}
+
 test "a design is rejected if it's one ball short" with scenarios {
   with_tool(() => {
     write_file("x", samples.nowruz_text.replace("balls 110", "balls 100"))
