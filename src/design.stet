@@ -204,6 +204,18 @@ fn only_span(values: [Str]) -> Span? {
 
 // Checks that the lines agree with each other.
 fn Draft.finish(self) -> Design {
+  // Nothing that's said about leap years goes unused: a leap length or a cycle has a leap year to
+  // apply to, and a leap year isn't just like any other.
+  claim if succeeds and (@cycle is not none or @months.any(month => month.leap != month.common)) {
+    any year: Year { result.calendar.has_leap_year(year) }
+  }
+
+  claim if succeeds {
+    every year in @leap_years {
+      any at, month in @months { result.calendar.days_in(year, at + 1) != month.common }
+    }
+  }
+
   if @months.is_empty() { fail whole_file("there's no month line") }
   start = @start else fail whole_file("there's no start line")
   calendar = Calendar.new(@months, @leap_years, @cycle)

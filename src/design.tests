@@ -122,6 +122,38 @@ test "the leap years are those on every leap line, in any order" (
   }
 }
 
+test "a design is refused for its leap lines in just three ways" {
+  (months, differs) = each(
+    ("month A 2", false),
+    ("month A 2 2\nmonth B 3", false),
+    ("month A 2 3\nmonth B 3", true),
+    ("month A 2\nmonth B 3 1", true),
+    ("month A 2 3\nmonth B 3 2", true),
+  )
+
+  // The sculpture only meets the year 7.
+  leap = each("", "leap 7", "leap 0", "leap 3\nleap 999999999")
+  cycle = each("", "cycle 1", "cycle 999999999")
+  text = "{cycle}\n{leap}\nstart 7-1-1\n{months}"
+  must_refuse =
+    (differs and leap == "") or (leap != "" and not differs) or (cycle != "" and leap == "")
+  _ = parse(text) catch mistake {
+    expect must_refuse and mistake.message.contains("leap")
+    return
+  }
+
+  expect not must_refuse
+}
+
+test "a start on a leap day is refused for the leap line that's missing" {
+  _ = parse("month A 2 3\nstart 4-1-3") catch mistake {
+    expect mistake.message.contains("no leap line")
+    return
+  }
+
+  panic("it was accepted")
+}
+
 test "lines that don't agree are refused" {
   text = each(
     "start 1-1-1",
