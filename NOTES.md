@@ -11,6 +11,9 @@ None.
    arrives.
 5. No ball is ever lost, or in two places at once.
 6. The months and leap years that the plan shows are the ones that the sculpture counts by.
+7. A design is refused for its leap lines in just three ways: a month has a different length in a
+   leap year and there's no `leap` line, there's a `leap` line and no such month, or there's a
+   `cycle` line and no `leap` line. Leap years that the sculpture never meets are fine.
 
 ## Other rules
 - The calendar runs from the start to the Nowruz that the family names, or else the next. Nowruz is

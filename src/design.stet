@@ -218,6 +218,7 @@ fn Draft.finish(self) -> Design {
 
   if @months.is_empty() { fail whole_file("there's no month line") }
   start = @start else fail whole_file("there's no start line")
+  @check_leap_lines()
   calendar = Calendar.new(@months, @leap_years, @cycle)
   if not calendar.has(start.date) {
     fail whole_file("the calendar has no day {notation.date_text(start.date)} to start on")
@@ -232,6 +233,22 @@ fn Draft.finish(self) -> Design {
     else fail whole_file("start has to be before the year 999999999")
   if until <= start.date.year { fail whole_file("until has to be after the starting year") }
   Design { calendar, start, until, balls: @balls, timing: @timing }
+}
+
+// A line that would have no effect is a sign that another is missing or mistyped.
+fn Draft.check_leap_lines(self) {
+  changing = @months.first_where(month => month.leap != month.common)
+  if @leap_years.is_empty() {
+    if changing is some(month) {
+      fail whole_file(
+        "{month.name} has a different length in a leap year, but there's no leap line"
+      )
+    }
+
+    if @cycle is not none { fail whole_file("there's a cycle line, but no leap line") }
+  } else if changing is none {
+    fail whole_file("there's a leap line, but no month has a different length in a leap year")
+  }
 }
 
 fn whole_file(message: Str) -> Mistake { Mistake { line: none, message } }
