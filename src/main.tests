@@ -210,6 +210,28 @@ test "a run's options are checked" with scenarios {
   })
 }
 
+test "--take-out takes Persian digits" with scenarios {
+  with_tool(() => {
+    write_file("x", "month A 4\nstart 1-1-1\nballs 6\nbeat 24h\n")
+    drawing = """
+      2 A 1, 12:00. 3 days to Nowruz 2
+      The balls have settled, and the rails read 1-01-02 00:00.
+
+       lift │ waiting
+        day │ 1 . .
+      month │
+       year │ 6 . . . . . . . .
+        cam │ A, 4 days
+      chute │
+       tray │ 2 3
+
+      """
+
+    expect run_command("run x 1-1-1 12:00 --for 1d --take-out {each("۲", "2", "+2")} -q")
+      == CommandResult { stdout: drawing }
+  })
+}
+
 test "a moment can be drawn as a picture" with scenarios {
   with_tool(() => {
     picture = run_command("show nowruz 1405-10-19 14:37:30 --svg").stdout
