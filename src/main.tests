@@ -232,6 +232,27 @@ test "--take-out takes Persian digits" with scenarios {
   })
 }
 
+fn in_persian(text: Str) -> Text {
+  var persian = copy text
+  for value, digit in "۰۱۲۳۴۵۶۷۸۹".char_list() { persian = persian.replace("{value}", "{digit}") }
+  persian
+}
+
+test "a design and a command line mean the same in Persian digits" (
+  year: u8,
+  minute: u8,
+  duration: u16,
+  taken: u8,
+) with scenarios {
+  with_tool(() => {
+    write_file("western", samples.nowruz_text)
+    write_file("persian", in_persian(samples.nowruz_text))
+    moment = "{1406 + Int(year) % 94}-12-29 23:{minute % 60}:07.5"
+    options = "{moment} --for {duration}.5s --take-out {taken % 40} -q"
+    expect run_command("run persian {in_persian(options)}") == run_command("run western {options}")
+  })
+}
+
 test "a moment can be drawn as a picture" with scenarios {
   with_tool(() => {
     picture = run_command("show nowruz 1405-10-19 14:37:30 --svg").stdout
