@@ -29,12 +29,15 @@ data Trial {
   quiet: Bool,            // don't list the events
   no_gates: Bool,         // let each rail empty as soon as it tips
   no_holds: Bool,         // keep the lift on the beat during long carries
-  take_out: Size = 0,     // first take N balls from the tray
+  take_out: Text = "0",   // first take N balls from the tray
 }
 
 Command is cli.Cli
 Style is cli.Cli
-Trial is cli.Cli { duration as "--for DURATION", quiet as "-q --quiet" }
+
+Trial is cli.Cli {
+  duration as "--for DURATION", quiet as "-q --quiet", take_out as "--take-out N"
+}
 
 type Failure = unworkable(Text) | bad_input(Text) | lost_output(Text)
 
@@ -94,18 +97,23 @@ fn show(file: cli.File, date: Str, time: Str?, style: Style) {
 // Lists what happens, and draws the moment where it ends or goes wrong.
 fn run(file: cli.File, date: Str, time: Str?, trial: Trial) {
   // A fault is only ever reported if something was switched off or taken out.
-  claim if not trial.no_gates and not trial.no_holds and trial.take_out == 0 {
+  claim if not trial.no_gates
+      and not trial.no_holds
+      and notation.parse_integer(trial.take_out) == 0 {
     narration.fault_text never called
   }
 
   duration = notation.parse_duration(trial.duration)
     else fail Failure.bad_input("--for takes a duration such as 90s, 2h or 365d")
+  taken = notation.parse_integer(trial.take_out)
+    else fail Failure.bad_input("--take-out has to be an integer")
+  if taken < 0 { fail Failure.bad_input("--take-out must be at least 0") }
   var state = simulation_at(file, date, time)
-  if trial.take_out > state.machine.tray.size {
+  if taken > state.machine.tray.size {
     fail Failure.bad_input("--take-out is more than the {state.machine.tray.size} in the tray")
   }
 
-  state.take_out(trial.take_out)
+  state.take_out(taken)
   state.switch_to(Controls { uses_gates: not trial.no_gates, holds_lift: not trial.no_holds })
 
   var fault: Text? = none

@@ -207,6 +207,10 @@ test "a run's options are checked" with scenarios {
       == refused(2, "--for takes a duration such as 90s, 2h or 365d")
     expect run_command("run nowruz 1405-10-19 09:00 --take-out 65")
       == refused(2, "--take-out is more than the 64 in the tray")
+    expect run_command("run nowruz 1406-01-01 --take-out -1")
+      == refused(2, "--take-out must be at least 0")
+    expect run_command("run nowruz 1406-01-01 --take-out ۲.۵")
+      == refused(2, "--take-out has to be an integer")
   })
 }
 

@@ -6,6 +6,9 @@ const numeral = ascii_set("0123456789.")
 // Reads a whole number, in Western or Persian digits.
 pub fn parse_number(text: Str) -> Int? { Int.of(try western_digits(text).parse_digits(10)) }
 
+// The same, but it may have a sign.
+pub fn parse_integer(text: Str) -> Int? { western_digits(text).to_int() }
+
 // Reads YEAR-MONTH-DAY. Whether there's such a day is for a calendar to say.
 pub fn parse_date(text: Str) -> Date? {
   [year, month, day] = text.split('-').list() else return none
