@@ -91,6 +91,13 @@ test "a design that doesn't count its balls gets as many as it needs, if there a
   })
 }
 
+test "a plan writes thousands of balls without a comma" with scenarios {
+  with_tool(() => {
+    write_file("x", "month Long Winter 10000\nmonth Thaw 2 2\nstart 1-1-1\nbeat 24h\n")
+    expect run_command("plan x").stdout.lines()[1] == "It has 10001 balls, and needs 10001."
+  })
+}
+
 test "a design is rejected if it's too slow" with scenarios {
   with_tool(() => {
     // The sixth rail is level again after 2.5s, 85 gaps and 5 stretches of the chute.
