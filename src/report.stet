@@ -10,9 +10,10 @@ pub fn plan_text(sculpture: Sculpture) -> Text {
   start = "{design.calendar.spell(design.start.date)}, {notation.time_text(design.start.time)}"
   beat = duration_text(design.timing.beat)
   lift = duration_text(design.timing.lift)
+  noun = if sculpture.balls == 1 { "ball" } else { "balls" }
   """
     From {start} to Nowruz {design.until}.
-    It has {sculpture.balls.with_noun("ball", "balls")}, and needs {sculpture.balls_needed}.
+    It has {sculpture.balls} {noun}, and needs {sculpture.balls_needed}.
 
     {rail_table(design, sculpture.layout)}
     The lift drops a ball every {beat}, and leaves the tray {lift} before. After a long carry it
