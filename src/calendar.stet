@@ -227,9 +227,16 @@ pub fn Calendar.date_of(self, number: Int) -> Date {
   date
 }
 
-type YearLengths { common: Int, leap: Int }
+pub data YearLengths { common: Int, leap: Int }
 
-fn Calendar.year_lengths(self) -> YearLengths {
+pub fn Calendar.year_lengths(self) -> YearLengths {
+  claim every year: Year {
+    @days_in_months(year, @months.size)
+      == if @has_leap_year(year) { result.leap } else { result.common }
+  } by {
+    months_add_up(self, year, @months.size)
+  }
+
   YearLengths { common: @months.sum(month => month.common), leap: @months.sum(month => month.leap) }
 }
 

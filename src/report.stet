@@ -1,5 +1,6 @@
 // Describes a plan in words.
 import unicode
+import ./calendar { Calendar }
 import ./design { Design }
 import ./layout { Layout }
 import ./notation { duration_text }
@@ -15,12 +16,37 @@ pub fn plan_text(sculpture: Sculpture) -> Text {
     From {start} to Nowruz {design.until}.
     It has {sculpture.balls} {noun}, and needs {sculpture.balls_needed}.
 
+    {month_table(design.calendar)}{days_line(design.calendar)}
+
     {rail_table(design, sculpture.layout)}
     The lift drops a ball every {beat}, and leaves the tray {lift} before. After a long carry it
     holds the next ball back, and then catches up. Each date is the first with such a carry.
 
     {carry_table(sculpture)}
     """
+}
+
+fn month_table(calendar: Calendar) -> Text {
+  var rows: List<List<Text>> = [["month", "days", "leap"]], names: List<Str> = ["name"]
+  for index, month in calendar.months {
+    leap = if month.leap == month.common { "-" } else { "{month.leap}" }
+    rows.push(["{index + 1}", "{month.common}", leap])
+    names.push(month.name)
+  }
+
+  // The names are added afterward, since `format_table` drops or replaces direction marks.
+  var text = ""
+  for index, numbers in unicode.format_table(rows, [:right, :right, :right]).lines() {
+    text.add("{numbers}  {names[index]}\n")
+  }
+
+  text
+}
+
+fn days_line(calendar: Calendar) -> Text {
+  days = calendar.year_lengths()
+  in_leap_year = if days.leap == days.common { "" } else { ", or {days.leap} in a leap year" }
+  "Days in a year: {days.common}{in_leap_year}"
 }
 
 fn rail_table(design: Design, layout: Layout) -> Text {

@@ -1,6 +1,21 @@
 From 19 Dey 1405, 09:00 to Nowruz 1500.
 It has 110 balls, and needs 100.
 
+month  days  leap  name
+    1    31     -  Farvardin
+    2    31     -  Ordibehesht
+    3    31     -  Khordad
+    4    31     -  Tir
+    5    31     -  Mordad
+    6    31     -  Shahrivar
+    7    30     -  Mehr
+    8    30     -  Aban
+    9    30     -  Azar
+   10    30     -  Dey
+   11    30     -  Bahman
+   12    29    30  Esfand
+Days in a year: 365, or 366 in a leap year
+
 rail          holds  starts with
 minute            9            0
 10-minute         5            0
