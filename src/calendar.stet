@@ -93,6 +93,48 @@ pub fn Calendar.next_leap(self, year: Int) -> Int? {
   year + (next_place - place)
 }
 
+// Returns the last leap year before `year`, or none if there's none from the year 0 on.
+pub fn Calendar.previous_leap(self, year: Year) -> Int? {
+  claim if result is some(previous) { 0 <= previous < year and @has_leap_year(previous) }
+  claim every other in 0..year {
+    if @has_leap_year(other) { result is some(previous) and other <= previous }
+  }
+
+  place = year % @cycle
+  earlier = @leap_places_before(place)
+  if earlier > 0 { return year - place + @leap_places[earlier - 1] }
+  if year < @cycle { return none }
+  year - place - @cycle + try @leap_places.last()
+}
+
+// Returns the leap years in `from..until`, but stops once it has `limit` of them.
+pub fn Calendar.first_leap_years(self, from: Int, until: Int, limit: Size) -> List<Int> {
+  require from >= 0
+  claim result.size <= limit
+  claim every year in result { from <= year < until and @has_leap_year(year) }
+  claim every at in 1..result.size { result[at - 1] < result[at] }
+
+  // One is only left out if the list is full of earlier ones.
+  claim every year in from..until {
+    if @has_leap_year(year) {
+      result.has(year) or (result.size == limit and every listed in result { listed < year })
+    }
+  }
+
+  var years = List<Int>(), rest = from
+  while years.size < limit and @next_leap(rest) is some(year) and year < until {
+    invariant from <= rest and every listed in years { listed < rest }
+    invariant every passed in from..rest {
+      if @has_leap_year(passed) { years.has(passed) }
+    }
+
+    years.push(year)
+    rest = year + 1
+  }
+
+  years
+}
+
 fn Calendar.leap_places_before(self, place: Int) -> Int {
   @leap_places.partition_point(other => other < place)
 }

@@ -18,6 +18,106 @@ test "the sample's plan" with scenarios {
   })
 }
 
+test "a plan shows a month that was misread, and its leap years" with scenarios {
+  with_tool(() => {
+    write_file(
+      "x",
+      "month Shevat 3\nmonth Adar 2 29\nleap 2\ncycle 3\nstart 5-2-1\nuntil 35\nballs 1200\nbeat 24h\n",
+    )
+    expected = """
+      From 1 Adar 5, 00:00 to Nowruz 35.
+      It has 1200 balls, and needs 41.
+
+      month  days  leap  name
+          1     3     -  Shevat
+          2     2    29  Adar
+      Days in a year: 5, or 32 in a leap year
+      Leap years: 5 8 11 14 17 20 23 26 29 32
+
+      rail        holds  starts with
+      day      up to 28            0
+      month           1            1
+      year            9            5
+      10-year         9            0
+
+      The lift drops a ball every 24h, and leaves the tray 12s before. After a long carry it
+      holds the next ball back, and then catches up. Each date is the first with such a carry.
+
+      carry to the              balls  takes  lift held  gates open after
+      month rail on 6-02-01         2   7.9s          -  2.5s
+      year rail on 7-01-01          2   7.2s          -  2.5s 5s
+      year rail on 6-01-01         29  26.1s          -  2.5s 22.6s
+      10-year rail on 10-01-01     11  14.1s          -  2.5s 5s 7.5s
+      10-year rail on 30-01-01     38  30.4s          -  2.5s 22.6s 23.8s
+
+      """
+
+    expect run_command("plan x") == CommandResult { stdout: expected }
+  })
+}
+
+test "a plan shows a Persian name, and says that it meets no leap year" with scenarios {
+  with_tool(() => {
+    write_file("x", "month Bahar 2\nmonth اسفند ۲ ۳\nleap 3 7\nstart 4-1-1\nuntil 7\nbeat 24h\n")
+    expected = """
+      From 1 Bahar 4, 00:00 to Nowruz 7.
+      It has 9 balls, and needs 9.
+
+      month  days  leap  name
+          1     2     -  Bahar
+          2     2     3  اسفند
+      Days in a year: 4, or 5 in a leap year
+      Leap years: none
+
+      rail     holds  starts with
+      day    up to 2            0
+      month        1            0
+      year         9            4
+
+      The lift drops a ball every 24h, and leaves the tray 12s before. After a long carry it
+      holds the next ball back, and then catches up. Each date is the first with such a carry.
+
+      carry to the           balls  takes  lift held  gates open after
+      month rail on 4-02-01      1   7.2s          -  2.5s
+      year rail on 5-01-01       2   7.2s          -  2.5s 5s
+
+      """
+
+    expect run_command("plan x") == CommandResult { stdout: expected }
+  })
+}
+
+test "a plan shows a calendar that has no leap years" with scenarios {
+  with_tool(() => {
+    write_file("x", "month Long Winter 10000\nmonth Thaw 2 2\nstart 1-1-1\nbeat 24h\n")
+    expected = """
+      From 1 Long Winter 1, 00:00 to Nowruz 2.
+      It has 10001 balls, and needs 10001.
+
+      month   days  leap  name
+          1  10000     -  Long Winter
+          2      2     -  Thaw
+      Days in a year: 10002
+      Leap years: none
+
+      rail        holds  starts with
+      day    up to 9999            0
+      month           1            0
+      year            9            1
+
+      The lift drops a ball every 24h, and leaves the tray 12s before. After a long carry it
+      holds the next ball back, and then catches up. Each date is the first with such a carry.
+
+      carry to the           balls    takes  lift held  gates open after
+      month rail on 1-02-01   9999  7005.8s          -  2.5s
+      year rail on 2-01-01       2     7.2s          -  2.5s 5s
+
+      """
+
+    expect run_command("plan x") == CommandResult { stdout: expected }
+  })
+}
+
 // After a month of 30 days the cam starts to turn at 50.2s, and a gap has to follow it.
 test "a lift that's just in time isn't called held" with scenarios {
   with_tool(() => {

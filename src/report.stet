@@ -17,6 +17,7 @@ pub fn plan_text(sculpture: Sculpture) -> Text {
     It has {sculpture.balls} {noun}, and needs {sculpture.balls_needed}.
 
     {month_table(design.calendar)}{days_line(design.calendar)}
+    Leap years: {leap_years_text(design)}
 
     {rail_table(design, sculpture.layout)}
     The lift drops a ball every {beat}, and leaves the tray {lift} before. After a long carry it
@@ -47,6 +48,18 @@ fn days_line(calendar: Calendar) -> Text {
   days = calendar.year_lengths()
   in_leap_year = if days.leap == days.common { "" } else { ", or {days.leap} in a leap year" }
   "Days in a year: {days.common}{in_leap_year}"
+}
+
+const most_leap_years = 10  // The plan lists no more than this.
+
+fn leap_years_text(design: Design) -> Text {
+  years =
+    design.calendar.first_leap_years(design.start.date.year, design.until, most_leap_years + 1)
+  if years.is_empty() { return "none" }
+  listed = years.map(year => "{year}")
+  if years.size <= most_leap_years { return listed.join(" ") }
+  last = design.calendar.previous_leap(design.until) else panic("there are leap years before it")
+  "{listed[..most_leap_years - 1].join(" ")} ... {last}"
 }
 
 fn rail_table(design: Design, layout: Layout) -> Text {

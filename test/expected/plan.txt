@@ -15,6 +15,7 @@ month  days  leap  name
    11    30     -  Bahman
    12    29    30  Esfand
 Days in a year: 365, or 366 in a leap year
+Leap years: 1408 1412 1416 1420 1424 1428 1432 1436 1441 ... 1498
 
 rail          holds  starts with
 minute            9            0
