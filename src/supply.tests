@@ -67,3 +67,8 @@ test "a billion years need only a few more balls than a century" {
   expect first_shortage(wanted, layout, 81)?.date == Date { year: 899_999_999, month: 1, day: 2 }
   expect first_shortage(wanted, layout, 82)?.date == Date { year: 999_989_999, month: 1, day: 3 }
 }
+
+test "a billion short leap years aren't tried one by one" {
+  wanted = design.parse("month A 500 2\nleap 0\ncycle 1\nstart 1-1-1\nuntil 999999999\nbeat 24h")
+  expect balls_needed(wanted, Layout.new(wanted)) == 1 + 80 + 1
+}
