@@ -39,3 +39,16 @@ cmp jumped ran
 "$PROGRAM" run design 1405-10-19 --for 9223372036854775807ms --quiet > ran
 moment=$(sed -n 's/.*rails read \(.*\) 07:12\.$/\1/p' ran)
 "$PROGRAM" show design "$moment" 07:12:55.807 | cmp - ran
+
+# A plan is quick whether the leap years are long or short, and are one, half, all but one or all of
+# the years in a cycle.
+for lengths in '500 2' '2 500'; do
+  for cycle in 2 33 1000 100000; do
+    for leap_years in 1 $((cycle / 2)) $((cycle - 1)) $cycle; do
+      printf 'month A %s\ncycle %s\nstart 1-1-1\nuntil 999999999\n' "$lengths" $cycle > design
+      seq -f 'leap %.0f' $leap_years >> design
+      timeout 10 "$PROGRAM" plan design > out ||
+        { echo "no plan in time: month A $lengths, $leap_years leap years in $cycle"; exit 1; }
+    done
+  done
+done
