@@ -93,6 +93,43 @@ pub fn Calendar.next_leap(self, year: Int) -> Int? {
   year + (next_place - place)
 }
 
+// Returns the first common year from `year` on, or none if every year is a leap year.
+pub fn Calendar.next_common(self, year: Int) -> Int? {
+  require year >= 0
+
+  // No common year is passed over.
+  claim every other: Int {
+    if year <= other and not @has_leap_year(other) { result is some(next) and next <= other }
+  }
+
+  place = year % @cycle
+  in_this_cycle = @end_of_leap_run(place)
+  if in_this_cycle < @cycle { return year + (in_this_cycle - place) }
+  in_next_cycle = @end_of_leap_run(0)
+  if in_next_cycle < @cycle { year + (@cycle + in_next_cycle - place) } else { none }
+}
+
+// Returns the first place from `place` on that isn't a leap year's. It may be `cycle` itself.
+fn Calendar.end_of_leap_run(self, place: Int) -> Int {
+  claim result >= place and every other in place..result { @leap_places.has(other) }
+
+  first = @leap_places_before(place)
+  var run = 0, too_long = @leap_places.size - first + 1
+  while run + 1 < too_long {
+    invariant run == 0 or @leap_places[first + run - 1] == place + run - 1
+
+    middle = (run + too_long) / 2
+    if @leap_places[first + middle - 1] == place + middle - 1 {
+      run = middle
+    } else {
+      too_long = middle
+    }
+  }
+
+  proof run_has_no_gaps(self, first, place, run)
+  place + run
+}
+
 // Returns the last leap year before `year`, or none if there's none from the year 0 on.
 pub fn Calendar.previous_leap(self, year: Year) -> Int? {
   claim if result is some(previous) { 0 <= previous < year and @has_leap_year(previous) }

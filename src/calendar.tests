@@ -25,6 +25,15 @@ test "leap years are those that a search of the list finds" (era: Era, year: u16
   for earlier in year..min(next, Int(year) + 500) { expect not calendar.is_leap(earlier) }
 }
 
+test "the next common year is the first that isn't a leap year" (are_leap: [Bool; 8], year: u8) {
+  cycle = each(1..=8)
+  leap_years = List.filled_by(cycle, place => Year(place)).filter(place => are_leap[place])
+  calendar = Calendar.new(persian.months, leap_years, Year(cycle))
+  expect calendar.next_common(year) == List
+    .filled_by(cycle, later => year + later)
+    .first_where(later => not are_leap[later % cycle])
+}
+
 test "a cycle of 33 years has 12,053 days, which can be walked both ways" {
   var date = nowruz(1403)
   for _ in 0..12_053 {

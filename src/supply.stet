@@ -150,7 +150,11 @@ fn first_day_with_load(calendar: Calendar, from: Date, until: Int, load: Int) ->
     // The year rails have to hold what the day and month rails can't.
     if_common = first_year_with_digits(year, until, load - in_common_year)
     if_leap = first_year_with_digits(year, until, load - in_leap_year)
-    year = min(if_common, max(if_leap, calendar.next_leap(year) else until))
+    year = min(
+      max(if_common, calendar.next_common(year) else until),
+      max(if_leap, calendar.next_leap(year) else until),
+    )
+
     if year >= until { break }
     if first_day_of_year_with_load(calendar, from, year, load) is some(date) { return date }
     year += 1

@@ -16,6 +16,18 @@ proof fn search_counts_places(calendar: Calendar, place: Int) {
   prove calendar.leap_places[..found].count(other => other < place) == found
 }
 
+// The places only go up, so if that many end as soon as they can, none is missing between them.
+proof fn run_has_no_gaps(calendar: Calendar, first: Int, place: Int, run: Int) {
+  require first >= 0, run >= 0, first + run <= calendar.leap_places.size
+  require run == 0
+    or (place <= calendar.leap_places[first]
+      and calendar.leap_places[first + run - 1] < place + run)
+  claim run == 0 or calendar.leap_places[first + run - 1] == place + run - 1
+  claim every other in place..place + run { calendar.leap_places.has(other) }
+
+  if run > 1 { run_has_no_gaps(calendar, first, place, run - 1) }
+}
+
 proof fn one_more_year(calendar: Calendar, year: Int) {
   require year >= 0
   claim calendar.leap_years_before(year + 1)
