@@ -116,6 +116,7 @@ fn Calendar.end_of_leap_run(self, place: Int) -> Int {
   first = @leap_places_before(place)
   var run = 0, too_long = @leap_places.size - first + 1
   while run + 1 < too_long {
+    // The run's last place is where it would be with no gaps, so there are none.
     invariant run == 0 or @leap_places[first + run - 1] == place + run - 1
 
     middle = (run + too_long) / 2
@@ -312,8 +313,6 @@ pub fn Calendar.year_lengths(self) -> YearLengths {
   claim every year: Year {
     @days_in_months(year, @months.size)
       == if @has_leap_year(year) { result.leap } else { result.common }
-  } by {
-    months_add_up(self, year, @months.size)
   }
 
   YearLengths { common: @months.sum(month => month.common), leap: @months.sum(month => month.leap) }
