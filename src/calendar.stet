@@ -307,6 +307,23 @@ pub fn Calendar.date_of(self, number: Int) -> Date {
   date
 }
 
+// Counts the milliseconds from the Nowruz of year 0. An Int only has room for 292 million years.
+pub fn Calendar.time_number(self, instant: Instant) -> i128 {
+  require @has(instant.date)
+  claim result == @time_before(instant)
+
+  i128(@day_number(instant.date)) * day + instant.time
+}
+
+// Returns the instant that has that `time_number`.
+pub fn Calendar.instant_of(self, number: i128) -> Instant {
+  claim if 0 <= number < @days_before_year(max_year + 1) * day {
+    @has_instant(result) and @time_before(result) == number
+  }
+
+  Instant { date: @date_of(Int(number / day)), time: Int(number % day) }
+}
+
 pub data YearLengths { common: Int, leap: Int }
 
 pub fn Calendar.year_lengths(self) -> YearLengths {

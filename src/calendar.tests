@@ -60,6 +60,11 @@ test "days are numbered one after another" (era: Era) {
 expect persian.day_number(nowruz(999_999_990)) == 999_999_990 / 33 * 12_053
 expect persian.date_of(persian.day_number(nowruz(max_year))) == nowruz(max_year)
 
+test "an instant can be found from its number, however far off it is" (year: Year, time: u32) {
+  instant = Instant { date: Date { year: max_year - year, month: 12, day: 29 }, time: time % day }
+  expect persian.instant_of(persian.time_number(instant)) == instant
+}
+
 test "counting the days to Nowruz" {
   expect persian.days_to_nowruz(Date { year: 1405, month: 10, day: 19 }) == 71
   expect persian.days_to_nowruz(Date { year: 1405, month: 12, day: 29 }) == 1
