@@ -25,7 +25,8 @@ pub fn status(state: Simulation) -> Text {
   if state.is_complete() {
     "The calendar is complete, and the rails read {reading}."
   } else if overdue > 0 {
-    "The lift has {overdue.with_noun("ball", "balls")} to catch up, and the rails read {reading}."
+    balls = "{overdue.text().with_commas()} {if overdue == 1 { "ball" } else { "balls" }}"
+    "The lift has {balls} to catch up, and the rails read {reading}."
   } else {
     "The balls have settled, and the rails read {reading}."
   }

@@ -102,9 +102,9 @@ pub fn instant_text(instant: Instant) -> Text {
 }
 
 // Uses hours or minutes if they're whole, and otherwise seconds.
-pub fn duration_text(duration: Int) -> Text {
+pub fn duration_text(duration: i128) -> Text {
   if duration > 0 and duration % hour == 0 { return "{duration / hour}h" }
   if duration > 0 and duration % minute == 0 { return "{duration / minute}m" }
-  seconds = "{duration / second}.{(duration % second).zero_pad(3)}"
+  seconds = "{duration / second}.{Int(duration % second).zero_pad(3)}"
   "{seconds.without_trailing_zeros()}s"
 }

@@ -36,5 +36,5 @@ test "a duration needs a unit and a whole number of milliseconds" {
   expect parse_duration(each("5", "s", ".5s", "0.5ms", "-1s", "1w", "9223372036854775807d")) is none
 }
 
-expect [0, 700, 10_000, 61_500, 120_000, 7_200_000].map(duration_text)
+expect [0, 700, 10_000, 61_500, 120_000, 7_200_000].map(duration => duration_text(duration))
   == ["0s", "0.7s", "10s", "61.5s", "2m", "2h"]

@@ -83,7 +83,7 @@ fn carry_table(sculpture: Sculpture) -> Text {
       "{carry.loads.sum()}",
       duration_text(schedule.finish),
       if held > 0 { duration_text(held) } else { "-" },
-      schedule.gates.map(duration_text).join(" "),
+      schedule.gates.map(gate => duration_text(gate)).join(" "),
     ])
   }
 

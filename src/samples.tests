@@ -2,6 +2,9 @@
 import ./calendar { Calendar, Date, Instant, Month, Year }
 import ./design { Design }
 import ./schedule { Timing }
+import ./sculpture { Sculpture }
+import ./stop { Stop }
+import ./timetable
 
 pub fn persian_calendar() -> Calendar {
   names = "Farvardin Ordibehesht Khordad Tir Mordad Shahrivar Mehr Aban Azar Dey Bahman"
@@ -102,6 +105,37 @@ pub fn every_beat(design: Design) -> List<Instant> {
 
   beats.push(Instant { date: Date { year: design.until, month: 1, day: 1 }, time: 0 })
   beats
+}
+
+// A generated stop. It may last a few milliseconds, part of a day, or until the last Nowruz is
+// over. Only a lift that's quicker than a gap is ever still held once a carry has finished.
+pub data Outage {
+  sketch: Sketch,
+  speeds: Speeds,
+  has_quick_lift: Bool,
+  beat: u16,
+  days: u8?,
+  time: u8?,
+  nudge: u8,
+}
+
+// Returns none if the design is too slow.
+pub fn Outage.setting(self) -> (Sculpture, Stop)? {
+  var design = @sketch.design_with(@speeds)
+  if @has_quick_lift { design.timing.lift /= 240 }
+  built = sculpture.accept(design) catch _ { return none }
+
+  // The reading is often a midnight, so that a long carry has only just finished.
+  beats = every_beat(design)
+  var reading = beats[Int(@beat) % (beats.size - 1)]
+  if @beat % 3 == 0 { reading = max(Instant { ..reading, time: 0 }, design.start) }
+  length = Int(@days else 0) % 20 * calendar.day
+    + Int(@time else 0) * (design.timing.beat / 120)
+    + @nudge % 3
+  moment = design.calendar.instant_of(timetable.settling(built, reading) + length)
+  last_moment = Instant { date: calendar.nowruz(design.until), time: calendar.day - 1 }
+  stop = Stop.new(built, reading, min(moment, last_moment)) catch _ { panic("it has settled") }
+  (built, stop)
 }
 
 type Place = Int where 0 <= it < 120

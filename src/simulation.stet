@@ -6,6 +6,8 @@ import ./calendar { Instant, dates_compare_as_numbers, day }
 import ./jump
 import ./machine { Ball, Machine }
 import ./sculpture { Sculpture }
+import ./stop { Stop }
+import ./timetable
 
 pub type Activity =
   | waiting  // the lift is at the tray
@@ -21,7 +23,7 @@ pub data Motion { activity: Activity, begins: Int, ends: Int }
 
 pub type Event =
   | picked_up(ball: Ball)
-  | dropped(ball: Ball, late_by: Int)
+  | dropped(ball: Ball, late_by: i128)
   | stopped(ball: Ball, level: Int)
   | tipped(ball: Ball, level: Int)
   | gate_opened(level: Int, balls: Int)
@@ -37,7 +39,8 @@ pub type Fault =
 pub data Controls { uses_gates: Bool = true, holds_lift: Bool = true }
 
 // `machine` has the balls that are at rest, and `motions` the others. `clock` is the time since the
-// simulation began, and `due`, `gates` and the motions' times are readings of it.
+// simulation began, and `due`, `gates` and the motions' times are readings of it. `is_behind` is
+// true while the lift's next ball, or else its last, is delayed by a stop.
 pub type Simulation {
   pub readonly sculpture: Sculpture,
   pub readonly machine: Machine,
@@ -45,7 +48,8 @@ pub type Simulation {
   pub readonly now: Instant,
   pub readonly clock: Int = 0,
   pub readonly controls: Controls = Controls {},
-  due: Int,                 // the beat of the lift's next ball
+  pub readonly is_behind: Bool = false,
+  due: i128,                // the beat of the lift's next ball
   gates: List<Int> = [],    // when this carry's gates are to open
   latest: ProofOnly<Drop>,  // what the proofs know of the latest ball
 }
@@ -142,6 +146,26 @@ pub fn Simulation.new(take sculpture: Sculpture, instant: Instant) -> Simulation
   simulation
 }
 
+// Returns the sculpture just as it's switched on after a stop.
+pub fn Simulation.after_stop(take sculpture: Sculpture, stop: Stop) -> Simulation {
+  calendar = sculpture.design.calendar
+  switched_on = calendar.time_number(stop.moment)
+  due = calendar.time_number(stop.reading) + sculpture.design.timing.beat - switched_on
+  wait = timetable.next_pickup(sculpture, stop.reading) - switched_on
+  machine = jump.machine_at(sculpture, stop.reading)
+  var simulation = Simulation {
+    sculpture,
+    machine,
+    now: stop.moment,
+    is_behind: wait < 0,
+    due,
+    latest: proof_only(Drop { beat: stop.reading }),
+  }
+
+  simulation.begin(:waiting, Int(max(wait, 0)))
+  simulation
+}
+
 // Starts again from a machine that has settled at `beat`. It keeps the controls.
 pub fn Simulation.resume(edit self, take machine: Machine, beat: Instant) {
   claim every number: Ball { @copies_of(number) == machine.copies_of(number) }
@@ -153,7 +177,7 @@ pub fn Simulation.resume(edit self, take machine: Machine, beat: Instant) {
   }
 
   timing = @sculpture.design.timing
-  (@machine, @now, @clock, @due) = (machine, beat, 0, timing.beat)
+  (@machine, @now, @clock, @due, @is_behind) = (machine, beat, 0, timing.beat, false)
   @latest = proof_only(Drop { beat })
   @motions.clear()
   @gates.clear()
@@ -229,9 +253,10 @@ pub fn Simulation.run<E>(edit self, duration: Int, on_event: fn(Simulation, Even
   claim every number: Ball { @copies_of(number) == (old self).copies_of(number) }
 
   began = @clock
-  while @next_motion() is some(next) and @motions[next].ends - began <= duration {
+  length = @time_allowed(duration)
+  while @next_motion() is some(next) and @motions[next].ends - began <= length {
     invariant every number: Ball { @copies_of(number) == (old self).copies_of(number) }
-    invariant @clock - began <= duration
+    invariant @clock - began <= length
     invariant if (old self).is_in_step() {
       @is_in_step() and @clock >= began and @epoch() == (old self).epoch()
     }
@@ -257,10 +282,18 @@ pub fn Simulation.run<E>(edit self, duration: Int, on_event: fn(Simulation, Even
     }
   }
 
-  left = duration - (@clock - began)
+  left = length - (@clock - began)
   spec before = self
   @set_clock(@clock + if @motions.is_empty() { min(left, day - 1 - @now.time) } else { left })
   proof if before.is_in_step() { time_passes(before, self) }
+}
+
+// A lift that's behind may still be running when the last Nowruz ends. Any other has stopped.
+fn Simulation.time_allowed(self, duration: Int) -> Int {
+  if not @is_behind { return duration }
+  design = @sculpture.design
+  end = Instant { date: calendar.nowruz(design.until), time: day - 1 }
+  Int(min(duration, design.calendar.time_number(end) - design.calendar.time_number(@now)))
 }
 
 // Runs a sculpture that was accepted and hasn't been tampered with, so a fault is a bug.
@@ -280,10 +313,17 @@ pub fn Simulation.is_rolling(self) -> Bool { @motions.any(motion => not is_lift(
 // Returns whether the lift has dropped its last ball.
 pub fn Simulation.is_complete(self) -> Bool { not @motions.any(motion => is_lift(motion.activity)) }
 
-// Returns how many balls are past their beat, and haven't been dropped yet.
-pub fn Simulation.overdue_balls(self) -> Int {
+// Returns how many balls are past their beat, and haven't been dropped yet. None follows the last
+// Nowruz's.
+pub fn Simulation.overdue_balls(self) -> i128 {
   if @is_complete() or @clock < @due { return 0 }
-  (@clock - @due) / @sculpture.design.timing.beat + 1
+  up_to = @last_beat() else @clock
+  (up_to - @due) / @sculpture.design.timing.beat + 1
+}
+
+// Returns what the clock read at the last Nowruz's beat, once that has come.
+fn Simulation.last_beat(self) -> Int? {
+  if @now.date.year == @sculpture.design.until { @clock - @now.time } else { none }
 }
 
 // Returns what the rails show, if they're at rest. That's checked against the calendar, so that a
@@ -291,9 +331,17 @@ pub fn Simulation.overdue_balls(self) -> Int {
 pub fn Simulation.reading(self) -> Instant? {
   if @is_rolling() { return none }
   beat = @sculpture.design.timing.beat
-  time = if @is_complete() { 0 } else { (@now.time / beat - @overdue_balls()) * beat }
+  expected = if @is_complete() {
+    Instant { date: @now.date, time: 0 }
+  } else if @is_behind {
+    calendar = @sculpture.design.calendar
+    calendar.instant_of(calendar.time_number(@now) + (@due - @clock) - beat)
+  } else {
+    Instant { date: @now.date, time: (@now.time / beat - Int(@overdue_balls())) * beat }
+  }
+
   shown = @machine.reading(@sculpture)
-  if shown != Instant { date: @now.date, time } { panic("the rails show the wrong date") }
+  if shown != expected { panic("the rails show the wrong date") }
   shown
 }
 
@@ -305,7 +353,7 @@ pub fn Simulation.switch_to(edit self, controls: Controls) {
   claim every number: Ball { @copies_of(number) == (old self).copies_of(number) }
 
   @controls = controls
-  on_beat = max(@clock, @due - @sculpture.design.timing.lift)
+  on_beat = Int(max(@clock, @due - @sculpture.design.timing.lift))
   for edit motion in @motions {
     match motion.activity {
       :gated(_) if not controls.uses_gates => motion.ends = @clock
@@ -497,12 +545,13 @@ fn Simulation.plan_carry(edit self) {
 
   @latest = proof_only(drop_of(self, loads, schedule))
   @gates = schedule.gates.map(gate => @clock + gate)
-  if @now.date.year == @sculpture.design.until { return }
+  if @last_beat() is some(last) and @due == last { return }
 
   timing = @sculpture.design.timing
   @due += timing.beat
   soonest = if @controls.holds_lift { schedule.next_drop } else { timing.lift }
-  @begin(:waiting, max(@due - @clock, soonest) - timing.lift)
+  @is_behind = @is_behind and @due - @clock < soonest
+  @begin(:waiting, Int(max(@due - @clock, soonest)) - timing.lift)
 }
 
 // Returns the balls on each rail that a ball would tip if it were dropped now.

@@ -1,6 +1,6 @@
 import ./calendar { Date, nowruz }
 import ./design
-import ./samples { Sketch, Speeds }
+import ./samples { Outage, Sketch, Speeds }
 import ./sculpture
 
 fn Simulation.pass(edit self, duration: Int) {
@@ -37,7 +37,7 @@ test "an accepted design runs to its end without a fault, in step with the plain
       expect state.machine.reading(built) == beats[dropped]
       stepped.step(built, 1)
       dropped += 1
-      expect state.now == Instant { ..beats[dropped], time: beats[dropped].time + late_by }
+      expect state.now == Instant { ..beats[dropped], time: beats[dropped].time + Int(late_by) }
     }
 
     if event is :gate_opened(_, _) { expect state.every_ball() == all_balls }
@@ -124,6 +124,75 @@ test "whatever is switched off or taken out, rails that are at rest show the dat
   if simulation.reading() is some(shown) { expect shown.date == simulation.now.date }
 }
 
+test "after a stop, the lift has no fault, and leaves each ball where the plain machine has it" (
+  outage: Outage,
+) {
+  (built, stop) = outage.setting() else return
+  calendar = built.design.calendar
+  beats = samples.every_beat(built.design)
+  var dropped = beats.find(stop.reading) else panic("a reading is a beat")
+  var simulation = Simulation.after_stop(built, stop), stepped = Machine.new(built)
+  stepped.step(built, dropped)
+  simulation.run(Int.max_value(), (state, event) => {
+    if event is :dropped(ball, late_by) {
+      expect Machine { ..state.machine, tray: [ball] + state.machine.tray } == stepped
+      stepped.step(built, 1)
+      dropped += 1
+      expect calendar.time_number(state.now) == calendar.time_number(beats[dropped]) + late_by
+    }
+
+    if not state.is_rolling() { expect state.reading() == beats[dropped] }
+    expect state.overdue_balls() == beats.partition_point(beat => beat <= state.now) - 1 - dropped
+  })
+
+  expect simulation.now == Instant { date: nowruz(built.design.until), time: day - 1 }
+}
+
+test "once it has caught up, it moves just as it would with no stop, and never sooner" (
+  outage: Outage,
+  waits: [u8; 30],
+) {
+  (built, stop) = outage.setting() else return
+  var stopped = Simulation.after_stop(built, stop), unstopped = Simulation.new(built, stop.moment)
+  var has_caught_up = false
+  for wait in waits {
+    duration = Int(wait) * built.design.timing.beat / 16
+    var drops = List<(Ball, Instant, i128)>()
+    unstopped.run(duration, (state, event) => {
+      if event is :dropped(ball, late_by) { drops.push((ball, state.now, late_by)) }
+    })
+
+    stopped.run(duration, (state, event) => {
+      :dropped(ball, late_by) = event else return
+      if drops.has((ball, state.now, late_by)) {
+        has_caught_up = true
+      } else {
+        expect not has_caught_up
+      }
+    })
+
+    expect stopped.overdue_balls() >= unstopped.overdue_balls()
+    if has_caught_up {
+      expect not stopped.is_behind
+      expect (stopped.now, stopped.machine, stopped.pose())
+        == (unstopped.now, unstopped.machine, unstopped.pose())
+    }
+  }
+}
+
+// The new decade's carry finishes at 175s. With no stop, the lift is held until 176s.
+test "switched on, the lift leaves at once, but no sooner than it would with no stop" {
+  built = sculpture.accept(
+    design.parse(samples.nowruz_text.replace("gap 700ms", "gap 2s").replace("lift 12s", "lift 1s"))
+  )
+  (moment, wait, is_behind) =
+    each((175_000, 1000, false), (176_000, 0, false), (176_001, 0, true), (day - 1, 0, true))
+  reading = Instant { date: nowruz(1410), time: 0 }
+  simulation =
+    Simulation.after_stop(built, Stop.new(built, reading, Instant { ..reading, time: moment }))
+  expect simulation.pose() == [(:waiting, wait)] and simulation.is_behind == is_behind
+}
+
 fn sample_at(date: Date) -> Simulation {
   require samples.persian_calendar().has(date)
   require Date { year: 1405, month: 10, day: 19 } < date <= nowruz(1500)
@@ -144,7 +213,7 @@ test "each carry takes as long as was planned" {
 }
 
 test "the lift holds one ball back for a new decade, and then catches up" {
-  var simulation = sample_at(nowruz(1410)), lateness = List<Int>()
+  var simulation = sample_at(nowruz(1410)), lateness = List<i128>()
   simulation.run(3 * calendar.minute, (_, event) => {
     if event is :dropped(_, late_by) { lateness.push(late_by) }
   })

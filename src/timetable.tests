@@ -1,10 +1,10 @@
 import ./calendar { nowruz }
-import ./samples { Sketch, Speeds }
+import ./samples { Outage }
 import ./sculpture
 import ./simulation { Simulation }
 
-test "the moving parts keep to the timetable" (sketch: Sketch, speeds: Speeds) {
-  built = sculpture.accept(sketch.design_with(speeds)) catch _ { return }
+test "the moving parts keep to the timetable" (outage: Outage) {
+  (built, _) = outage.setting() else return
   calendar = built.design.calendar
   beats = samples.every_beat(built.design)
   var simulation = Simulation.new(built, built.design.start), dropped = 0, was_rolling = false
