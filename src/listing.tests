@@ -1,5 +1,5 @@
 import ./design
-import ./samples { Sketch, Speeds }
+import ./samples { Outage, Sketch, Speeds }
 import ./sculpture
 import ./simulation { Controls }
 
@@ -31,6 +31,11 @@ test "a long run lists every event, whatever is switched off or taken out" (
   state.switch_to(controls)
   state.take_out(min(Int(taken) % 4, state.machine.tray.size))
   compare_with_every_event(state, Int(days) % 64 * day)
+}
+
+test "so does one that begins after a stop" (outage: Outage, days: u8) {
+  (built, stop) = outage.setting() else return
+  compare_with_every_event(Simulation.after_stop(built, stop), Int(days) % 64 * day)
 }
 
 test "so does one over the sample's longest carry but one, when the lift is late" {

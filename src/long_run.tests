@@ -1,7 +1,8 @@
 import ./design
-import ./samples { Sketch, Speeds }
+import ./samples { Outage, Sketch, Speeds }
 import ./sculpture
 import ./simulation { Activity, Controls, Fault }
+import ./stop { Stop }
 
 // The motions, with their times counted from now.
 fn pose(state: Simulation) -> List<(Activity, Int, Int)> {
@@ -36,6 +37,21 @@ test "a long run ends as it does event by event, whatever is switched off or tak
   built.balls += Int(spare) % 4
   var state = Simulation.new(built, built.design.start)
   state.run_as_planned(Int(taken) * 100_000)
+  state.switch_to(controls)
+  state.take_out(min(Int(taken) % 4, state.machine.tray.size))
+  _ = compare_with_every_event(state, days * day + time * 1500)
+}
+
+test "so does one that begins after a stop" (
+  outage: Outage,
+  controls: Controls,
+  taken: u8,
+  days: u8,
+  time: u16,
+) {
+  (built, stop) = outage.setting() else return
+  var state = Simulation.after_stop(built, stop)
+  _ = compare_with_every_event(state, days * day + time * 1500)
   state.switch_to(controls)
   state.take_out(min(Int(taken) % 4, state.machine.tray.size))
   _ = compare_with_every_event(state, days * day + time * 1500)
@@ -82,6 +98,18 @@ test "a century of the sample only has a few days that are followed event by eve
   run(edit state, 34_000 * day, (current, _) => days.add(current.now.date))
   expect days.size == 2
   var jumped = Simulation.new(state.sculpture, state.now)
+  jumped.run_as_planned(0)
+  expect state.machine == jumped.machine
+}
+
+test "after a stop, it only follows the days that it takes to catch up, and the last" {
+  built = sculpture.accept(samples.nowruz())
+  moment = Instant { date: Date { year: 1405, month: 11, day: 19 }, time: 0 }
+  var state = Simulation.after_stop(built, Stop.new(built, built.design.start, moment))
+  var days = Set<Date>()
+  run(edit state, 34_000 * day, (current, _) => days.add(current.now.date))
+  expect days.size == 9
+  var jumped = Simulation.new(built, state.now)
   jumped.run_as_planned(0)
   expect state.machine == jumped.machine
 }

@@ -13,6 +13,7 @@ import ./picture
 import ./report
 import ./sculpture { Sculpture }
 import ./simulation { Controls, Fault, Simulation }
+import ./stop { Stop }
 
 // Plans, runs and draws a rolling-ball sculpture that counts the days to Nowruz.
 type Command =
@@ -30,13 +31,17 @@ data Trial {
   no_gates: Bool,         // let each rail empty as soon as it tips
   no_holds: Bool,         // keep the lift on the beat during long carries
   take_out: Text = "0",   // first take N balls from the tray
+  stopped: Text?,         // begin with the rails at this reading, and catch up
 }
 
 Command is cli.Cli
 Style is cli.Cli
 
 Trial is cli.Cli {
-  duration as "--for DURATION", quiet as "-q --quiet", take_out as "--take-out N"
+  duration as "--for DURATION",
+  quiet as "-q --quiet",
+  take_out as "--take-out N",
+  stopped as "--stopped READING"
 }
 
 type Failure = unworkable(Text) | bad_input(Text) | lost_output(Text)
@@ -56,10 +61,8 @@ fn read_sculpture(file: cli.File) -> Sculpture {
   }
 }
 
-// Returns the sculpture at a moment that the user chose.
-fn simulation_at(file: cli.File, date: Str, time: Str?) -> Simulation {
-  claim if succeeds { result.is_as_planned() }
-
+// Returns the sculpture, and a moment of its calendar that the user chose.
+fn read_moment(file: cli.File, date: Str, time: Str?) -> (Sculpture, Instant) {
   instant = Instant {
     date: notation.parse_date(date) else fail Failure.bad_input("write the date as in 1405-10-19"),
     time: notation.parse_time(time else "00:00")
@@ -77,7 +80,32 @@ fn simulation_at(file: cli.File, date: Str, time: Str?) -> Simulation {
     fail Failure.bad_input("the calendar only runs from {start} to Nowruz {wanted.until}")
   }
 
-  Simulation.new(built, instant)
+  (built, instant)
+}
+
+fn read_stop(built: Sculpture, stopped: Str, moment: Instant) -> Stop {
+  reading = design.parse_instant(stopped.words().list()) else fail Failure.bad_input(
+    "--stopped takes a date and perhaps a time, as in \"1405-10-19 09:00\""
+  )
+  Stop.new(built, reading, moment) catch refusal {
+    fail Failure.bad_input(match refusal {
+      :not_a_beat => {
+        beat = notation.duration_text(built.design.timing.beat)
+        start = notation.instant_text(built.design.start)
+        "--stopped has to be a beat ({beat}) from {start} to just before Nowruz {built.design.until}"
+      }
+      :unsettled => "the balls wouldn't have settled at {notation.instant_text(reading)} by {notation.instant_text(moment)}"
+    })
+  }
+}
+
+// Returns the sculpture at that moment. If it was stopped, it has only just been switched on.
+fn simulation_at(file: cli.File, date: Str, time: Str?, stopped: Str?) -> Simulation {
+  claim if succeeds { result.is_as_planned() }
+
+  (built, moment) = read_moment(file, date, time)
+  reading = stopped else return Simulation.new(built, moment)
+  Simulation.after_stop(built, read_stop(built, reading, moment))
 }
 
 fn write(text: Str) {
@@ -89,7 +117,7 @@ fn lost_output(reason: io.Error) -> Failure { :lost_output("the output is incomp
 fn plan(file: cli.File) { write(report.plan_text(read_sculpture(file))) }
 
 fn show(file: cli.File, date: Str, time: Str?, style: Style) {
-  var state = simulation_at(file, date, time)
+  var state = simulation_at(file, date, time, stopped: none)
   state.run_as_planned(0)
   write(if style.svg { picture.draw(state) } else { drawing.draw(state) })
 }
@@ -108,7 +136,7 @@ fn run(file: cli.File, date: Str, time: Str?, trial: Trial) {
   taken = notation.parse_integer(trial.take_out)
     else fail Failure.bad_input("--take-out has to be an integer")
   if taken < 0 { fail Failure.bad_input("--take-out must be at least 0") }
-  var state = simulation_at(file, date, time)
+  var state = simulation_at(file, date, time, trial.stopped)
   if taken > state.machine.tray.size {
     fail Failure.bad_input("--take-out is more than the {state.machine.tray.size} in the tray")
   }
