@@ -173,6 +173,29 @@ pub fn Calendar.first_leap_years(self, from: Int, until: Int, limit: Size) -> Li
   years
 }
 
+// Returns how many leap years there are before `year`, from the year 0 on.
+pub fn Calendar.count_leap_years(self, year: Int) -> Int {
+  claim result == @leap_years_before(year)
+
+  proof search_counts_places(self, year % @cycle)
+  year / @cycle * @leap_places.size + @leap_places_before(year % @cycle)
+}
+
+// Returns a calendar whose year n is a leap year just if this one's year 10n + 9 is.
+pub fn Calendar.decades(self) -> Calendar {
+  // Leap years and decades both repeat after this many cycles.
+  cycles = 10 / @cycle.gcd(10)
+  var leap_places = List<Int>()
+  for passed in 0..cycles {
+    for place in @leap_places {
+      year = passed * @cycle + place
+      if year % 10 == 9 { leap_places.push(year / 10) }
+    }
+  }
+
+  Calendar { months: @months, cycle: cycles * @cycle / 10, leap_places }
+}
+
 fn Calendar.leap_places_before(self, place: Int) -> Int {
   @leap_places.partition_point(other => other < place)
 }
@@ -342,8 +365,7 @@ fn Calendar.nowruz_number(self, year: Int, lengths: YearLengths) -> Int {
   claim result == @days_before_year(year)
 
   proof years_add_up(self, year)
-  proof search_counts_places(self, year % @cycle)
-  leap_years = year / @cycle * @leap_places.size + @leap_places_before(year % @cycle)
+  leap_years = @count_leap_years(year)
   leap_years * lengths.leap + (year - leap_years) * lengths.common
 }
 

@@ -34,6 +34,14 @@ test "the next common year is the first that isn't a leap year" (are_leap: [Bool
     .first_where(later => not are_leap[later % cycle])
 }
 
+test "the decades' leap years are those that end in a leap year" (era: Era, first: u16) {
+  calendar = era.design().calendar
+  decades = calendar.decades()
+  for decade in [0, Int(first)].flat_map(from => List.filled_by(400, later => from + later)) {
+    expect decades.is_leap(decade) == calendar.is_leap(10 * decade + 9)
+  }
+}
+
 test "a cycle of 33 years has 12,053 days, which can be walked both ways" {
   var date = nowruz(1403)
   for _ in 0..12_053 {
