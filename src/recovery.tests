@@ -1,0 +1,60 @@
+import ./calendar { day }
+import ./samples { Outage }
+import ./sculpture
+import ./simulation { Event, Simulation }
+
+// Runs the moving parts to the end, and returns when each ball has that kind of event.
+fn times_of(take state: Simulation, is_wanted: fn(Event) -> Bool) -> List<Instant> {
+  var times = List<Instant>()
+  state.run(Int.max_value(), (current, event) => {
+    if is_wanted(event) { times.push(current.now) }
+  })
+
+  times
+}
+
+fn drops(take state: Simulation) -> List<Instant> {
+  times_of(state, event => event is :dropped(_, _))
+}
+
+test "it catches up when the moving parts first drop a ball as they do with no stop" (
+  outage: Outage,
+) {
+  (built, stop) = outage.setting() else return
+  beats = samples.every_beat(built.design)
+  done = beats.find(stop.reading) else panic("a reading is a beat")
+  on_time = drops(Simulation.new(built, built.design.start)).split_off(done)
+  after_stop = drops(Simulation.after_stop(built, stop))
+  var delayed = 0
+  while delayed < on_time.size and after_stop.get(delayed) != on_time[delayed] { delayed += 1 }
+
+  expect catch_up(built, stop) == CatchUp {
+    overdue: beats.count(beat => stop.reading < beat <= stop.moment),
+    delayed,
+    caught_up: on_time.get(delayed),
+  }
+}
+
+test "by hand, it's switched on when the moving parts next take a ball with no stop" (
+  outage: Outage,
+) {
+  (built, stop) = outage.setting() else return
+  pickups = times_of(Simulation.new(built, built.design.start), event => event is :picked_up(_))
+  taken = pickups.count(time => time < stop.moment)
+  expect hand_setting(built, stop) == HandSetting {
+    reading: samples.every_beat(built.design)[taken],
+    switch_on: pickups.get(taken),
+  }
+}
+
+test "a lift with no time to spare never catches up, however long the calendar is" {
+  // A carry holds the next ball for 3s past its beat, and the lift only saves 3s on the other.
+  built = sculpture.accept(
+    design.parse(
+      "month A 2\nstart 1-1-1\nuntil 999999999\nbeat 12h\nlift 43197s\nchute 125ms\nramp 1s\ntip 3500ms"
+    )
+  )
+  start = built.design.start
+  expect catch_up(built, Stop.new(built, start, Instant { ..start, time: day - 1 }))
+    == CatchUp { overdue: 1, delayed: 4 * 999_999_998, caught_up: none }
+}
