@@ -182,7 +182,7 @@ pub fn Calendar.count_leap_years(self, year: Int) -> Int {
 }
 
 // Returns a calendar whose year n is a leap year just if this one's year 10n + 9 is.
-pub fn Calendar.decades(self) -> Calendar {
+pub fn Calendar.decades(take self) -> Calendar {
   // Leap years and decades both repeat after this many cycles.
   cycles = 10 / @cycle.gcd(10)
   var leap_places = List<Int>()

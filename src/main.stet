@@ -2,6 +2,7 @@
 import cli
 import io
 import system
+import ./advice
 import ./calendar { Instant, nowruz }
 import ./design { Design }
 import ./drawing
@@ -20,6 +21,7 @@ type Command =
   | plan(design: cli.File)  // lay out the rails, and accept or reject the design
   | show(design: cli.File, date: Text, time: Text?, Style)  // draw a moment, as in 1406-01-01 09:30
   | run(design: cli.File, date: Text, time: Text?, Trial)  // follow the balls on from a moment
+  | restart(design: cli.File, date: Text, time: Text?, Found)  // say how to go on after a stop
 
 data Style {
   svg: Bool,  // print an SVG picture in place of text
@@ -34,8 +36,13 @@ data Trial {
   stopped: Text?,         // begin with the rails at this reading, and catch up
 }
 
+data Found {
+  stopped: Text,  // what the rails read, as in "1405-12-10 14:03"
+}
+
 Command is cli.Cli
 Style is cli.Cli
+Found is cli.Cli { stopped as "--stopped READING" }
 
 Trial is cli.Cli {
   duration as "--for DURATION",
@@ -172,6 +179,11 @@ fn follow(edit state: Simulation, duration: Int, is_quiet: Bool, add: fn([u8]) f
   }
 }
 
+fn restart(file: cli.File, date: Str, time: Str?, found: Found) {
+  (built, moment) = read_moment(file, date, time)
+  write(advice.restart_text(built, read_stop(built, found.stopped, moment)))
+}
+
 fn complain(exit_code: u8, message: Str) -> u8 {
   io.report(exit_code, "ballcal: {system.unquoted_line(message)}")
 }
@@ -182,6 +194,7 @@ fn main() -> u8 {
     :plan(file) => plan(file)
     :show(file, date, time, style) => show(file, date, time, style)
     :run(file, date, time, trial) => run(file, date, time, trial)
+    :restart(file, date, time, found) => restart(file, date, time, found)
   } catch failure {
     return match failure {
       :unworkable(message) => complain(1, message)

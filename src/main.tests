@@ -521,6 +521,131 @@ test "a bad reading is refused" with scenarios {
       ("1407-01-01", "the balls wouldn't have settled at 1407-01-01 00:00 by 1406-01-01 00:00:59"),
     )
 
-    expect run_stopped("run nowruz 1406-01-01 00:00:59", reading) == refused(2, message)
+    expect run_stopped("{each("run", "restart")} nowruz 1406-01-01 00:00:59", reading)
+      == refused(2, message)
+  })
+}
+
+test "a restart gives both ways to go on, and only lists what changes" with scenarios {
+  with_tool(() => {
+    expected = """
+      Overdue balls: 372
+      Delayed balls: 471
+      Caught up at: 1405-11-10 21:55
+
+      Or set it by hand to 1405-11-10 20:15, and switch on at 1405-11-10 20:15:48.
+      minute: 12 76 4 50 57
+      10-minute: 56
+      hour: 53 87 72 16 20 83 17 24 66 70 33 84 15 60 51 1 39 85 69 18
+      tray: 54 22 88 74 34 19 25 61 86 11 78 64 49 36 63 10 29 48 47 5 55 91 46 82 30 28 73 80 26 52 45 59 42 79 3 71 38 23 8 9 40 62 81 65 7 67 68 21 89 41 31 2 32 6 58
+
+      """
+
+    expect run_stopped("restart nowruz 1405-11-10 20:15", "1405-11-10 14:03")
+      == CommandResult { stdout: expected }
+  })
+}
+
+test "a restart after a month that has a Nowruz, with a reading in Persian digits" with scenarios {
+  with_tool(() => {
+    expected = """
+      Overdue balls: 48150
+      Delayed balls: 61092
+      Caught up at: 1406-01-23 10:13
+
+      Or set it by hand to 1406-01-14 10:31, and switch on at 1406-01-14 10:31:48.
+      minute: 16
+      10-minute: 56 14 93
+      hour: 1 42 37 72 55 91 81 60 75 64
+      day: 49 88 70 35 48 24 10 97 27 19 58 84 73
+      month: empty
+      year: 101 102 103 104 105 46
+      cam: Farvardin 1406
+      tray: 21 13 87 95 29 25 66 44 12 17 61 32 11 98 41 77 69 89 20 9 4 76 96 53 79 52 40 100 86 5 31 34 62 67 28 6 82 43 57 30 39 92 51 85 71 54 90 7 3 83 33 36 8 38 74 65 80 99 15 94 63 47 50 78 23 68 18 59 22 26 2 45
+
+      """
+
+    expect run_stopped("restart nowruz 1406-01-14 10:30:50", "۱۴۰۵-۱۲-۱۰")
+      == CommandResult { stdout: expected }
+  })
+}
+
+test "a stop that delays no ball changes nothing" with scenarios {
+  with_tool(() => {
+    expected = """
+      Overdue balls: 0
+      Delayed balls: 0
+      Caught up at: 1405-10-19 09:03
+
+      Or set it by hand to 1405-10-19 09:02, and switch on at 1405-10-19 09:02:48.
+
+      """
+
+    expect run_stopped("restart nowruz 1405-10-19 09:02:48", "1405-10-19 09:02")
+      == CommandResult { stdout: expected }
+  })
+}
+
+test "a restart says if it would never catch up" with scenarios {
+  with_tool(() => {
+    write_file("x", slow_design)
+    expected = """
+      Overdue balls: 7
+      Delayed balls: 9
+      Caught up at: never
+
+      Or set it by hand to 9-02-02 12:00, and switch on at 9-02-02 22:00.
+      12-hour: 2
+      day: 1
+      year: 6 7 8 9 10 11 12 13 3
+      cam: Esfand 9
+      tray: 5
+
+      """
+
+    expect run_stopped("restart x 9-02-02 11:00", "8-02-03 12:00")
+      == CommandResult { stdout: expected }
+  })
+}
+
+test "a restart on the last Nowruz leaves it off" with scenarios {
+  with_tool(() => {
+    write_file("x", slow_design)
+    expected = """
+      Overdue balls: 3
+      Delayed balls: 3
+      Caught up at: never
+
+      Or set it by hand to 10-01-01 00:00, and leave it off.
+      12-hour: empty
+      month: empty
+      year: empty
+      10-year: 5
+      cam: Dey 10
+      tray: 2 1 4 3 13 12 11 10 9 8 7 6
+
+      """
+
+    expect run_stopped("restart x 10-01-01 18:00", "9-02-01 12:00")
+      == CommandResult { stdout: expected }
+  })
+}
+
+test "a restart needs a reading, and checks its design and moment as a drawing does"
+    with scenarios {
+  with_tool(() => {
+    missing = run_command("restart nowruz 1406-01-01")
+    expect missing.exit_code == 2 and missing.stdout == "" and missing.stderr.contains("--stopped")
+
+    write_file("short", samples.nowruz_text.replace("balls 110", "balls 99"))
+    operands = each(
+      "x 1406-01-01",
+      "short 1406-01-01",
+      "nowruz today",
+      "nowruz 1405-12-30",
+      "nowruz 1500-01-02",
+    )
+    expect run_stopped("restart {operands}", each("1405-11-01", "never"))
+      == run_command("show {operands}")
   })
 }

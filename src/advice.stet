@@ -1,0 +1,44 @@
+// Tells the family in words how to go on after a stop.
+import ./jump
+import ./machine { Ball, Machine }
+import ./notation { instant_text }
+import ./recovery
+import ./sculpture { Sculpture }
+import ./stop { Stop }
+
+pub fn restart_text(sculpture: Sculpture, stop: Stop) -> Text {
+  by_itself = recovery.catch_up(sculpture, stop)
+  by_hand = recovery.hand_setting(sculpture, stop)
+  switch_on = by_hand.switch_on.map(moment => "switch on at {instant_text(moment)}")
+  found = jump.machine_at(sculpture, stop.reading)
+  wanted = jump.machine_at(sculpture, by_hand.reading)
+  """
+    Overdue balls: {by_itself.overdue}
+    Delayed balls: {by_itself.delayed}
+    Caught up at: {by_itself.caught_up.map(instant_text) else "never"}
+
+    Or set it by hand to {instant_text(by_hand.reading)}, and {switch_on else "leave it off"}.
+    {changes(sculpture, found, wanted)}
+    """
+}
+
+fn changes(sculpture: Sculpture, found: Machine, wanted: Machine) -> Text {
+  var text = ""
+  for level, balls in wanted.rails {
+    if balls != found.rails[level] {
+      text.add(balls_line(sculpture.layout.rails[level].name(), balls))
+    }
+  }
+
+  if wanted.cam != found.cam {
+    text.add("cam: {sculpture.design.calendar.month_name(wanted.cam.month)} {wanted.cam.year}\n")
+  }
+
+  if wanted.tray != found.tray { text.add(balls_line("tray", wanted.tray)) }
+  text
+}
+
+fn balls_line(label: Str, balls: [Ball]) -> Text {
+  if balls.is_empty() { return "{label}: empty\n" }
+  "{label}: {balls.map(ball => "{ball}").join(" ")}\n"
+}

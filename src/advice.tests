@@ -1,0 +1,48 @@
+import ./calendar { Instant, nowruz }
+import ./design
+import ./samples { Outage }
+import ./sculpture
+
+// The rails, the cam and the tray, by the names and in the words that the family is given.
+fn parts_of(built: Sculpture, machine: Machine) -> Map<Text, List<Text>> {
+  var parts = Map<Text, List<Text>>()
+  for level, balls in machine.rails {
+    parts[built.layout.rails[level].name()] = balls.map(ball => "{ball}")
+  }
+
+  parts["cam"] = ["M{machine.cam.month}", "{machine.cam.year}"]
+  parts["tray"] = machine.tray.map(ball => "{ball}")
+  parts
+}
+
+fn stepped_to(built: Sculpture, reading: Instant) -> Machine {
+  var machine = Machine.new(built)
+  machine.step(built, samples.every_beat(built.design).find(reading) else panic("it's a beat"))
+  machine
+}
+
+test "doing as it says leaves each ball where stepping does, and no line is needless" (
+  outage: Outage,
+) {
+  (built, stop) = outage.setting() else return
+  lines = restart_text(built, stop).lines().map(line => Text(line))
+  words = lines[4].trim_prefix("Or set it by hand to ").cut(',').0.words().list()
+  reading = design.parse_instant(words) else panic("it gives a reading")
+  var parts = parts_of(built, stepped_to(built, stop.reading)), places = List<Int?>()
+  for line in lines[5..] {
+    (name, some(rest)) = line.cut_text(": ") else panic("each line names a part")
+    contents = rest.words().filter(word => word != "empty").map(word => Text(word))
+    expect parts[name] != contents
+    parts[name] = contents
+    places.push(parts.keys().find(name))
+  }
+
+  expect parts == parts_of(built, stepped_to(built, reading))
+  expect places.filter_map(place => place).is_sorted()
+}
+
+test "the cam's month is named as in a drawing, and a tray may be empty" {
+  built = sculpture.accept(design.parse("month دی 1\nstart 1-1-1\nbeat 24h"))
+  stop = Stop.new(built, built.design.start, Instant { date: nowruz(2), time: 0 })
+  expect restart_text(built, stop).lines()[5..] == ["year: 2 1", "cam: دی\u{200e} 2", "tray: empty"]
+}
