@@ -1,5 +1,5 @@
 // Tells the family in words how to go on after a stop.
-import ./jump
+import ./jump { Shuffles }
 import ./machine { Ball, Machine }
 import ./notation { instant_text }
 import ./recovery
@@ -10,8 +10,9 @@ pub fn restart_text(sculpture: Sculpture, stop: Stop) -> Text {
   by_itself = recovery.catch_up(sculpture, stop)
   by_hand = recovery.hand_setting(sculpture, stop)
   switch_on = by_hand.switch_on.map(moment => "switch on at {instant_text(moment)}")
-  found = jump.machine_at(sculpture, stop.reading)
-  wanted = jump.machine_at(sculpture, by_hand.reading)
+  var shuffles = Shuffles.new(sculpture)
+  found = shuffles.machine_at(sculpture, stop.reading)
+  wanted = shuffles.machine_at(sculpture, by_hand.reading)
   """
     Overdue balls: {by_itself.overdue}
     Delayed balls: {by_itself.delayed}

@@ -54,9 +54,27 @@ pub fn machine_at(sculpture: Sculpture, target: Instant) -> Machine {
     result.copies_of(number) == Int(1 <= number <= sculpture.balls)
   }
 
-  var machine = Machine.new(sculpture), shuffles = Shuffles.new(sculpture)
+  var shuffles = Shuffles.new(sculpture)
+  shuffles.machine_at(sculpture, target)
+}
+
+// Does the same, and keeps the laps that it finds for the next jump.
+pub fn Shuffles.machine_at(edit self, sculpture: Sculpture, target: Instant) -> Machine {
+  spec design = sculpture.design
+  proved require @suit(sculpture), sculpture.has_enough_balls(), design.has_beat(target)
+  spec first = Machine.new(sculpture).model(sculpture)
+  claim first.stepped(sculpture, design.beats_between(design.start, target))
+    == result.model(sculpture)
+  claim result.shows(sculpture, target) and result.model(sculpture).ball_count() == sculpture.balls
+  claim every number: Ball {
+    result.copies_of(number) == Int(1 <= number <= sculpture.balls)
+  }
+
+  claim @suit(sculpture)
+
+  var machine = Machine.new(sculpture)
   proof model.stepping_gets_there(sculpture, machine.model(sculpture), design.start, target)
-  shuffles.jump(sculpture, edit machine, sculpture.design.start, target)
+  @jump(sculpture, edit machine, sculpture.design.start, target)
   machine
 }
 
