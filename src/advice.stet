@@ -7,6 +7,8 @@ import ./sculpture { Sculpture }
 import ./stop { Stop }
 
 pub fn restart_text(sculpture: Sculpture, stop: Stop) -> Text {
+  proved require sculpture.has_enough_balls(), sculpture.keeps_time(), stop.suits(sculpture)
+
   by_itself = recovery.catch_up(sculpture, stop)
   by_hand = recovery.hand_setting(sculpture, stop)
   switch_on = by_hand.switch_on.map(moment => "switch on at {instant_text(moment)}")

@@ -70,6 +70,10 @@ fn read_sculpture(file: cli.File) -> Sculpture {
 
 // Returns the sculpture, and a moment of its calendar that the user chose.
 fn read_moment(file: cli.File, date: Str, time: Str?) -> (Sculpture, Instant) {
+  claim if succeeds {
+    result.0.has_enough_balls() and result.0.keeps_time() and result.0.has_moment(result.1)
+  }
+
   instant = Instant {
     date: notation.parse_date(date) else fail Failure.bad_input("write the date as in 1405-10-19"),
     time: notation.parse_time(time else "00:00")
@@ -91,6 +95,9 @@ fn read_moment(file: cli.File, date: Str, time: Str?) -> (Sculpture, Instant) {
 }
 
 fn read_stop(built: Sculpture, stopped: Str, moment: Instant) -> Stop {
+  proved require built.keeps_time(), built.has_moment(moment)
+  claim if succeeds { result.suits(built) }
+
   reading = design.parse_instant(stopped.words().list()) else fail Failure.bad_input(
     "--stopped takes a date and perhaps a time, as in \"1405-10-19 09:00\""
   )
@@ -108,7 +115,9 @@ fn read_stop(built: Sculpture, stopped: Str, moment: Instant) -> Stop {
 
 // Returns the sculpture at that moment. If it was stopped, it has only just been switched on.
 fn simulation_at(file: cli.File, date: Str, time: Str?, stopped: Str?) -> Simulation {
-  claim if succeeds { result.is_as_planned() }
+  claim if succeeds {
+    result.is_as_planned() and (stopped is not none or not result.is_behind)
+  }
 
   (built, moment) = read_moment(file, date, time)
   reading = stopped else return Simulation.new(built, moment)

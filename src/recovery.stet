@@ -1,6 +1,6 @@
 // The two ways to go on after a stop: letting the lift catch up, or setting the balls by hand.
 import ./calendar { Instant, nowruz }
-import ./design { Design }
+import ./design { Design, beat_is_numbered }
 import ./sculpture { Sculpture }
 import ./stop { Stop }
 import ./timetable
@@ -13,6 +13,8 @@ pub data CatchUp { overdue: i128, delayed: i128, caught_up: Instant? }
 pub data HandSetting { reading: Instant, switch_on: Instant? }
 
 pub fn catch_up(sculpture: Sculpture, stop: Stop) -> CatchUp {
+  proved require sculpture.keeps_time(), stop.suits(sculpture)
+
   design = sculpture.design
   workload = Workload.new(sculpture)
   first_drop = design.calendar.time_number(stop.moment) + design.timing.lift
@@ -33,7 +35,31 @@ pub fn catch_up(sculpture: Sculpture, stop: Stop) -> CatchUp {
   }
 }
 
+spec fn switches_on_in_time(
+  sculpture: Sculpture,
+  stop: Stop,
+  reading: Instant,
+  moment: Instant,
+) -> Bool {
+  design = sculpture.design
+  design.runs_on_from(reading)
+    and design.calendar.has_instant(moment)
+    and design.calendar.has_instant(stop.moment)
+    and design.calendar.time_before(stop.moment) <= design.calendar.time_before(moment)
+    and design.calendar.time_before(moment)
+      == timetable.drop_after(sculpture, reading) - design.timing.lift
+}
+
 pub fn hand_setting(sculpture: Sculpture, stop: Stop) -> HandSetting {
+  proved require sculpture.keeps_time(), stop.suits(sculpture)
+  claim sculpture.design.spans(stop.reading, result.reading)
+
+  // The lift then takes the next ball just when it would with no stop, and that's still to come.
+  claim match result.switch_on {
+    some(moment) => switches_on_in_time(sculpture, stop, result.reading, moment)
+    none => not sculpture.design.runs_on_from(result.reading)
+  }
+
   design = sculpture.design
   moment = design.calendar.time_number(stop.moment)
   reading = first_reading(
@@ -41,6 +67,8 @@ pub fn hand_setting(sculpture: Sculpture, stop: Stop) -> HandSetting {
     stop.reading,
     shown => timetable.next_pickup(sculpture, shown) >= moment,
   ) else return HandSetting { reading: last_beat(design), switch_on: none }
+  proof timetable.drops_within_calendar(sculpture, reading)
+  proof calendar.later_years(design.calendar, stop.moment.date.year, stop.moment.date.year)
   HandSetting {
     reading,
     switch_on: design.calendar.instant_of(timetable.next_pickup(sculpture, reading)),
@@ -50,12 +78,25 @@ pub fn hand_setting(sculpture: Sculpture, stop: Stop) -> HandSetting {
 // Returns the first beat that passes a test, from `from` to just before the last Nowruz. Each beat
 // after one that passes has to pass too.
 fn first_reading(design: Design, from: Instant, passes: fn(Instant) -> Bool) -> Instant? {
+  proved require design.has_beat(from)
+  claim if result is some(shown) {
+    design.runs_on_from(shown) and from <= shown and passes(shown)
+  }
+
   var first: Instant? = none
   var low = beat_number(design, from)
   var high = beat_number(design, last_beat(design))
   while low < high {
+    invariant design.calendar.time_before(from) <= low * design.timing.beat
+    invariant high * design.timing.beat
+      <= design.calendar.days_before_year(design.until) * calendar.day
+    invariant if first is some(shown) {
+      design.runs_on_from(shown) and from <= shown and passes(shown)
+    }
+
     middle = (low + high) / 2
     shown = design.calendar.instant_of(middle * design.timing.beat)
+    proof beat_is_numbered(design, from, middle, shown)
     if passes(shown) { (first, high) = (shown, middle) } else { low = middle + 1 }
   }
 

@@ -5,7 +5,7 @@ part proofs/simulation, proofs/no_faults
 import ./calendar { Instant, dates_compare_as_numbers, day }
 import ./jump
 import ./machine { Ball, Machine }
-import ./sculpture { Sculpture }
+import ./sculpture { Sculpture, lift_catches_up }
 import ./stop { Stop }
 import ./timetable
 
@@ -67,7 +67,8 @@ spec fn moves(activity: Activity, number: Ball) -> Bool {
 }
 
 // Whether the rails, if they're at rest, show today's date and the time of the latest ball. Once
-// the lift has stopped, they show the last Nowruz.
+// the lift has stopped, they show the last Nowruz. While it's behind, they show the beat before the
+// one that it's making up.
 pub spec fn Simulation.shows_the_date(self) -> Bool {
   design = @sculpture.design
   @is_rolling() or any beat: Instant {
@@ -75,6 +76,10 @@ pub spec fn Simulation.shows_the_date(self) -> Bool {
       and @machine.shows(@sculpture, beat)
       and if @is_complete() {
         beat.date == calendar.nowruz(design.until)
+      } else if @is_behind {
+        design.calendar.has(@now.date)
+          and design.calendar.time_before(beat) + design.timing.beat
+            == design.calendar.time_before(@now) + (@due - @clock)
       } else {
         beat.date == @now.date
           and beat.time <= @now.time
@@ -112,7 +117,7 @@ pub spec fn is_untouched(state: Simulation, machine: Machine) -> Bool {
 pub fn Simulation.new(take sculpture: Sculpture, instant: Instant) -> Simulation {
   proved require sculpture.has_enough_balls(), sculpture.has_moment(instant)
   proved require sculpture.keeps_time()
-  claim result.now == instant and result.is_as_planned()
+  claim result.now == instant and result.is_as_planned() and not result.is_behind
 
   // Each ball is in exactly one place.
   claim every number: Ball {
@@ -148,6 +153,26 @@ pub fn Simulation.new(take sculpture: Sculpture, instant: Instant) -> Simulation
 
 // Returns the sculpture just as it's switched on after a stop.
 pub fn Simulation.after_stop(take sculpture: Sculpture, stop: Stop) -> Simulation {
+  proved require sculpture.has_enough_balls(), sculpture.keeps_time(), stop.suits(sculpture)
+  claim result.now == stop.moment and result.is_as_planned()
+
+  // The balls are where a jump to the reading leaves them, and each is in exactly one place.
+  claim result.machine == jump.machine_at(sculpture, stop.reading)
+  claim every number: Ball {
+    result.copies_of(number) == Int(1 <= number <= sculpture.balls)
+  }
+
+  // The lift leaves at once, but no sooner than it would with no stop.
+  spec design = (old sculpture).design
+  claim result.motions is [motion]
+    and motion.activity is :waiting
+    and design.calendar.time_before(stop.moment) + motion.ends - result.clock == max(
+      design.calendar.time_before(stop.moment),
+      timetable.drop_after(sculpture, stop.reading) - design.timing.lift,
+    )
+
+  proof lift_catches_up(sculpture, stop.reading)
+  proof calendar_ends(sculpture.design, stop.moment)
   calendar = sculpture.design.calendar
   switched_on = calendar.time_number(stop.moment)
   due = calendar.time_number(stop.reading) + sculpture.design.timing.beat - switched_on
@@ -163,13 +188,14 @@ pub fn Simulation.after_stop(take sculpture: Sculpture, stop: Stop) -> Simulatio
   }
 
   simulation.begin(:waiting, Int(max(wait, 0)))
+  proof restarts_as_planned(simulation)
   simulation
 }
 
 // Starts again from a machine that has settled at `beat`. It keeps the controls.
 pub fn Simulation.resume(edit self, take machine: Machine, beat: Instant) {
   claim every number: Ball { @copies_of(number) == machine.copies_of(number) }
-  claim @obeys_controls()
+  claim @obeys_controls() and not @is_behind
   claim if @sculpture.keeps_time()
       and @sculpture.design.runs_on_from(beat)
       and machine.shows(@sculpture, beat) {
@@ -237,6 +263,14 @@ pub fn Simulation.run<E>(edit self, duration: Int, on_event: fn(Simulation, Even
     settled_rails_show_the_date(self)
   }
 
+  // Only a stop puts the lift behind, and the last Nowruz ends the run even so.
+  claim if not old @is_behind { not @is_behind }
+  claim if (old self).is_in_step() and old @is_behind {
+    @now.date <= calendar.nowruz(@sculpture.design.until)
+  } by {
+    calendar_ends(@sculpture.design, @now)
+  }
+
   // What's switched off stays off.
   claim if (old self).is_in_step() and (old self).obeys_controls() { @obeys_controls() }
 
@@ -254,11 +288,15 @@ pub fn Simulation.run<E>(edit self, duration: Int, on_event: fn(Simulation, Even
 
   began = @clock
   length = @time_allowed(duration)
+  prove if @is_in_step() and @is_behind {
+    @epoch() + began + length <= last_moment(@sculpture.design)
+  }
+
   while @next_motion() is some(next) and @motions[next].ends - began <= length {
     invariant every number: Ball { @copies_of(number) == (old self).copies_of(number) }
-    invariant @clock - began <= length
+    invariant old @is_behind or not @is_behind
     invariant if (old self).is_in_step() {
-      @is_in_step() and @clock >= began and @epoch() == (old self).epoch()
+      @is_in_step() and 0 <= @clock - began <= length and @epoch() == (old self).epoch()
     }
 
     invariant if (old self).is_as_planned() { follows_plan(self, @motions) }
@@ -267,8 +305,8 @@ pub fn Simulation.run<E>(edit self, duration: Int, on_event: fn(Simulation, Even
     motion = @motions[next]
     spec before = self
     @set_clock(motion.ends)
-    proof if before.is_in_step() { time_passes(before, self) }
-    proof if before.is_as_planned() { nothing_goes_wrong(self, next) }
+    proof if (old self).is_in_step() { time_passes(before, self) }
+    proof if (old self).is_as_planned() { nothing_goes_wrong(self, next) }
     if @fault_at_end_of(motion.activity) is some(fault) { fail fault }
 
     spec whole = self
@@ -285,11 +323,23 @@ pub fn Simulation.run<E>(edit self, duration: Int, on_event: fn(Simulation, Even
   left = length - (@clock - began)
   spec before = self
   @set_clock(@clock + if @motions.is_empty() { min(left, day - 1 - @now.time) } else { left })
-  proof if before.is_in_step() { time_passes(before, self) }
+  proof if (old self).is_in_step() {
+    calendar_ends(@sculpture.design, @now)
+    time_passes(before, self)
+  }
 }
 
 // A lift that's behind may still be running when the last Nowruz ends. Any other has stopped.
 fn Simulation.time_allowed(self, duration: Int) -> Int {
+  claim if @is_in_step() {
+    result
+      == if @is_behind {
+        min(duration, last_moment(@sculpture.design) - @epoch() - @clock)
+      } else {
+        duration
+      }
+  }
+
   if not @is_behind { return duration }
   design = @sculpture.design
   end = Instant { date: calendar.nowruz(design.until), time: day - 1 }
@@ -299,6 +349,7 @@ fn Simulation.time_allowed(self, duration: Int) -> Int {
 // Runs a sculpture that was accepted and hasn't been tampered with, so a fault is a bug.
 pub fn Simulation.run_as_planned(edit self, duration: Int) {
   claim if (old self).is_as_planned() { @is_as_planned() }
+  claim if not old @is_behind { not @is_behind }
   claim every number: Ball { @copies_of(number) == (old self).copies_of(number) }
   claim if (old self).is_in_step() {
     @is_in_step() and has_run_for(old self, self, duration) and @shows_the_date()
@@ -471,6 +522,7 @@ fn Simulation.finish(edit self, motion: Motion) -> Event? {
     @copies_of(number) == (old self).copies_of(number) + Int(moves(motion.activity, number))
   }
 
+  claim if not old @is_behind { not @is_behind }
   claim if (old self).obeys_controls() { @obeys_controls() }
   claim if is_about_to_finish(old self, motion) { @is_in_step() }
   claim if is_about_to_finish(old self, motion)
@@ -529,6 +581,7 @@ fn Simulation.finish(edit self, motion: Motion) -> Event? {
 fn Simulation.plan_carry(edit self) {
   claim every number: Ball { @copies_of(number) == (old self).copies_of(number) }
   claim if (old self).obeys_controls() { @obeys_controls() }
+  claim if not old @is_behind { not @is_behind }
   claim if has_just_dropped(old self) { @is_in_step() }
   claim if has_just_dropped(old self)
       and has_its_balls(old self, old @motions)

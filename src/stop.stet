@@ -1,15 +1,30 @@
 // A time when the lift was off. Only the lift stops: a carry finishes, and a ball in the lift rolls
 // back to the front of the tray. So the sculpture is found as a jump to its reading leaves it.
-import ./calendar { Instant }
+import ./calendar { Instant, day }
 import ./sculpture { Sculpture }
 import ./timetable
 
 // The rails were found at `reading`, and the lift is switched on at `moment`.
 pub data Stop { reading: Instant, moment: Instant }
 
+// Whether the reading is a beat that another follows, and the moment is in the calendar after it.
+pub spec fn Stop.suits(self, sculpture: Sculpture) -> Bool {
+  calendar = sculpture.design.calendar
+  sculpture.design.runs_on_from(@reading)
+    and sculpture.has_moment(@moment)
+    and calendar.time_before(@reading) <= calendar.time_before(@moment)
+}
+
 pub type Refusal = not_a_beat | unsettled
 
 pub fn Stop.new(sculpture: Sculpture, reading: Instant, moment: Instant) -> Stop {
+  proved require sculpture.keeps_time(), sculpture.has_moment(moment), 0 <= reading.time < day
+  claim if succeeds {
+    result == Stop { reading, moment } and result.suits(sculpture)
+  }
+
+  claim (fails Refusal.not_a_beat) == not sculpture.design.runs_on_from(reading)
+
   design = sculpture.design
   is_beat = design.calendar.has(reading.date) and reading.time % design.timing.beat == 0
   if not is_beat or reading < design.start or reading.date.year >= design.until {

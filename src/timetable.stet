@@ -1,51 +1,88 @@
 // When each ball is dropped if the lift is never stopped, found without running the moving parts.
 // A ball is named by its beat, and times are the calendar's `time_number`s.
+part proofs/timetable
+
 import ./calendar { Instant, day }
 import ./design { Design }
 import ./schedule { Schedule }
-import ./sculpture { Sculpture }
+import ./sculpture { Sculpture, lift_catches_up }
+
+spec fn has_next(sculpture: Sculpture, shown: Instant) -> Bool {
+  sculpture.keeps_time() and sculpture.design.runs_on_from(shown)
+}
+
+// When the lift drops the ball that follows `shown`, by going through every ball from the start.
+pub spec fn drop_after(sculpture: Sculpture, shown: Instant) -> Int {
+  require sculpture.design.has_beat(shown)
+
+  design = sculpture.design
+  design.calendar.time_before(shown) + design.timing.beat + sculpture.lateness(shown)
+}
 
 // Returns when the lift drops the ball that follows `shown`.
 pub fn next_drop(sculpture: Sculpture, shown: Instant) -> i128 {
+  claim if has_next(sculpture, shown) { result == drop_after(sculpture, shown) }
+
   design = sculpture.design
   design.calendar.time_number(shown) + design.timing.beat + lateness_after(sculpture, shown)
 }
 
 // Returns when the lift takes that ball from the tray.
 pub fn next_pickup(sculpture: Sculpture, shown: Instant) -> i128 {
+  claim if has_next(sculpture, shown) {
+    result == drop_after(sculpture, shown) - sculpture.design.timing.lift
+  }
+
   next_drop(sculpture, shown) - sculpture.design.timing.lift
 }
 
 // Returns when the rails come to rest at `shown`. They already show the start.
 pub fn settling(sculpture: Sculpture, shown: Instant) -> i128 {
+  proved require sculpture.keeps_time(), sculpture.design.has_beat(shown)
+  claim result >= sculpture.design.calendar.time_before(shown)
+
   design = sculpture.design
   if shown == design.start { return design.calendar.time_number(shown) }
   before = previous_beat(design, shown)
+  proof lift_catches_up(sculpture, before)
   next_drop(sculpture, before) + next_carry(sculpture, before).finish
 }
 
-// A round's first ball is on time, and the lift makes up for its carry with each of the others.
+// A ball that tips a rail or changes the date is on time, so this only goes back one round.
 fn lateness_after(sculpture: Sculpture, shown: Instant) -> Int {
+  claim if has_next(sculpture, shown) { result == sculpture.lateness(shown) }
+
   design = sculpture.design
-  timing = design.timing
-  others = shown.time / timing.beat % sculpture.layout.beats_in_round()
-  first = Instant { ..shown, time: shown.time - others * timing.beat }
-  if first <= design.start { return 0 }
-  held = next_carry(sculpture, previous_beat(design, first)).next_drop - timing.beat
-  max(held - others * (timing.beat - timing.pace()), 0)
+  beat = design.timing.beat
+  tips_a_rail = not next_carry(sculpture, shown).gates.is_empty()
+  proof if has_next(sculpture, shown) { lift_catches_up(sculpture, shown) }
+  if shown == design.start or tips_a_rail or shown.time + beat == day { return 0 }
+  before = previous_beat(design, shown)
+  max(lateness_after(sculpture, before) + next_carry(sculpture, before).next_drop - beat, 0)
 }
 
 // Returns the schedule of the ball that follows `shown`.
 fn next_carry(sculpture: Sculpture, shown: Instant) -> Schedule {
+  claim if sculpture.design.runs_on_from(shown) {
+    loads = sculpture.layout.tipped_after(sculpture.design.calendar, shown)
+    sculpture.schedule(loads) returns _ and result == sculpture.schedule(loads)
+  }
+
   layout = sculpture.layout
   month_length = sculpture.design.calendar.month_length(shown.date.year, shown.date.month)
   counts = layout.counts_at(shown)
   var depth = 0
   while counts[depth] >= layout.capacity(depth, month_length) { depth += 1 }
+  prove if sculpture.design.runs_on_from(shown) {
+    counts[..depth] == layout.tipped_after(sculpture.design.calendar, shown)
+  }
+
   sculpture.schedule(counts[..depth])
 }
 
 fn previous_beat(design: Design, beat: Instant) -> Instant {
+  claim if design.has_beat(beat) and design.start < beat { result == design.beat_before(beat) }
+
   if beat.time > 0 {
     return Instant { ..beat, time: beat.time - design.timing.beat }
   }

@@ -102,3 +102,11 @@ pub proof fn dates_compare_as_numbers(calendar: Calendar, one: Date, other: Date
 
   if one < other { days_are_in_order(calendar, one, other) }
 }
+
+pub proof fn instants_compare_as_numbers(calendar: Calendar, one: Instant, other: Instant) {
+  require calendar.has_instant(one), calendar.has_instant(other)
+  claim (one < other) == (calendar.time_before(one) < calendar.time_before(other))
+  claim (one == other) == (calendar.time_before(one) == calendar.time_before(other))
+
+  dates_compare_as_numbers(calendar, one.date, other.date)
+}

@@ -51,3 +51,26 @@ pub proof fn beat_before_is_within(design: Design, from: Instant, to: Instant) {
   next_beat(design, last)
   beats_are_in_order(design, from, to)
 }
+
+// An instant that's a whole number of beats from the Nowruz of year 0 is a beat.
+pub proof fn beat_is_numbered(design: Design, from: Instant, number: Int, instant: Instant) {
+  spec time = number * design.timing.beat
+
+  require design.has_beat(from)
+  require design.calendar.time_before(from)
+    <= time
+    < design.calendar.days_before_year(design.until) * day
+  require if 0 <= time < design.calendar.days_before_year(calendar.max_year + 1) * day {
+    design.calendar.has_instant(instant) and design.calendar.time_before(instant) == time
+  }
+
+  claim design.runs_on_from(instant) and from <= instant
+
+  calendar.later_years(design.calendar, from.date.year, from.date.year)
+  calendar.later_years(design.calendar, design.until, calendar.max_year + 1)
+  calendar.instants_compare_as_numbers(design.calendar, instant, from)
+  calendar.dates_compare_as_numbers(design.calendar, instant.date, calendar.nowruz(design.until))
+  beats = number - design.calendar.days_before(instant.date) * (day / design.timing.beat)
+  prove instant.time == design.timing.beat * beats
+  arithmetic.product_is_multiple(design.timing.beat, beats)
+}

@@ -133,6 +133,20 @@ proof fn starts_as_planned(state: Simulation) {
   rails_hold_what_they_show(sculpture, state.machine.model(sculpture), state.now)
 }
 
+proof fn restarts_as_planned(state: Simulation) {
+  spec sculpture = state.sculpture
+  spec shown = state.latest.beat
+
+  require sculpture.design.runs_on_from(shown), state.machine.shows(sculpture, shown)
+  require state.latest == Drop { beat: shown }, state.controls == Controls {}, state.clock == 0
+  require state.motions.size == 1, state.motions[0].activity is :waiting
+  require lift_is_in_step(state, state.motions), has_its_balls(state, state.motions)
+
+  claim state.is_as_planned()
+
+  rails_hold_what_they_show(sculpture, state.machine.model(sculpture), shown)
+}
+
 proof fn plan_ignores_order(whole: Simulation, rest: Simulation, next: Int) {
   require follows_plan(whole, whole.motions), 0 <= next < whole.motions.size
   require identical(rest, Simulation { ..whole, motions: rest.motions })

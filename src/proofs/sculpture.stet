@@ -66,7 +66,7 @@ pub proof fn slack_is_kept(sculpture: Sculpture, shown: Instant) {
   rail_counts_up(sculpture.layout, design, shown, 0)
 }
 
-proof fn lift_catches_up(sculpture: Sculpture, shown: Instant) {
+pub proof fn lift_catches_up(sculpture: Sculpture, shown: Instant) {
   spec design = sculpture.design
 
   require sculpture.keeps_time(), design.runs_on_from(shown)

@@ -18,7 +18,7 @@ spec data Drop {
 }
 
 // Whether the rails are on their way to showing the latest ball's beat, and the lift is on time for
-// the next round.
+// the next round, unless a stop has put it behind.
 pub spec fn Simulation.is_in_step(self) -> Bool {
   lift_is_in_step(self, @motions) and rails_are_in_step(@sculpture, @machine, @latest, @motions)
 }
@@ -30,12 +30,35 @@ spec fn lift_is_in_step(state: Simulation, motions: [Motion]) -> Bool {
     and design.has_beat(beat)
     and design.calendar.has_instant(state.now)
     and design.calendar.time_before(beat) <= design.calendar.time_before(state.now)
+    and is_within_calendar(state)
     and motions.count(motion => is_lift(motion.activity)) == Int(design.runs_on_from(beat))
     and (not design.runs_on_from(beat) or is_due_next(state))
     and every motion in motions {
       state.clock <= motion.ends
         and (not is_lift(motion.activity) or is_on_time(state, drop_time(design, motion)))
     }
+}
+
+// The last Nowruz's last millisecond, counted from the Nowruz of year 0.
+spec fn last_moment(design: Design) -> Int {
+  design.calendar.days_before_year(design.until) * day + (day - 1)
+}
+
+spec fn is_within_calendar(state: Simulation) -> Bool {
+  design = state.sculpture.design
+  design.calendar.has(state.now.date)
+    and (not state.is_behind or design.calendar.time_before(state.now) <= last_moment(design))
+}
+
+proof fn calendar_ends(design: Design, instant: Instant) {
+  require design.calendar.has_instant(instant)
+
+  spec time = design.calendar.time_before(instant)
+  spec last_day = calendar.nowruz(design.until)
+  claim (time <= last_moment(design)) == (instant.date <= last_day)
+  claim (time == last_moment(design)) == (instant.date == last_day and instant.time == day - 1)
+
+  dates_compare_as_numbers(design.calendar, last_day, instant.date)
 }
 
 spec fn is_due_next(state: Simulation) -> Bool {
@@ -47,7 +70,8 @@ spec fn is_due_next(state: Simulation) -> Bool {
 }
 
 spec fn is_on_time(state: Simulation, drop: Int) -> Bool {
-  0 <= drop - state.due <= state.sculpture.slack(state.latest.beat)
+  state.due <= drop
+    and (state.is_behind or drop - state.due <= state.sculpture.slack(state.latest.beat))
 }
 
 spec fn drop_time(design: Design, motion: Motion) -> Int {
@@ -169,8 +193,12 @@ pub spec fn has_run_for(before: Simulation, after: Simulation, duration: Int) ->
   end = before.clock + duration
   after.epoch() == before.epoch()
     and before.clock <= after.clock <= end
-    and (after.clock == end or (after.motions.is_empty() and after.now.time == day - 1))
-    and every motion in after.motions { motion.ends > end }
+    and (after.clock == end
+      or (after.motions.is_empty() and after.now.time == day - 1)
+      or (before.is_behind
+        and after.now.date == calendar.nowruz(before.sculpture.design.until)
+        and after.now.time == day - 1))
+    and every motion in after.motions { motion.ends > after.clock }
 }
 
 proof fn starts_in_step(state: Simulation) {
@@ -206,6 +234,7 @@ proof fn time_passes(before: Simulation, after: Simulation) {
   require every motion in before.motions { after.clock <= motion.ends }
   require identical(after, Simulation { ..before, now: after.now, clock: after.clock })
   require calendar.has_instant(after.now), after.epoch() == before.epoch()
+  require is_within_calendar(after)
 
   claim after.is_in_step()
 }
@@ -249,6 +278,7 @@ spec fn has_just_dropped(state: Simulation) -> Bool {
     and design.runs_on_from(state.latest.beat)
     and design.calendar.has_instant(state.now)
     and state.machine.shows(state.sculpture, state.latest.beat)
+    and is_within_calendar(state)
     and is_due_next(state)
     and is_on_time(state, state.clock)
 }
@@ -282,10 +312,13 @@ proof fn ball_drops(state: Simulation, loads: [Int], planned: Schedule) {
 
   spec beat = design.beat_after(state.latest.beat)
   claim loads == sculpture.layout.tipped_after(design.calendar, state.latest.beat)
-  claim design.has_beat(beat) and state.now.date == beat.date
+  claim design.has_beat(beat) and (state.is_behind or state.now.date == beat.date)
+  claim design.runs_on_from(beat)
+    == (state.now.date.year != design.until or state.due != state.clock - state.now.time)
   claim design.calendar.time_before(beat)
     == design.calendar.time_before(state.latest.beat) + design.timing.beat
-  claim state.clock + planned.next_drop - (state.due + design.timing.beat) <= sculpture.slack(beat)
+  claim state.is_behind
+    or state.clock + planned.next_drop - (state.due + design.timing.beat) <= sculpture.slack(beat)
   claim not design.runs_on_from(beat) or sculpture.slack(beat) >= 0
   claim rails_are_in_step(sculpture, state.machine, drop_of(state, loads, planned), state.motions)
 
@@ -301,6 +334,7 @@ proof fn ball_drops(state: Simulation, loads: [Int], planned: Schedule) {
   slack_is_kept(sculpture, shown)
   if design.runs_on_from(beat) { slack_is_short(sculpture, beat) }
   dates_compare_as_numbers(design.calendar, state.now.date, beat.date)
+  dates_compare_as_numbers(design.calendar, calendar.nowruz(design.until), state.now.date)
 }
 
 proof fn settled_rails_show_the_date(state: Simulation) {
@@ -311,7 +345,8 @@ proof fn settled_rails_show_the_date(state: Simulation) {
 
   claim state.shows_the_date()
   claim state.is_rolling() or state.machine.shows(state.sculpture, beat)
-  claim state.is_complete() or (design.runs_on_from(beat) and state.now.date == beat.date)
+  claim state.is_complete()
+    or (design.runs_on_from(beat) and (state.is_behind or state.now.date == beat.date))
 
   if design.runs_on_from(beat) {
     next_beat(design, beat)

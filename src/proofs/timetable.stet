@@ -1,0 +1,25 @@
+// Why the timetable's times are instants that a calendar can name.
+part of timetable
+
+import ../design { next_beat }
+import ../sculpture { slack_is_short }
+
+pub proof fn drops_within_calendar(sculpture: Sculpture, shown: Instant) {
+  spec design = sculpture.design
+
+  require has_next(sculpture, shown)
+
+  claim drop_after(sculpture, shown) < (design.calendar.days_before_year(design.until) + 1) * day
+  claim drop_after(sculpture, shown)
+    <= design.calendar.days_before_year(calendar.max_year + 1) * day
+
+  lift_catches_up(sculpture, shown)
+  slack_is_short(sculpture, shown)
+  next_beat(design, shown)
+  calendar.dates_compare_as_numbers(
+    design.calendar,
+    calendar.nowruz(design.until),
+    design.beat_after(shown).date,
+  )
+  calendar.later_years(design.calendar, design.until, calendar.max_year + 1)
+}
