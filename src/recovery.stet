@@ -68,7 +68,6 @@ pub fn hand_setting(sculpture: Sculpture, stop: Stop) -> HandSetting {
     shown => timetable.next_pickup(sculpture, shown) >= moment,
   ) else return HandSetting { reading: last_beat(design), switch_on: none }
   proof timetable.drops_within_calendar(sculpture, reading)
-  proof calendar.later_years(design.calendar, stop.moment.date.year, stop.moment.date.year)
   HandSetting {
     reading,
     switch_on: design.calendar.instant_of(timetable.next_pickup(sculpture, reading)),
@@ -90,9 +89,6 @@ fn first_reading(design: Design, from: Instant, passes: fn(Instant) -> Bool) -> 
     invariant design.calendar.time_before(from) <= low * design.timing.beat
     invariant high * design.timing.beat
       <= design.calendar.days_before_year(design.until) * calendar.day
-    invariant if first is some(shown) {
-      design.runs_on_from(shown) and from <= shown and passes(shown)
-    }
 
     middle = (low + high) / 2
     shown = design.calendar.instant_of(middle * design.timing.beat)

@@ -44,7 +44,6 @@ pub fn settling(sculpture: Sculpture, shown: Instant) -> i128 {
   design = sculpture.design
   if shown == design.start { return design.calendar.time_number(shown) }
   before = previous_beat(design, shown)
-  proof lift_catches_up(sculpture, before)
   next_drop(sculpture, before) + next_carry(sculpture, before).finish
 }
 

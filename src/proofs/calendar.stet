@@ -107,6 +107,4 @@ pub proof fn instants_compare_as_numbers(calendar: Calendar, one: Instant, other
   require calendar.has_instant(one), calendar.has_instant(other)
   claim (one < other) == (calendar.time_before(one) < calendar.time_before(other))
   claim (one == other) == (calendar.time_before(one) == calendar.time_before(other))
-
-  dates_compare_as_numbers(calendar, one.date, other.date)
 }

@@ -69,8 +69,4 @@ pub proof fn beat_is_numbered(design: Design, from: Instant, number: Int, instan
   calendar.later_years(design.calendar, from.date.year, from.date.year)
   calendar.later_years(design.calendar, design.until, calendar.max_year + 1)
   calendar.instants_compare_as_numbers(design.calendar, instant, from)
-  calendar.dates_compare_as_numbers(design.calendar, instant.date, calendar.nowruz(design.until))
-  beats = number - design.calendar.days_before(instant.date) * (day / design.timing.beat)
-  prove instant.time == design.timing.beat * beats
-  arithmetic.product_is_multiple(design.timing.beat, beats)
 }

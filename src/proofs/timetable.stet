@@ -15,11 +15,9 @@ pub proof fn drops_within_calendar(sculpture: Sculpture, shown: Instant) {
 
   lift_catches_up(sculpture, shown)
   slack_is_short(sculpture, shown)
-  next_beat(design, shown)
   calendar.dates_compare_as_numbers(
     design.calendar,
     calendar.nowruz(design.until),
     design.beat_after(shown).date,
   )
-  calendar.later_years(design.calendar, design.until, calendar.max_year + 1)
 }
