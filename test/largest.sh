@@ -52,3 +52,20 @@ for lengths in '500 2' '2 500'; do
     done
   done
 done
+
+# A restart takes under a second for a thousand years with a ball a second. The limit here is wider,
+# for a busy machine. A stop that has more milliseconds than an Int holds is no slower.
+for ending in 'until 2406' 'until 2406\nballs 65535' 'until 999999999'; do
+  { persian_months; printf "$ending\nbeat 1s\n"; } > design
+  for part in lift ramp tip gap chute cam; do echo "$part 20ms"; done >> design
+  timeout 5 "$PROGRAM" restart design 2405-10-19 --stopped 1405-10-19 > out
+  grep -qx "Overdue balls: $((365242 * 86400))" out || { head -n 3 out; exit 1; }
+done
+
+timeout 5 "$PROGRAM" restart design 330001405-10-19 --stopped 1405-10-19 > out
+grep -qx "Overdue balls: $((10000000 * 12053 * 86400))" out || { head -n 3 out; exit 1; }
+
+# Once a run has caught up, the rest of it is as quick as any other.
+{ persian_months; echo 'until 999999999'; } > design
+timeout 10 "$PROGRAM" run design 1406-10-19 --stopped 1405-10-19 --for 99999999999d --quiet > ran
+"$PROGRAM" run design 1406-10-19 --for 99999999999d --quiet | cmp - ran
