@@ -14,10 +14,12 @@ LEAP_PLACES = [1, 5, 9, 13, 17, 22, 26, 30]
 CYCLE = f"leap {' '.join(map(str, LEAP_PLACES))}\ncycle 33\n"
 LIST = "".join(f"leap {year}\n" for year in range(1400, 2400) if year % 33 in LEAP_PLACES)
 START = "start 1405-10-19 09:00\n"
+QUICK_PARTS = "".join(f"{part} 20ms\n" for part in ["lift", "ramp", "tip", "gap", "chute", "cam"])
 DESIGNS = {
     "century": f"{MONTHS}{CYCLE}{START}until 1506\nballs 150\n",
     "cycle": f"{MONTHS}{CYCLE}{START}until 500000000\nballs 200\n",
     "list": f"{MONTHS}{LIST}{START}until 500000000\nballs 200\n",
+    "seconds": f"{MONTHS}{CYCLE}{START}until 2406\nballs 200\nbeat 1s\n{QUICK_PARTS}",
     "tiny": "month A 3\nstart 1-1-1\n",
     "crowded": f"{MONTHS}{CYCLE}{START}until 3000\nballs 65535\n",
     "long-cycle": f"{MONTHS}{LIST}cycle 1009\n{START}until 10000000\nballs 600\n",
@@ -34,6 +36,7 @@ PARTS = {
     "show 2,000 as pictures": [f"show century {moment} --svg" for moment in MOMENTS],
     "run 100 years, quiet": ["run century 1405-10-19 09:00 --for 36524d --quiet"],
     "run 10 years, listed": ["run century 1405-10-19 09:00 --for 3652d"],
+    "restart, ball a second": ["restart seconds 2300-01-01 --stopped 1406-01-01"],
     "far plan, cycle": ["plan cycle"],
     "far plan, list": ["plan list"],
     "far jump, cycle": ["show cycle 499999999-12-29 12:00"],
