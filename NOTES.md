@@ -42,13 +42,15 @@ None.
 - `run`'s switches apply from the chosen moment on. Until then the sculpture ran as planned, or stood
   stopped. In the middle of a carry, `--no-gates` opens every shut gate at once, and `--no-holds`
   frees a held lift. That includes one that's held as it's switched on after a stop.
-- In a stop, only the lift stops. A carry finishes, and a ball in the lift rolls back to the front of
-  the tray. So the sculpture is found settled, at a beat from the start to just before the last Nowruz.
-- Switched on, the lift leaves at once, but no sooner than with no stop, and goes as fast as its holds
-  allow. It has caught up when a ball first drops just when it would have with no stop. `restart` gives
-  the time of that drop, which is after the ball's beat if the plan holds that ball back.
-- A reading has settled from the very millisecond that its ball's carry would finish with no stop. The
-  start has settled at once. A reading that's after the moment is refused as not settled.
+- In a stop, only the lift stops. A carry finishes, and a ball in the lift rolls back to the front
+  of the tray. So the sculpture is found settled, at a beat from the start to just before the last
+  Nowruz.
+- Switched on, the lift leaves at once, but no sooner than with no stop, and goes as fast as its
+  holds allow. It has caught up when a ball first drops just when it would have with no stop.
+  `restart` gives the time of that drop, which is after the ball's beat if the plan holds that ball
+  back.
+- A reading has settled from the very millisecond that its ball's carry would finish with no stop.
+  The start has settled at once. A reading that's after the moment is refused as not settled.
 - A bad design or moment is reported before a bad reading.
 - No ball is overdue after the last Nowruz's. `restart` writes its numbers without commas, but a
   drawing keeps its usual words, as in "48,150 balls to catch up".
