@@ -6,6 +6,8 @@ None.
 ## Rules that must always hold
 1. Once the balls settle, the rails show exactly the date that our calendar gives. Only while the
    lift is catching up after a stop may they show an earlier one, that of the last ball dropped.
+   Only while they wait for the time to reach a stop's reading may they show a later one, that
+   reading's.
 2. Jumping ahead leaves every ball where stepping would.
 3. A design is rejected if its lift would ever run empty, and isn't called short of balls otherwise.
 4. In a design that's accepted, no two balls collide, and every carry finishes before the next ball
@@ -15,8 +17,9 @@ None.
 7. A design is refused for its leap lines in just three ways: a month has a different length in a
    leap year and there's no `leap` line, there's a `leap` line and no such month, or there's a
    `cycle` line and no `leap` line. Leap years that the sculpture never meets are fine.
-8. Once it has caught up or been set by hand, every ball is where it would be with no stop.
-9. Catching up causes no collision, unfinished carry or empty lift.
+8. Once it has caught up, by hurrying or by waiting, or has been set forward or back by hand, every
+   ball is where it would be with no stop.
+9. Catching up or waiting causes no collision, unfinished carry or empty lift.
 10. `restart` and `run` agree on when it catches up.
 
 ## Other rules
@@ -44,13 +47,19 @@ None.
   frees a held lift. That includes one that's held as it's switched on after a stop.
 - In a stop, only the lift stops. A carry finishes, and a ball in the lift rolls back to the front
   of the tray. So the sculpture is found settled, at a beat from the start to just before the last
-  Nowruz.
+  Nowruz. That may be later than the moment, by any amount.
 - Switched on, the lift leaves at once, but no sooner than with no stop, and goes as fast as its
   holds allow. It has caught up when a ball first drops just when it would have with no stop.
   `restart` gives the time of that drop, which is after the ball's beat if the plan holds that ball
   back.
-- A reading has settled from the very millisecond that its ball's carry would finish with no stop.
-  The start has settled at once. A reading that's after the moment is refused as not settled.
+- Rails that are ahead stand still, and have caught up when the next ball drops. With no stop, the
+  reading's own ball might be moving until then. `--no-holds` doesn't cut the wait short, since the
+  lift still waits for its beat.
+- The rails are only called ahead before the reading's own time, even if the plan would hold that
+  reading's ball back. From then on, `restart` counts overdue balls and a drawing has its usual words.
+- By hand, it's set to the beat before the first ball that the lift would take at or after the moment
+  with no stop, whatever the rails read. So it may be turned back even if they aren't ahead, when the
+  plan would still be holding the reading's own ball.
 - A bad design or moment is reported before a bad reading.
 - No ball is overdue after the last Nowruz's. `restart` writes its numbers without commas, but a
   drawing keeps its usual words, as in "48,150 balls to catch up".
