@@ -95,7 +95,7 @@ fn read_moment(file: cli.File, date: Str, time: Str?) -> (Sculpture, Instant) {
 }
 
 fn read_stop(built: Sculpture, stopped: Str, moment: Instant) -> Stop {
-  proved require built.keeps_time(), built.has_moment(moment)
+  proved require built.has_moment(moment)
   claim if succeeds { result.suits(built) }
 
   reading = design.parse_instant(stopped.words().list()) else fail Failure.bad_input(
@@ -108,7 +108,7 @@ fn read_stop(built: Sculpture, stopped: Str, moment: Instant) -> Stop {
         start = notation.instant_text(built.design.start)
         "--stopped has to be a beat ({beat}) from {start} to just before Nowruz {built.design.until}"
       }
-      :unsettled => "the balls wouldn't have settled at {notation.instant_text(reading)} by {notation.instant_text(moment)}"
+      :ahead => "the balls wouldn't have settled at {notation.instant_text(reading)} by {notation.instant_text(moment)}"
     })
   }
 }

@@ -514,10 +514,6 @@ test "a bad reading is refused" with scenarios {
       ("1405-12-30", outside),
       ("1405-12-10 09:00:30", outside),
       ("1500-01-01", outside),
-      (
-        "1406-01-01 00:00",
-        "the balls wouldn't have settled at 1406-01-01 00:00 by 1406-01-01 00:00:59",
-      ),
       ("1407-01-01", "the balls wouldn't have settled at 1407-01-01 00:00 by 1406-01-01 00:00:59"),
     )
 
@@ -582,6 +578,24 @@ test "a stop that delays no ball changes nothing" with scenarios {
       """
 
     expect run_stopped("restart nowruz 1405-10-19 09:02:48", "1405-10-19 09:02")
+      == CommandResult { stdout: expected }
+  })
+}
+
+test "a restart while the reading's carry would still be under way" with scenarios {
+  with_tool(() => {
+    expected = """
+      Overdue balls: 0
+      Delayed balls: 1
+      Caught up at: 1406-01-01 00:02
+
+      Or set it by hand to 1406-01-01 00:01, and switch on at 1406-01-01 00:01:48.
+      minute: 30
+      tray: 60 63 87 81 1 35 78 33 48 55 32 89 68 31 47 56 65 44 7 76 82 26 49 17 13 59 15 37 29 41 74 4 45 21 91 9 83 61 20 58 86 50 23 14 2 84 62 77 72 67 69 36 38 53 43 3 73 40 75 88 11 34 79 10 19 54 5 52 51 22 6 39 18 66 64 25 28 85 71 8 12 80 70 16 90 42 24 57 27 100 99 98 97 96 95 94 93 92
+
+      """
+
+    expect run_stopped("restart nowruz 1406-01-01 00:00:59", "1406-01-01 00:00")
       == CommandResult { stdout: expected }
   })
 }

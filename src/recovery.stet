@@ -50,9 +50,10 @@ spec fn switches_on_in_time(
       == timetable.drop_after(sculpture, reading) - design.timing.lift
 }
 
+// The setting only depends on the moment, so it may be earlier than the stop's reading.
 pub fn hand_setting(sculpture: Sculpture, stop: Stop) -> HandSetting {
   proved require sculpture.keeps_time(), stop.suits(sculpture)
-  claim sculpture.design.spans(stop.reading, result.reading)
+  claim sculpture.design.has_beat(result.reading)
 
   // The lift then takes the next ball just when it would with no stop, and that's still to come.
   claim match result.switch_on {
@@ -64,7 +65,7 @@ pub fn hand_setting(sculpture: Sculpture, stop: Stop) -> HandSetting {
   moment = design.calendar.time_number(stop.moment)
   reading = first_reading(
     design,
-    stop.reading,
+    design.start,
     shown => timetable.next_pickup(sculpture, shown) >= moment,
   ) else return HandSetting { reading: last_beat(design), switch_on: none }
   proof timetable.drops_within_calendar(sculpture, reading)

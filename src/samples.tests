@@ -107,13 +107,15 @@ pub fn every_beat(design: Design) -> List<Instant> {
   beats
 }
 
-// A generated stop. It may last a few milliseconds, part of a day, or until the last Nowruz is
-// over. Only a lift that's quicker than a gap is ever still held once a carry has finished.
+// A generated stop. It's switched on a few milliseconds, part of a day or many days after its
+// reading, or after the lift would next leave. Only a lift that's quicker than a gap is ever still
+// held once a carry has finished.
 pub data Outage {
   sketch: Sketch,
   speeds: Speeds,
   has_quick_lift: Bool,
   beat: u16,
+  is_from_pickup: Bool,
   days: u8?,
   time: u8?,
   nudge: u8,
@@ -125,16 +127,22 @@ pub fn Outage.setting(self) -> (Sculpture, Stop)? {
   if @has_quick_lift { design.timing.lift /= 240 }
   built = sculpture.accept(design) catch _ { return none }
 
-  // The reading is often a midnight, so that a long carry has only just finished.
+  // The reading is often a midnight, so that it follows a long carry.
   beats = every_beat(design)
   var reading = beats[Int(@beat) % (beats.size - 1)]
   if @beat % 3 == 0 { reading = max(Instant { ..reading, time: 0 }, design.start) }
   length = Int(@days else 0) % 20 * calendar.day
     + Int(@time else 0) * (design.timing.beat / 120)
     + @nudge % 3
-  moment = design.calendar.instant_of(timetable.settling(built, reading) + length)
+  from = if @is_from_pickup {
+    timetable.next_pickup(built, reading)
+  } else {
+    design.calendar.time_number(reading)
+  }
+
+  moment = design.calendar.instant_of(from + length)
   last_moment = Instant { date: calendar.nowruz(design.until), time: calendar.day - 1 }
-  stop = Stop.new(built, reading, min(moment, last_moment)) catch _ { panic("it has settled") }
+  stop = Stop.new(built, reading, min(moment, last_moment)) catch _ { panic("it's a beat") }
   (built, stop)
 }
 

@@ -2,7 +2,6 @@
 // back to the front of the tray. So the sculpture is found as a jump to its reading leaves it.
 import ./calendar { Instant, day }
 import ./sculpture { Sculpture }
-import ./timetable
 
 // The rails were found at `reading`, and the lift is switched on at `moment`.
 pub data Stop { reading: Instant, moment: Instant }
@@ -15,10 +14,10 @@ pub spec fn Stop.suits(self, sculpture: Sculpture) -> Bool {
     and calendar.time_before(@reading) <= calendar.time_before(@moment)
 }
 
-pub type Refusal = not_a_beat | unsettled
+pub type Refusal = not_a_beat | ahead
 
 pub fn Stop.new(sculpture: Sculpture, reading: Instant, moment: Instant) -> Stop {
-  proved require sculpture.keeps_time(), sculpture.has_moment(moment), 0 <= reading.time < day
+  proved require sculpture.has_moment(moment), 0 <= reading.time < day
   claim if succeeds {
     result == Stop { reading, moment } and result.suits(sculpture)
   }
@@ -31,9 +30,6 @@ pub fn Stop.new(sculpture: Sculpture, reading: Instant, moment: Instant) -> Stop
     fail Refusal.not_a_beat
   }
 
-  if design.calendar.time_number(moment) < timetable.settling(sculpture, reading) {
-    fail Refusal.unsettled
-  }
-
+  if moment < reading { fail Refusal.ahead }
   Stop { reading, moment }
 }

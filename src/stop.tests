@@ -22,15 +22,14 @@ test "a reading has to be a beat from the start to just before the last Nowruz" 
 }
 
 // The second ball of 1410 is held for 6.5s, and then takes 1.5s to reach the top rail.
-test "a reading has settled from the millisecond that its carry finishes" {
+test "a reading needn't have settled by the moment" {
   built = sculpture.accept(samples.nowruz())
   (reading, takes) = each(
-    (built.design.start, 0),
     (Instant { date: nowruz(1406), time: 0 }, 59_500),
     (Instant { date: nowruz(1410), time: 60_000 }, 8000),
   )
 
   settled = reading.time + takes
-  expect Stop.new(built, reading, Instant { ..reading, time: settled }) succeeds
-  expect Stop.new(built, reading, Instant { ..reading, time: settled - 1 }) fails :unsettled
+  moment = Instant { ..reading, time: each(reading.time, settled - 1, settled) }
+  expect Stop.new(built, reading, moment) == Stop { reading, moment }
 }

@@ -36,17 +36,6 @@ pub fn next_pickup(sculpture: Sculpture, shown: Instant) -> i128 {
   next_drop(sculpture, shown) - sculpture.design.timing.lift
 }
 
-// Returns when the rails come to rest at `shown`. They already show the start.
-pub fn settling(sculpture: Sculpture, shown: Instant) -> i128 {
-  proved require sculpture.keeps_time(), sculpture.design.has_beat(shown)
-  claim result >= sculpture.design.calendar.time_before(shown)
-
-  design = sculpture.design
-  if shown == design.start { return design.calendar.time_number(shown) }
-  before = previous_beat(design, shown)
-  next_drop(sculpture, before) + next_carry(sculpture, before).finish
-}
-
 // A ball that tips a rail or changes the date is on time, so this only goes back one round.
 fn lateness_after(sculpture: Sculpture, shown: Instant) -> Int {
   claim if has_next(sculpture, shown) { result == sculpture.lateness(shown) }

@@ -54,17 +54,13 @@ def printed(command, moment, reading, *options):
 
 def check(lift, gap, carries, drops, reading, moment):
     advice = printed("restart", moment, reading)
-    if moment < drops[reading] + carries[reading][0]:
-        assert (advice.returncode, advice.stdout) == (2, "") and "settled" in advice.stderr
-        return
-
     ball = reading + 1
     after_stop = [max(moment + lift, drops[ball])]
     while after_stop[-1] != drops[ball]:
         after_stop.append(max((ball + 1) * BEAT, after_stop[-1] + carries[ball][1]))
         ball += 1
 
-    first = next(first for first in range(reading + 1, len(drops)) if drops[first] - lift >= moment)
+    first = next(first for first in range(1, len(drops)) if drops[first] - lift >= moment)
     assert advice.stdout.splitlines()[:5] == [
         f"Overdue balls: {moment // BEAT - reading}",
         f"Delayed balls: {ball - reading - 1}",
