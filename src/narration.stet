@@ -24,6 +24,8 @@ pub fn status(state: Simulation) -> Text {
   overdue = state.overdue_balls()
   if state.is_complete() {
     "The calendar is complete, and the rails read {reading}."
+  } else if state.is_ahead() {
+    "The rails are ahead, and read {reading}."
   } else if overdue > 0 {
     balls = "{overdue.text().with_commas()} {if overdue == 1 { "ball" } else { "balls" }}"
     "The lift has {balls} to catch up, and the rails read {reading}."

@@ -41,6 +41,9 @@ pub data Controls { uses_gates: Bool = true, holds_lift: Bool = true }
 // `machine` has the balls that are at rest, and `motions` the others. `clock` is the time since the
 // simulation began, and `due`, `gates` and the motions' times are readings of it. `is_behind` is
 // true while the lift's next ball, or else its last, is delayed by a stop.
+//
+// `ahead_by` is how long `now` has to go before it reaches a stop's reading. The clock doesn't
+// start until then, since the wait may have more milliseconds than an Int holds.
 pub type Simulation {
   pub readonly sculpture: Sculpture,
   pub readonly machine: Machine,
@@ -49,6 +52,7 @@ pub type Simulation {
   pub readonly clock: Int = 0,
   pub readonly controls: Controls = Controls {},
   pub readonly is_behind: Bool = false,
+  pub readonly ahead_by: i128 = 0,
   due: i128,                // the beat of the lift's next ball
   gates: List<Int> = [],    // when this carry's gates are to open
   latest: ProofOnly<Drop>,  // what the proofs know of the latest ball
@@ -175,14 +179,17 @@ pub fn Simulation.after_stop(take sculpture: Sculpture, stop: Stop) -> Simulatio
   proof calendar_ends(sculpture.design, stop.moment)
   calendar = sculpture.design.calendar
   switched_on = calendar.time_number(stop.moment)
-  due = calendar.time_number(stop.reading) + sculpture.design.timing.beat - switched_on
-  wait = timetable.next_pickup(sculpture, stop.reading) - switched_on
+  shown = calendar.time_number(stop.reading)
+  clock_starts = max(switched_on, shown)
+  due = shown + sculpture.design.timing.beat - clock_starts
+  wait = timetable.next_pickup(sculpture, stop.reading) - clock_starts
   machine = jump.machine_at(sculpture, stop.reading)
   var simulation = Simulation {
     sculpture,
     machine,
     now: stop.moment,
     is_behind: wait < 0,
+    ahead_by: clock_starts - switched_on,
     due,
     latest: proof_only(Drop { beat: stop.reading }),
   }
@@ -203,7 +210,8 @@ pub fn Simulation.resume(edit self, take machine: Machine, beat: Instant) {
   }
 
   timing = @sculpture.design.timing
-  (@machine, @now, @clock, @due, @is_behind) = (machine, beat, 0, timing.beat, false)
+  (@machine, @now, @clock, @due) = (machine, beat, 0, timing.beat)
+  (@is_behind, @ahead_by) = (false, 0)
   @latest = proof_only(Drop { beat })
   @motions.clear()
   @gates.clear()
@@ -286,8 +294,11 @@ pub fn Simulation.run<E>(edit self, duration: Int, on_event: fn(Simulation, Even
   // No ball is lost or doubled, even by a fault.
   claim every number: Ball { @copies_of(number) == (old self).copies_of(number) }
 
+  waited = @stand_still(duration)
+  if @is_ahead() { return }
+
   began = @clock
-  length = @time_allowed(duration)
+  length = @time_allowed(duration - waited)
   prove if @is_in_step() and @is_behind {
     @epoch() + began + length <= last_moment(@sculpture.design)
   }
@@ -329,6 +340,16 @@ pub fn Simulation.run<E>(edit self, duration: Int, on_event: fn(Simulation, Even
   }
 }
 
+// Lets up to `duration` pass while the rails are ahead, and returns how much did.
+fn Simulation.stand_still(edit self, duration: Int) -> Int {
+  if not @is_ahead() { return 0 }
+  waited = Int(min(duration, @ahead_by))
+  calendar = @sculpture.design.calendar
+  @now = calendar.instant_of(calendar.time_number(@now) + waited)
+  @ahead_by -= waited
+  waited
+}
+
 // A lift that's behind may still be running when the last Nowruz ends. Any other has stopped.
 fn Simulation.time_allowed(self, duration: Int) -> Int {
   claim if @is_in_step() {
@@ -361,6 +382,9 @@ pub fn Simulation.run_as_planned(edit self, duration: Int) {
 // Returns whether anything but the lift is moving.
 pub fn Simulation.is_rolling(self) -> Bool { @motions.any(motion => not is_lift(motion.activity)) }
 
+// Returns whether the time is still before a stop's reading.
+pub fn Simulation.is_ahead(self) -> Bool { @ahead_by > 0 }
+
 // Returns whether the lift has dropped its last ball.
 pub fn Simulation.is_complete(self) -> Bool { not @motions.any(motion => is_lift(motion.activity)) }
 
@@ -384,9 +408,9 @@ pub fn Simulation.reading(self) -> Instant? {
   beat = @sculpture.design.timing.beat
   expected = if @is_complete() {
     Instant { date: @now.date, time: 0 }
-  } else if @is_behind {
+  } else if @is_behind or @is_ahead() {
     calendar = @sculpture.design.calendar
-    calendar.instant_of(calendar.time_number(@now) + (@due - @clock) - beat)
+    calendar.instant_of(calendar.time_number(@now) + @ahead_by + (@due - @clock) - beat)
   } else {
     Instant { date: @now.date, time: (@now.time / beat - Int(@overdue_balls())) * beat }
   }

@@ -193,6 +193,37 @@ test "switched on, the lift leaves at once, but no sooner than it would with no 
   expect simulation.pose() == [(:waiting, wait)] and simulation.is_behind == is_behind
 }
 
+// This lift takes a whole beat, so it leaves at the reading's own time.
+test "rails that are ahead stand still until the very millisecond of their reading" {
+  built = sculpture.accept(design.parse("month A 1\nstart 1-1-1\nuntil 9\nbeat 24h\nlift 24h"))
+  reading = Instant { date: nowruz(5), time: 0 }
+  var simulation = Simulation.after_stop(built, Stop { reading, moment: built.design.start })
+  simulation.switch_to(Controls { holds_lift: each(true, false) })
+  found = copy simulation.machine
+  var events = List<Event>()
+  for duration in [0, 3 * day, day - 1] {
+    simulation.run(duration, (_, event) => events.push(event))
+    expect simulation.is_ahead() and simulation.reading() == reading
+    expect events.is_empty() and simulation.machine == found
+  }
+
+  simulation.run(1, (_, event) => events.push(event))
+  expect not simulation.is_ahead() and simulation.now == reading
+  expect events == [:picked_up(found.tray[0])]
+}
+
+test "they can be ahead by more milliseconds than an Int holds" {
+  built = sculpture.accept(design.parse("month A 365\nstart 1-1-1\nuntil 999999999\nbeat 24h"))
+  reading = Instant { date: nowruz(400_000_001), time: 0 }
+  var simulation = Simulation.after_stop(built, Stop { reading, moment: built.design.start })
+  half = 200_000_000 * 365 * day
+  simulation.pass(half)
+  expect simulation.now.date == nowruz(200_000_001) and simulation.reading() == reading
+
+  simulation.pass(half + day)
+  expect simulation.now.date == Date { ..reading.date, day: 2 } and simulation.is_rolling()
+}
+
 fn sample_at(date: Date) -> Simulation {
   require samples.persian_calendar().has(date)
   require Date { year: 1405, month: 10, day: 19 } < date <= nowruz(1500)

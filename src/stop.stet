@@ -6,12 +6,10 @@ import ./sculpture { Sculpture }
 // The rails were found at `reading`, and the lift is switched on at `moment`.
 pub data Stop { reading: Instant, moment: Instant }
 
-// Whether the reading is a beat that another follows, and the moment is in the calendar after it.
+// Whether the reading is a beat that another follows, and the moment is in the calendar. Either may
+// come first.
 pub spec fn Stop.suits(self, sculpture: Sculpture) -> Bool {
-  calendar = sculpture.design.calendar
-  sculpture.design.runs_on_from(@reading)
-    and sculpture.has_moment(@moment)
-    and calendar.time_before(@reading) <= calendar.time_before(@moment)
+  sculpture.design.runs_on_from(@reading) and sculpture.has_moment(@moment)
 }
 
 pub type Refusal = not_a_beat | ahead
