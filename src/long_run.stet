@@ -35,18 +35,27 @@ pub fn run<E>(edit state: Simulation, duration: Int, report: fn(Simulation, Prog
     wanted.calendar.time_before(state.now) == goal
   }
 
+  // Rails that are ahead wait first, since no round takes place on the days that they stand still.
+  var left = duration
+  if state.is_ahead() {
+    wait = Int(min(duration, state.ahead_by))
+    follow(edit state, wait, report)
+    left -= wait
+  }
+
   tonight = day - 1 - state.now.time
-  end = first_day_left_over(state, duration - tonight)
+  end = first_day_left_over(state, left - tonight)
   if end <= state.sculpture.design.calendar.day_after(state.now.date) {
-    return follow(edit state, duration, report)
+    return follow(edit state, left, report)
   }
 
   // From here on, the simulation only pauses in a day's last millisecond.
   follow(edit state, tonight, report)
+  left -= tonight
   rehearsed = rehearsal.rehearse(state, end)
   prove end <= nowruz(state.sculpture.design.until)
   spec rehearsed_on = state.now.date
-  var left = duration - tonight, shuffles = Shuffles.new(state.sculpture)
+  var shuffles = Shuffles.new(state.sculpture)
   while state.now.date < rehearsed.covers and left >= day {
     invariant shuffles.suit(state.sculpture) and rehearsed_on <= state.now.date
     invariant state.is_in_step() and state.now.time == day - 1

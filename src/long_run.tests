@@ -113,3 +113,17 @@ test "after a stop, it only follows the days that it takes to catch up, and the 
   jumped.run_as_planned(0)
   expect state.machine == jumped.machine
 }
+
+// With no holds, the carry after a leap year has a fault, but the rails are past the last of those.
+test "after a long wait, it only follows the first day and the last" {
+  built = sculpture.accept(samples.nowruz())
+  reading = Instant { date: nowruz(1498), time: 600_000 }
+  var state = Simulation.after_stop(built, Stop { reading, moment: built.design.start })
+  state.switch_to(Controls { holds_lift: each(true, false) })
+  var days = Set<Date>()
+  run(edit state, 34_000 * day, (current, _) => days.add(current.now.date))
+  expect days.keys() == [reading.date, state.now.date]
+  var jumped = Simulation.new(built, state.now)
+  jumped.run_as_planned(0)
+  expect state.machine == jumped.machine
+}
