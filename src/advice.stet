@@ -10,13 +10,18 @@ pub fn restart_text(sculpture: Sculpture, stop: Stop) -> Text {
   proved require sculpture.has_enough_balls(), sculpture.keeps_time(), stop.suits(sculpture)
 
   by_itself = recovery.catch_up(sculpture, stop)
+  offset = match by_itself.offset {
+    :overdue(balls) => "Overdue balls: {balls}"
+    :ahead(balls) => "Balls ahead: {balls}"
+  }
+
   by_hand = recovery.hand_setting(sculpture, stop)
   switch_on = by_hand.switch_on.map(moment => "switch on at {instant_text(moment)}")
   var shuffles = Shuffles.new(sculpture)
   found = shuffles.machine_at(sculpture, stop.reading)
   wanted = shuffles.machine_at(sculpture, by_hand.reading)
   """
-    Overdue balls: {by_itself.overdue}
+    {offset}
     Delayed balls: {by_itself.delayed}
     Caught up at: {by_itself.caught_up.map(instant_text) else "never"}
 

@@ -33,7 +33,7 @@ data Trial {
   no_gates: Bool,         // let each rail empty as soon as it tips
   no_holds: Bool,         // keep the lift on the beat during long carries
   take_out: Text = "0",   // first take N balls from the tray
-  stopped: Text?,         // begin with the rails at this reading, and catch up
+  stopped: Text?,         // begin with the rails at this reading, and catch up or wait
 }
 
 data Found {
@@ -101,15 +101,12 @@ fn read_stop(built: Sculpture, stopped: Str, moment: Instant) -> Stop {
   reading = design.parse_instant(stopped.words().list()) else fail Failure.bad_input(
     "--stopped takes a date and perhaps a time, as in \"1405-10-19 09:00\""
   )
-  Stop.new(built, reading, moment) catch refusal {
-    fail Failure.bad_input(match refusal {
-      :not_a_beat => {
-        beat = notation.duration_text(built.design.timing.beat)
-        start = notation.instant_text(built.design.start)
-        "--stopped has to be a beat ({beat}) from {start} to just before Nowruz {built.design.until}"
-      }
-      :ahead => "the balls wouldn't have settled at {notation.instant_text(reading)} by {notation.instant_text(moment)}"
-    })
+  Stop.new(built, reading, moment) catch _ {
+    beat = notation.duration_text(built.design.timing.beat)
+    start = notation.instant_text(built.design.start)
+    fail Failure.bad_input(
+      "--stopped has to be a beat ({beat}) from {start} to just before Nowruz {built.design.until}"
+    )
   }
 }
 

@@ -514,7 +514,7 @@ test "a bad reading is refused" with scenarios {
       ("1405-12-30", outside),
       ("1405-12-10 09:00:30", outside),
       ("1500-01-01", outside),
-      ("1407-01-01", "the balls wouldn't have settled at 1407-01-01 00:00 by 1406-01-01 00:00:59"),
+      ("1406-08-16 02:00:30", outside),
     )
 
     expect run_stopped("{each("run", "restart")} nowruz 1406-01-01 00:00:59", reading)
@@ -661,5 +661,171 @@ test "a restart needs a reading, and checks its design and moment as a drawing d
     )
     expect run_stopped("restart {operands}", each("1405-11-01", "never"))
       == run_command("show {operands}")
+  })
+}
+
+test "when the clocks go back, a restart waits or turns it back" with scenarios {
+  with_tool(() => {
+    expected = """
+      Balls ahead: 60
+      Delayed balls: 0
+      Caught up at: 1406-08-16 02:01
+
+      Or set it by hand to 1406-08-16 01:00, and switch on at 1406-08-16 01:00:48.
+      hour: 22
+      tray: 93 23 75 98 50 63 87 72 61 39 67 31 48 9 65 55 62 20 18 76 36 58 71 6 83 88 29 38 53 91 32 21 68 15 79 81 85 86 44 1 8 52 43 12 59 45 35 11 51 14 49 73 90 60 95 30 33 84 19 42 74 2 77 80 37 4 5 7 100 64 82 99 34 17 97 25
+
+      """
+
+    expect run_stopped("restart nowruz 1406-08-16 01:00", "1406-08-16 02:00")
+      == CommandResult { stdout: expected }
+  })
+}
+
+test "rails that are under a beat ahead needn't be turned back" with scenarios {
+  with_tool(() => {
+    expected = """
+      Balls ahead: 1
+      Delayed balls: 0
+      Caught up at: 1406-08-16 02:01
+
+      Or set it by hand to 1406-08-16 02:00, and switch on at 1406-08-16 02:00:48.
+
+      """
+
+    expect run_stopped("restart nowruz 1406-08-16 01:59:50", "1406-08-16 02:00")
+      == CommandResult { stdout: expected }
+  })
+}
+
+test "a restart can turn it back to the start" with scenarios {
+  with_tool(() => {
+    write_file("x", slow_design.replace("beat 12h", "beat 6h").replace("lift 2h", "lift 1h"))
+    expected = """
+      Balls ahead: 3
+      Delayed balls: 0
+      Caught up at: 8-01-02 00:00
+
+      Or set it by hand to 8-01-01 00:00, and switch on at 8-01-01 05:00.
+      6-hour: empty
+      tray: 1 2 3 4 5 6 7
+
+      """
+
+    expect run_stopped("restart x 8-01-01 00:00", "8-01-01 18:00")
+      == CommandResult { stdout: expected }
+  })
+}
+
+test "a drawing says that the rails are ahead, until the reading's own time" with scenarios {
+  with_tool(() => {
+    expected = """
+      16 Aban 1406, 01:30. 134 days to Nowruz 1407
+      The rails are ahead, and read 1406-08-16 02:00.
+
+           lift │ waiting
+         minute │   .   .   .   .   .   .   .   .   .
+      10-minute │   .   .   .   .   .
+           hour │  22  42   .   .   .   .   .   .   .   .   .   .   .   .   .
+                │   .   .   .   .   .   .   .   .
+            day │  24  78  54  57  69  41  56  96  26  40  13  27   3  16  66
+                │   .   .   .   .   .   .   .   .   .   .   .   .   .   .
+          month │  28  94  47  70  89  10  92   .   .   .   .
+           year │ 101 102 103 104 105  46   .   .   .
+        10-year │   .   .   .   .   .   .   .   .   .
+       100-year │ 106 107 108 109   .   .   .   .   .
+      1000-year │ 110   .   .   .   .   .   .   .   .
+            cam │ Aban, 30 days
+          chute │
+           tray │  74   2  77  80  37   4   5   7 100  64  82  99  34  17  97
+                │  25  61  72  87  63  50  98  75  23  93  18  20  62  55  65
+                │   9  48  31  67  53  38  29  88  83   6  71  58  36  44  86
+                │  85  81  79  15  68  21  32  51  11  35  45  59  12  43  52
+                │   8  19  84  33  30  95  60  90  73  49  14   1  91  76  39
+
+      """
+
+    expect run_stopped("run nowruz 1406-08-16 01:00 --for 30m -q", "1406-08-16 02:00")
+      == CommandResult { stdout: expected }
+
+    on_time = expected
+      .replace("01:30", "02:00")
+      .replace("The rails are ahead, and read", "The balls have settled, and the rails read")
+    expect run_stopped("run nowruz 1406-08-16 01:00 --for 1h -q", "1406-08-16 02:00")
+      == CommandResult { stdout: on_time }
+  })
+}
+
+test "a run lists nothing while the lift waits" with scenarios {
+  with_tool(() => {
+    expected = """
+      1406-08-16 02:00:48.000  the lift takes ball 74 from the tray
+      1406-08-16 02:01:00.000  the lift drops ball 74
+      1406-08-16 02:01:01.500  ball 74 stops on the minute rail
+
+      16 Aban 1406, 02:01:30. 134 days to Nowruz 1407
+      The balls have settled, and the rails read 1406-08-16 02:01.
+
+           lift │ waiting
+         minute │  74   .   .   .   .   .   .   .   .
+      10-minute │   .   .   .   .   .
+           hour │  22  42   .   .   .   .   .   .   .   .   .   .   .   .   .
+                │   .   .   .   .   .   .   .   .
+            day │  24  78  54  57  69  41  56  96  26  40  13  27   3  16  66
+                │   .   .   .   .   .   .   .   .   .   .   .   .   .   .
+          month │  28  94  47  70  89  10  92   .   .   .   .
+           year │ 101 102 103 104 105  46   .   .   .
+        10-year │   .   .   .   .   .   .   .   .   .
+       100-year │ 106 107 108 109   .   .   .   .   .
+      1000-year │ 110   .   .   .   .   .   .   .   .
+            cam │ Aban, 30 days
+          chute │
+           tray │   2  77  80  37   4   5   7 100  64  82  99  34  17  97  25
+                │  61  72  87  63  50  98  75  23  93  18  20  62  55  65   9
+                │  48  31  67  53  38  29  88  83   6  71  58  36  44  86  85
+                │  81  79  15  68  21  32  51  11  35  45  59  12  43  52   8
+                │  19  84  33  30  95  60  90  73  49  14   1  91  76  39
+
+      """
+
+    expect run_stopped("run nowruz 1406-08-16 01:00 --for 3690s", "1406-08-16 02:00")
+      == CommandResult { stdout: expected }
+  })
+}
+
+test "a run that waits ends just as it would with no stop" with scenarios {
+  with_tool(() => {
+    write_file("x", slow_design.replace("beat 12h", "beat 6h").replace("lift 2h", "lift 1h"))
+    expected = """
+      9-01-01 17:00:00.000  the lift takes ball 2 from the tray
+      9-01-01 18:00:00.000  the lift drops ball 2
+      9-01-01 18:10:00.000  ball 2 stops on the 6-hour rail
+
+      1 Dey 9, 18:30. Nowruz mobarak!
+      The balls have settled, and the rails read 9-01-01 18:00.
+
+         lift │ waiting
+       6-hour │  4  7  2
+          day │  .
+        month │  .
+         year │  8  9 10 11 12 13 14 15  5
+      10-year │  .  .  .  .  .  .  .  .  .
+          cam │ Dey, 2 days
+        chute │
+         tray │  1  6  3
+
+      """
+
+    expect run_stopped("run x 9-01-01 02:00 --for 990m", "9-01-01 12:00")
+      == CommandResult { stdout: expected }
+  })
+}
+
+test "a run's switches don't cut the wait short, and apply after it" with scenarios {
+  with_tool(() => {
+    stop = "1409-01-01 --stopped '1409-12-29 23:59' --for 366d"
+    expect run_command("run nowruz {stop} -q").exit_code == 0
+    switch = each("--no-gates", "--no-holds", "--take-out 20")
+    expect fault_of("{stop} {switch}") == fault_of("1409-12-29 23:59:30 {switch}")
   })
 }

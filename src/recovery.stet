@@ -6,8 +6,11 @@ import ./stop { Stop }
 import ./timetable
 import ./workload { Workload }
 
+// How many beats there are from the reading to the moment, or from the moment to a later reading.
+pub type Offset = overdue(i128) | ahead(i128)
+
 // `caught_up` is when a ball first drops just when it would have with no stop, if one does.
-pub data CatchUp { overdue: i128, delayed: i128, caught_up: Instant? }
+pub data CatchUp { offset: Offset, delayed: i128, caught_up: Instant? }
 
 // `switch_on` is none if the lift has no more balls to drop.
 pub data HandSetting { reading: Instant, switch_on: Instant? }
@@ -27,7 +30,11 @@ pub fn catch_up(sculpture: Sculpture, stop: Stop) -> CatchUp {
   })
 
   CatchUp {
-    overdue: beats_from(design, stop.reading, min(stop.moment, last_beat(design))),
+    offset: if stop.moment < stop.reading {
+      :ahead(beats_from(design, stop.moment, stop.reading))
+    } else {
+      :overdue(beats_from(design, stop.reading, min(stop.moment, last_beat(design))))
+    },
     delayed: beats_from(design, stop.reading, last_delayed else last_beat(design)),
     caught_up: last_delayed.map(
       shown => design.calendar.instant_of(timetable.next_drop(sculpture, shown))

@@ -28,8 +28,10 @@ test "it catches up when the moving parts first drop a ball as they do with no s
   var delayed = 0
   while delayed < on_time.size and after_stop.get(delayed) != on_time[delayed] { delayed += 1 }
 
+  overdue = beats.count(beat => stop.reading < beat <= stop.moment)
+  ahead = beats.count(beat => stop.moment < beat <= stop.reading)
   expect catch_up(built, stop) == CatchUp {
-    overdue: beats.count(beat => stop.reading < beat <= stop.moment),
+    offset: if ahead > 0 { :ahead(ahead) } else { :overdue(overdue) },
     delayed,
     caught_up: on_time.get(delayed),
   }
@@ -56,7 +58,7 @@ test "a lift with no time to spare never catches up, however long the calendar i
   )
   start = built.design.start
   expect catch_up(built, Stop.new(built, start, Instant { ..start, time: day - 1 }))
-    == CatchUp { overdue: 1, delayed: 4 * 999_999_998, caught_up: none }
+    == CatchUp { offset: :overdue(1), delayed: 4 * 999_999_998, caught_up: none }
 }
 
 // After the new decade's carry, the lift is held until 176s, and then takes the ball for 00:01.

@@ -107,15 +107,16 @@ pub fn every_beat(design: Design) -> List<Instant> {
   beats
 }
 
-// A generated stop. It's switched on a few milliseconds, part of a day or many days after its
-// reading, or after the lift would next leave. Only a lift that's quicker than a gap is ever still
-// held once a carry has finished.
+// A generated stop. It's switched on a few milliseconds, part of a day or many days from its
+// reading, or from when the lift would next leave. One in three is before that. Only a lift that's
+// quicker than a gap is ever still held once a carry has finished.
 pub data Outage {
   sketch: Sketch,
   speeds: Speeds,
   has_quick_lift: Bool,
   beat: u16,
   is_from_pickup: Bool,
+  side: u8,
   days: u8?,
   time: u8?,
   nudge: u8,
@@ -140,7 +141,8 @@ pub fn Outage.setting(self) -> (Sculpture, Stop)? {
     design.calendar.time_number(reading)
   }
 
-  moment = design.calendar.instant_of(from + length)
+  wanted = if @side % 3 == 1 { from - length } else { from + length }
+  moment = design.calendar.instant_of(max(wanted, design.calendar.time_number(design.start)))
   last_moment = Instant { date: calendar.nowruz(design.until), time: calendar.day - 1 }
   stop = Stop.new(built, reading, min(moment, last_moment)) catch _ { panic("it's a beat") }
   (built, stop)

@@ -141,6 +141,7 @@ test "after a stop, the lift has no fault, and leaves each ball where the plain 
       expect calendar.time_number(state.now) == calendar.time_number(beats[dropped]) + late_by
     }
 
+    expect state.now >= stop.reading
     if not state.is_rolling() { expect state.reading() == beats[dropped] }
     expect state.overdue_balls() == beats.partition_point(beat => beat <= state.now) - 1 - dropped
   })
@@ -171,6 +172,7 @@ test "once it has caught up, it moves just as it would with no stop, and never s
       }
     })
 
+    expect stopped.is_ahead() == (stopped.now < stop.reading)
     expect stopped.overdue_balls() >= unstopped.overdue_balls()
     if has_caught_up {
       expect not stopped.is_behind

@@ -12,7 +12,7 @@ pub spec fn Stop.suits(self, sculpture: Sculpture) -> Bool {
   sculpture.design.runs_on_from(@reading) and sculpture.has_moment(@moment)
 }
 
-pub type Refusal = not_a_beat | ahead
+pub data NotABeat {}
 
 pub fn Stop.new(sculpture: Sculpture, reading: Instant, moment: Instant) -> Stop {
   proved require sculpture.has_moment(moment), 0 <= reading.time < day
@@ -20,14 +20,11 @@ pub fn Stop.new(sculpture: Sculpture, reading: Instant, moment: Instant) -> Stop
     result == Stop { reading, moment } and result.suits(sculpture)
   }
 
-  claim (fails Refusal.not_a_beat) == not sculpture.design.runs_on_from(reading)
+  claim fails == not sculpture.design.runs_on_from(reading)
 
   design = sculpture.design
   is_beat = design.calendar.has(reading.date) and reading.time % design.timing.beat == 0
-  if not is_beat or reading < design.start or reading.date.year >= design.until {
-    fail Refusal.not_a_beat
-  }
+  if not is_beat or reading < design.start or reading.date.year >= design.until { fail NotABeat {} }
 
-  if moment < reading { fail Refusal.ahead }
   Stop { reading, moment }
 }

@@ -8,7 +8,7 @@ test "a reading has to be a beat from the start to just before the last Nowruz" 
   built = sculpture.accept(samples.nowruz())
   start = built.design.start
   eve = Instant { date: Date { year: 1499, month: 12, day: 29 }, time: 86_340_000 }
-  expect Stop.new(built, each(start, eve), last_nowruz) succeeds
+  expect Stop.new(built, each(start, eve), each(start, last_nowruz)) succeeds
 
   reading = each(
     Instant { ..start, time: start.time - 60_000 },
@@ -18,7 +18,7 @@ test "a reading has to be a beat from the start to just before the last Nowruz" 
     last_nowruz,
   )
 
-  expect Stop.new(built, reading, Instant { ..last_nowruz, time: 600_000 }) fails :not_a_beat
+  expect Stop.new(built, reading, Instant { ..last_nowruz, time: 600_000 }) fails NotABeat {}
 }
 
 // The second ball of 1410 is held for 6.5s, and then takes 1.5s to reach the top rail.
