@@ -26,6 +26,7 @@ pub fn run<E>(edit state: Simulation, duration: Int, report: fn(Simulation, Prog
   // Whatever is switched off, settled rails show the date, and no ball is lost or doubled.
   claim if succeeds { state.shows_the_date() }
   claim if not old state.is_behind { not state.is_behind }
+  claim state.is_ahead() == ((old state).is_ahead() and duration < old state.ahead_by)
   claim every number: Ball { state.copies_of(number) == (old state).copies_of(number) }
 
   // Short of the last Nowruz, it lasts just as long as was asked.
@@ -58,7 +59,7 @@ pub fn run<E>(edit state: Simulation, duration: Int, report: fn(Simulation, Prog
   var shuffles = Shuffles.new(state.sculpture)
   while state.now.date < rehearsed.covers and left >= day {
     invariant shuffles.suit(state.sculpture) and rehearsed_on <= state.now.date
-    invariant state.is_in_step() and state.now.time == day - 1
+    invariant state.is_in_step() and state.now.time == day - 1 and not state.is_ahead()
     invariant state.now.date >= nowruz(wanted.until)
       or wanted.calendar.time_before(state.now) + left == goal
     invariant if (old state).is_as_planned() { state.is_as_planned() }
@@ -170,7 +171,7 @@ fn pass_over(
   claim result == calendar.days_before(stretch.stop) - calendar.days_before(stretch.from)
   claim state.is_in_step()
     and state.now == Instant { date: calendar.day_before(stretch.stop), time: day - 1 }
-  claim state.now.date >= old state.now.date and not state.is_behind
+  claim state.now.date >= old state.now.date and not state.is_behind and not state.is_ahead()
   claim if is_untouched(old state, stretch.machine) { state.is_as_planned() }
   claim every number: Ball { state.copies_of(number) == stretch.machine.copies_of(number) }
   claim shuffles.suit(state.sculpture)

@@ -72,7 +72,7 @@ spec fn moves(activity: Activity, number: Ball) -> Bool {
 
 // Whether the rails, if they're at rest, show today's date and the time of the latest ball. Once
 // the lift has stopped, they show the last Nowruz. While it's behind, they show the beat before the
-// one that it's making up.
+// one that it's making up. While they're ahead, they show the beat that's being waited for.
 pub spec fn Simulation.shows_the_date(self) -> Bool {
   design = @sculpture.design
   @is_rolling() or any beat: Instant {
@@ -80,6 +80,9 @@ pub spec fn Simulation.shows_the_date(self) -> Bool {
       and @machine.shows(@sculpture, beat)
       and if @is_complete() {
         beat.date == calendar.nowruz(design.until)
+      } else if @is_ahead() {
+        design.calendar.has(@now.date)
+          and design.calendar.time_before(beat) == design.calendar.time_before(@now) + @ahead_by
       } else if @is_behind {
         design.calendar.has(@now.date)
           and design.calendar.time_before(beat) + design.timing.beat
@@ -121,7 +124,8 @@ pub spec fn is_untouched(state: Simulation, machine: Machine) -> Bool {
 pub fn Simulation.new(take sculpture: Sculpture, instant: Instant) -> Simulation {
   proved require sculpture.has_enough_balls(), sculpture.has_moment(instant)
   proved require sculpture.keeps_time()
-  claim result.now == instant and result.is_as_planned() and not result.is_behind
+  claim result.now == instant and result.is_as_planned()
+  claim not result.is_behind and not result.is_ahead()
 
   // Each ball is in exactly one place.
   claim every number: Ball {
@@ -170,10 +174,14 @@ pub fn Simulation.after_stop(take sculpture: Sculpture, stop: Stop) -> Simulatio
   spec design = (old sculpture).design
   claim result.motions is [motion]
     and motion.activity is :waiting
-    and design.calendar.time_before(stop.moment) + motion.ends - result.clock == max(
+    and design.calendar.time_before(stop.moment) + motion.ends - result.elapsed() == max(
       design.calendar.time_before(stop.moment),
       timetable.drop_after(sculpture, stop.reading) - design.timing.lift,
     )
+
+  // The rails are ahead for just as long as the time is before the reading.
+  claim result.ahead_by
+    == max(design.calendar.time_before(stop.reading) - design.calendar.time_before(stop.moment), 0)
 
   proof lift_catches_up(sculpture, stop.reading)
   proof calendar_ends(sculpture.design, stop.moment)
@@ -202,7 +210,7 @@ pub fn Simulation.after_stop(take sculpture: Sculpture, stop: Stop) -> Simulatio
 // Starts again from a machine that has settled at `beat`. It keeps the controls.
 pub fn Simulation.resume(edit self, take machine: Machine, beat: Instant) {
   claim every number: Ball { @copies_of(number) == machine.copies_of(number) }
-  claim @obeys_controls() and not @is_behind
+  claim @obeys_controls() and not @is_behind and not @is_ahead()
   claim if @sculpture.keeps_time()
       and @sculpture.design.runs_on_from(beat)
       and machine.shows(@sculpture, beat) {
@@ -279,11 +287,18 @@ pub fn Simulation.run<E>(edit self, duration: Int, on_event: fn(Simulation, Even
     calendar_ends(@sculpture.design, @now)
   }
 
+  // Only a stop puts the rails ahead. Until the time reaches them, nothing moves.
+  claim @ahead_by
+    == if (old self).is_ahead() { max(old @ahead_by - duration, 0) } else { old @ahead_by }
+  claim if duration < old @ahead_by {
+    succeeds and @machine == old @machine and @motions == old @motions
+  }
+
   // What's switched off stays off.
   claim if (old self).is_in_step() and (old self).obeys_controls() { @obeys_controls() }
 
   // It lasts as long as was asked, unless the calendar ends first.
-  claim @now.date >= old @now.date
+  claim if (old self).is_in_step() or not (old self).is_ahead() { @now.date >= old @now.date }
   claim if succeeds and (old self).is_in_step() { has_run_for(old self, self, duration) }
   claim if (old self).is_in_step() and @motions.is_empty() {
     @now.date.year >= @sculpture.design.until
@@ -342,11 +357,22 @@ pub fn Simulation.run<E>(edit self, duration: Int, on_event: fn(Simulation, Even
 
 // Lets up to `duration` pass while the rails are ahead, and returns how much did.
 fn Simulation.stand_still(edit self, duration: Int) -> Int {
+  require duration >= 0
+  claim result == if (old self).is_ahead() { min(duration, old @ahead_by) } else { 0 }
+  claim identical(self, Simulation { ..old self, now: @now, ahead_by: old @ahead_by - result })
+  claim if not (old self).is_ahead() { @now == old @now }
+  claim if (old self).is_in_step() {
+    @is_in_step() and @epoch() == (old self).epoch() and @now.date >= old @now.date
+  }
+
+  claim if (old self).is_as_planned() { @is_as_planned() }
+
   if not @is_ahead() { return 0 }
   waited = Int(min(duration, @ahead_by))
   calendar = @sculpture.design.calendar
   @now = calendar.instant_of(calendar.time_number(@now) + waited)
   @ahead_by -= waited
+  proof if (old self).is_in_step() { time_draws_level(old self, self, waited) }
   waited
 }
 
@@ -371,6 +397,7 @@ fn Simulation.time_allowed(self, duration: Int) -> Int {
 pub fn Simulation.run_as_planned(edit self, duration: Int) {
   claim if (old self).is_as_planned() { @is_as_planned() }
   claim if not old @is_behind { not @is_behind }
+  claim if not (old self).is_ahead() { not @is_ahead() }
   claim every number: Ball { @copies_of(number) == (old self).copies_of(number) }
   claim if (old self).is_in_step() {
     @is_in_step() and has_run_for(old self, self, duration) and @shows_the_date()
@@ -560,6 +587,7 @@ fn Simulation.finish(edit self, motion: Motion) -> Event? {
     :waiting => {
       ball = @machine.tray.remove(0)
       @begin(:lifting(ball), timing.lift)
+      proof if is_about_to_finish(old self, motion) { has_one_lift(old @motions, motion) }
       :picked_up(ball)
     }
     :lifting(ball) => {
@@ -570,6 +598,7 @@ fn Simulation.finish(edit self, motion: Motion) -> Event? {
     }
     :rolling(ball, level) if @is_full(level) => {
       @begin(:tipping(ball, level), timing.tip)
+      proof counts_with(old @motions, @motions[@motions.size - 1])
       :tipped(ball, level)
     }
     :rolling(ball, level) => {
@@ -650,6 +679,8 @@ fn Simulation.drain(edit self, level: Int, ended: ProofOnly<Motion>) {
     follows_plan(self, @motions)
   }
 
+  // If the rail is already empty, the motion that ended was the only one that was emptying it.
+  proof counts_with(@motions, ended)
   timing = @sculpture.design.timing
   if @machine.rails[level].pop() is some(ball) {
     @begin(:falling(ball, level), @fall_from(level))

@@ -147,6 +147,11 @@ proof fn restarts_as_planned(state: Simulation) {
   rails_hold_what_they_show(sculpture, state.machine.model(sculpture), shown)
 }
 
+proof fn has_one_lift(others: [Motion], lift: Motion) {
+  require is_lift(lift.activity), (others + [lift]).count(motion => is_lift(motion.activity)) <= 1
+  claim waiting(others) == 0
+}
+
 proof fn plan_ignores_order(whole: Simulation, rest: Simulation, next: Int) {
   require follows_plan(whole, whole.motions), 0 <= next < whole.motions.size
   require identical(rest, Simulation { ..whole, motions: rest.motions })

@@ -1,7 +1,7 @@
 // What's true of the moving parts between any two events, whatever is switched off or taken out.
 part of simulation
 
-import ../calendar { month_numbers_split }
+import ../calendar { later_years, max_year, month_numbers_split, nowruz }
 import ../design { Design, next_beat }
 import ../layout { next_counts, tipped_rails_are_full }
 import ../schedule { Schedule }
@@ -29,7 +29,11 @@ spec fn lift_is_in_step(state: Simulation, motions: [Motion]) -> Bool {
   state.sculpture.keeps_time()
     and design.has_beat(beat)
     and design.calendar.has_instant(state.now)
-    and design.calendar.time_before(beat) <= design.calendar.time_before(state.now)
+    and if state.ahead_by == 0 {
+      design.calendar.time_before(beat) <= design.calendar.time_before(state.now)
+    } else {
+      stands_still(state, motions)
+    }
     and is_within_calendar(state)
     and motions.count(motion => is_lift(motion.activity)) == Int(design.runs_on_from(beat))
     and (not design.runs_on_from(beat) or is_due_next(state))
@@ -37,6 +41,18 @@ spec fn lift_is_in_step(state: Simulation, motions: [Motion]) -> Bool {
       state.clock <= motion.ends
         and (not is_lift(motion.activity) or is_on_time(state, drop_time(design, motion)))
     }
+}
+
+// Whether nothing moves, and the time has yet to reach the latest ball's beat.
+spec fn stands_still(state: Simulation, motions: [Motion]) -> Bool {
+  calendar = state.sculpture.design.calendar
+  state.ahead_by > 0
+    and not state.is_behind
+    and calendar.has(state.now.date)
+    and calendar.has(state.latest.beat.date)
+    and calendar.time_before(state.now) + state.ahead_by == calendar.time_before(state.latest.beat)
+    and motions.size == 1
+    and motions[0].activity is :waiting
 }
 
 // The last Nowruz's last millisecond, counted from the Nowruz of year 0.
@@ -65,7 +81,7 @@ spec fn is_due_next(state: Simulation) -> Bool {
   design = state.sculpture.design
   design.calendar.has(state.now.date)
     and design.calendar.has(state.latest.beat.date)
-    and design.calendar.time_before(state.now) + (state.due - state.clock)
+    and design.calendar.time_before(state.now) + state.ahead_by + (state.due - state.clock)
       == design.calendar.time_before(state.latest.beat) + design.timing.beat
 }
 
@@ -183,22 +199,25 @@ spec fn cam_is_in_step(
 pub spec fn Simulation.epoch(self) -> Int {
   require @sculpture.design.calendar.has(@now.date)
 
-  @sculpture.design.calendar.time_before(@now) - @clock
+  @sculpture.design.calendar.time_before(@now) - @elapsed()
 }
+
+// The clock's reading, which is negative if it has yet to start.
+pub spec fn Simulation.elapsed(self) -> Int { @clock - @ahead_by }
 
 // Whether that much time has passed, or the last Nowruz has, and nothing is still due.
 pub spec fn has_run_for(before: Simulation, after: Simulation, duration: Int) -> Bool {
   require before.is_in_step(), after.is_in_step()
 
-  end = before.clock + duration
+  end = before.elapsed() + duration
   after.epoch() == before.epoch()
-    and before.clock <= after.clock <= end
-    and (after.clock == end
+    and before.elapsed() <= after.elapsed() <= end
+    and (after.elapsed() == end
       or (after.motions.is_empty() and after.now.time == day - 1)
       or (before.is_behind
         and after.now.date == calendar.nowruz(before.sculpture.design.until)
         and after.now.time == day - 1))
-    and every motion in after.motions { motion.ends > after.clock }
+    and every motion in after.motions { motion.ends > after.elapsed() }
 }
 
 proof fn starts_in_step(state: Simulation) {
@@ -209,6 +228,7 @@ proof fn starts_in_step(state: Simulation) {
     state.machine.shows(state.sculpture, state.now)
   require state.latest == Drop { beat: state.now },
     state.clock == 0,
+    state.ahead_by == 0,
     state.due == design.timing.beat
   require state.motions.size == 1, state.motions[0].activity is :waiting
   require state.motions[0].ends == design.timing.beat - design.timing.lift
@@ -230,7 +250,7 @@ proof fn counts_with(motions: [Motion], motion: Motion) {
 proof fn time_passes(before: Simulation, after: Simulation) {
   spec calendar = before.sculpture.design.calendar
 
-  require before.is_in_step(), before.clock <= after.clock
+  require before.is_in_step(), not before.is_ahead(), before.clock <= after.clock
   require every motion in before.motions { after.clock <= motion.ends }
   require identical(after, Simulation { ..before, now: after.now, clock: after.clock })
   require calendar.has_instant(after.now), after.epoch() == before.epoch()
@@ -239,10 +259,37 @@ proof fn time_passes(before: Simulation, after: Simulation) {
   claim after.is_in_step()
 }
 
+// The time stays within the calendar, since it doesn't go past the reading.
+proof fn time_draws_level(before: Simulation, after: Simulation, waited: Int) {
+  spec calendar = before.sculpture.design.calendar
+
+  require before.is_in_step(), before.is_ahead(), 0 <= waited <= before.ahead_by
+  require identical(after, Simulation { ..before, now: after.now, ahead_by: after.ahead_by })
+  require after.ahead_by == before.ahead_by - waited
+
+  spec time = calendar.time_before(before.now) + waited
+
+  require if 0 <= time < calendar.days_before_year(max_year + 1) * day {
+    calendar.has_instant(after.now) and calendar.time_before(after.now) == time
+  }
+
+  claim after.is_in_step() and after.epoch() == before.epoch() and after.now.date >= before.now.date
+
+  until = before.sculpture.design.until
+  later_years(calendar, before.now.date.year, before.now.date.year)
+  later_years(calendar, until, max_year + 1)
+  prove before.sculpture.design.runs_on_from(before.latest.beat)
+  dates_compare_as_numbers(calendar, before.latest.beat.date, nowruz(until))
+  prove calendar.has_instant(after.now) and calendar.time_before(after.now) == time
+  dates_compare_as_numbers(calendar, after.now.date, before.now.date)
+  prove lift_is_in_step(after, after.motions)
+}
+
 // The motion has been taken from the list, and has no fault.
 spec fn is_about_to_finish(state: Simulation, motion: Motion) -> Bool {
   lift_is_in_step(state, state.motions + [motion])
     and rails_are_in_step(state.sculpture, state.machine, state.latest, state.motions + [motion])
+    and state.ahead_by == 0
     and motion.ends == state.clock
     and (motion.activity is not :lifting(_) or state.motions.is_empty())
 }
@@ -254,7 +301,7 @@ proof fn one_is_taken(whole: Simulation, rest: Simulation, next: Int) {
 
   require identical(rest, Simulation { ..whole, motions: rest.motions }),
     rest.motions == whole.motions.without(next)
-  require motion.ends == whole.clock
+  require motion.ends == whole.clock, not whole.is_ahead()
   require motion.activity is not :lifting(_)
     or every other in whole.motions { is_lift(other.activity) }
 
@@ -278,6 +325,7 @@ spec fn has_just_dropped(state: Simulation) -> Bool {
     and design.runs_on_from(state.latest.beat)
     and design.calendar.has_instant(state.now)
     and state.machine.shows(state.sculpture, state.latest.beat)
+    and state.ahead_by == 0
     and is_within_calendar(state)
     and is_due_next(state)
     and is_on_time(state, state.clock)
@@ -341,12 +389,13 @@ proof fn settled_rails_show_the_date(state: Simulation) {
   spec design = state.sculpture.design
   spec beat = state.latest.beat
 
-  require state.is_in_step(), every motion in state.motions { motion.ends > state.clock }
+  require state.is_in_step(), every motion in state.motions { motion.ends > state.elapsed() }
 
   claim state.shows_the_date()
   claim state.is_rolling() or state.machine.shows(state.sculpture, beat)
   claim state.is_complete()
-    or (design.runs_on_from(beat) and (state.is_behind or state.now.date == beat.date))
+    or (design.runs_on_from(beat)
+      and (state.is_behind or state.is_ahead() or state.now.date == beat.date))
 
   if design.runs_on_from(beat) {
     next_beat(design, beat)
