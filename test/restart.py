@@ -1,6 +1,6 @@
 #!/usr/bin/env python3
 # Compares `restart` and `run --stopped` with a model that shares nothing with the built program. It
-# times every ball of the Persian calendar around a new decade, from the ticket's rules for a stop.
+# times every ball of the Persian calendar around a new decade, from the tickets' rules for a stop.
 import os
 import random
 import re
@@ -60,9 +60,10 @@ def check(lift, gap, carries, drops, reading, moment):
         after_stop.append(max((ball + 1) * BEAT, after_stop[-1] + carries[ball][1]))
         ball += 1
 
+    ahead = sum(moment < earlier * BEAT for earlier in range(reading + 1))
     first = next(first for first in range(1, len(drops)) if drops[first] - lift >= moment)
     assert advice.stdout.splitlines()[:5] == [
-        f"Overdue balls: {moment // BEAT - reading}",
+        f"Balls ahead: {ahead}" if ahead else f"Overdue balls: {moment // BEAT - reading}",
         f"Delayed balls: {ball - reading - 1}",
         f"Caught up at: {written(drops[ball])}",
         "",
@@ -72,6 +73,9 @@ def check(lift, gap, carries, drops, reading, moment):
     listing = printed("run", moment, reading, "--for", f"{drops[ball] - moment}ms").stdout
     listed = re.findall(r"(?m)^(\S+ \S+?)(?::00\.000|\.000)?  the lift drops", listing)
     assert listed == [written(drop) for drop in after_stop], (lift, gap, reading, moment)
+
+    status = printed("run", moment, reading, "--for", "0s", "--quiet").stdout.splitlines()[1]
+    assert (status == f"The rails are ahead, and read {written(reading * BEAT)}.") == (ahead > 0)
 
 
 chance = random.Random(1405)
@@ -93,6 +97,9 @@ for lift, gap in [(12_000, 700), (1000, 4000), (40_000, 1500)]:
         leaves = drops[reading + 1] - lift
         for moment in [settled - 1, settled, leaves, leaves + 1, settled + chance.randrange(600_000)]:
             check(lift, gap, carries, drops, reading, moment)
+
+        for early in [0, 1, BEAT, chance.randrange(600_000), chance.randrange(reading * BEAT)]:
+            check(lift, gap, carries, drops, reading, reading * BEAT - early)
 
     for _ in range(4):
         reading = chance.randrange(new_decade)
