@@ -282,7 +282,6 @@ proof fn time_draws_level(before: Simulation, after: Simulation, waited: Int) {
   dates_compare_as_numbers(calendar, before.latest.beat.date, nowruz(until))
   prove calendar.has_instant(after.now) and calendar.time_before(after.now) == time
   dates_compare_as_numbers(calendar, after.now.date, before.now.date)
-  prove lift_is_in_step(after, after.motions)
 }
 
 // The motion has been taken from the list, and has no fault.
