@@ -26,8 +26,11 @@ pub fn run<E>(edit state: Simulation, duration: Int, report: fn(Simulation, Prog
   // Whatever is switched off, settled rails show the date, and no ball is lost or doubled.
   claim if succeeds { state.shows_the_date() }
   claim if not old state.is_behind { not state.is_behind }
-  claim state.is_ahead() == ((old state).is_ahead() and duration < old state.ahead_by)
   claim every number: Ball { state.copies_of(number) == (old state).copies_of(number) }
+
+  // Rails that are ahead stand still, until the time reaches them.
+  claim state.is_ahead() == ((old state).is_ahead() and duration < old state.ahead_by)
+  claim if state.is_ahead() { state.machine == old state.machine }
 
   // Short of the last Nowruz, it lasts just as long as was asked.
   spec wanted = (old state).sculpture.design
