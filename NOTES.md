@@ -56,7 +56,8 @@ None.
   reading's own ball might be moving until then. `--no-holds` doesn't cut the wait short, since the
   lift still waits for its beat.
 - The rails are only called ahead before the reading's own time, even if the plan would hold that
-  reading's ball back. From then on, `restart` counts overdue balls and a drawing has its usual words.
+  reading's ball back. From then on, `restart` counts overdue balls and a drawing has its usual
+  words.
 - By hand, it's set to the beat before the first ball that the lift would take at or after the moment
   with no stop, whatever the rails read. So it may be turned back even if they aren't ahead, when the
   plan would still be holding the reading's own ball.
