@@ -155,6 +155,8 @@ test "once it has caught up, it moves just as it would with no stop, and never s
 ) {
   (built, stop) = outage.setting() else return
   var stopped = Simulation.after_stop(built, stop), unstopped = Simulation.new(built, stop.moment)
+  beats = samples.every_beat(built.design)
+  found = beats.partition_point(beat => beat <= stop.reading)
   var has_caught_up = false
   for wait in waits {
     duration = Int(wait) * built.design.timing.beat / 16
@@ -173,7 +175,10 @@ test "once it has caught up, it moves just as it would with no stop, and never s
     })
 
     expect stopped.is_ahead() == (stopped.now < stop.reading)
-    expect stopped.overdue_balls() >= unstopped.overdue_balls()
+
+    // The balls up to the reading's are never overdue, even if they'd still be held with no stop.
+    since_reading = beats.partition_point(beat => beat <= stopped.now) - found
+    expect stopped.overdue_balls() >= min(unstopped.overdue_balls(), max(since_reading, 0))
     if has_caught_up {
       expect not stopped.is_behind
       expect (stopped.now, stopped.machine, stopped.pose())
@@ -193,6 +198,16 @@ test "switched on, the lift leaves at once, but no sooner than it would with no 
   simulation =
     Simulation.after_stop(built, Stop.new(built, reading, Instant { ..reading, time: moment }))
   expect simulation.pose() == [(:waiting, wait)] and simulation.is_behind == is_behind
+}
+
+// With no stop, the ball for 00:01 is held until 00:01:06.5.
+test "a ball that the rails already have isn't overdue, though the plan would be holding it" {
+  built = sculpture.accept(samples.nowruz())
+  moment = Instant { date: nowruz(1410), time: 66_000 }
+  reading = Instant { ..moment, time: each(60_000, 120_000) }
+  stopped = Simulation.after_stop(built, Stop.new(built, reading, moment))
+  expect Simulation.new(built, moment).overdue_balls() == 1
+  expect stopped.overdue_balls() == 0 and stopped.reading() == reading
 }
 
 // This lift takes a whole beat, so it leaves at the reading's own time.
