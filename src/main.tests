@@ -829,3 +829,38 @@ test "a run's switches don't cut the wait short, and apply after it" with scenar
     expect fault_of("{stop} {switch}") == fault_of("1409-12-29 23:59:30 {switch}")
   })
 }
+
+test "a run doesn't wait with a later date on the rails" with scenarios {
+  with_tool(() => {
+    expect run_stopped("run nowruz 1409-12-29 23:00 --for 10m", "1410-01-01")
+      == refused(2, "--stopped is a later date than 1409-12-29, so use restart to set it by hand")
+  })
+}
+
+test "when the clocks go back at midnight, a restart only turns it back" with scenarios {
+  with_tool(() => {
+    expected = """
+      The rails read 1406-06-31 00:00, which is a later date.
+
+      Set it by hand to 1406-06-30 23:00, and switch on at 1406-06-30 23:00:48.
+      hour: 48 2 34 59 45 88 41 77 14 96 55 27 12 72 15 67 5 39 8 53 1 74 17
+      day: 3 90 36 79 40 31 18 84 32 23 92 35 58 80 87 86 52 7 43 33 78 38 83 60 22 25 21 98 57
+      tray: 73 10 49 16 76 4 71 24 99 42 95 61 56 30 26 82 44 81 63 75 19 100 97 6 69 9 29 37 68 91 64 66 93 65 13 85 54 20 50 11 51 62
+
+      """
+
+    expect run_stopped("restart nowruz 1406-06-30 23:00", "1406-06-31")
+      == CommandResult { stdout: expected }
+  })
+}
+
+test "a restart offers no wait for a mistyped year" with scenarios {
+  with_tool(() => {
+    expect run_stopped("restart nowruz 1405-11-10 20:15", "1450-11-10 14:03").stdout.lines()[..3]
+      == [
+        "The rails read 1450-11-10 14:03, which is a later date.",
+        "",
+        "Set it by hand to 1405-11-10 20:15, and switch on at 1405-11-10 20:15:48.",
+      ]
+  })
+}
