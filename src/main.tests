@@ -864,3 +864,34 @@ test "a restart offers no wait for a mistyped year" with scenarios {
       ]
   })
 }
+
+// The days of `slow_design`, up to its last Nowruz.
+const slow_days: List<Text> = [
+  "8-01-01", "8-01-02", "8-02-01", "8-02-02", "8-02-03", "9-01-01", "9-01-02", "9-02-01", "9-02-02",
+  "10-01-01",
+]
+
+test "a run is refused, and a restart offers no wait, just if the reading's date is later" (
+  moment_day: u8,
+  minutes: u16,
+  reading_day: u8,
+  reading_beat: u8,
+) with scenarios {
+  with_tool(() => {
+    write_file("x", slow_design.replace("beat 12h", "beat 6h"))
+    (today, shown) = (Int(moment_day) % 10, Int(reading_day) % 9)
+    moment = "{slow_days[today]} {minutes / 60 % 24}:{minutes % 60}"
+    reading = "{slow_days[shown]} {(Int(reading_beat) % 4 * 6).zero_pad(2)}:00"
+    ran = run_stopped("run x {moment} --for 0s -q", reading)
+    advised = run_stopped("restart x {moment}", reading)
+    expect advised.exit_code == 0
+    if shown > today {
+      expect ran.exit_code == 2 and ran.stdout == "" and ran.stderr.contains("later date")
+      expect advised.stdout.lines()[..2] == ["The rails read {reading}, which is a later date.", ""]
+      expect not advised.stdout.contains("Caught up at")
+    } else {
+      expect ran.exit_code == 0 and ran.stdout.lines()[1].ends_with(" read {reading}.")
+      expect advised.stdout.lines()[2].starts_with("Caught up at: ")
+    }
+  })
+}

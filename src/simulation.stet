@@ -72,17 +72,18 @@ spec fn moves(activity: Activity, number: Ball) -> Bool {
 
 // Whether the rails, if they're at rest, show today's date and the time of the latest ball. Once
 // the lift has stopped, they show the last Nowruz. While it's behind, they show the beat before the
-// one that it's making up. While they're ahead, they show the beat that's being waited for.
+// one that it's making up. While they're ahead, they show a later time of today. Nothing lets them
+// show a later date.
 pub spec fn Simulation.shows_the_date(self) -> Bool {
   design = @sculpture.design
   @is_rolling() or any beat: Instant {
     design.has_beat(beat)
       and @machine.shows(@sculpture, beat)
+      and beat.date <= @now.date
       and if @is_complete() {
         beat.date == calendar.nowruz(design.until)
       } else if @is_ahead() {
-        design.calendar.has(@now.date)
-          and design.calendar.time_before(beat) == design.calendar.time_before(@now) + @ahead_by
+        beat.date == @now.date and beat.time == @now.time + @ahead_by
       } else if @is_behind {
         design.calendar.has(@now.date)
           and design.calendar.time_before(beat) + design.timing.beat
@@ -298,7 +299,7 @@ pub fn Simulation.run<E>(edit self, duration: Int, on_event: fn(Simulation, Even
   claim if (old self).is_in_step() and (old self).obeys_controls() { @obeys_controls() }
 
   // It lasts as long as was asked, unless the calendar ends first.
-  claim if (old self).is_in_step() or not (old self).is_ahead() { @now.date >= old @now.date }
+  claim @now.date >= old @now.date
   claim if succeeds and (old self).is_in_step() { has_run_for(old self, self, duration) }
   claim if (old self).is_in_step() and @motions.is_empty() {
     @now.date.year >= @sculpture.design.until

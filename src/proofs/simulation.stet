@@ -43,14 +43,12 @@ spec fn lift_is_in_step(state: Simulation, motions: [Motion]) -> Bool {
     }
 }
 
-// Whether nothing moves, and the time has yet to reach the latest ball's beat.
+// Whether nothing moves, and the latest ball's beat is later today.
 spec fn stands_still(state: Simulation, motions: [Motion]) -> Bool {
-  calendar = state.sculpture.design.calendar
   state.ahead_by > 0
     and not state.is_behind
-    and calendar.has(state.now.date)
-    and calendar.has(state.latest.beat.date)
-    and calendar.time_before(state.now) + state.ahead_by == calendar.time_before(state.latest.beat)
+    and state.latest.beat.date == state.now.date
+    and state.latest.beat.time == state.now.time + state.ahead_by
     and motions.size == 1
     and motions[0].activity is :waiting
 }
@@ -393,8 +391,7 @@ proof fn settled_rails_show_the_date(state: Simulation) {
   claim state.shows_the_date()
   claim state.is_rolling() or state.machine.shows(state.sculpture, beat)
   claim state.is_complete()
-    or (design.runs_on_from(beat)
-      and (state.is_behind or state.is_ahead() or state.now.date == beat.date))
+    or (design.runs_on_from(beat) and (state.is_behind or state.now.date == beat.date))
 
   if design.runs_on_from(beat) {
     next_beat(design, beat)
