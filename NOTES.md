@@ -6,8 +6,7 @@ None.
 ## Rules that must always hold
 1. Once the balls settle, the rails show exactly the date that our calendar gives. Only while the
    lift is catching up after a stop may they show an earlier one, that of the last ball dropped.
-   Only while they wait for the time to reach a stop's reading may they show a later one, that
-   reading's.
+   They never show a later one, in any run.
 2. Jumping ahead leaves every ball where stepping would.
 3. A design is rejected if its lift would ever run empty, and isn't called short of balls otherwise.
 4. In a design that's accepted, no two balls collide, and every carry finishes before the next ball
@@ -20,7 +19,8 @@ None.
 8. Once it has caught up, by hurrying or by waiting, or has been set forward or back by hand, every
    ball is where it would be with no stop.
 9. Catching up or waiting causes no collision, unfinished carry or empty lift.
-10. `restart` and `run` agree on when it catches up.
+10. `restart` and `run` agree on when it catches up. `run` refuses a reading for its date just when
+    `restart` only offers setting by hand.
 
 ## Other rules
 - The calendar runs from the start to the Nowruz that the family names, or else the next. Nowruz is
@@ -47,7 +47,7 @@ None.
   frees a held lift. That includes one that's held as it's switched on after a stop.
 - In a stop, only the lift stops. A carry finishes, and a ball in the lift rolls back to the front
   of the tray. So the sculpture is found settled, at a beat from the start to just before the last
-  Nowruz. That may be later than the moment, by any amount.
+  Nowruz. That may be later than the moment, but only a reading of the moment's own date may wait.
 - Switched on, the lift leaves at once, but no sooner than with no stop, and goes as fast as its
   holds allow. It has caught up when a ball first drops just when it would have with no stop.
   `restart` gives the time of that drop, which is after the ball's beat if the plan holds that ball
@@ -61,7 +61,8 @@ None.
 - By hand, it's set to the beat before the first ball that the lift would take at or after the moment
   with no stop, whatever the rails read. So it may be turned back even if they aren't ahead, when the
   plan would still be holding the reading's own ball.
-- A bad design or moment is reported before a bad reading.
+- A bad design or moment is reported before a bad reading. A reading that isn't a beat is refused as
+  that, whatever its date.
 - No ball is overdue after the last Nowruz's. `restart` writes its numbers without commas, but a
   drawing keeps its usual words, as in "48,150 balls to catch up".
 - `plan` shows the calendar as it was read, before the rails. Nothing is added to a month's name or

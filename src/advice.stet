@@ -2,31 +2,42 @@
 import ./jump { Shuffles }
 import ./machine { Ball, Machine }
 import ./notation { instant_text }
-import ./recovery
+import ./recovery { CatchUp }
 import ./sculpture { Sculpture }
 import ./stop { Stop }
 
 pub fn restart_text(sculpture: Sculpture, stop: Stop) -> Text {
   proved require sculpture.has_enough_balls(), sculpture.keeps_time(), stop.suits(sculpture)
 
-  by_itself = recovery.catch_up(sculpture, stop)
-  offset = match by_itself.offset {
-    :overdue(balls) => "Overdue balls: {balls}"
-    :ahead(balls) => "Balls ahead: {balls}"
+  by_hand = recovery.hand_setting(sculpture, stop)
+  (opening, set_it) = if stop.shows_a_later_date() {
+    ("The rails read {instant_text(stop.reading)}, which is a later date.", "Set it")
+  } else {
+    (catch_up_text(recovery.catch_up(sculpture, stop)), "Or set it")
   }
 
-  by_hand = recovery.hand_setting(sculpture, stop)
   switch_on = by_hand.switch_on.map(moment => "switch on at {instant_text(moment)}")
   var shuffles = Shuffles.new(sculpture)
   found = shuffles.machine_at(sculpture, stop.reading)
   wanted = shuffles.machine_at(sculpture, by_hand.reading)
   """
+    {opening}
+
+    {set_it} by hand to {instant_text(by_hand.reading)}, and {switch_on else "leave it off"}.
+    {changes(sculpture, found, wanted)}
+    """
+}
+
+fn catch_up_text(by_itself: CatchUp) -> Text {
+  offset = match by_itself.offset {
+    :overdue(balls) => "Overdue balls: {balls}"
+    :ahead(balls) => "Balls ahead: {balls}"
+  }
+
+  """
     {offset}
     Delayed balls: {by_itself.delayed}
     Caught up at: {by_itself.caught_up.map(instant_text) else "never"}
-
-    Or set it by hand to {instant_text(by_hand.reading)}, and {switch_on else "leave it off"}.
-    {changes(sculpture, found, wanted)}
     """
 }
 

@@ -25,11 +25,12 @@ test "doing as it says leaves each ball where stepping does, and no line is need
   outage: Outage,
 ) {
   (built, stop) = outage.setting() else return
-  lines = restart_text(built, stop).lines().map(line => Text(line))
-  words = lines[4].trim_prefix("Or set it by hand to ").cut(',').0.words().list()
+  advice = restart_text(built, stop)
+  lines = (advice.cut_text(" by hand to ").1 else panic("it gives a setting")).lines()
+  words = lines[0].cut(',').0.words().list()
   reading = design.parse_instant(words) else panic("it gives a reading")
   var parts = parts_of(built, stepped_to(built, stop.reading)), places = List<Int?>()
-  for line in lines[5..] {
+  for line in lines[1..] {
     (name, some(rest)) = line.cut_text(": ") else panic("each line names a part")
     contents = rest.words().filter(word => word != "empty").map(word => Text(word))
     expect parts[name] != contents

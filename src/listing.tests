@@ -34,7 +34,7 @@ test "a long run lists every event, whatever is switched off or taken out" (
 }
 
 test "so does one that begins after a stop" (outage: Outage, days: u8) {
-  (built, stop) = outage.setting() else return
+  (built, stop) = outage.setting_to_run() else return
   compare_with_every_event(Simulation.after_stop(built, stop), Int(days) % 64 * day)
 }
 

@@ -118,7 +118,21 @@ fn simulation_at(file: cli.File, date: Str, time: Str?, stopped: Str?) -> Simula
 
   (built, moment) = read_moment(file, date, time)
   reading = stopped else return Simulation.new(built, moment)
-  Simulation.after_stop(built, read_stop(built, reading, moment))
+  switch_on(built, read_stop(built, reading, moment))
+}
+
+fn switch_on(take built: Sculpture, stop: Stop) -> Simulation {
+  proved require built.has_enough_balls(), built.keeps_time(), stop.suits(built)
+  claim fails == (stop.reading.date > stop.moment.date)
+
+  if stop.shows_a_later_date() {
+    today = notation.date_text(stop.moment.date)
+    fail Failure.bad_input(
+      "--stopped is a later date than {today}, so use restart to set it by hand"
+    )
+  }
+
+  Simulation.after_stop(built, stop)
 }
 
 fn write(text: Str) {

@@ -823,7 +823,7 @@ test "a run that waits ends just as it would with no stop" with scenarios {
 
 test "a run's switches don't cut the wait short, and apply after it" with scenarios {
   with_tool(() => {
-    stop = "1409-01-01 --stopped '1409-12-29 23:59' --for 366d"
+    stop = "1409-12-29 00:00 --stopped '1409-12-29 23:59' --for 2d"
     expect run_command("run nowruz {stop} -q").exit_code == 0
     switch = each("--no-gates", "--no-holds", "--take-out 20")
     expect fault_of("{stop} {switch}") == fault_of("1409-12-29 23:59:30 {switch}")

@@ -16,7 +16,7 @@ pub data CatchUp { offset: Offset, delayed: i128, caught_up: Instant? }
 pub data HandSetting { reading: Instant, switch_on: Instant? }
 
 pub fn catch_up(sculpture: Sculpture, stop: Stop) -> CatchUp {
-  proved require sculpture.keeps_time(), stop.suits(sculpture)
+  proved require sculpture.keeps_time(), stop.suits(sculpture), not stop.shows_a_later_date()
 
   design = sculpture.design
   workload = Workload.new(sculpture)

@@ -20,7 +20,7 @@ fn drops(take state: Simulation) -> List<Instant> {
 test "it catches up when the moving parts first drop a ball as they do with no stop" (
   outage: Outage,
 ) {
-  (built, stop) = outage.setting() else return
+  (built, stop) = outage.setting_to_run() else return
   beats = samples.every_beat(built.design)
   done = beats.find(stop.reading) else panic("a reading is a beat")
   on_time = drops(Simulation.new(built, built.design.start)).split_off(done)

@@ -148,6 +148,14 @@ pub fn Outage.setting(self) -> (Sculpture, Stop)? {
   (built, stop)
 }
 
+// The same, but for a stop that may be switched on as it is. If the reading's date would be later,
+// the moment is moved to that date.
+pub fn Outage.setting_to_run(self) -> (Sculpture, Stop)? {
+  (built, stop) = try @setting()
+  moment = Instant { ..stop.moment, date: max(stop.moment.date, stop.reading.date) }
+  (built, Stop { ..stop, moment })
+}
+
 type Place = Int where 0 <= it < 120
 
 // A generated calendar that runs for up to 65,536 years. Its cycle may share factors with ten, and

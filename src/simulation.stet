@@ -163,6 +163,7 @@ pub fn Simulation.new(take sculpture: Sculpture, instant: Instant) -> Simulation
 // Returns the sculpture just as it's switched on after a stop.
 pub fn Simulation.after_stop(take sculpture: Sculpture, stop: Stop) -> Simulation {
   proved require sculpture.has_enough_balls(), sculpture.keeps_time(), stop.suits(sculpture)
+  proved require not stop.shows_a_later_date()
   claim result.now == stop.moment and result.is_as_planned()
 
   // The balls are where a jump to the reading leaves them, and each is in exactly one place.

@@ -127,7 +127,7 @@ test "whatever is switched off or taken out, rails that are at rest show the dat
 test "after a stop, the lift has no fault, and leaves each ball where the plain machine has it" (
   outage: Outage,
 ) {
-  (built, stop) = outage.setting() else return
+  (built, stop) = outage.setting_to_run() else return
   calendar = built.design.calendar
   beats = samples.every_beat(built.design)
   var dropped = beats.find(stop.reading) else panic("a reading is a beat")
@@ -153,7 +153,7 @@ test "once it has caught up, it moves just as it would with no stop, and never s
   outage: Outage,
   waits: [u8; 30],
 ) {
-  (built, stop) = outage.setting() else return
+  (built, stop) = outage.setting_to_run() else return
   var stopped = Simulation.after_stop(built, stop), unstopped = Simulation.new(built, stop.moment)
   beats = samples.every_beat(built.design)
   found = beats.partition_point(beat => beat <= stop.reading)
@@ -210,15 +210,16 @@ test "a ball that the rails already have isn't overdue, though the plan would be
   expect stopped.overdue_balls() == 0 and stopped.reading() == reading
 }
 
-// This lift takes a whole beat, so it leaves at the reading's own time.
+// This lift takes nearly a whole beat, so it leaves 5s after the reading's own time.
 test "rails that are ahead stand still until the very millisecond of their reading" {
-  built = sculpture.accept(design.parse("month A 1\nstart 1-1-1\nuntil 9\nbeat 24h\nlift 24h"))
-  reading = Instant { date: nowruz(5), time: 0 }
-  var simulation = Simulation.after_stop(built, Stop { reading, moment: built.design.start })
+  built = sculpture.accept(design.parse("month A 1\nstart 1-1-1\nuntil 9\nbeat 12h\nlift 43195s"))
+  reading = Instant { date: nowruz(5), time: 12 * calendar.hour }
+  var simulation =
+    Simulation.after_stop(built, Stop { reading, moment: Instant { ..reading, time: 0 } })
   simulation.switch_to(Controls { holds_lift: each(true, false) })
   found = copy simulation.machine
   var events = List<Event>()
-  for duration in [0, 3 * day, day - 1] {
+  for duration in [0, 11 * calendar.hour, calendar.hour - 1] {
     simulation.run(duration, (_, event) => events.push(event))
     expect simulation.is_ahead() and simulation.reading() == reading
     expect events.is_empty() and simulation.machine == found
@@ -226,19 +227,10 @@ test "rails that are ahead stand still until the very millisecond of their readi
 
   simulation.run(1, (_, event) => events.push(event))
   expect not simulation.is_ahead() and simulation.now == reading
+  simulation.run(4999, (_, event) => events.push(event))
+  expect events.is_empty()
+  simulation.run(1, (_, event) => events.push(event))
   expect events == [:picked_up(found.tray[0])]
-}
-
-test "they can be ahead by more milliseconds than an Int holds" {
-  built = sculpture.accept(design.parse("month A 365\nstart 1-1-1\nuntil 999999999\nbeat 24h"))
-  reading = Instant { date: nowruz(400_000_001), time: 0 }
-  var simulation = Simulation.after_stop(built, Stop { reading, moment: built.design.start })
-  half = 200_000_000 * 365 * day
-  simulation.pass(half)
-  expect simulation.now.date == nowruz(200_000_001) and simulation.reading() == reading
-
-  simulation.pass(half + day)
-  expect simulation.now.date == Date { ..reading.date, day: 2 } and simulation.is_rolling()
 }
 
 fn sample_at(date: Date) -> Simulation {

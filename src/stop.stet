@@ -12,6 +12,9 @@ pub spec fn Stop.suits(self, sculpture: Sculpture) -> Bool {
   sculpture.design.runs_on_from(@reading) and sculpture.has_moment(@moment)
 }
 
+// Returns whether the rails show a date that's still to come. They then have to be set by hand.
+pub fn Stop.shows_a_later_date(self) -> Bool { @reading.date > @moment.date }
+
 pub data NotABeat {}
 
 pub fn Stop.new(sculpture: Sculpture, reading: Instant, moment: Instant) -> Stop {

@@ -70,13 +70,19 @@ grep -qx "Overdue balls: $((10000000 * 12053 * 86400))" out || { head -n 3 out; 
 timeout 10 "$PROGRAM" run design 1406-10-19 --stopped 1405-10-19 --for 99999999999d --quiet > ran
 "$PROGRAM" run design 1406-10-19 --for 99999999999d --quiet | cmp - ran
 
-# A wait is quick too, even if it has more milliseconds than an Int holds, or a ball a second.
-timeout 5 "$PROGRAM" run design 1405-10-19 --stopped 999999998-12-29 --for 9223372036854775807ms > ran
-grep -qx 'The rails are ahead, and read 999999998-12-29 00:00.' ran || { head -n 3 ran; exit 1; }
-timeout 10 "$PROGRAM" run design 1405-10-19 --stopped 200000000-01-01 --for 9223372036854775807ms -q > ran
+# The longest wait is quick too, with the longest run after it.
+timeout 10 "$PROGRAM" run design 1405-10-19 --stopped '1405-10-19 23:59' --for 9223372036854775807ms -q > ran
 "$PROGRAM" run design 1405-10-19 --for 9223372036854775807ms --quiet | cmp - ran
 
 { persian_months; printf 'until 999999999\nbeat 1s\n'; } > design
 for part in lift ramp tip gap chute cam; do echo "$part 20ms"; done >> design
-timeout 5 "$PROGRAM" restart design 1405-10-19 --stopped 330001405-10-19 > out
-grep -qx "Balls ahead: $((10000000 * 12053 * 86400))" out || { head -n 3 out; exit 1; }
+timeout 5 "$PROGRAM" restart design 999999998-12-29 --stopped '999999998-12-29 23:59:59' > out
+grep -qx 'Balls ahead: 86399' out || { head -n 3 out; exit 1; }
+
+# So is the latest reading of all, which can only be set back by hand.
+latest='999999998-12-29 23:59:59'
+timeout 5 "$PROGRAM" restart design 1405-10-19 --stopped "$latest" > out
+grep -qx "The rails read $latest, which is a later date." out || { head -n 3 out; exit 1; }
+code=0
+timeout 5 "$PROGRAM" run design 1405-10-19 --stopped "$latest" 2> err || code=$?
+[ $code = 2 ] && grep -q 'later date' err || { cat err; exit 1; }

@@ -54,6 +54,18 @@ def printed(command, moment, reading, *options):
 
 def check(lift, gap, carries, drops, reading, moment):
     advice = printed("restart", moment, reading)
+    first = next(first for first in range(1, len(drops)) if drops[first] - lift >= moment)
+    setting = f"by hand to {written((first - 1) * BEAT)}, and switch on at {written(drops[first] - lift)}."
+    if reading * BEAT // DAY > moment // DAY:
+        assert advice.stdout.splitlines()[:3] == [
+            f"The rails read {written(reading * BEAT)}, which is a later date.",
+            "",
+            f"Set it {setting}",
+        ], (lift, gap, reading, moment, advice)
+        refusal = printed("run", moment, reading)
+        assert (refusal.returncode, refusal.stdout) == (2, "") and "later date" in refusal.stderr
+        return
+
     ball = reading + 1
     after_stop = [max(moment + lift, drops[ball])]
     while after_stop[-1] != drops[ball]:
@@ -61,13 +73,12 @@ def check(lift, gap, carries, drops, reading, moment):
         ball += 1
 
     ahead = sum(moment < earlier * BEAT for earlier in range(reading + 1))
-    first = next(first for first in range(1, len(drops)) if drops[first] - lift >= moment)
     assert advice.stdout.splitlines()[:5] == [
         f"Balls ahead: {ahead}" if ahead else f"Overdue balls: {moment // BEAT - reading}",
         f"Delayed balls: {ball - reading - 1}",
         f"Caught up at: {written(drops[ball])}",
         "",
-        f"Or set it by hand to {written((first - 1) * BEAT)}, and switch on at {written(drops[first] - lift)}.",
+        f"Or set it {setting}",
     ], (lift, gap, reading, moment, advice)
 
     listing = printed("run", moment, reading, "--for", f"{drops[ball] - moment}ms").stdout
@@ -98,7 +109,8 @@ for lift, gap in [(12_000, 700), (1000, 4000), (40_000, 1500)]:
         for moment in [settled - 1, settled, leaves, leaves + 1, settled + chance.randrange(600_000)]:
             check(lift, gap, carries, drops, reading, moment)
 
-        for early in [0, 1, BEAT, chance.randrange(600_000), chance.randrange(reading * BEAT)]:
+        today = reading * BEAT % DAY
+        for early in [0, 1, BEAT, today, today + 1, chance.randrange(600_000), chance.randrange(reading * BEAT)]:
             check(lift, gap, carries, drops, reading, reading * BEAT - early)
 
     for _ in range(4):
