@@ -39,23 +39,15 @@ pub fn run<E>(edit state: Simulation, duration: Int, report: fn(Simulation, Prog
     wanted.calendar.time_before(state.now) == goal
   }
 
-  // Rails that are ahead wait first, since no round takes place on the days that they stand still.
-  var left = duration
-  if state.is_ahead() {
-    wait = Int(min(duration, state.ahead_by))
-    follow(edit state, wait, report)
-    left -= wait
-  }
-
   tonight = day - 1 - state.now.time
-  end = first_day_left_over(state, left - tonight)
+  end = first_day_left_over(state, duration - tonight)
   if end <= state.sculpture.design.calendar.day_after(state.now.date) {
-    return follow(edit state, left, report)
+    return follow(edit state, duration, report)
   }
 
   // From here on, the simulation only pauses in a day's last millisecond.
   follow(edit state, tonight, report)
-  left -= tonight
+  var left = duration - tonight
   rehearsed = rehearsal.rehearse(state, end)
   prove end <= nowruz(state.sculpture.design.until)
   spec rehearsed_on = state.now.date

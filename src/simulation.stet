@@ -42,8 +42,8 @@ pub data Controls { uses_gates: Bool = true, holds_lift: Bool = true }
 // simulation began, and `due`, `gates` and the motions' times are readings of it. `is_behind` is
 // true while the lift's next ball, or else its last, is delayed by a stop.
 //
-// `ahead_by` is how long `now` has to go before it reaches a stop's reading. The clock doesn't
-// start until then, since the wait may have more milliseconds than an Int holds.
+// `ahead_by` is how long `now` has to go before it reaches a stop's reading, later the same day.
+// The clock doesn't start until then.
 pub type Simulation {
   pub readonly sculpture: Sculpture,
   pub readonly machine: Machine,
@@ -52,7 +52,7 @@ pub type Simulation {
   pub readonly clock: Int = 0,
   pub readonly controls: Controls = Controls {},
   pub readonly is_behind: Bool = false,
-  pub readonly ahead_by: i128 = 0,
+  pub readonly ahead_by: Int = 0,
   due: i128,                // the beat of the lift's next ball
   gates: List<Int> = [],    // when this carry's gates are to open
   latest: ProofOnly<Drop>,  // what the proofs know of the latest ball
@@ -199,7 +199,7 @@ pub fn Simulation.after_stop(take sculpture: Sculpture, stop: Stop) -> Simulatio
     machine,
     now: stop.moment,
     is_behind: wait < 0,
-    ahead_by: clock_starts - switched_on,
+    ahead_by: Int(clock_starts - switched_on),
     due,
     latest: proof_only(Drop { beat: stop.reading }),
   }
@@ -362,19 +362,14 @@ fn Simulation.stand_still(edit self, duration: Int) -> Int {
   require duration >= 0
   claim result == if (old self).is_ahead() { min(duration, old @ahead_by) } else { 0 }
   claim identical(self, Simulation { ..old self, now: @now, ahead_by: old @ahead_by - result })
-  claim if not (old self).is_ahead() { @now == old @now }
-  claim if (old self).is_in_step() {
-    @is_in_step() and @epoch() == (old self).epoch() and @now.date >= old @now.date
-  }
-
+  claim @now.date == old @now.date and @now.time == old @now.time + result
+  claim if (old self).is_in_step() { @is_in_step() }
   claim if (old self).is_as_planned() { @is_as_planned() }
 
   if not @is_ahead() { return 0 }
-  waited = Int(min(duration, @ahead_by))
-  calendar = @sculpture.design.calendar
-  @now = calendar.instant_of(calendar.time_number(@now) + waited)
+  waited = min(duration, @ahead_by)
+  @now.time += waited
   @ahead_by -= waited
-  proof if (old self).is_in_step() { time_draws_level(old self, self, waited) }
   waited
 }
 
@@ -437,9 +432,11 @@ pub fn Simulation.reading(self) -> Instant? {
   beat = @sculpture.design.timing.beat
   expected = if @is_complete() {
     Instant { date: @now.date, time: 0 }
-  } else if @is_behind or @is_ahead() {
+  } else if @is_ahead() {
+    Instant { date: @now.date, time: @now.time + @ahead_by }
+  } else if @is_behind {
     calendar = @sculpture.design.calendar
-    calendar.instant_of(calendar.time_number(@now) + @ahead_by + (@due - @clock) - beat)
+    calendar.instant_of(calendar.time_number(@now) + (@due - @clock) - beat)
   } else {
     Instant { date: @now.date, time: (@now.time / beat - Int(@overdue_balls())) * beat }
   }

@@ -1,7 +1,7 @@
 // What's true of the moving parts between any two events, whatever is switched off or taken out.
 part of simulation
 
-import ../calendar { later_years, max_year, month_numbers_split, nowruz }
+import ../calendar { month_numbers_split }
 import ../design { Design, next_beat }
 import ../layout { next_counts, tipped_rails_are_full }
 import ../schedule { Schedule }
@@ -255,31 +255,6 @@ proof fn time_passes(before: Simulation, after: Simulation) {
   require is_within_calendar(after)
 
   claim after.is_in_step()
-}
-
-// The time stays within the calendar, since it doesn't go past the reading.
-proof fn time_draws_level(before: Simulation, after: Simulation, waited: Int) {
-  spec calendar = before.sculpture.design.calendar
-
-  require before.is_in_step(), before.is_ahead(), 0 <= waited <= before.ahead_by
-  require identical(after, Simulation { ..before, now: after.now, ahead_by: after.ahead_by })
-  require after.ahead_by == before.ahead_by - waited
-
-  spec time = calendar.time_before(before.now) + waited
-
-  require if 0 <= time < calendar.days_before_year(max_year + 1) * day {
-    calendar.has_instant(after.now) and calendar.time_before(after.now) == time
-  }
-
-  claim after.is_in_step() and after.epoch() == before.epoch() and after.now.date >= before.now.date
-
-  until = before.sculpture.design.until
-  later_years(calendar, before.now.date.year, before.now.date.year)
-  later_years(calendar, until, max_year + 1)
-  prove before.sculpture.design.runs_on_from(before.latest.beat)
-  dates_compare_as_numbers(calendar, before.latest.beat.date, nowruz(until))
-  prove calendar.has_instant(after.now) and calendar.time_before(after.now) == time
-  dates_compare_as_numbers(calendar, after.now.date, before.now.date)
 }
 
 // The motion has been taken from the list, and has no fault.
