@@ -895,3 +895,102 @@ test "a run is refused, and a restart offers no wait, just if the reading's date
     }
   })
 }
+
+fn write_slow_lift() {
+  write_file(
+    "x",
+    samples.nowruz_text
+      .replace("beat 1m", "beat 1d")
+      .replace("lift 12s", "lift 20h")
+      .replace("start 1405-10-19 09:00", "start 1405-10-19"),
+  )
+}
+
+test "with a slow lift, a restart doesn't put Nowruz on the rails early" with scenarios {
+  with_tool(() => {
+    write_slow_lift()
+    expected = """
+      Overdue balls: 0
+      Delayed balls: 2
+      Caught up at: 1406-01-03 00:00
+
+      Or at midnight, set it by hand to 1406-01-01 00:00, and switch on at 1406-01-01 04:00.
+      day: empty
+      month: empty
+      year: 101 102 103 104 105 71
+      cam: Farvardin 1406
+      tray: 72 73 11 10 9 8 7 6 5 4 3 2 1 91 90 89 88 87 86 85 84 83 82 81 80 79 78 77 76 75 74 41 40 39 38 37 36 35 34 33 32 31 30 29 28 27 26 25 24 23 22 21 20 19 18 17 16 15 14 13 70 69 68 67 66 65 64 63 62 61 60 59 58 57 56 55 54 53 52 51 50 49 48 47 46 45 44 43 42 12 100 99 98 97 96 95 94 93 92
+
+      """
+
+    expect run_stopped("restart x 1405-12-29 09:00", "1405-12-29")
+      == CommandResult { stdout: expected }
+
+    in_time = """
+      Overdue balls: 0
+      Delayed balls: 0
+      Caught up at: 1406-01-01 00:00
+
+      Or set it by hand to 1405-12-29 00:00, and switch on at 1405-12-29 04:00.
+
+      """
+
+    expect run_stopped("restart x 1405-12-29 04:00", "1405-12-29")
+      == CommandResult { stdout: in_time }
+  })
+}
+
+test "nor does it with the usual lift" with scenarios {
+  with_tool(() => {
+    expected = """
+      Overdue balls: 0
+      Delayed balls: 2
+      Caught up at: 1406-01-01 00:02
+
+      Or at midnight, set it by hand to 1406-01-01 00:00, and switch on at 1406-01-01 00:00:48.200.
+      minute: empty
+      10-minute: empty
+      hour: empty
+      day: empty
+      month: empty
+      year: 101 102 103 104 105 46
+      cam: Farvardin 1406
+      tray: 30 60 63 87 81 1 35 78 33 48 55 32 89 68 31 47 56 65 44 7 76 82 26 49 17 13 59 15 37 29 41 74 4 45 21 91 9 83 61 20 58 86 50 23 14 2 84 62 77 72 67 69 36 38 53 43 3 73 40 75 88 11 34 79 10 19 54 5 52 51 22 6 39 18 66 64 25 28 85 71 8 12 80 70 16 90 42 24 57 27 100 99 98 97 96 95 94 93 92
+
+      """
+
+    expect run_stopped("restart nowruz 1405-12-29 23:59:50", "1405-12-29 23:59")
+      == CommandResult { stdout: expected }
+  })
+}
+
+test "rails that show a later date may have to be set at midnight too" with scenarios {
+  with_tool(() => {
+    write_slow_lift()
+    expected = """
+      The rails read 1450-11-10 00:00, which is a later date.
+
+      At midnight, set it by hand to 1405-11-11 00:00, and switch on at 1405-11-11 04:00.
+      day: 13 14 15 16 17 18 19 20 21 22
+      month: 92 93 94 95 96 97 98 99 100 12
+      year: 101 102 103 104 105
+      10-year: empty
+      cam: Bahman 1405
+      tray: 23 24 25 26 27 28 29 30 31 32 33 34 35 36 37 38 39 40 41 42 43 44 45 46 47 48 49 50 51 52 53 54 55 56 57 58 59 60 61 62 63 64 65 66 67 68 69 70 71 72 73 11 10 9 8 7 6 5 4 3 2 1 91 90 89 88 87 86 85 84 83 82 81 80 79 78 77 76 75 74
+
+      """
+
+    expect run_stopped("restart x 1405-11-10 20:15", "1450-11-10")
+      == CommandResult { stdout: expected }
+  })
+}
+
+test "so may the last Nowruz" with scenarios {
+  with_tool(() => {
+    write_file("x", slow_design)
+    (moment, set_it) =
+      each(("9-02-02 22:00:00.001", "Or at midnight, set it"), ("10-01-01", "Or set it"))
+    expect run_stopped("restart x {moment}", "9-02-02 12:00").stdout.lines()[4]
+      == "{set_it} by hand to 10-01-01 00:00, and leave it off."
+  })
+}
