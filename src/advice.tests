@@ -1,5 +1,6 @@
 import ./calendar { Instant, nowruz }
 import ./design
+import ./notation
 import ./samples { Outage }
 import ./sculpture
 
@@ -40,6 +41,26 @@ test "doing as it says leaves each ball where stepping does, and no line is need
 
   expect parts == parts_of(built, stepped_to(built, reading))
   expect places.filter_map(place => place).is_sorted()
+}
+
+test "doing as it says puts the calendar's date on the rails, until it's switched on" (
+  outage: Outage,
+) {
+  (built, stop) = outage.setting() else return
+  advice = restart_text(built, stop)
+  line = advice.lines().first_where(each => each.contains(" by hand to ")) else panic("it says how")
+  (when, some(setting)) = line.cut_text(" by hand to ") else panic("it gives a setting")
+  today = match when {
+    "Set it" | "Or set it" => stop.moment.date
+    "At midnight, set it" | "Or at midnight, set it" =>
+      built.design.calendar.day_after(stop.moment.date)
+    else => panic("it says when")
+  }
+
+  expect when.starts_with("Or ") == advice.contains("Caught up at")
+  expect setting.starts_with("{notation.date_text(today)} ")
+  expect setting.contains(" switch on at {notation.date_text(today)} ")
+    or setting.ends_with(" leave it off.")
 }
 
 test "the cam's month is named as in a drawing, and a tray may be empty" {

@@ -12,8 +12,9 @@ pub type Offset = overdue(i128) | ahead(i128)
 // `caught_up` is when a ball first drops just when it would have with no stop, if one does.
 pub data CatchUp { offset: Offset, delayed: i128, caught_up: Instant? }
 
-// `switch_on` is none if the lift has no more balls to drop.
-pub data HandSetting { reading: Instant, switch_on: Instant? }
+// `set_at` is when the rails are set to `reading`. `switch_on` is none if the lift has no more
+// balls to drop.
+pub data HandSetting { set_at: Instant, reading: Instant, switch_on: Instant? }
 
 pub fn catch_up(sculpture: Sculpture, stop: Stop) -> CatchUp {
   proved require sculpture.keeps_time(), stop.suits(sculpture), not stop.shows_a_later_date()
@@ -62,6 +63,15 @@ pub fn hand_setting(sculpture: Sculpture, stop: Stop) -> HandSetting {
   proved require sculpture.keeps_time(), stop.suits(sculpture)
   claim sculpture.design.has_beat(result.reading)
 
+  // It's set at once or at the coming midnight. From then until it's switched on, the rails show
+  // the calendar's date.
+  spec tomorrow = sculpture.design.calendar.day_after(stop.moment.date)
+  claim result.set_at == stop.moment or result.set_at == Instant { date: tomorrow, time: 0 }
+  claim result.set_at.date == result.reading.date
+  claim if result.switch_on is some(moment) {
+    result.set_at <= moment and moment.date == result.reading.date
+  }
+
   // The lift then takes the next ball just when it would with no stop, and that's still to come.
   claim match result.switch_on {
     some(moment) => switches_on_in_time(sculpture, stop, result.reading, moment)
@@ -74,9 +84,10 @@ pub fn hand_setting(sculpture: Sculpture, stop: Stop) -> HandSetting {
     design,
     design.start,
     shown => timetable.next_pickup(sculpture, shown) >= moment,
-  ) else return HandSetting { reading: last_beat(design), switch_on: none }
+  ) else return HandSetting { set_at: stop.moment, reading: last_beat(design), switch_on: none }
   proof timetable.drops_within_calendar(sculpture, reading)
   HandSetting {
+    set_at: stop.moment,
     reading,
     switch_on: design.calendar.instant_of(timetable.next_pickup(sculpture, reading)),
   }

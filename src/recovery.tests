@@ -43,10 +43,9 @@ test "by hand, it's switched on when the moving parts next take a ball with no s
   (built, stop) = outage.setting() else return
   pickups = times_of(Simulation.new(built, built.design.start), event => event is :picked_up(_))
   taken = pickups.count(time => time < stop.moment)
-  expect hand_setting(built, stop) == HandSetting {
-    reading: samples.every_beat(built.design)[taken],
-    switch_on: pickups.get(taken),
-  }
+  setting = hand_setting(built, stop)
+  expect setting.reading == samples.every_beat(built.design)[taken]
+  expect setting.switch_on == pickups.get(taken)
 }
 
 test "a lift with no time to spare never catches up, however long the calendar is" {
@@ -69,5 +68,6 @@ test "by hand, it's turned back if the reading's own ball would still be held" {
   midnight = Instant { date: nowruz(1410), time: 0 }
   stop =
     Stop.new(built, Instant { ..midnight, time: 60_000 }, Instant { ..midnight, time: 176_000 })
-  expect hand_setting(built, stop) == HandSetting { reading: midnight, switch_on: stop.moment }
+  expect hand_setting(built, stop)
+    == HandSetting { set_at: stop.moment, reading: midnight, switch_on: stop.moment }
 }
