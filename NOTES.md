@@ -6,7 +6,7 @@ None.
 ## Rules that must always hold
 1. Once the balls settle, the rails show exactly the date that our calendar gives. Only while the
    lift is catching up after a stop may they show an earlier one, that of the last ball dropped.
-   They never show a later one, in any run.
+   They never show a later one, in any run, or through any setting that `restart` advises.
 2. Jumping ahead leaves every ball where stepping would.
 3. A design is rejected if its lift would ever run empty, and isn't called short of balls otherwise.
 4. In a design that's accepted, no two balls collide, and every carry finishes before the next ball
@@ -61,6 +61,7 @@ None.
 - By hand, it's set to the beat before the first ball that the lift would take at or after the moment
   with no stop, whatever the rails read. So it may be turned back even if they aren't ahead, when the
   plan would still be holding the reading's own ball.
+- A setting that has tomorrow's date is made at midnight, even if the rails already read just that.
 - A bad design or moment is reported before a bad reading. A reading that isn't a beat is refused as
   that, whatever its date.
 - No ball is overdue after the last Nowruz's. `restart` writes its numbers without commas, but a

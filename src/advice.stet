@@ -10,12 +10,14 @@ pub fn restart_text(sculpture: Sculpture, stop: Stop) -> Text {
   proved require sculpture.has_enough_balls(), sculpture.keeps_time(), stop.suits(sculpture)
 
   by_hand = recovery.hand_setting(sculpture, stop)
-  (opening, set_it) = if stop.shows_a_later_date() {
-    ("The rails read {instant_text(stop.reading)}, which is a later date.", "Set it")
+  opening = if stop.shows_a_later_date() {
+    "The rails read {instant_text(stop.reading)}, which is a later date."
   } else {
-    (catch_up_text(recovery.catch_up(sculpture, stop)), "Or set it")
+    catch_up_text(recovery.catch_up(sculpture, stop))
   }
 
+  set_it =
+    set_it_text(is_only_way: stop.shows_a_later_date(), at_midnight: by_hand.set_at > stop.moment)
   switch_on = by_hand.switch_on.map(moment => "switch on at {instant_text(moment)}")
   var shuffles = Shuffles.new(sculpture)
   found = shuffles.machine_at(sculpture, stop.reading)
@@ -39,6 +41,13 @@ fn catch_up_text(by_itself: CatchUp) -> Text {
     Delayed balls: {by_itself.delayed}
     Caught up at: {by_itself.caught_up.map(instant_text) else "never"}
     """
+}
+
+table set_it_text(is_only_way: Bool, at_midnight: Bool) -> Str {
+  false | false => "Or set it"
+  false | true  => "Or at midnight, set it"
+  true  | false => "Set it"
+  true  | true  => "At midnight, set it"
 }
 
 fn changes(sculpture: Sculpture, found: Machine, wanted: Machine) -> Text {

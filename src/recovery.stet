@@ -1,5 +1,5 @@
 // The two ways to go on after a stop: letting the lift catch up, or setting the balls by hand.
-import ./calendar { Instant, nowruz }
+import ./calendar { Instant, dates_compare_as_numbers, nowruz }
 import ./design { Design, beat_is_numbered }
 import ./sculpture { Sculpture }
 import ./stop { Stop }
@@ -26,7 +26,7 @@ pub fn catch_up(sculpture: Sculpture, stop: Stop) -> CatchUp {
 
   // A delayed ball is past its beat, so the lift goes at full speed. With no stop it can't go any
   // faster, so once it has drawn level it stays so.
-  last_delayed = first_reading(design, stop.reading, shown => {
+  last_delayed = first_reading(design, stop.reading, last_beat(design), shown => {
     first_drop + workload.up_to(sculpture, shown) - done <= timetable.next_drop(sculpture, shown)
   })
 
@@ -80,38 +80,50 @@ pub fn hand_setting(sculpture: Sculpture, stop: Stop) -> HandSetting {
 
   design = sculpture.design
   moment = design.calendar.time_number(stop.moment)
+  today = max(Instant { ..stop.moment, time: 0 }, design.start)
+  midnight =
+    min(Instant { date: design.calendar.day_after(today.date), time: 0 }, last_beat(design))
+
+  // If the lift would already have taken the midnight ball, the setting has to wait for its date.
   reading = first_reading(
     design,
-    design.start,
+    today,
+    midnight,
     shown => timetable.next_pickup(sculpture, shown) >= moment,
-  ) else return HandSetting { set_at: stop.moment, reading: last_beat(design), switch_on: none }
+  ) else midnight
+  set_at = if reading.date > stop.moment.date { midnight } else { stop.moment }
+  if reading == last_beat(design) { return HandSetting { set_at, reading, switch_on: none } }
+
+  switch_on = design.calendar.instant_of(timetable.next_pickup(sculpture, reading))
   proof timetable.drops_within_calendar(sculpture, reading)
-  HandSetting {
-    set_at: stop.moment,
-    reading,
-    switch_on: design.calendar.instant_of(timetable.next_pickup(sculpture, reading)),
-  }
+  proof timetable.picks_up_that_day(sculpture, reading)
+  proof dates_compare_as_numbers(design.calendar, switch_on.date, reading.date)
+  HandSetting { set_at, reading, switch_on }
 }
 
-// Returns the first beat that passes a test, from `from` to just before the last Nowruz. Each beat
-// after one that passes has to pass too.
-fn first_reading(design: Design, from: Instant, passes: fn(Instant) -> Bool) -> Instant? {
-  proved require design.has_beat(from)
+// Returns the first beat that passes a test, from `from` to just before `to`. Each beat after one
+// that passes has to pass too.
+fn first_reading(
+  design: Design,
+  from: Instant,
+  to: Instant,
+  passes: fn(Instant) -> Bool,
+) -> Instant? {
+  proved require design.has_beat(from), design.has_beat(to)
   claim if result is some(shown) {
-    design.runs_on_from(shown) and from <= shown and passes(shown)
+    design.runs_on_from(shown) and from <= shown < to and passes(shown)
   }
 
   var first: Instant? = none
   var low = beat_number(design, from)
-  var high = beat_number(design, last_beat(design))
+  var high = beat_number(design, to)
   while low < high {
     invariant design.calendar.time_before(from) <= low * design.timing.beat
-    invariant high * design.timing.beat
-      <= design.calendar.days_before_year(design.until) * calendar.day
+    invariant high * design.timing.beat <= design.calendar.time_before(to)
 
     middle = (low + high) / 2
     shown = design.calendar.instant_of(middle * design.timing.beat)
-    proof beat_is_numbered(design, from, middle, shown)
+    proof beat_is_numbered(design, from, to, middle, shown)
     if passes(shown) { (first, high) = (shown, middle) } else { low = middle + 1 }
   }
 

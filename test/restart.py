@@ -56,11 +56,12 @@ def check(lift, gap, carries, drops, reading, moment):
     advice = printed("restart", moment, reading)
     first = next(first for first in range(1, len(drops)) if drops[first] - lift >= moment)
     setting = f"by hand to {written((first - 1) * BEAT)}, and switch on at {written(drops[first] - lift)}."
+    at_midnight = (first - 1) * BEAT // DAY > moment // DAY
     if reading * BEAT // DAY > moment // DAY:
         assert advice.stdout.splitlines()[:3] == [
             f"The rails read {written(reading * BEAT)}, which is a later date.",
             "",
-            f"Set it {setting}",
+            f"At midnight, set it {setting}" if at_midnight else f"Set it {setting}",
         ], (lift, gap, reading, moment, advice)
         refusal = printed("run", moment, reading)
         assert (refusal.returncode, refusal.stdout) == (2, "") and "later date" in refusal.stderr
@@ -78,7 +79,7 @@ def check(lift, gap, carries, drops, reading, moment):
         f"Delayed balls: {ball - reading - 1}",
         f"Caught up at: {written(drops[ball])}",
         "",
-        f"Or set it {setting}",
+        f"Or at midnight, set it {setting}" if at_midnight else f"Or set it {setting}",
     ], (lift, gap, reading, moment, advice)
 
     listing = printed("run", moment, reading, "--for", f"{drops[ball] - moment}ms").stdout

@@ -53,20 +53,26 @@ pub proof fn beat_before_is_within(design: Design, from: Instant, to: Instant) {
 }
 
 // An instant that's a whole number of beats from the Nowruz of year 0 is a beat.
-pub proof fn beat_is_numbered(design: Design, from: Instant, number: Int, instant: Instant) {
+pub proof fn beat_is_numbered(
+  design: Design,
+  from: Instant,
+  to: Instant,
+  number: Int,
+  instant: Instant,
+) {
   spec time = number * design.timing.beat
 
-  require design.has_beat(from)
-  require design.calendar.time_before(from)
-    <= time
-    < design.calendar.days_before_year(design.until) * day
+  require design.has_beat(from), design.has_beat(to)
+  require design.calendar.time_before(from) <= time < design.calendar.time_before(to)
   require if 0 <= time < design.calendar.days_before_year(calendar.max_year + 1) * day {
     design.calendar.has_instant(instant) and design.calendar.time_before(instant) == time
   }
 
-  claim design.runs_on_from(instant) and from <= instant
+  claim design.runs_on_from(instant) and from <= instant < to
 
   calendar.later_years(design.calendar, from.date.year, from.date.year)
   calendar.later_years(design.calendar, design.until, calendar.max_year + 1)
+  calendar.dates_compare_as_numbers(design.calendar, calendar.nowruz(design.until), to.date)
   calendar.instants_compare_as_numbers(design.calendar, instant, from)
+  calendar.instants_compare_as_numbers(design.calendar, instant, to)
 }

@@ -21,3 +21,18 @@ pub proof fn drops_within_calendar(sculpture: Sculpture, shown: Instant) {
     design.beat_after(shown).date,
   )
 }
+
+// The lift takes the next ball no sooner than the beat that's shown, and before that day ends.
+pub proof fn picks_up_that_day(sculpture: Sculpture, shown: Instant) {
+  spec design = sculpture.design
+
+  require has_next(sculpture, shown)
+
+  claim design.calendar.time_before(shown)
+    <= drop_after(sculpture, shown) - design.timing.lift
+    < (design.calendar.days_before(shown.date) + 1) * day
+
+  next_beat(design, shown)
+  lift_catches_up(sculpture, shown)
+  slack_is_short(sculpture, shown)
+}
