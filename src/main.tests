@@ -994,3 +994,34 @@ test "so may the last Nowruz" with scenarios {
       == "{set_it} by hand to 10-01-01 00:00, and leave it off."
   })
 }
+
+const forgotten_quotes =
+  "put quotes around a reading's date and time, as in " + "--stopped \"1405-11-10 14:03\""
+
+test "a reading's time isn't taken for the moment's if the quotes are forgotten" with scenarios {
+  with_tool(() => {
+    command = "{each("restart", "run")} nowruz 1405-11-11 {each("", "20:15")}"
+    expect run_command("{command} {each("--stopped ", "--stopped=")}1405-11-10 14:03")
+      == refused(2, forgotten_quotes)
+  })
+}
+
+test "a reading may still come before the moment" with scenarios {
+  with_tool(() => {
+    expected = """
+      Overdue balls: 2283
+      Delayed balls: 2896
+      Caught up at: 1405-11-12 00:17
+
+      Or set it by hand to 1405-11-11 14:03, and switch on at 1405-11-11 14:03:48.
+      minute: 9 30 46
+      hour: 7 19 11 68 51 80 63 10 61 89 1 4 70 45
+      day: 35 44 90 37 43 75 13 77 14 6
+      tray: 76 42 48 82 69 65 78 59 18 83 38 73 66 36 21 50 16 20 88 71 56 3 72 2 41 29 60 8 74 5 62 49 28 67 12 47 91 84 17 24 57 58 52 34 23 85 54 22 53 87 26 79 86 39 32 25 55 40 31 33 15 81 64
+
+      """
+
+    expect run_command("restart nowruz --stopped 1405-11-10 1405-11-11 14:03")
+      == CommandResult { stdout: expected }
+  })
+}
