@@ -1025,3 +1025,31 @@ test "a reading may still come before the moment" with scenarios {
       == CommandResult { stdout: expected }
   })
 }
+
+// The option is put at every place among the operands, with a flag or `--` perhaps after it.
+test "the order of the arguments doesn't matter, unless a time follows a reading that has none" (
+  hour: u8,
+  form: u8,
+  is_persian: Bool,
+  is_joined: Bool,
+) with scenarios {
+  with_tool(() => {
+    write_file("x", slow_design)
+    (command, between) = each(("restart", ""), ("restart", "--"), ("run", ""), ("run", "-q"))
+    western = "{hour % 24}:03{["", ":07", ":07.5"][Int(form) % 3]}"
+    time = if is_persian { in_persian(western) } else { western }
+    reading = each("8-02-01", " 8-02-01 ", "8-02-01 12:00")
+    option = "--stopped{if is_joined { "=" } else { " " }}'{reading}' {between}"
+    operands: List<Text> = ["x", "9-01-01", time]
+    place = each(0..=3)
+    given =
+      run_command("{command} {operands[..place].join(" ")} {option} {operands[place..].join(" ")}")
+
+    if place == 2 and between == "" and not reading.has(':') {
+      expect given.exit_code == 2 and given.stdout == "" and given.stderr.contains("quotes")
+    } else {
+      expect given.exit_code == 0
+      expect given == run_command("{command} x 9-01-01 {time} --stopped '{reading}' {between}")
+    }
+  })
+}
