@@ -64,6 +64,8 @@ None.
 - A setting that has tomorrow's date is made at midnight, even if the rails already read just that.
 - A bad design or moment is reported before a bad reading. A reading that isn't a beat is refused as
   that, whatever its date.
+- Forgotten quotes are reported before anything else that's wrong, since the moment is then in doubt.
+  If `--stopped` is repeated, the last one counts, but each is checked for its quotes.
 - No ball is overdue after the last Nowruz's. `restart` writes its numbers without commas, but a
   drawing keeps its usual words, as in "48,150 balls to catch up".
 - `plan` shows the calendar as it was read, before the rails. Nothing is added to a month's name or

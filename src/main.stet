@@ -208,8 +208,34 @@ fn complain(exit_code: u8, message: Str) -> u8 {
   io.report(exit_code, "ballcal: {system.unquoted_line(message)}")
 }
 
+// Returns what to say if a reading that has no time is directly followed by one. That would be
+// taken as the moment's time, or else as an operand too many.
+fn forgotten_quotes(arguments: [Text]) -> Text? {
+  if arguments is not ["run" | "restart", ..] { return none }
+  for at in 1..arguments.size {
+    (reading, time) = match arguments[at..] {
+      ["--", ..] => break
+      ["--stopped", value, next, ..] => (value[..], next[..])
+      [option, next, ..] if option.strip_prefix("--stopped=") is some(value) => (value, next[..])
+      else => continue
+    }
+
+    date = reading.trim()
+    if notation.parse_date(date) is not none and notation.parse_time(time) is not none {
+      return "put quotes around a reading's date and time, as in --stopped \"{date} {time}\""
+    }
+  }
+
+  none
+}
+
 fn main() -> u8 {
-  command = cli.read<Command>("ballcal") catch e { return cli.report(e) }
+  slip = forgotten_quotes(Env.args().map(argument => "{argument}"))
+  command = cli.read<Command>("ballcal") catch e {
+    return if slip is some(message) { complain(2, message) } else { cli.report(e) }
+  }
+
+  if slip is some(message) { return complain(2, message) }
   match command {
     :plan(file) => plan(file)
     :show(file, date, time, style) => show(file, date, time, style)

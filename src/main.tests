@@ -995,14 +995,31 @@ test "so may the last Nowruz" with scenarios {
   })
 }
 
-const forgotten_quotes =
-  "put quotes around a reading's date and time, as in " + "--stopped \"1405-11-10 14:03\""
-
 test "a reading's time isn't taken for the moment's if the quotes are forgotten" with scenarios {
   with_tool(() => {
     command = "{each("restart", "run")} nowruz 1405-11-11 {each("", "20:15")}"
-    expect run_command("{command} {each("--stopped ", "--stopped=")}1405-11-10 14:03")
-      == refused(2, forgotten_quotes)
+    expect run_command("{command} {each("--stopped ", "--stopped=")}1405-11-10 14:03") == refused(
+      2,
+      "put quotes around a reading's date and time, as in --stopped \"1405-11-10 14:03\"",
+    )
+  })
+}
+
+test "quotes are only asked for where they'd help" with scenarios {
+  with_tool(() => {
+    expect run_command("restart nowruz 1405-11-11 --stopped 1405-11-10 14:03 --help")
+      == run_command("restart --help")
+
+    result = run_command(
+      each(
+        "show nowruz 1405-11-11 --stopped 1405-11-10 14:03",
+        "restart nowruz 1405-11-11 --stopped 1405-11-10 24:00",
+        "restart nowruz 1405-11-11 --stopped yesterday 14:03",
+        "restart nowruz 1405-11-11 -- --stopped 1405-11-10 14:03",
+        "restart nowruz 1405-11-11 --stopped",
+      )
+    )
+    expect result.exit_code == 2 and not result.stderr.contains("quotes")
   })
 }
 
