@@ -1,5 +1,6 @@
 import ./calendar { Instant, nowruz }
-import ./design
+import ./design { Design }
+import ./jump
 import ./notation
 import ./samples { Outage }
 import ./sculpture
@@ -61,6 +62,26 @@ test "doing as it says puts the calendar's date on the rails, until it's switche
   expect setting.starts_with("{notation.date_text(today)} ")
   expect setting.contains(" switch on at {notation.date_text(today)} ")
     or setting.ends_with(" leave it off.")
+}
+
+test "with a number of balls given, a later end moves no ball, and only alters what it has to" (
+  outage: Outage,
+  years: u8,
+) {
+  (built, stop) = outage.setting() else return
+  longer = sculpture.accept(Design { ..built.design, until: built.design.until + years }) catch _ {
+    return
+  }
+
+  shorter = sculpture.accept(Design { ..built.design, balls: longer.balls })
+  var machine = stepped_to(shorter, stop.reading)
+  machine.rails.grow_to(longer.layout.rails.size, [])
+  expect jump.machine_at(longer, stop.reading) == machine
+
+  advice = restart_text(shorter, stop)
+  if longer.layout == shorter.layout and not advice.contains("never") {
+    expect restart_text(longer, stop) == advice
+  }
 }
 
 test "the cam's month is named as in a drawing, and a tray may be empty" {
