@@ -32,7 +32,6 @@ pub proof fn picks_up_that_day(sculpture: Sculpture, shown: Instant) {
     <= drop_after(sculpture, shown) - design.timing.lift
     < (design.calendar.days_before(shown.date) + 1) * day
 
-  next_beat(design, shown)
   lift_catches_up(sculpture, shown)
   slack_is_short(sculpture, shown)
 }
