@@ -45,6 +45,9 @@ pub fn run<E>(edit state: Simulation, duration: Int, report: fn(Simulation, Prog
     return follow(edit state, duration, report)
   }
 
+  // Any wait is over by tonight, and the run goes on past that.
+  prove state.ahead_by <= tonight <= duration
+
   // From here on, the simulation only pauses in a day's last millisecond.
   follow(edit state, tonight, report)
   var left = duration - tonight
@@ -164,6 +167,11 @@ fn pass_over(
   proved require state.now.date < stretch.from < stretch.stop <= rehearsed.covers
   spec calendar = (old state).sculpture.design.calendar
   claim result == calendar.days_before(stretch.stop) - calendar.days_before(stretch.from)
+  claim if old state.now.time == day - 1
+      and stretch.from == calendar.day_after(old state.now.date) {
+    calendar.time_before(state.now) == calendar.time_before(old state.now) + day * result
+  }
+
   claim state.is_in_step()
     and state.now == Instant { date: calendar.day_before(stretch.stop), time: day - 1 }
   claim state.now.date >= old state.now.date and not state.is_behind and not state.is_ahead()
