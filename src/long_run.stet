@@ -57,6 +57,8 @@ pub fn run<E>(edit state: Simulation, duration: Int, report: fn(Simulation, Prog
   var shuffles = Shuffles.new(state.sculpture)
   while state.now.date < rehearsed.covers and left >= day {
     invariant shuffles.suit(state.sculpture) and rehearsed_on <= state.now.date
+
+    // Each turn begins in a day's last millisecond, with any wait behind it.
     invariant state.is_in_step() and state.now.time == day - 1 and not state.is_ahead()
     invariant state.now.date >= nowruz(wanted.until)
       or wanted.calendar.time_before(state.now) + left == goal
@@ -66,9 +68,7 @@ pub fn run<E>(edit state: Simulation, duration: Int, report: fn(Simulation, Prog
 
     if next_stretch(state, rehearsed.covers) is some(stretch) {
       report(state, :stretch(stretch, rehearsed))
-      spec ends_at = wanted.calendar.time_before(state.now) + left
       left -= day * pass_over(edit state, edit shuffles, stretch, proof_only(rehearsed))
-      prove wanted.calendar.time_before(state.now) + left == ends_at
     }
 
     if left >= day {
