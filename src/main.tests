@@ -1,5 +1,6 @@
 // These tests run the real main on a simulated machine.
 import server/scenarios { CommandResult, run_command, write_file }
+import ./commands/run { fault_of }
 import ./samples
 
 pub fn with_tool(scene: fn()) {
@@ -42,136 +43,6 @@ test "every command refuses a design whose leap lines don't agree with its month
   })
 }
 
-const expected_drawing: Str = embed "../test/expected/show.txt"
-
-test "a moment in the middle of a long carry is drawn" with scenarios {
-  with_tool(() => {
-    expect run_command("show nowruz 1410-01-01 00:00:13")
-      == CommandResult { stdout: expected_drawing }
-  })
-}
-
-fn status_at(moment: Str) -> Text { run_command("show nowruz {moment}").stdout.lines()[1] }
-
-test "a drawing says whether its rails can be read" with scenarios {
-  with_tool(() => {
-    settled = "The balls have settled, and the rails read"
-    expect status_at("1405-10-19 09:00") == "{settled} 1405-10-19 09:00."
-    expect status_at("1408-12-30 23:59:59.999") == "{settled} 1408-12-30 23:59."
-    expect status_at("1409-01-01") == "The balls haven't settled."
-    expect status_at("1410-01-01 00:01:06")
-      == "The lift has 1 ball to catch up, and the rails read 1410-01-01 00:00."
-    expect status_at("1410-01-01 00:01:08") == "{settled} 1410-01-01 00:01."
-    expect status_at("1500-01-01 23:59")
-      == "The calendar is complete, and the rails read 1500-01-01 00:00."
-  })
-}
-
-test "a moment that isn't in the calendar is refused" with scenarios {
-  with_tool(() => {
-    outside = refused(2, "the calendar only runs from 1405-10-19 09:00 to Nowruz 1500")
-    expect run_command("show nowruz 1405-10-19 08:59:59.999") == outside
-    expect run_command("show nowruz 1500-01-02") == outside
-    expect run_command("show nowruz 1405-12-30") == refused(2, "the calendar has no day 1405-12-30")
-    expect run_command("show nowruz today") == refused(2, "write the date as in 1405-10-19")
-    expect run_command("show nowruz 1406-01-01 24:00")
-      == refused(2, "write the time as in 23:59, 23:59:58 or 23:59:58.5")
-  })
-}
-
-const expected_run: Str = embed "../test/expected/run.txt"
-
-test "a run lists the events of a long carry" with scenarios {
-  with_tool(() => {
-    expect run_command("run nowruz 1410-01-01 --for 70s") == CommandResult { stdout: expected_run }
-  })
-}
-
-test "a run ends with the drawing that a jump gives" with scenarios {
-  with_tool(() => {
-    expect run_command("run nowruz 1409-12-27 00:00:13 --for 3d -q").stdout == expected_drawing
-  })
-}
-
-test "a run that's longer than the calendar stops on the last Nowruz" with scenarios {
-  with_tool(() => {
-    expect run_command("run nowruz 1499-12-29 23:00 --for 99999999999d -q")
-      == run_command("show nowruz 1500-01-01 23:59:59.999")
-  })
-}
-
-fn fault_of(options: Str) -> Text {
-  result = run_command("run nowruz {options}")
-  expect result.exit_code == 1 and result.stdout.contains("tray │")
-  result.stderr
-}
-
-test "a run reveals collisions and shortages" with scenarios {
-  with_tool(() => {
-    expect fault_of("1410-01-01 --no-gates")
-      == "ballcal: 1410-01-01 00:00:05: "
-        + "collision: ball 41 leaves the 10-minute rail and hits ball 99 in the chute\n"
-    expect fault_of("1410-01-01 --no-holds")
-      == "ballcal: 1410-01-01 00:01: collision: the lift drops ball 73 into an unfinished carry\n"
-    expect fault_of("1409-12-29 23:00 --for 2h --take-out 20")
-      == "ballcal: 1409-12-29 23:59:48: shortage: the lift finds the tray empty\n"
-    expect run_command("run nowruz 1409-12-29 23:00 --for 2h --take-out 19").exit_code == 0
-  })
-}
-
-test "a switch applies to a carry that's already under way" with scenarios {
-  with_tool(() => {
-    expect fault_of("1410-01-01 00:00:01 --no-holds")
-      == "ballcal: 1410-01-01 00:01: collision: the lift drops ball 73 into an unfinished carry\n"
-    expect fault_of("1410-01-01 00:00:40 --no-gates")
-      == "ballcal: 1410-01-01 00:00:40: "
-        + "collision: ball 34 leaves the month rail and hits ball 4 in the chute\n"
-  })
-}
-
-// Balls 14 and 4 will be home at 42s and 42.7s, and the month rail's ball 2.5s after it leaves.
-test "a collision names the nearer of two balls" with scenarios {
-  with_tool(() => {
-    expect fault_of("1410-01-01 00:00:39.849 --no-gates").contains("hits ball 14 ")
-    expect fault_of("1410-01-01 00:00:39.851 --no-gates").contains("hits ball 4 ")
-  })
-}
-
-test "a run's options are checked" with scenarios {
-  with_tool(() => {
-    expect run_command("run nowruz 1406-01-01 --for 3")
-      == refused(2, "--for takes a duration such as 90s, 2h or 365d")
-    expect run_command("run nowruz 1405-10-19 09:00 --take-out 65")
-      == refused(2, "--take-out is more than the 64 in the tray")
-    expect run_command("run nowruz 1406-01-01 --take-out -1")
-      == refused(2, "--take-out must be at least 0")
-    expect run_command("run nowruz 1406-01-01 --take-out ۲.۵")
-      == refused(2, "--take-out has to be an integer")
-  })
-}
-
-test "--take-out takes Persian digits" with scenarios {
-  with_tool(() => {
-    write_file("x", "month A 4\nstart 1-1-1\nballs 6\nbeat 24h\n")
-    drawing = """
-      2 A 1, 12:00. 3 days to Nowruz 2
-      The balls have settled, and the rails read 1-01-02 00:00.
-
-       lift │ waiting
-        day │ 1 . .
-      month │
-       year │ 6 . . . . . . . .
-        cam │ A, 4 days
-      chute │
-       tray │ 2 3
-
-      """
-
-    expect run_command("run x 1-1-1 12:00 --for 1d --take-out {each("۲", "2", "+2")} -q")
-      == CommandResult { stdout: drawing }
-  })
-}
-
 fn in_persian(text: Str) -> Text {
   var persian = copy text
   for value, digit in "۰۱۲۳۴۵۶۷۸۹".char_list() { persian = persian.replace("{value}", "{digit}") }
@@ -190,14 +61,6 @@ test "a design and a command line mean the same in Persian digits" (
     moment = "{1406 + Int(year) % 94}-12-29 23:{minute % 60}:07.5"
     options = "{moment} --for {duration}.5s --take-out {taken % 40} -q"
     expect run_command("run persian {in_persian(options)}") == run_command("run western {options}")
-  })
-}
-
-test "a moment can be drawn as a picture" with scenarios {
-  with_tool(() => {
-    picture = run_command("show nowruz 1405-10-19 14:37:30 --svg").stdout
-    expect picture.starts_with("<svg ") and picture.ends_with("</svg>\n")
-    expect picture.contains(">71 days to Nowruz 1406<")
   })
 }
 
