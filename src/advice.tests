@@ -23,7 +23,7 @@ fn stepped_to(built: Sculpture, reading: Instant) -> Machine {
   machine
 }
 
-test "doing as it says leaves each ball where stepping does, and no line is needless" (
+test "following the advice leaves each ball where stepping does, and no line is needless" (
   outage: Outage,
 ) {
   (built, stop) = outage.setting() else return
@@ -44,7 +44,7 @@ test "doing as it says leaves each ball where stepping does, and no line is need
   expect places.filter_map(place => place).is_sorted()
 }
 
-test "doing as it says puts the calendar's date on the rails, until it's switched on" (
+test "following the advice puts the calendar's date on the rails, until it's switched on" (
   outage: Outage,
 ) {
   (built, stop) = outage.setting() else return

@@ -39,7 +39,7 @@ test "a drawing has each ball in its place" (sketch: Sketch, speeds: Speeds, wai
   expect_each_ball_in_its_place(built, Instant { date: nowruz(built.design.until), time })
 }
 
-test "so does one with long rails, many of them, and large numbers" {
+test "a drawing with many long rails and large numbers has each ball in its place" {
   text = "month A 300\nmonth B 250\nstart 99999998-1-1\nuntil 100000001\nballs 10001\nbeat 1h"
   built = sculpture.accept(design.parse(text))
   instant = Instant { date: nowruz(100_000_000), time: each(0, 30_000, 200_000, 300_000) }

@@ -22,7 +22,7 @@ test "a jump leaves each ball where stepping does" (sketch: Sketch, spare: Spare
   compare_with_stepping(built, 1 + 86_400_000 / built.design.timing.beat)
 }
 
-test "so does one over centuries and millennia, whatever the leap years" {
+test "a jump over centuries and millennia matches stepping, whatever the leap years" {
   leap_years = each(
     "leap 3\ncycle 4",
     "leap 1 5 9 13 17 22 26 30\ncycle 33",
@@ -37,12 +37,12 @@ test "so does one over centuries and millennia, whatever the leap years" {
   compare_with_stepping(sculpture.accept(design.parse(text)), 997)
 }
 
-test "so does one over millennia in a calendar with no leap years" {
+test "a jump over millennia matches stepping in a calendar with no leap years" {
   text = "month A 2\nmonth B 1\nstart 887-1-2 12:00\nuntil 4321\nbeat 12h"
   compare_with_stepping(sculpture.accept(design.parse(text)), 997)
 }
 
-test "so does one past two Nowruzes of the sample" {
+test "a jump past two Nowruzes of the sample matches stepping" {
   built = sculpture.accept(samples.nowruz())
   var stepped = Machine.new(built)
   stepped.step(built, (71 + 365 + 40) * 1440 - 9 * 60 + 75)

@@ -14,7 +14,7 @@ test "the Persian calendar's rails" {
       + "year 9, 10-year 9, 100-year 9, 1000-year 9"
 }
 
-test "other beats" {
+test "the clock rails for a beat of a day, of 15 minutes and of 27 seconds" {
   expect outline(with_beat(86_400)) == "day 2, month 0, year 9"
   expect outline(with_beat(900)) == "15-minute 3, hour 23, day 2, month 0, year 9"
   expect outline(with_beat(27))

@@ -33,19 +33,19 @@ test "a long run lists every event, whatever is switched off or taken out" (
   compare_with_every_event(state, Int(days) % 64 * day)
 }
 
-test "so does one that begins after a stop" (outage: Outage, days: u8) {
+test "a long run that begins after a stop lists every event" (outage: Outage, days: u8) {
   (built, stop) = outage.setting_to_run() else return
   compare_with_every_event(Simulation.after_stop(built, stop), Int(days) % 64 * day)
 }
 
-test "so does one over the sample's longest carry but one, when the lift is late" {
+test "a long run lists every event of the sample's new decade, when the lift is late" {
   built = sculpture.accept(samples.nowruz())
   eve = calendar.Instant { date: calendar.Date { year: 1409, month: 12, day: 28 }, time: 23 * hour }
   compare_with_every_event(Simulation.new(built, eve), 3 * day)
 }
 
 // These beats have each kind of stamp.
-test "so does one at any beat" {
+test "a long run lists every event, at any beat" {
   beat = each("5s", "20s", "27s", "2m", "15m", "1h", "24h")
   speeds = "lift 1s\nramp 20ms\ntip 20ms\ngap 20ms\nchute 20ms\ncam 1s"
   text = "month A 2\nmonth B 1\nstart 9-1-2 00:00\nuntil 20\nbeat {beat}\n{speeds}"
@@ -54,7 +54,7 @@ test "so does one at any beat" {
   compare_with_every_event(state, if beat == "5s" { day } else { 3 * day })
 }
 
-test "so does one with long names, dates and numbers" {
+test "a long run lists every event, with long names, dates and numbers" {
   name = "اردی\u{200c}بهشت ".repeat(each(1, 2, 9))
   months = "month {name} 2\nmonth B 1\n".repeat(60)
   state = starting("{months}start 899999999-115-1\nuntil 999999999\nbeat 12h\nballs 10001")

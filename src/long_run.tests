@@ -42,7 +42,7 @@ test "a long run ends as it does event by event, whatever is switched off or tak
   _ = compare_with_every_event(state, days * day + time * 1500)
 }
 
-test "so does one that begins after a stop" (
+test "a long run that begins after a stop ends as it does event by event" (
   outage: Outage,
   controls: Controls,
   taken: u8,
@@ -102,7 +102,7 @@ test "a century of the sample only has a few days that are followed event by eve
   expect state.machine == jumped.machine
 }
 
-test "after a stop, it only follows the days that it takes to catch up, and the last" {
+test "after a stop, a long run only follows the days that it takes to catch up, and the last" {
   built = sculpture.accept(samples.nowruz())
   moment = Instant { date: Date { year: 1405, month: 11, day: 19 }, time: 0 }
   var state = Simulation.after_stop(built, Stop.new(built, built.design.start, moment))
@@ -115,7 +115,7 @@ test "after a stop, it only follows the days that it takes to catch up, and the 
 }
 
 // It ends before this leap year does, since that carry has a fault with no holds.
-test "after a wait, it only follows the first day and the last" {
+test "after a wait, a long run only follows the first day and the last" {
   built = sculpture.accept(samples.nowruz())
   reading = Instant { date: nowruz(1498), time: each(600_000, day - 60_000) }
   var state = Simulation.after_stop(built, Stop { reading, moment: Instant { ..reading, time: 0 } })

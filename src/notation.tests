@@ -23,7 +23,7 @@ test "Persian digits are understood" {
   expect parse_duration("۱.۵s") == 1500
 }
 
-test "nonsense is refused" {
+test "a date that isn't a year, a month and a day is refused" {
   expect parse_date(each("1405-10", "1405-1-1-1", "-1-1", "1000000000-1-1", "1405-+1-1")) is none
 }
 

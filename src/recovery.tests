@@ -17,7 +17,7 @@ fn drops(take state: Simulation) -> List<Instant> {
   times_of(state, event => event is :dropped(_, _))
 }
 
-test "it catches up when the moving parts first drop a ball as they do with no stop" (
+test "the lift catches up when the moving parts first drop a ball as they do with no stop" (
   outage: Outage,
 ) {
   (built, stop) = outage.setting_to_run() else return

@@ -71,7 +71,7 @@ test "a chosen moment is the same by jumping as by running from the start" (
   }
 }
 
-test "so is a moment near any beat of the first days" (
+test "a moment near any beat of the first days is the same by jumping as by running" (
   sketch: Sketch,
   speeds: Speeds,
   waits: [u8; 30],

@@ -29,7 +29,10 @@ fn expect_time_for_nowruz(built: Sculpture, workload: Workload, year: Int) {
     == time_for_ball(built, eve, new_year)
 }
 
-test "so does each Nowruz's ball, whatever the leap years are" (era: Era, laps: u16) {
+test "each Nowruz's ball adds the time that its schedule takes, whatever the leap years are" (
+  era: Era,
+  laps: u16,
+) {
   built = sculpture.accept(era.design())
   workload = Workload.new(built)
   for worth in [1, 10, 100, 1000, 10_000] {
@@ -40,7 +43,7 @@ test "so does each Nowruz's ball, whatever the leap years are" (era: Era, laps: 
   }
 }
 
-test "so does one that follows a lone leap year in a billion" {
+test "the ball after a lone leap year in a billion adds the time that its schedule takes" {
   built = sculpture.accept(
     design.parse("month A 2 3\nleap 699999999\nstart 1-1-1\nuntil 999999999\nbeat 24h")
   )

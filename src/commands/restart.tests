@@ -252,7 +252,7 @@ test "with a slow lift, a restart doesn't put Nowruz on the rails early" with sc
   })
 }
 
-test "nor does it with the usual lift" with scenarios {
+test "with the usual lift, a restart doesn't put Nowruz on the rails early" with scenarios {
   with_tool(() => {
     expected = """
       Overdue balls: 0
@@ -276,7 +276,7 @@ test "nor does it with the usual lift" with scenarios {
   })
 }
 
-test "rails that show a later date may have to be set at midnight too" with scenarios {
+test "rails that show a later date may have to be set at midnight" with scenarios {
   with_tool(() => {
     write_slow_lift()
     expected = """
@@ -297,7 +297,7 @@ test "rails that show a later date may have to be set at midnight too" with scen
   })
 }
 
-test "so may the last Nowruz" with scenarios {
+test "a restart doesn't put the last Nowruz on the rails before its midnight" with scenarios {
   with_tool(() => {
     write_file("x", slow_design)
     (moment, set_it) =
