@@ -80,7 +80,8 @@ test "a plan shows a Persian name, and says that it meets no leap year" with sce
   })
 }
 
-test "a plan shows a calendar that has no leap years" with scenarios {
+test "a plan shows a calendar with no leap years, and its thousands of balls without a comma"
+    with scenarios {
   with_tool(() => {
     write_file("x", "month Long Winter 10000\nmonth Thaw 2 2\nstart 1-1-1\nbeat 24h\n")
     expected = """
@@ -108,13 +109,6 @@ test "a plan shows a calendar that has no leap years" with scenarios {
       """
 
     expect run_command("plan x") == CommandResult { stdout: expected }
-  })
-}
-
-test "a plan writes thousands of balls without a comma" with scenarios {
-  with_tool(() => {
-    write_file("x", "month Long Winter 10000\nmonth Thaw 2 2\nstart 1-1-1\nbeat 24h\n")
-    expect run_command("plan x").stdout.lines()[1] == "It has 10001 balls, and needs 10001."
   })
 }
 
