@@ -307,6 +307,31 @@ test "a restart doesn't put the last Nowruz on the rails before its midnight" wi
   })
 }
 
+test "a restart just before the last Nowruz says to set it at midnight, and leave it off"
+    with scenarios {
+  with_tool(() => {
+    write_file("x", slow_design)
+    expected = """
+      Overdue balls: 0
+      Delayed balls: 1
+      Caught up at: never
+
+      Or at midnight, set it by hand to 10-01-01 00:00, and leave it off.
+      12-hour: empty
+      day: empty
+      month: empty
+      year: empty
+      10-year: 5
+      cam: Dey 10
+      tray: 2 1 4 3 13 12 11 10 9 8 7 6
+
+      """
+
+    expect run_command("restart x 9-02-02 23:00 --stopped='9-02-02 12:00'")
+      == CommandResult { stdout: expected }
+  })
+}
+
 test "a restart needs a reading, and checks its design and moment as a drawing does"
     with scenarios {
   with_tool(() => {

@@ -1,6 +1,6 @@
 // `ballcal run`, with no stop: its listing, its options and the faults that it reveals.
 import server/scenarios { CommandResult, run_command, write_file }
-import ../main { refused, with_tool }
+import ../main { refused, slow_design, with_tool }
 import ./show { expected_drawing }
 
 const expected_run: Str = embed "../../test/expected/run.txt"
@@ -40,6 +40,96 @@ test "a run reveals collisions and shortages" with scenarios {
     expect fault_of("1409-12-29 23:00 --for 2h --take-out 20")
       == "ballcal: 1409-12-29 23:59:48: shortage: the lift finds the tray empty\n"
     expect run_command("run nowruz 1409-12-29 23:00 --for 2h --take-out 19").exit_code == 0
+  })
+}
+
+test "a run is listed and drawn up to a collision in the chute" with scenarios {
+  with_tool(() => {
+    write_file("x", slow_design.replace("chute 1m", "chute 10m"))
+    expected = """
+      9-01-01 00:00:00.000  the lift drops ball 3
+      9-01-01 00:10:00.000  ball 3 tips the 12-hour rail
+      9-01-01 00:15:00.000  the 12-hour rail's gate opens for 1 ball
+      9-01-01 00:25:00.000  ball 3 tips the day rail
+
+      1 Dey 9, 00:30. Nowruz mobarak!
+      The balls haven't settled.
+
+         lift │ waiting
+      12-hour │  .
+              ↻ tipped, gate shut
+          day │  1  2
+              ↘ (3) rolling
+        month │  4
+         year │  6  7  8  9 10 11 12 13  .
+      10-year │  .  .  .  .  .  .  .  .  .
+          cam │ Esfand, 3 days
+        chute │  5
+         tray │
+
+      """
+
+    expect run_command("run x 9-01-01 --for 1h --no-gates") == CommandResult {
+      exit_code: 1,
+      stdout: expected,
+      stderr: "ballcal: 9-01-01 00:30: collision: ball 2 leaves the day rail and hits ball 5 in the chute\n",
+    }
+  })
+}
+
+test "a run is listed and drawn up to a drop into an unfinished carry" with scenarios {
+  with_tool(() => {
+    write_file("x", slow_design.replace("cam 20m", "cam 12h"))
+    expected = """
+      9-01-01 10:00:00.000  the lift takes ball 5 from the tray
+
+      1 Dey 9, 12:00. Nowruz mobarak!
+      The balls haven't settled.
+
+         lift │ tray ────────────────────(5) top
+      12-hour │  .
+          day │  .  .
+        month │  .
+         year │  6  7  8  9 10 11 12 13  3
+      10-year │  .  .  .  .  .  .  .  .  .
+          cam │ turning from Esfand, 3 days
+        chute │
+         tray │  2  1  4
+
+      """
+
+    expect run_command("run x 9-01-01 09:00 --for 1d --no-holds") == CommandResult {
+      exit_code: 1,
+      stdout: expected,
+      stderr: "ballcal: 9-01-01 12:00: collision: the lift drops ball 5 into an unfinished carry\n",
+    }
+  })
+}
+
+test "a run is drawn where the lift finds the tray empty" with scenarios {
+  with_tool(() => {
+    write_file("x", slow_design)
+    expected = """
+      3 Esfand 8, 22:00. 1 day to Nowruz 9
+      The balls have settled, and the rails read 8-02-03 12:00.
+
+         lift │ waiting
+      12-hour │  2
+          day │  3  1
+        month │  4
+         year │  6  7  8  9 10 11 12 13  .
+      10-year │  .  .  .  .  .  .  .  .  .
+          cam │ Esfand, 3 days
+        chute │
+         tray │
+
+      """
+
+    expect run_command("run x 8-01-01 --for 30d --take-out 1 -q") == CommandResult {
+      exit_code: 1,
+      stdout: expected,
+      stderr: "ballcal: 8-02-03 22:00: shortage: the lift finds the tray empty\n",
+    }
   })
 }
 

@@ -1,6 +1,7 @@
 // `ballcal show`: drawing a moment, as text or as a picture.
-import server/scenarios { CommandResult, run_command }
-import ../main { refused, with_tool }
+import server/scenarios { CommandResult, run_command, write_file }
+import ../main { refused, slow_design, with_tool }
+import ../samples
 
 pub const expected_drawing: Str = embed "../../test/expected/show.txt"
 
@@ -8,6 +9,89 @@ test "a moment in the middle of a long carry is drawn" with scenarios {
   with_tool(() => {
     expect run_command("show nowruz 1410-01-01 00:00:13")
       == CommandResult { stdout: expected_drawing }
+  })
+}
+
+test "a held ball is drawn in the lift, and counted as one to catch up" with scenarios {
+  with_tool(() => {
+    write_file("x", samples.nowruz_text.replace("start 1405-10-19", "start 1409-12-28"))
+    expected = """
+      1 Farvardin 1410, 00:01:06. Nowruz mobarak!
+      The lift has 1 ball to catch up, and the rails read 1410-01-01 00:00.
+
+           lift │ tray ───────────────────(53)╌ top
+         minute │   .   .   .   .   .   .   .   .   .
+      10-minute │   .   .   .   .   .
+           hour │   .   .   .   .   .   .   .   .   .   .   .   .   .   .   .
+                │   .   .   .   .   .   .   .   .
+            day │   .   .   .   .   .   .   .   .   .   .   .   .   .   .   .
+                │   .   .   .   .   .   .   .   .   .   .   .   .   .   .   .
+          month │   .   .   .   .   .   .   .   .   .   .   .
+           year │   .   .   .   .   .   .   .   .   .
+        10-year │  13   .   .   .   .   .   .   .   .
+       100-year │ 106 107 108 109   .   .   .   .   .
+      1000-year │ 110   .   .   .   .   .   .   .   .
+            cam │ Farvardin, 31 days
+          chute │
+           tray │  48   4  21  24  31  50  56  25  44  32   7  11  45  52  27
+                │  49  22  34  51   3  36  38   9  14  12  29  46  37  23   8
+                │  42   5  39  18  35  26  43  10  28  33  55  57  54  58  15
+                │  47  41   1   6   2  20  19  17  40  30  16  85  84  83  82
+                │  81  80  79  78  77  76  75  74  73  72  71  70  69  68  67
+                │  66  65  64  63  62  61  60  59  96  95  94  93  92  91  90
+                │  89  88  87  86 105 104 103 102 101 100  99  98  97
+
+      """
+
+    expect run_command("show x 1410-01-01 00:01:06") == CommandResult { stdout: expected }
+  })
+}
+
+test "a drawing shows an open gate, a ball on a ramp and a ball in the chute" with scenarios {
+  with_tool(() => {
+    write_file("x", slow_design)
+    expected = """
+      1 Dey 9, 00:38. Nowruz mobarak!
+      The balls haven't settled.
+
+         lift │ waiting
+      12-hour │  .
+              ↻ tipped, gate open
+          day │  .  .
+              ↘ (3) rolling
+        month │  4
+         year │  6  7  8  9 10 11 12 13  .
+      10-year │  .  .  .  .  .  .  .  .  .
+          cam │ Esfand, 3 days
+        chute │  1
+         tray │  5  2
+
+      """
+
+    expect run_command("show x 9-01-01 00:38") == CommandResult { stdout: expected }
+  })
+}
+
+test "a calendar that's complete is drawn with its lift stopped" with scenarios {
+  with_tool(() => {
+    write_file("x", slow_design)
+    expected = """
+      1 Dey 10, 12:00. Nowruz mobarak!
+      The calendar is complete, and the rails read 10-01-01 00:00.
+
+         lift │ stopped
+      12-hour │  .
+          day │  .
+        month │  .
+         year │  .  .  .  .  .  .  .  .  .
+      10-year │  5  .  .  .  .  .  .  .  .
+          cam │ Dey, 2 days
+        chute │
+         tray │  2  1  4  3 13 12 11 10  9  8  7  6
+
+      """
+
+    expect run_command("show x 10-01-01 12:00") == CommandResult { stdout: expected }
   })
 }
 
