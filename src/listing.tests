@@ -1,7 +1,6 @@
-import ./design
 import ./samples { Outage, Sketch, Speeds }
 import ./sculpture
-import ./simulation { Controls }
+import ./simulation { Controls, starting }
 
 // The plain version follows every event, and words each one by itself.
 fn compare_with_every_event(start: Simulation, duration: Int) {
@@ -10,11 +9,6 @@ fn compare_with_every_event(start: Simulation, duration: Int) {
   var fast = copy start, listed = List<u8>()
   run(edit fast, duration, lines => listed.extend(lines)) catch _ {}
   expect listed.utf8() == expected
-}
-
-fn starting(text: Str) -> Simulation {
-  built = sculpture.accept(design.parse(text))
-  Simulation.new(built, built.design.start)
 }
 
 test "a long run lists every event, whatever is switched off or taken out" (

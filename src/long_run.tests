@@ -1,15 +1,7 @@
-import ./design
 import ./samples { Outage, Sketch, Speeds }
 import ./sculpture
-import ./simulation { Activity, Controls, Fault }
+import ./simulation { Controls, Fault, pose, starting }
 import ./stop { Stop }
-
-// The motions, with their times counted from now.
-fn pose(state: Simulation) -> List<(Activity, Int, Int)> {
-  state.motions.map(
-    motion => (motion.activity, motion.begins - state.clock, motion.ends - state.clock)
-  )
-}
 
 // The plain version is `Simulation.run`, which follows every event.
 fn compare_with_every_event(start: Simulation, duration: Int) -> Fault? {
@@ -57,17 +49,10 @@ test "a long run that begins after a stop ends as it does event by event" (
   _ = compare_with_every_event(state, days * day + time * 1500)
 }
 
-fn starting(text: Str, controls: Controls) -> Simulation {
-  built = sculpture.accept(design.parse(text))
-  var state = Simulation.new(built, built.design.start)
-  state.switch_to(controls)
-  state
-}
-
 const short_years = "month A 3\nmonth B 2 4\nleap 3\ncycle 4\nstart 61-1-2\nuntil 130\nbeat 6h\n"
 
 test "a run can end just before, at or after a midnight" {
-  state = starting(short_years, Controls {})
+  state = starting(short_years)
   expect compare_with_every_event(state, each(1, 2, 3, 100, 377, 378, 379) * day + each(-2..=1))
     is none
 }
@@ -86,7 +71,7 @@ test "a shortage is found on a day that only comes after decades" {
 // The chute is so slow that the lower rails' balls get home first, without touching the others.
 test "without the gates, balls may come home in another order" {
   text = "{short_years}gap 1ms\nchute 1m"
-  var gated = starting(text, Controls {}), ungated = starting(text, Controls { uses_gates: false })
+  var gated = starting(text), ungated = starting(text, Controls { uses_gates: false })
   expect compare_with_every_event(ungated, 100 * day) is none
   run(edit gated, 100 * day, (_, _) => {})
   run(edit ungated, 100 * day, (_, _) => {})
@@ -94,7 +79,7 @@ test "without the gates, balls may come home in another order" {
 }
 
 test "a century of the sample only has a few days that are followed event by event" {
-  var state = starting(samples.nowruz_text, Controls {}), days = Set<Date>()
+  var state = starting(samples.nowruz_text), days = Set<Date>()
   run(edit state, 34_000 * day, (current, _) => days.add(current.now.date))
   expect days.size == 2
   var jumped = Simulation.new(state.sculpture, state.now)

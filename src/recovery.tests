@@ -62,9 +62,7 @@ test "a lift with no time to spare never catches up, however long the calendar i
 
 // After the new decade's carry, the lift is held until 176s, and then takes the ball for 00:01.
 test "by hand, it's turned back if the reading's own ball would still be held" {
-  built = sculpture.accept(
-    design.parse(samples.nowruz_text.replace("gap 700ms", "gap 2s").replace("lift 12s", "lift 1s"))
-  )
+  built = sculpture.accept(samples.nowruz_with_wide_gap(lift: "1s"))
   midnight = Instant { date: nowruz(1410), time: 0 }
   stop =
     Stop.new(built, Instant { ..midnight, time: 60_000 }, Instant { ..midnight, time: 176_000 })

@@ -22,6 +22,11 @@ pub const nowruz_text: Str = embed "../designs/nowruz.txt"
 
 pub fn nowruz() -> Design { design.parse(nowruz_text) }
 
+// With a gap of 2s, a new decade's carry takes nearly three beats.
+pub fn nowruz_with_wide_gap(lift: Str) -> Design {
+  design.parse(nowruz_text.replace("gap 700ms", "gap 2s").replace("lift 12s", "lift {lift}"))
+}
+
 type Few = Int where 1 <= it <= 4
 type Beat = day | half_day | four_hours | half_hour
 

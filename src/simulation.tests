@@ -17,8 +17,18 @@ fn Simulation.every_ball(self) -> List<Ball> {
 }
 
 // The motions, with their times counted from now.
-fn Simulation.pose(self) -> List<(Activity, Int)> {
-  @motions.map(motion => (motion.activity, motion.ends - @clock))
+pub fn pose(state: Simulation) -> List<(Activity, Int, Int)> {
+  state.motions.map(
+    motion => (motion.activity, motion.begins - state.clock, motion.ends - state.clock)
+  )
+}
+
+// Returns the sculpture of that design's text, at its start.
+pub fn starting(text: Str, controls: Controls = Controls {}) -> Simulation {
+  built = sculpture.accept(design.parse(text))
+  var state = Simulation.new(built, built.design.start)
+  state.switch_to(controls)
+  state
 }
 
 test "an accepted design runs to its end without a fault, in step with the plain machine" (
@@ -60,8 +70,8 @@ test "a chosen moment is the same by jumping as by running from the start" (
     running.pass(day * (1 + Int(wait) % 7) - running.now.time + Int(wait) % 480 * (beat / 240))
     var jumped = Simulation.new(built, running.now)
     jumped.pass(0)
-    expect (jumped.now, jumped.machine, jumped.pose())
-      == (running.now, running.machine, running.pose())
+    expect (jumped.now, jumped.machine, pose(jumped))
+      == (running.now, running.machine, pose(running))
 
     expect jumped.reading() == running.reading()
     if not jumped.is_rolling() and jumped.overdue_balls() == 0 and not jumped.is_complete() {
@@ -83,8 +93,8 @@ test "a moment near any beat of the first days is the same by jumping as by runn
     running.pass(Int(wait) / 16 * (beat / 4) + Int(wait) % 4)
     var jumped = Simulation.new(built, running.now)
     jumped.pass(0)
-    expect (jumped.machine, jumped.pose(), jumped.reading())
-      == (running.machine, running.pose(), running.reading())
+    expect (jumped.machine, pose(jumped), jumped.reading())
+      == (running.machine, pose(running), running.reading())
   }
 }
 
@@ -181,23 +191,21 @@ test "once it has caught up, it moves just as it would with no stop, and never s
     expect stopped.overdue_balls() >= min(unstopped.overdue_balls(), max(since_reading, 0))
     if has_caught_up {
       expect not stopped.is_behind
-      expect (stopped.now, stopped.machine, stopped.pose())
-        == (unstopped.now, unstopped.machine, unstopped.pose())
+      expect (stopped.now, stopped.machine, pose(stopped))
+        == (unstopped.now, unstopped.machine, pose(unstopped))
     }
   }
 }
 
 // The new decade's carry finishes at 175s. With no stop, the lift is held until 176s.
 test "switched on, the lift leaves at once, but no sooner than it would with no stop" {
-  built = sculpture.accept(
-    design.parse(samples.nowruz_text.replace("gap 700ms", "gap 2s").replace("lift 12s", "lift 1s"))
-  )
+  built = sculpture.accept(samples.nowruz_with_wide_gap(lift: "1s"))
   (moment, wait, is_behind) =
     each((175_000, 1000, false), (176_000, 0, false), (176_001, 0, true), (day - 1, 0, true))
   reading = Instant { date: nowruz(1410), time: 0 }
   simulation =
     Simulation.after_stop(built, Stop.new(built, reading, Instant { ..reading, time: moment }))
-  expect simulation.pose() == [(:waiting, wait)] and simulation.is_behind == is_behind
+  expect pose(simulation) == [(:waiting, 0, wait)] and simulation.is_behind == is_behind
 }
 
 // With no stop, the ball for 00:01 is held until 00:01:06.5.
@@ -277,9 +285,7 @@ test "without the lift's holds, a ball arrives during a long carry" {
 
 // The lift is quicker than its pace, since a ball needs longer to clear the first ramp.
 test "without its holds, a late lift goes as fast as it can" {
-  built = sculpture.accept(
-    design.parse(samples.nowruz_text.replace("gap 700ms", "gap 2s").replace("lift 12s", "lift 3s"))
-  )
+  built = sculpture.accept(samples.nowruz_with_wide_gap(lift: "3s"))
   var simulation = Simulation.new(built, Instant { date: nowruz(1410), time: 177_000 })
   var drops = List<Int>()
   simulation.switch_to(Controls { holds_lift: false })

@@ -8,6 +8,13 @@ persian_months() {
   printf 'month l 29 30\nleap 1 5 9 13 17 22 26 30\ncycle 33\nstart 1405-10-19\n'
 }
 
+# The shortest beat, with parts that are quick enough for it.
+ball_a_second() {
+  persian_months
+  echo 'beat 1s'
+  for part in lift ramp tip gap chute cam; do echo "$part 20ms"; done
+}
+
 expect_reading() {
   "$PROGRAM" show design "$1" "$2" > out
   grep -qF "the rails read $1 $3." out || { head -n 2 out; exit 1; }
@@ -24,8 +31,7 @@ expect_reading 2999-12-29 23:59:30 23:59
 "$PROGRAM" show design 3000-01-01 00:00:30 --svg > out
 [ "$(grep -c "r='13'" out)" = 65535 ]
 
-{ persian_months; printf 'until 1500\nbeat 1s\n'; } > design
-for part in lift ramp tip gap chute cam; do echo "$part 20ms"; done >> design
+{ ball_a_second; echo 'until 1500'; } > design
 expect_reading 1499-12-29 23:59:59.5 23:59:59
 
 # A jump of two years, and a run through them, end in the same drawing.
@@ -56,8 +62,7 @@ done
 # A restart takes under a second for a thousand years with a ball a second. The limit here is wider,
 # for a busy machine. A stop that has more milliseconds than an Int holds is no slower.
 for ending in 'until 2406' 'until 2406\nballs 65535' 'until 999999999'; do
-  { persian_months; printf "$ending\nbeat 1s\n"; } > design
-  for part in lift ramp tip gap chute cam; do echo "$part 20ms"; done >> design
+  { ball_a_second; printf "$ending\n"; } > design
   timeout 5 "$PROGRAM" restart design 2405-10-19 --stopped 1405-10-19 > out
   grep -qx "Overdue balls: $((365242 * 86400))" out || { head -n 3 out; exit 1; }
 done
@@ -74,8 +79,7 @@ timeout 10 "$PROGRAM" run design 1406-10-19 --stopped 1405-10-19 --for 999999999
 timeout 10 "$PROGRAM" run design 1405-10-19 --stopped '1405-10-19 23:59' --for 9223372036854775807ms -q > ran
 "$PROGRAM" run design 1405-10-19 --for 9223372036854775807ms --quiet | cmp - ran
 
-{ persian_months; printf 'until 999999999\nbeat 1s\n'; } > design
-for part in lift ramp tip gap chute cam; do echo "$part 20ms"; done >> design
+{ ball_a_second; echo 'until 999999999'; } > design
 timeout 5 "$PROGRAM" restart design 999999998-12-29 --stopped '999999998-12-29 23:59:59' > out
 grep -qx 'Balls ahead: 86399' out || { head -n 3 out; exit 1; }
 
