@@ -21,15 +21,15 @@ test "a reading has to be a beat from the start to just before the last Nowruz" 
   expect Stop.new(built, reading, Instant { ..last_nowruz, time: 600_000 }) fails NotABeat {}
 }
 
-// The second ball of 1410 is held for 6.5s, and then takes 1.5s to reach the top rail.
-test "a reading needn't have settled by the moment" {
-  built = sculpture.accept(samples.nowruz())
-  (reading, takes) = each(
-    (Instant { date: nowruz(1406), time: 0 }, 59_500),
-    (Instant { date: nowruz(1410), time: 60_000 }, 8000),
-  )
+type TimeOfDay = Int where 0 <= it < day
 
-  settled = reading.time + takes
-  moment = Instant { ..reading, time: each(reading.time, settled - 1, settled) }
+// The first reading follows a long carry, and the plan holds the second one's ball back.
+test "a reading is accepted whatever the moment is, even while its ball would still be moving" (
+  time: TimeOfDay,
+) {
+  built = sculpture.accept(samples.nowruz())
+  reading =
+    each(Instant { date: nowruz(1406), time: 0 }, Instant { date: nowruz(1410), time: 60_000 })
+  moment = Instant { ..reading, time: each(reading.time, time) }
   expect Stop.new(built, reading, moment) == Stop { reading, moment }
 }
