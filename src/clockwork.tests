@@ -7,8 +7,10 @@ test "for every beat, a day lifts the balls that stepping does, and leaves the s
   for seconds in 1..=86_400 {
     if 86_400 % seconds != 0 { continue }
     speeds = "lift 1ms\nramp 1ms\ntip 1ms\ngap 1ms\nchute 1ms\ncam 1ms"
-    var built = sculpture.accept(design.parse("month A 2\nstart 0-1-1\nbeat {seconds}s\n{speeds}"))
-    built.balls += spare - 1  // The first day needs one ball less than the second.
+    accepted = sculpture.accept(design.parse("month A 2\nstart 0-1-1\nbeat {seconds}s\n{speeds}"))
+
+    // The first day needs one ball less than the second.
+    built = sculpture.with_extra_balls(accepted, spare - 1)
     var stepped = Machine.new(built), queue = copy stepped.tray, lifted = List<Ball>()
     for _ in 0..86_400 / seconds {
       lifted.push(stepped.tray[0])

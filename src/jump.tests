@@ -17,8 +17,7 @@ fn compare_with_stepping(built: Sculpture, stride: Int) {
 }
 
 test "a jump leaves each ball where stepping does" (sketch: Sketch, spare: Spare) {
-  var built = sculpture.accept(sketch.design())
-  built.balls += spare
+  built = sculpture.with_extra_balls(sculpture.accept(sketch.design()), spare)
   compare_with_stepping(built, 1 + 86_400_000 / built.design.timing.beat)
 }
 

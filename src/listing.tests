@@ -19,8 +19,8 @@ test "a long run lists every event, whatever is switched off or taken out" (
   taken: u8,
   days: u8,
 ) {
-  var built = sculpture.accept(sketch.design_with(speeds)) catch _ { return }
-  built.balls += spare
+  accepted = sculpture.accept(sketch.design_with(speeds)) catch _ { return }
+  built = sculpture.with_extra_balls(accepted, spare)
   var state = Simulation.new(built, built.design.start)
   state.switch_to(controls)
   state.take_out(min(Int(taken) % 4, state.machine.tray.size))

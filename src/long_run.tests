@@ -25,8 +25,8 @@ test "a long run ends as it does event by event, whatever is switched off or tak
   days: u8,
   time: u16,
 ) {
-  var built = sculpture.accept(sketch.design_with(speeds)) catch _ { return }
-  built.balls += Int(spare) % 4
+  accepted = sculpture.accept(sketch.design_with(speeds)) catch _ { return }
+  built = sculpture.with_extra_balls(accepted, Int(spare) % 4)
   var state = Simulation.new(built, built.design.start)
   state.run_as_planned(Int(taken) * 100_000)
   state.switch_to(controls)

@@ -12,7 +12,7 @@ import ./supply
 pub type Sculpture {
   pub readonly design: Design,
   pub readonly layout: Layout,
-  pub balls: BallCount,
+  pub readonly balls: BallCount,
   pub readonly balls_needed: Int,
   pub readonly carries: List<Carry>,
 }

@@ -1,6 +1,12 @@
 import ./samples { Sketch, Speeds }
 import ./simulation { Simulation }
 
+// Adds balls, or takes some away, without checking the design again. So there may be too few.
+pub fn with_extra_balls(take built: Sculpture, extra: Int) -> Sculpture {
+  built.balls += extra
+  built
+}
+
 // A carry to the day rail lets the next ball drop after 2.5s + 4 * 0.5s + the lift's time.
 fn with_lift(lift: Str) -> Design {
   design.parse("month A 2\nstart 1-1-1\nbeat 12h\nlift {lift}")

@@ -102,9 +102,9 @@ test "a design that's one ball short runs empty where its rejection says" (
   sketch: Sketch,
   speeds: Speeds,
 ) {
-  var built = sculpture.accept(sketch.design_with(speeds)) catch _ { return }
-  if built.balls == 1 { return }
-  built.balls -= 1
+  accepted = sculpture.accept(sketch.design_with(speeds)) catch _ { return }
+  if accepted.balls == 1 { return }
+  built = sculpture.with_extra_balls(accepted, -1)
   var simulation = Simulation.new(built, built.design.start), dropped = 0
   expect simulation.run(Int.max_value(), (_, event) => {
     if event is :dropped(_, _) { dropped += 1 }
