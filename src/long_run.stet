@@ -25,11 +25,11 @@ pub fn run<E>(edit state: Simulation, duration: Int, report: fn(Simulation, Prog
 
   // Whatever is switched off, settled rails show the date, and no ball is lost or doubled.
   claim if succeeds { state.shows_the_date() }
-  claim if not old state.is_behind { not state.is_behind }
+  claim if not (old state).is_behind() { not state.is_behind() }
   claim every number: Ball { state.copies_of(number) == (old state).copies_of(number) }
 
   // Rails that are ahead stand still, until the time reaches them.
-  claim state.is_ahead() == ((old state).is_ahead() and duration < old state.ahead_by)
+  claim state.is_ahead() == ((old state).is_ahead() and duration < (old state).ahead_by())
   claim if state.is_ahead() { state.machine == old state.machine }
 
   // Short of the last Nowruz, it lasts just as long as was asked.
@@ -46,7 +46,7 @@ pub fn run<E>(edit state: Simulation, duration: Int, report: fn(Simulation, Prog
   }
 
   // Any wait is over by tonight, and the run goes on past that.
-  prove state.ahead_by <= tonight <= duration
+  prove state.ahead_by() <= tonight <= duration
 
   // From here on, the simulation only pauses in a day's last millisecond.
   follow(edit state, tonight, report)
@@ -63,7 +63,7 @@ pub fn run<E>(edit state: Simulation, duration: Int, report: fn(Simulation, Prog
     invariant state.now.date >= nowruz(wanted.until)
       or wanted.calendar.time_before(state.now) + left == goal
     invariant if (old state).is_as_planned() { state.is_as_planned() }
-    invariant if not old state.is_behind { not state.is_behind }
+    invariant if not (old state).is_behind() { not state.is_behind() }
     invariant every number: Ball { state.copies_of(number) == (old state).copies_of(number) }
 
     if next_stretch(state, rehearsed.covers) is some(stretch) {
@@ -174,7 +174,7 @@ fn pass_over(
 
   claim state.is_in_step()
     and state.now == Instant { date: calendar.day_before(stretch.stop), time: day - 1 }
-  claim state.now.date >= old state.now.date and not state.is_behind and not state.is_ahead()
+  claim state.now.date >= old state.now.date and state.standing == :even
   claim if is_untouched(old state, stretch.machine) { state.is_as_planned() }
   claim every number: Ball { state.copies_of(number) == stretch.machine.copies_of(number) }
   claim shuffles.suit(state.sculpture)

@@ -113,7 +113,7 @@ fn read_stop(built: Sculpture, stopped: Str, moment: Instant) -> Stop {
 // Returns the sculpture at that moment. If it was stopped, it has only just been switched on.
 fn simulation_at(file: cli.File, date: Str, time: Str?, stopped: Str?) -> Simulation {
   claim if succeeds {
-    result.is_as_planned() and (stopped is not none or not (result.is_behind or result.is_ahead()))
+    result.is_as_planned() and (stopped is not none or result.standing == :even)
   }
 
   (built, moment) = read_moment(file, date, time)

@@ -38,12 +38,17 @@ pub type Fault =
 // Either half of the plan can be switched off, to see what it prevents.
 pub data Controls { uses_gates: Bool = true, holds_lift: Bool = true }
 
+type Lead = Int where it > 0
+
+// How the rails stand against the time. Only a stop makes them anything but even.
+pub type Standing =
+  | even
+  | behind           // the lift's next ball, or else its last, is delayed by the stop
+  | ahead(by: Lead)  // the time has that long to go to reach their reading, later the same day
+
 // `machine` has the balls that are at rest, and `motions` the others. `clock` is the time since the
-// simulation began, and `due`, `gates` and the motions' times are readings of it. `is_behind` is
-// true while the lift's next ball, or else its last, is delayed by a stop.
-//
-// `ahead_by` is how long `now` has to go before it reaches a stop's reading, later the same day.
-// The clock doesn't start until then.
+// simulation began, and `due`, `gates` and the motions' times are readings of it. It doesn't start
+// while the rails are ahead.
 pub type Simulation {
   pub readonly sculpture: Sculpture,
   pub readonly machine: Machine,
@@ -51,11 +56,15 @@ pub type Simulation {
   pub readonly now: Instant,
   pub readonly clock: Int = 0,
   pub readonly controls: Controls = Controls {},
-  pub readonly is_behind: Bool = false,
-  pub readonly ahead_by: Int = 0,
+  pub readonly standing: Standing = :even,
   due: i128,                // the beat of the lift's next ball
   gates: List<Int> = [],    // when this carry's gates are to open
   latest: ProofOnly<Drop>,  // what the proofs know of the latest ball
+}
+
+// How long the time has to go to reach rails that are ahead, or else 0.
+pub spec fn Simulation.ahead_by(self) -> Int {
+  if @standing is :ahead(lead) { lead } else { 0 }
 }
 
 // How many balls have that number, at rest or moving.
@@ -83,8 +92,8 @@ pub spec fn Simulation.shows_the_date(self) -> Bool {
       and if @is_complete() {
         beat.date == calendar.nowruz(design.until)
       } else if @is_ahead() {
-        beat.date == @now.date and beat.time == @now.time + @ahead_by
-      } else if @is_behind {
+        beat.date == @now.date and beat.time == @now.time + @ahead_by()
+      } else if @is_behind() {
         design.calendar.has(@now.date)
           and design.calendar.time_before(beat) + design.timing.beat
             == design.calendar.time_before(@now) + (@due - @clock)
@@ -126,7 +135,7 @@ pub fn Simulation.new(take sculpture: Sculpture, instant: Instant) -> Simulation
   proved require sculpture.has_enough_balls(), sculpture.has_moment(instant)
   proved require sculpture.keeps_time()
   claim result.now == instant and result.is_as_planned()
-  claim not result.is_behind and not result.is_ahead()
+  claim result.standing == :even
 
   // Each ball is in exactly one place.
   claim every number: Ball {
@@ -182,7 +191,7 @@ pub fn Simulation.after_stop(take sculpture: Sculpture, stop: Stop) -> Simulatio
     )
 
   // The rails are ahead for just as long as the time is before the reading.
-  claim result.ahead_by
+  claim result.ahead_by()
     == max(design.calendar.time_before(stop.reading) - design.calendar.time_before(stop.moment), 0)
 
   proof lift_catches_up(sculpture, stop.reading)
@@ -198,8 +207,13 @@ pub fn Simulation.after_stop(take sculpture: Sculpture, stop: Stop) -> Simulatio
     sculpture,
     machine,
     now: stop.moment,
-    is_behind: wait < 0,
-    ahead_by: Int(clock_starts - switched_on),
+    standing: if shown > switched_on {
+      :ahead(Lead(shown - switched_on))
+    } else if wait < 0 {
+      :behind
+    } else {
+      :even
+    },
     due,
     latest: proof_only(Drop { beat: stop.reading }),
   }
@@ -212,7 +226,7 @@ pub fn Simulation.after_stop(take sculpture: Sculpture, stop: Stop) -> Simulatio
 // Starts again from a machine that has settled at `beat`. It keeps the controls.
 pub fn Simulation.resume(edit self, take machine: Machine, beat: Instant) {
   claim every number: Ball { @copies_of(number) == machine.copies_of(number) }
-  claim @obeys_controls() and not @is_behind and not @is_ahead()
+  claim @obeys_controls() and @standing == :even
   claim if @sculpture.keeps_time()
       and @sculpture.design.runs_on_from(beat)
       and machine.shows(@sculpture, beat) {
@@ -221,7 +235,7 @@ pub fn Simulation.resume(edit self, take machine: Machine, beat: Instant) {
 
   timing = @sculpture.design.timing
   (@machine, @now, @clock, @due) = (machine, beat, 0, timing.beat)
-  (@is_behind, @ahead_by) = (false, 0)
+  @standing = :even
   @latest = proof_only(Drop { beat })
   @motions.clear()
   @gates.clear()
@@ -282,17 +296,16 @@ pub fn Simulation.run<E>(edit self, duration: Int, on_event: fn(Simulation, Even
   }
 
   // Only a stop puts the lift behind, and the last Nowruz ends the run even so.
-  claim if not old @is_behind { not @is_behind }
-  claim if (old self).is_in_step() and old @is_behind {
+  claim if not (old self).is_behind() { not @is_behind() }
+  claim if (old self).is_in_step() and (old self).is_behind() {
     @now.date <= calendar.nowruz(@sculpture.design.until)
   } by {
     calendar_ends(@sculpture.design, @now)
   }
 
   // Only a stop puts the rails ahead. Until the time reaches them, nothing moves.
-  claim @ahead_by
-    == if (old self).is_ahead() { max(old @ahead_by - duration, 0) } else { old @ahead_by }
-  claim if duration < old @ahead_by {
+  claim @ahead_by() == max((old self).ahead_by() - duration, 0)
+  claim if duration < (old self).ahead_by() {
     succeeds and @machine == old @machine and @motions == old @motions
   }
 
@@ -316,13 +329,13 @@ pub fn Simulation.run<E>(edit self, duration: Int, on_event: fn(Simulation, Even
 
   began = @clock
   length = @time_allowed(duration - waited)
-  prove if @is_in_step() and @is_behind {
+  prove if @is_in_step() and @is_behind() {
     @epoch() + began + length <= last_moment(@sculpture.design)
   }
 
   while @next_motion() is some(next) and @motions[next].ends - began <= length {
     invariant every number: Ball { @copies_of(number) == (old self).copies_of(number) }
-    invariant old @is_behind or not @is_behind
+    invariant (old self).is_behind() or not @is_behind()
     invariant if (old self).is_in_step() {
       @is_in_step() and 0 <= @clock - began <= length and @epoch() == (old self).epoch()
     }
@@ -360,16 +373,17 @@ pub fn Simulation.run<E>(edit self, duration: Int, on_event: fn(Simulation, Even
 // Lets up to `duration` pass while the rails are ahead, and returns how much did.
 fn Simulation.stand_still(edit self, duration: Int) -> Int {
   require duration >= 0
-  claim result == if (old self).is_ahead() { min(duration, old @ahead_by) } else { 0 }
-  claim identical(self, Simulation { ..old self, now: @now, ahead_by: old @ahead_by - result })
+  claim result == min(duration, (old self).ahead_by())
+  claim identical(self, Simulation { ..old self, now: @now, standing: @standing })
+  claim @ahead_by() == (old self).ahead_by() - result and @is_behind() == (old self).is_behind()
   claim @now.date == old @now.date and @now.time == old @now.time + result
   claim if (old self).is_in_step() { @is_in_step() }
   claim if (old self).is_as_planned() { @is_as_planned() }
 
-  if not @is_ahead() { return 0 }
-  waited = min(duration, @ahead_by)
+  :ahead(lead) = @standing else return 0
+  waited = min(duration, lead)
   @now.time += waited
-  @ahead_by -= waited
+  @standing = if waited < lead { :ahead(lead - waited) } else { :even }
   waited
 }
 
@@ -377,14 +391,14 @@ fn Simulation.stand_still(edit self, duration: Int) -> Int {
 fn Simulation.time_allowed(self, duration: Int) -> Int {
   claim if @is_in_step() {
     result
-      == if @is_behind {
+      == if @is_behind() {
         min(duration, last_moment(@sculpture.design) - @epoch() - @clock)
       } else {
         duration
       }
   }
 
-  if not @is_behind { return duration }
+  if not @is_behind() { return duration }
   design = @sculpture.design
   end = Instant { date: calendar.nowruz(design.until), time: day - 1 }
   Int(min(duration, design.calendar.time_number(end) - design.calendar.time_number(@now)))
@@ -393,7 +407,7 @@ fn Simulation.time_allowed(self, duration: Int) -> Int {
 // Runs a sculpture that was accepted and hasn't been tampered with, so a fault is a bug.
 pub fn Simulation.run_as_planned(edit self, duration: Int) {
   claim if (old self).is_as_planned() { @is_as_planned() }
-  claim if not old @is_behind { not @is_behind }
+  claim if not (old self).is_behind() { not @is_behind() }
   claim if not (old self).is_ahead() { not @is_ahead() }
   claim every number: Ball { @copies_of(number) == (old self).copies_of(number) }
   claim if (old self).is_in_step() {
@@ -407,7 +421,10 @@ pub fn Simulation.run_as_planned(edit self, duration: Int) {
 pub fn Simulation.is_rolling(self) -> Bool { @motions.any(motion => not is_lift(motion.activity)) }
 
 // Returns whether the time is still before a stop's reading.
-pub fn Simulation.is_ahead(self) -> Bool { @ahead_by > 0 }
+pub fn Simulation.is_ahead(self) -> Bool { @standing is :ahead(_) }
+
+// Returns whether the lift is still catching up after a stop.
+pub fn Simulation.is_behind(self) -> Bool { @standing is :behind }
 
 // Returns whether the lift has dropped its last ball.
 pub fn Simulation.is_complete(self) -> Bool { not @motions.any(motion => is_lift(motion.activity)) }
@@ -432,9 +449,9 @@ pub fn Simulation.reading(self) -> Instant? {
   beat = @sculpture.design.timing.beat
   expected = if @is_complete() {
     Instant { date: @now.date, time: 0 }
-  } else if @is_ahead() {
-    Instant { date: @now.date, time: @now.time + @ahead_by }
-  } else if @is_behind {
+  } else if @standing is :ahead(lead) {
+    Instant { date: @now.date, time: @now.time + lead }
+  } else if @is_behind() {
     calendar = @sculpture.design.calendar
     calendar.instant_of(calendar.time_number(@now) + (@due - @clock) - beat)
   } else {
@@ -572,7 +589,7 @@ fn Simulation.finish(edit self, motion: Motion) -> Event? {
     @copies_of(number) == (old self).copies_of(number) + Int(moves(motion.activity, number))
   }
 
-  claim if not old @is_behind { not @is_behind }
+  claim if not (old self).is_behind() { not @is_behind() }
   claim if (old self).obeys_controls() { @obeys_controls() }
   claim if is_about_to_finish(old self, motion) { @is_in_step() }
   claim if is_about_to_finish(old self, motion)
@@ -633,7 +650,7 @@ fn Simulation.finish(edit self, motion: Motion) -> Event? {
 fn Simulation.plan_carry(edit self) {
   claim every number: Ball { @copies_of(number) == (old self).copies_of(number) }
   claim if (old self).obeys_controls() { @obeys_controls() }
-  claim if not old @is_behind { not @is_behind }
+  claim if not (old self).is_behind() { not @is_behind() }
   claim if has_just_dropped(old self) { @is_in_step() }
   claim if has_just_dropped(old self)
       and has_its_balls(old self, old @motions)
@@ -655,7 +672,7 @@ fn Simulation.plan_carry(edit self) {
   timing = @sculpture.design.timing
   @due += timing.beat
   soonest = if @controls.holds_lift { schedule.next_drop } else { timing.lift }
-  @is_behind = @is_behind and @due - @clock < soonest
+  if @is_behind() and @due - @clock >= soonest { @standing = :even }
   @begin(:waiting, Int(max(@due - @clock, soonest)) - timing.lift)
 }
 

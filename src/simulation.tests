@@ -190,7 +190,7 @@ test "once it has caught up, it moves just as it would with no stop, and never s
     since_reading = beats.partition_point(beat => beat <= stopped.now) - found
     expect stopped.overdue_balls() >= min(unstopped.overdue_balls(), max(since_reading, 0))
     if has_caught_up {
-      expect not stopped.is_behind
+      expect not stopped.is_behind()
       expect (stopped.now, stopped.machine, pose(stopped))
         == (unstopped.now, unstopped.machine, pose(unstopped))
     }
@@ -205,7 +205,7 @@ test "switched on, the lift leaves at once, but no sooner than it would with no 
   reading = Instant { date: nowruz(1410), time: 0 }
   simulation =
     Simulation.after_stop(built, Stop.new(built, reading, Instant { ..reading, time: moment }))
-  expect pose(simulation) == [(:waiting, 0, wait)] and simulation.is_behind == is_behind
+  expect pose(simulation) == [(:waiting, 0, wait)] and simulation.is_behind() == is_behind
 }
 
 // With no stop, the ball for 00:01 is held until 00:01:06.5.

@@ -29,7 +29,7 @@ spec fn lift_is_in_step(state: Simulation, motions: [Motion]) -> Bool {
   state.sculpture.keeps_time()
     and design.has_beat(beat)
     and design.calendar.has_instant(state.now)
-    and if state.ahead_by == 0 {
+    and if not state.is_ahead() {
       design.calendar.time_before(beat) <= design.calendar.time_before(state.now)
     } else {
       stands_still(state, motions)
@@ -45,10 +45,8 @@ spec fn lift_is_in_step(state: Simulation, motions: [Motion]) -> Bool {
 
 // Whether nothing moves, and the latest ball's beat is later today.
 spec fn stands_still(state: Simulation, motions: [Motion]) -> Bool {
-  state.ahead_by > 0
-    and not state.is_behind
-    and state.latest.beat.date == state.now.date
-    and state.latest.beat.time == state.now.time + state.ahead_by
+  state.latest.beat.date == state.now.date
+    and state.latest.beat.time == state.now.time + state.ahead_by()
     and motions.size == 1
     and motions[0].activity is :waiting
 }
@@ -61,7 +59,7 @@ spec fn last_moment(design: Design) -> Int {
 spec fn is_within_calendar(state: Simulation) -> Bool {
   design = state.sculpture.design
   design.calendar.has(state.now.date)
-    and (not state.is_behind or design.calendar.time_before(state.now) <= last_moment(design))
+    and (not state.is_behind() or design.calendar.time_before(state.now) <= last_moment(design))
 }
 
 proof fn calendar_ends(design: Design, instant: Instant) {
@@ -79,13 +77,13 @@ spec fn is_due_next(state: Simulation) -> Bool {
   design = state.sculpture.design
   design.calendar.has(state.now.date)
     and design.calendar.has(state.latest.beat.date)
-    and design.calendar.time_before(state.now) + state.ahead_by + (state.due - state.clock)
+    and design.calendar.time_before(state.now) + state.ahead_by() + (state.due - state.clock)
       == design.calendar.time_before(state.latest.beat) + design.timing.beat
 }
 
 spec fn is_on_time(state: Simulation, drop: Int) -> Bool {
   state.due <= drop
-    and (state.is_behind or drop - state.due <= state.sculpture.slack(state.latest.beat))
+    and (state.is_behind() or drop - state.due <= state.sculpture.slack(state.latest.beat))
 }
 
 spec fn drop_time(design: Design, motion: Motion) -> Int {
@@ -201,7 +199,7 @@ pub spec fn Simulation.epoch(self) -> Int {
 }
 
 // The clock's reading, which is negative if it has yet to start.
-pub spec fn Simulation.elapsed(self) -> Int { @clock - @ahead_by }
+pub spec fn Simulation.elapsed(self) -> Int { @clock - @ahead_by() }
 
 // Whether that much time has passed, or the last Nowruz has, and nothing is still due.
 pub spec fn has_run_for(before: Simulation, after: Simulation, duration: Int) -> Bool {
@@ -212,7 +210,7 @@ pub spec fn has_run_for(before: Simulation, after: Simulation, duration: Int) ->
     and before.elapsed() <= after.elapsed() <= end
     and (after.elapsed() == end
       or (after.motions.is_empty() and after.now.time == day - 1)
-      or (before.is_behind
+      or (before.is_behind()
         and after.now.date == calendar.nowruz(before.sculpture.design.until)
         and after.now.time == day - 1))
     and every motion in after.motions { motion.ends > after.elapsed() }
@@ -226,7 +224,7 @@ proof fn starts_in_step(state: Simulation) {
     state.machine.shows(state.sculpture, state.now)
   require state.latest == Drop { beat: state.now },
     state.clock == 0,
-    state.ahead_by == 0,
+    not state.is_ahead(),
     state.due == design.timing.beat
   require state.motions.size == 1, state.motions[0].activity is :waiting
   require state.motions[0].ends == design.timing.beat - design.timing.lift
@@ -261,7 +259,7 @@ proof fn time_passes(before: Simulation, after: Simulation) {
 spec fn is_about_to_finish(state: Simulation, motion: Motion) -> Bool {
   lift_is_in_step(state, state.motions + [motion])
     and rails_are_in_step(state.sculpture, state.machine, state.latest, state.motions + [motion])
-    and state.ahead_by == 0
+    and not state.is_ahead()
     and motion.ends == state.clock
     and (motion.activity is not :lifting(_) or state.motions.is_empty())
 }
@@ -297,7 +295,7 @@ spec fn has_just_dropped(state: Simulation) -> Bool {
     and design.runs_on_from(state.latest.beat)
     and design.calendar.has_instant(state.now)
     and state.machine.shows(state.sculpture, state.latest.beat)
-    and state.ahead_by == 0
+    and not state.is_ahead()
     and is_within_calendar(state)
     and is_due_next(state)
     and is_on_time(state, state.clock)
@@ -332,12 +330,12 @@ proof fn ball_drops(state: Simulation, loads: [Int], planned: Schedule) {
 
   spec beat = design.beat_after(state.latest.beat)
   claim loads == sculpture.layout.tipped_after(design.calendar, state.latest.beat)
-  claim design.has_beat(beat) and (state.is_behind or state.now.date == beat.date)
+  claim design.has_beat(beat) and (state.is_behind() or state.now.date == beat.date)
   claim design.runs_on_from(beat)
     == (state.now.date.year != design.until or state.due != state.clock - state.now.time)
   claim design.calendar.time_before(beat)
     == design.calendar.time_before(state.latest.beat) + design.timing.beat
-  claim state.is_behind
+  claim state.is_behind()
     or state.clock + planned.next_drop - (state.due + design.timing.beat) <= sculpture.slack(beat)
   claim not design.runs_on_from(beat) or sculpture.slack(beat) >= 0
   claim rails_are_in_step(sculpture, state.machine, drop_of(state, loads, planned), state.motions)
@@ -366,7 +364,7 @@ proof fn settled_rails_show_the_date(state: Simulation) {
   claim state.shows_the_date()
   claim state.is_rolling() or state.machine.shows(state.sculpture, beat)
   claim state.is_complete()
-    or (design.runs_on_from(beat) and (state.is_behind or state.now.date == beat.date))
+    or (design.runs_on_from(beat) and (state.is_behind() or state.now.date == beat.date))
 
   if design.runs_on_from(beat) {
     next_beat(design, beat)
