@@ -5,6 +5,7 @@ part proofs/simulation, proofs/no_faults
 import ./calendar { Instant, dates_compare_as_numbers, day }
 import ./jump
 import ./machine { Ball, Machine }
+import ./outset { Outset, Standing }
 import ./sculpture { Sculpture, lift_catches_up }
 import ./stop { Stop }
 import ./timetable
@@ -38,25 +39,17 @@ pub type Fault =
 // Either half of the plan can be switched off, to see what it prevents.
 pub data Controls { uses_gates: Bool = true, holds_lift: Bool = true }
 
-type Lead = Int where it > 0
-
-// How the rails stand against the time. Only a stop makes them anything but even.
-pub type Standing =
-  | even
-  | behind           // the lift's next ball, or else its last, is delayed by the stop
-  | ahead(by: Lead)  // the time has that long to go to reach their reading, later the same day
-
 // `machine` has the balls that are at rest, and `motions` the others. `clock` is the time since the
 // simulation began, and `due`, `gates` and the motions' times are readings of it. It doesn't start
 // while the rails are ahead.
 pub type Simulation {
   pub readonly sculpture: Sculpture,
   pub readonly machine: Machine,
-  pub readonly motions: List<Motion> = [],
+  pub readonly motions: List<Motion>,
   pub readonly now: Instant,
   pub readonly clock: Int = 0,
-  pub readonly controls: Controls = Controls {},
-  pub readonly standing: Standing = :even,
+  pub readonly controls: Controls,
+  pub readonly standing: Standing,
   due: i128,                // the beat of the lift's next ball
   gates: List<Int> = [],    // when this carry's gates are to open
   latest: ProofOnly<Drop>,  // what the proofs know of the latest ball
@@ -144,16 +137,8 @@ pub fn Simulation.new(take sculpture: Sculpture, instant: Instant) -> Simulation
 
   from = beat_before_round(sculpture, instant)
   machine = jump.machine_at(sculpture, from)
-  timing = sculpture.design.timing
-  var simulation = Simulation {
-    sculpture,
-    machine,
-    now: from,
-    due: timing.beat,
-    latest: proof_only(Drop { beat: from }),
-  }
-
-  simulation.begin(:waiting, timing.beat - timing.lift)
+  outset = Outset.on_beat(sculpture.design.timing, from)
+  var simulation = Simulation.set_out(sculpture, machine, Controls {}, outset)
   proof starts_in_step(simulation)
   proof starts_as_planned(simulation)
 
@@ -196,30 +181,10 @@ pub fn Simulation.after_stop(take sculpture: Sculpture, stop: Stop) -> Simulatio
 
   proof lift_catches_up(sculpture, stop.reading)
   proof calendar_ends(sculpture.design, stop.moment)
-  calendar = sculpture.design.calendar
-  switched_on = calendar.time_number(stop.moment)
-  shown = calendar.time_number(stop.reading)
-  clock_starts = max(switched_on, shown)
-  due = shown + sculpture.design.timing.beat - clock_starts
-  wait = timetable.next_pickup(sculpture, stop.reading) - clock_starts
   machine = jump.machine_at(sculpture, stop.reading)
-  var simulation = Simulation {
-    sculpture,
-    machine,
-    now: stop.moment,
-    standing: if shown > switched_on {
-      :ahead(Lead(shown - switched_on))
-    } else if wait < 0 {
-      :behind
-    } else {
-      :even
-    },
-    due,
-    latest: proof_only(Drop { beat: stop.reading }),
-  }
-
-  simulation.begin(:waiting, Int(max(wait, 0)))
-  proof restarts_as_planned(simulation)
+  outset = Outset.after_stop(sculpture, stop)
+  simulation = Simulation.set_out(sculpture, machine, Controls {}, outset)
+  proof starts_as_planned(simulation)
   simulation
 }
 
@@ -233,13 +198,27 @@ pub fn Simulation.resume(edit self, take machine: Machine, beat: Instant) {
     @is_in_step() and (not is_untouched(self, machine) or @is_as_planned())
   }
 
-  timing = @sculpture.design.timing
-  (@machine, @now, @clock, @due) = (machine, beat, 0, timing.beat)
-  @standing = :even
-  @latest = proof_only(Drop { beat })
-  @motions.clear()
-  @gates.clear()
-  @begin(:waiting, timing.beat - timing.lift)
+  outset = Outset.on_beat(@sculpture.design.timing, beat)
+  self = Simulation.set_out(@sculpture, machine, @controls, outset)
+}
+
+// Every simulation begins here. `machine` has the balls as they've settled at the outset.
+fn Simulation.set_out(
+  take sculpture: Sculpture,
+  take machine: Machine,
+  controls: Controls,
+  outset: Outset,
+) -> Simulation {
+  Simulation {
+    sculpture,
+    machine,
+    motions: [Motion { activity: :waiting, begins: 0, ends: outset.pickup }],
+    now: outset.now,
+    controls,
+    standing: outset.standing,
+    due: outset.due,
+    latest: proof_only(Drop { beat: outset.shown }),
+  }
 }
 
 // If all is at rest and the lift will drop its ball on time in the next millisecond, this returns

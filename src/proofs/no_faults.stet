@@ -119,22 +119,6 @@ spec fn bringing(sculpture: Sculpture, drop: Drop, motions: [Motion]) -> Int {
 
 proof fn starts_as_planned(state: Simulation) {
   spec sculpture = state.sculpture
-
-  require sculpture.keeps_time(),
-    sculpture.design.runs_on_from(state.now),
-    state.machine.shows(sculpture, state.now)
-  require state.latest == Drop { beat: state.now }, state.controls == Controls {}
-  require state.motions.size == 1, state.motions[0].activity is :waiting
-  require state.motions[0].ends == sculpture.design.timing.beat - sculpture.design.timing.lift
-  require has_its_balls(state, state.motions)
-
-  claim follows_plan(state, state.motions)
-
-  rails_hold_what_they_show(sculpture, state.machine.model(sculpture), state.now)
-}
-
-proof fn restarts_as_planned(state: Simulation) {
-  spec sculpture = state.sculpture
   spec shown = state.latest.beat
 
   require sculpture.design.runs_on_from(shown), state.machine.shows(sculpture, shown)
