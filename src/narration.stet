@@ -19,18 +19,16 @@ pub fn countdown(state: Simulation) -> Text {
 }
 
 pub fn status(state: Simulation) -> Text {
-  shown = state.reading() else return "The balls haven't settled."
-  reading = notation.instant_text(shown)
-  overdue = state.overdue_balls()
-  if state.is_complete() {
-    "The calendar is complete, and the rails read {reading}."
-  } else if state.is_ahead() {
-    "The rails are ahead, and read {reading}."
-  } else if overdue > 0 {
-    balls = "{overdue.text().with_commas()} {if overdue == 1 { "ball" } else { "balls" }}"
-    "The lift has {balls} to catch up, and the rails read {reading}."
-  } else {
-    "The balls have settled, and the rails read {reading}."
+  reading = state.reading() else return "The balls haven't settled."
+  shown = notation.instant_text(reading.shown)
+  match reading.status {
+    :running(0) => "The balls have settled, and the rails read {shown}."
+    :running(overdue) => {
+      balls = "{overdue.text().with_commas()} {if overdue == 1 { "ball" } else { "balls" }}"
+      "The lift has {balls} to catch up, and the rails read {shown}."
+    }
+    :ahead => "The rails are ahead, and read {shown}."
+    :complete => "The calendar is complete, and the rails read {shown}."
   }
 }
 

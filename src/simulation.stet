@@ -36,6 +36,14 @@ pub type Fault =
   | collision(ball: Ball, level: Int, other: Ball)  // as `ball` enters the chute from that rail
   | unfinished_carry(ball: Ball)                    // when the lift drops `ball`
 
+// What settled rails show, and why that may not be the time.
+pub data Reading { shown: Instant, status: Status }
+
+pub type Status =
+  | running(overdue: i128)  // that many balls are past their beat
+  | ahead                   // the time has yet to reach them
+  | complete                // the lift has dropped its last ball
+
 // Either half of the plan can be switched off, to see what it prevents.
 pub data Controls { uses_gates: Bool = true, holds_lift: Bool = true }
 
@@ -423,23 +431,33 @@ fn Simulation.last_beat(self) -> Int? {
 
 // Returns what the rails show, if they're at rest. That's checked against the calendar, so that a
 // bug can't put a wrong date in front of anyone.
-pub fn Simulation.reading(self) -> Instant? {
+pub fn Simulation.reading(self) -> Reading? {
   if @is_rolling() { return none }
-  beat = @sculpture.design.timing.beat
-  expected = if @is_complete() {
-    Instant { date: @now.date, time: 0 }
-  } else if @standing is :ahead(lead) {
-    Instant { date: @now.date, time: @now.time + lead }
-  } else if @is_behind() {
-    calendar = @sculpture.design.calendar
-    calendar.instant_of(calendar.time_number(@now) + (@due - @clock) - beat)
-  } else {
-    Instant { date: @now.date, time: (@now.time / beat - Int(@overdue_balls())) * beat }
+  expected = @expected_reading()
+  if @machine.reading(@sculpture) != expected.shown { panic("the rails show the wrong date") }
+  expected
+}
+
+// Returns what rails that are at rest ought to show, from the time alone.
+fn Simulation.expected_reading(self) -> Reading {
+  if @is_complete() {
+    return Reading { shown: Instant { ..@now, time: 0 }, status: :complete }
   }
 
-  shown = @machine.reading(@sculpture)
-  if shown != expected { panic("the rails show the wrong date") }
-  shown
+  calendar = @sculpture.design.calendar
+  beat = @sculpture.design.timing.beat
+  overdue = @overdue_balls()
+  match @standing {
+    :even => Reading {
+      shown: Instant { ..@now, time: (@now.time / beat - Int(overdue)) * beat },
+      status: :running(overdue),
+    }
+    :behind => Reading {
+      shown: calendar.instant_of(calendar.time_number(@now) + (@due - @clock) - beat),
+      status: :running(overdue),
+    }
+    :ahead(lead) => Reading { shown: Instant { ..@now, time: @now.time + lead }, status: :ahead }
+  }
 }
 
 // Switches parts of the plan off. That also frees a gate or a lift that they're holding just now.

@@ -131,7 +131,7 @@ test "whatever is switched off or taken out, rails that are at rest show the dat
   simulation.switch_to(controls)
   simulation.take_out(min(Int(taken) % 4, simulation.machine.tray.size))
   simulation.pass(30 * day) catch _ {}  // A fault is expected, and the drawing is of that moment.
-  if simulation.reading() is some(shown) { expect shown.date == simulation.now.date }
+  if simulation.reading() is some(reading) { expect reading.shown.date == simulation.now.date }
 }
 
 test "after a stop, the lift has no fault, and leaves each ball where the plain machine has it" (
@@ -152,7 +152,7 @@ test "after a stop, the lift has no fault, and leaves each ball where the plain 
     }
 
     expect state.now >= stop.reading
-    if not state.is_rolling() { expect state.reading() == beats[dropped] }
+    if not state.is_rolling() { expect state.reading()?.shown == beats[dropped] }
     expect state.overdue_balls() == beats.partition_point(beat => beat <= state.now) - 1 - dropped
   })
 
@@ -215,7 +215,7 @@ test "a ball that the rails already have isn't overdue, though the plan would be
   reading = Instant { ..moment, time: each(60_000, 120_000) }
   stopped = Simulation.after_stop(built, Stop.new(built, reading, moment))
   expect Simulation.new(built, moment).overdue_balls() == 1
-  expect stopped.overdue_balls() == 0 and stopped.reading() == reading
+  expect stopped.overdue_balls() == 0 and stopped.reading()?.shown == reading
 }
 
 // This lift takes nearly a whole beat, so it leaves 5s after the reading's own time.
@@ -229,7 +229,7 @@ test "rails that are ahead stand still until the very millisecond of their readi
   var events = List<Event>()
   for duration in [0, 11 * calendar.hour, calendar.hour - 1] {
     simulation.run(duration, (_, event) => events.push(event))
-    expect simulation.is_ahead() and simulation.reading() == reading
+    expect simulation.is_ahead() and simulation.reading()?.shown == reading
     expect events.is_empty() and simulation.machine == found
   }
 
