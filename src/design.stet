@@ -25,6 +25,19 @@ pub data Design {
     0 <= start.time < day,
     start.time % timing.beat == 0
 
+// Returns the day that the calendar ends on. The spec functions spell it out for themselves.
+pub fn Design.last_nowruz(self) -> Date {
+  claim result == Date { year: @until, month: 1, day: 1 }
+
+  calendar.nowruz(@until)
+}
+
+// Returns the beat of the lift's last ball.
+pub fn Design.last_beat(self) -> Instant { Instant { date: @last_nowruz(), time: 0 } }
+
+// Returns the last moment that can be drawn, where even the longest run ends.
+pub fn Design.last_moment(self) -> Instant { Instant { date: @last_nowruz(), time: day - 1 } }
+
 // Whether a ball is due at that instant. The start and the last Nowruz both count.
 pub spec fn Design.has_beat(self, instant: Instant) -> Bool {
   @calendar.has(instant.date)

@@ -36,7 +36,7 @@ fn expect_each_ball_in_its_place(built: Sculpture, instant: Instant) {
 test "a drawing has each ball in its place" (sketch: Sketch, speeds: Speeds, wait: u8) {
   built = sculpture.accept(sketch.design_with(speeds)) catch _ { return }
   time = Int(wait) * built.design.timing.beat / 480
-  expect_each_ball_in_its_place(built, Instant { date: nowruz(built.design.until), time })
+  expect_each_ball_in_its_place(built, Instant { date: built.design.last_nowruz(), time })
 }
 
 test "a drawing with many long rails and large numbers has each ball in its place" {

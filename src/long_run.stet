@@ -1,7 +1,7 @@
 // Runs a simulation for days or years. It passes over the days whose rounds have all been rehearsed
 // and that have a ball to spare, and follows every other day event by event. So a fault is always
 // met by the moving parts themselves.
-import ./calendar { Date, Instant, dates_compare_as_numbers, day, later_years, max_year, nowruz }
+import ./calendar { Date, Instant, dates_compare_as_numbers, day, later_years, max_year }
 import ./jump { Shuffles }
 import ./machine { Ball, Machine }
 import ./model
@@ -35,7 +35,7 @@ pub fn run<E>(edit state: Simulation, duration: Int, report: fn(Simulation, Prog
   // Short of the last Nowruz, it lasts just as long as was asked.
   spec wanted = (old state).sculpture.design
   spec goal = wanted.calendar.time_before(old state.now) + duration
-  claim if succeeds and state.now.date < nowruz(wanted.until) {
+  claim if succeeds and state.now.date < wanted.last_nowruz() {
     wanted.calendar.time_before(state.now) == goal
   }
 
@@ -52,7 +52,7 @@ pub fn run<E>(edit state: Simulation, duration: Int, report: fn(Simulation, Prog
   follow(edit state, tonight, report)
   var left = duration - tonight
   rehearsed = rehearsal.rehearse(state, end)
-  prove end <= nowruz(state.sculpture.design.until)
+  prove end <= state.sculpture.design.last_nowruz()
   spec rehearsed_on = state.now.date
   var shuffles = Shuffles.new(state.sculpture)
   while state.now.date < rehearsed.covers and left >= day {
@@ -60,7 +60,7 @@ pub fn run<E>(edit state: Simulation, duration: Int, report: fn(Simulation, Prog
 
     // Each turn begins in a day's last millisecond, with any wait behind it.
     invariant state.is_in_step() and state.now.time == day - 1 and not state.is_ahead()
-    invariant state.now.date >= nowruz(wanted.until)
+    invariant state.now.date >= wanted.last_nowruz()
       or wanted.calendar.time_before(state.now) + left == goal
     invariant if (old state).is_as_planned() { state.is_as_planned() }
     invariant if not (old state).is_behind() { not state.is_behind() }
@@ -88,8 +88,8 @@ fn follow<E>(edit state: Simulation, duration: Int, report: fn(Simulation, Progr
 // Nowruz is never whole, since the lift stops on it.
 fn first_day_left_over(state: Simulation, duration: Int) -> Date {
   spec wanted = state.sculpture.design
-  claim if duration >= day { result <= nowruz(wanted.until) } by {
-    dates_compare_as_numbers(wanted.calendar, nowruz(wanted.until), result)
+  claim if duration >= day { result <= wanted.last_nowruz() } by {
+    dates_compare_as_numbers(wanted.calendar, wanted.last_nowruz(), result)
   }
 
   claim if duration >= day {
@@ -106,7 +106,7 @@ fn first_day_left_over(state: Simulation, duration: Int) -> Date {
   number = calendar.day_number(state.now.date) + 1 + duration / day
   proof later_years(calendar, design.until, max_year + 1)
   proof later_years(calendar, state.now.date.year, state.now.date.year)
-  calendar.date_of(min(number, calendar.day_number(nowruz(design.until))))
+  calendar.date_of(min(number, calendar.day_number(design.last_nowruz())))
 }
 
 // Whether the rails leave a round's worth of balls, from that day until the stretch is over.
@@ -159,7 +159,7 @@ fn pass_over(
   rehearsed: ProofOnly<Rehearsal>,
 ) -> Int {
   proved require shuffles.suit(state.sculpture), state.is_in_step(), stretch.begins_tonight(state)
-  proved require stretch.stop <= nowruz(state.sculpture.design.until)
+  proved require stretch.stop <= state.sculpture.design.last_nowruz()
 
   // A day is only passed over if it has a ball to spare, and each of its rounds was rehearsed.
   proved require stretch.has_balls_to_spare(state.sculpture, state.now.date)

@@ -1,3 +1,4 @@
+import ./calendar { nowruz }
 import ./samples { Outage, Sketch, Speeds }
 import ./sculpture
 import ./simulation { Controls, Fault, pose, starting }

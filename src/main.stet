@@ -3,7 +3,7 @@ import cli
 import io
 import system
 import ./advice
-import ./calendar { Instant, nowruz }
+import ./calendar { Instant }
 import ./design { Design }
 import ./drawing
 import ./listing
@@ -86,7 +86,7 @@ fn read_moment(file: cli.File, date: Str, time: Str?) -> (Sculpture, Instant) {
     fail Failure.bad_input("the calendar has no day {notation.date_text(instant.date)}")
   }
 
-  if instant < wanted.start or instant.date > nowruz(wanted.until) {
+  if instant < wanted.start or instant > wanted.last_moment() {
     start = notation.instant_text(wanted.start)
     fail Failure.bad_input("the calendar only runs from {start} to Nowruz {wanted.until}")
   }

@@ -25,7 +25,7 @@ test "every ball is drawn once, all through the longest carry" {
 
 test "any design can be drawn" (sketch: Sketch, time: u16) {
   built = sculpture.accept(sketch.design())
-  picture = picture_at(built, Instant { date: nowruz(built.design.until), time })
+  picture = picture_at(built, Instant { date: built.design.last_nowruz(), time })
   expect ball_numbers(picture) == List.filled_by(built.balls, index => index + 1)
 }
 

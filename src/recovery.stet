@@ -1,5 +1,5 @@
 // The two ways to go on after a stop: letting the lift catch up, or setting the balls by hand.
-import ./calendar { Instant, dates_compare_as_numbers, nowruz }
+import ./calendar { Instant, dates_compare_as_numbers }
 import ./design { Design, beat_is_numbered }
 import ./sculpture { Sculpture }
 import ./stop { Stop }
@@ -26,7 +26,7 @@ pub fn catch_up(sculpture: Sculpture, stop: Stop) -> CatchUp {
 
   // A delayed ball is past its beat, so the lift goes at full speed. With no stop it can't go any
   // faster, so once it has drawn level it stays so.
-  last_delayed = first_reading(design, stop.reading, last_beat(design), shown => {
+  last_delayed = first_reading(design, stop.reading, design.last_beat(), shown => {
     first_drop + workload.up_to(sculpture, shown) - done <= timetable.next_drop(sculpture, shown)
   })
 
@@ -34,9 +34,9 @@ pub fn catch_up(sculpture: Sculpture, stop: Stop) -> CatchUp {
     offset: if stop.moment < stop.reading {
       :ahead(beats_from(design, stop.moment, stop.reading))
     } else {
-      :overdue(beats_from(design, stop.reading, min(stop.moment, last_beat(design))))
+      :overdue(beats_from(design, stop.reading, min(stop.moment, design.last_beat())))
     },
-    delayed: beats_from(design, stop.reading, last_delayed else last_beat(design)),
+    delayed: beats_from(design, stop.reading, last_delayed else design.last_beat()),
     caught_up: last_delayed.map(
       shown => design.calendar.instant_of(timetable.next_drop(sculpture, shown))
     ),
@@ -82,7 +82,7 @@ pub fn hand_setting(sculpture: Sculpture, stop: Stop) -> HandSetting {
   moment = design.calendar.time_number(stop.moment)
   today = max(Instant { ..stop.moment, time: 0 }, design.start)
   midnight =
-    min(Instant { date: design.calendar.day_after(today.date), time: 0 }, last_beat(design))
+    min(Instant { date: design.calendar.day_after(today.date), time: 0 }, design.last_beat())
 
   // If the lift would already have taken the midnight ball, the setting has to wait for its date.
   reading = first_reading(
@@ -92,7 +92,7 @@ pub fn hand_setting(sculpture: Sculpture, stop: Stop) -> HandSetting {
     shown => timetable.next_pickup(sculpture, shown) >= moment,
   ) else midnight
   set_at = if reading.date > stop.moment.date { midnight } else { stop.moment }
-  if reading == last_beat(design) { return HandSetting { set_at, reading, switch_on: none } }
+  if reading == design.last_beat() { return HandSetting { set_at, reading, switch_on: none } }
 
   switch_on = design.calendar.instant_of(timetable.next_pickup(sculpture, reading))
   proof timetable.drops_within_calendar(sculpture, reading)
@@ -138,5 +138,3 @@ fn beats_from(design: Design, from: Instant, to: Instant) -> i128 {
 fn beat_number(design: Design, instant: Instant) -> i128 {
   design.calendar.time_number(instant) / design.timing.beat
 }
-
-fn last_beat(design: Design) -> Instant { Instant { date: nowruz(design.until), time: 0 } }

@@ -1,4 +1,4 @@
-import ./calendar { day }
+import ./calendar { day, nowruz }
 import ./samples { Outage }
 import ./sculpture
 import ./simulation { Event, Simulation }

@@ -148,8 +148,10 @@ pub fn Outage.setting(self) -> (Sculpture, Stop)? {
 
   wanted = if @side % 3 == 1 { from - length } else { from + length }
   moment = design.calendar.instant_of(max(wanted, design.calendar.time_number(design.start)))
-  last_moment = Instant { date: calendar.nowruz(design.until), time: calendar.day - 1 }
-  stop = Stop.new(built, reading, min(moment, last_moment)) catch _ { panic("it's a beat") }
+  stop = Stop.new(built, reading, min(moment, design.last_moment())) catch _ {
+    panic("it's a beat")
+  }
+
   (built, stop)
 }
 

@@ -285,7 +285,7 @@ pub fn Simulation.run<E>(edit self, duration: Int, on_event: fn(Simulation, Even
   // Only a stop puts the lift behind, and the last Nowruz ends the run even so.
   claim if not (old self).is_behind() { not @is_behind() }
   claim if (old self).is_in_step() and (old self).is_behind() {
-    @now.date <= calendar.nowruz(@sculpture.design.until)
+    @now.date <= @sculpture.design.last_nowruz()
   } by {
     calendar_ends(@sculpture.design, @now)
   }
@@ -317,7 +317,7 @@ pub fn Simulation.run<E>(edit self, duration: Int, on_event: fn(Simulation, Even
   began = @clock
   length = @time_allowed(duration - waited)
   prove if @is_in_step() and @is_behind() {
-    @epoch() + began + length <= last_moment(@sculpture.design)
+    @epoch() + began + length <= time_at_end(@sculpture.design)
   }
 
   while @next_motion() is some(next) and @motions[next].ends - began <= length {
@@ -379,16 +379,16 @@ fn Simulation.time_allowed(self, duration: Int) -> Int {
   claim if @is_in_step() {
     result
       == if @is_behind() {
-        min(duration, last_moment(@sculpture.design) - @epoch() - @clock)
+        min(duration, time_at_end(@sculpture.design) - @epoch() - @clock)
       } else {
         duration
       }
   }
 
   if not @is_behind() { return duration }
-  design = @sculpture.design
-  end = Instant { date: calendar.nowruz(design.until), time: day - 1 }
-  Int(min(duration, design.calendar.time_number(end) - design.calendar.time_number(@now)))
+  calendar = @sculpture.design.calendar
+  end = calendar.time_number(@sculpture.design.last_moment())
+  Int(min(duration, end - calendar.time_number(@now)))
 }
 
 // Runs a sculpture that was accepted and hasn't been tampered with, so a fault is a bug.

@@ -72,7 +72,7 @@ pub proof fn beat_is_numbered(
 
   calendar.later_years(design.calendar, from.date.year, from.date.year)
   calendar.later_years(design.calendar, design.until, calendar.max_year + 1)
-  calendar.dates_compare_as_numbers(design.calendar, calendar.nowruz(design.until), to.date)
+  calendar.dates_compare_as_numbers(design.calendar, design.last_nowruz(), to.date)
   calendar.instants_compare_as_numbers(design.calendar, instant, from)
   calendar.instants_compare_as_numbers(design.calendar, instant, to)
 }

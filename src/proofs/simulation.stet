@@ -52,23 +52,23 @@ spec fn stands_still(state: Simulation, motions: [Motion]) -> Bool {
 }
 
 // The last Nowruz's last millisecond, counted from the Nowruz of year 0.
-spec fn last_moment(design: Design) -> Int {
+spec fn time_at_end(design: Design) -> Int {
   design.calendar.days_before_year(design.until) * day + (day - 1)
 }
 
 spec fn is_within_calendar(state: Simulation) -> Bool {
   design = state.sculpture.design
   design.calendar.has(state.now.date)
-    and (not state.is_behind() or design.calendar.time_before(state.now) <= last_moment(design))
+    and (not state.is_behind() or design.calendar.time_before(state.now) <= time_at_end(design))
 }
 
 proof fn calendar_ends(design: Design, instant: Instant) {
   require design.calendar.has_instant(instant)
 
   spec time = design.calendar.time_before(instant)
-  spec last_day = calendar.nowruz(design.until)
-  claim (time <= last_moment(design)) == (instant.date <= last_day)
-  claim (time == last_moment(design)) == (instant.date == last_day and instant.time == day - 1)
+  spec last_day = design.last_nowruz()
+  claim (time <= time_at_end(design)) == (instant.date <= last_day)
+  claim (time == time_at_end(design)) == (instant.date == last_day and instant.time == day - 1)
 
   dates_compare_as_numbers(design.calendar, last_day, instant.date)
 }
@@ -352,7 +352,7 @@ proof fn ball_drops(state: Simulation, loads: [Int], planned: Schedule) {
   slack_is_kept(sculpture, shown)
   if design.runs_on_from(beat) { slack_is_short(sculpture, beat) }
   dates_compare_as_numbers(design.calendar, state.now.date, beat.date)
-  dates_compare_as_numbers(design.calendar, calendar.nowruz(design.until), state.now.date)
+  dates_compare_as_numbers(design.calendar, design.last_nowruz(), state.now.date)
 }
 
 proof fn settled_rails_show_the_date(state: Simulation) {

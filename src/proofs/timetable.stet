@@ -17,7 +17,7 @@ pub proof fn drops_within_calendar(sculpture: Sculpture, shown: Instant) {
   slack_is_short(sculpture, shown)
   calendar.dates_compare_as_numbers(
     design.calendar,
-    calendar.nowruz(design.until),
+    design.last_nowruz(),
     design.beat_after(shown).date,
   )
 }
