@@ -26,7 +26,7 @@ fn stepped_to(built: Sculpture, reading: Instant) -> Machine {
 test "following the advice leaves each ball where stepping does, and no line is needless" (
   outage: Outage,
 ) {
-  (built, stop) = outage.setting() else return
+  (built, stop) = outage.build() else return
   advice = restart_text(built, stop)
   lines = (advice.cut_text(" by hand to ").1 else panic("it gives a setting")).lines()
   words = lines[0].cut(',').0.words().list()
@@ -47,7 +47,7 @@ test "following the advice leaves each ball where stepping does, and no line is 
 test "following the advice puts the calendar's date on the rails, until it's switched on" (
   outage: Outage,
 ) {
-  (built, stop) = outage.setting() else return
+  (built, stop) = outage.build() else return
   advice = restart_text(built, stop)
   line = advice.lines().first_where(each => each.contains(" by hand to ")) else panic("it says how")
   (when, some(setting)) = line.cut_text(" by hand to ") else panic("it gives a setting")
@@ -68,7 +68,7 @@ test "with a number of balls given, a later end moves no ball, and only alters w
   outage: Outage,
   years: u8,
 ) {
-  (built, stop) = outage.setting() else return
+  (built, stop) = outage.build() else return
   longer = sculpture.accept(Design { ..built.design, until: built.design.until + years }) catch _ {
     return
   }

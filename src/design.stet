@@ -38,6 +38,11 @@ pub fn Design.last_beat(self) -> Instant { Instant { date: @last_nowruz(), time:
 // Returns the last moment that can be drawn, where even the longest run ends.
 pub fn Design.last_moment(self) -> Instant { Instant { date: @last_nowruz(), time: day - 1 } }
 
+// Returns the beat that closes a day, just before midnight's.
+pub fn Design.closing_beat(self, date: Date) -> Instant {
+  Instant { date, time: day - @timing.beat }
+}
+
 // Whether a ball is due at that instant. The start and the last Nowruz both count.
 pub spec fn Design.has_beat(self, instant: Instant) -> Bool {
   @calendar.has(instant.date)

@@ -25,7 +25,7 @@ pub fn draw(state: Simulation) -> Text {
   is_turning = state.motions.any(motion => motion.activity is :turning)
   sheet.add_line(
     "cam",
-    "│ {if is_turning { "turning from " } else { "" }}{narration.cam_setting(state.sculpture, state.machine.cam)}",
+    "│ {if is_turning { "turning from " } else { "" }}{narration.cam_text(state.sculpture, state.machine.cam)}",
   )
   falling = balls_in_chute(state)
   sheet.add_balls("chute", falling, falling.size)

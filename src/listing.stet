@@ -80,7 +80,7 @@ fn list_days<E>(
 
   var ball = machine.tray.remove(0)
   if not machine.roll(sculpture, ball, 0, layout.day_rail) { panic("midnight tips the clock") }
-  while date < stretch.stop {
+  while date < stretch.end {
     // The cam's line names the month, so a month's first round is worded afresh.
     loads = if date.day == 1 { some(midnight_loads(sculpture, machine)) } else { none }
     machine.carry(sculpture, ball, from: layout.day_rail)

@@ -28,7 +28,7 @@ test "a long run lists every event, whatever is switched off or taken out" (
 }
 
 test "a long run that begins after a stop lists every event" (outage: Outage, days: u8) {
-  (built, stop) = outage.setting_to_run() else return
+  (built, stop) = outage.build_to_run() else return
   compare_with_every_event(Simulation.after_stop(built, stop), Int(days) % 64 * day)
 }
 

@@ -10,8 +10,8 @@ import ./sculpture { Sculpture }
 import ./simulation { Event, Fault, Simulation, is_untouched }
 import ./supply
 
-// The days `from..stop`, which are being passed over. `machine` is at the beat before them.
-pub data Stretch { machine: Machine, from: Date, stop: Date }
+// The days `from..end`, which are being passed over. `machine` is at the beat before them.
+pub data Stretch { machine: Machine, from: Date, end: Date }
 
 pub type Progress = event(Event) | stretch(read Stretch, read Rehearsal)
 
@@ -112,18 +112,18 @@ fn first_day_left_over(state: Simulation, duration: Int) -> Date {
 // Whether the rails leave a round's worth of balls, from that day until the stretch is over.
 spec fn Stretch.has_balls_to_spare(self, sculpture: Sculpture, today: Date) -> Bool {
   every beat: Instant {
-    if sculpture.design.runs_on_from(beat) and today <= beat.date < @stop {
+    if sculpture.design.runs_on_from(beat) and today <= beat.date < @end {
       sculpture.layout.balls_held(beat) + least_supply <= @machine.model(sculpture).ball_count()
     }
   }
 }
 
-spec fn last_beat_of(sculpture: Sculpture, date: Date) -> Instant {
+spec fn closing_beat_of(sculpture: Sculpture, date: Date) -> Instant {
   Instant { date, time: day - sculpture.design.timing.beat }
 }
 
 spec fn Stretch.begins_tonight(self, state: Simulation) -> Bool {
-  tonight = last_beat_of(state.sculpture, state.now.date)
+  tonight = closing_beat_of(state.sculpture, state.now.date)
   state.sculpture.design.runs_on_from(tonight) and @machine.shows(state.sculpture, tonight)
 }
 
@@ -131,7 +131,7 @@ spec fn Stretch.begins_tonight(self, state: Simulation) -> Bool {
 fn next_stretch(state: Simulation, limit: Date) -> Stretch? {
   proved require state.is_in_step(), state.now.time == day - 1
   claim if result is some(stretch) {
-    state.now.date < stretch.from < stretch.stop <= limit
+    state.now.date < stretch.from < stretch.end <= limit
       and stretch.from == state.sculpture.design.calendar.day_after(state.now.date)
       and stretch.has_balls_to_spare(state.sculpture, state.now.date)
       and stretch.begins_tonight(state)
@@ -147,8 +147,8 @@ fn next_stretch(state: Simulation, limit: Date) -> Stretch? {
   too_full = balls - least_supply + 1
   tight = supply.first_day_holding(design, state.sculpture.layout, state.now.date, too_full)
   from = design.calendar.day_after(state.now.date)
-  stop = min(tight else limit, limit)
-  if from < stop { Stretch { machine, from, stop } } else { none }
+  end = min(tight else limit, limit)
+  if from < end { Stretch { machine, from, end } } else { none }
 }
 
 // Jumps to the stretch's last millisecond, and returns how many days it has.
@@ -159,48 +159,37 @@ fn pass_over(
   rehearsed: ProofOnly<Rehearsal>,
 ) -> Int {
   proved require shuffles.suit(state.sculpture), state.is_in_step(), stretch.begins_tonight(state)
-  proved require stretch.stop <= state.sculpture.design.last_nowruz()
+  proved require stretch.end <= state.sculpture.design.last_nowruz()
 
   // A day is only passed over if it has a ball to spare, and each of its rounds was rehearsed.
   proved require stretch.has_balls_to_spare(state.sculpture, state.now.date)
   proved require rehearsed.has_rounds_from(state.sculpture, state.now.date)
-  proved require state.now.date < stretch.from < stretch.stop <= rehearsed.covers
+  proved require state.now.date < stretch.from < stretch.end <= rehearsed.covers
   spec calendar = (old state).sculpture.design.calendar
-  claim result == calendar.days_before(stretch.stop) - calendar.days_before(stretch.from)
+  claim result == calendar.days_before(stretch.end) - calendar.days_before(stretch.from)
   claim if old state.now.time == day - 1
       and stretch.from == calendar.day_after(old state.now.date) {
     calendar.time_before(state.now) == calendar.time_before(old state.now) + day * result
   }
 
   claim state.is_in_step()
-    and state.now == Instant { date: calendar.day_before(stretch.stop), time: day - 1 }
+    and state.now == Instant { date: calendar.day_before(stretch.end), time: day - 1 }
   claim state.now.date >= old state.now.date and state.standing == :even
   claim if is_untouched(old state, stretch.machine) { state.is_as_planned() }
   claim every number: Ball { state.copies_of(number) == stretch.machine.copies_of(number) }
   claim shuffles.suit(state.sculpture)
 
   design = state.sculpture.design
-  beat = design.timing.beat
-  days = design.calendar.day_number(stretch.stop) - design.calendar.day_number(stretch.from)
-  last_beat = Instant { date: design.calendar.day_before(stretch.stop), time: day - beat }
+  days = design.calendar.day_number(stretch.end) - design.calendar.day_number(stretch.from)
+  closing = design.closing_beat(design.calendar.day_before(stretch.end))
   var machine = stretch.machine
-  spec tonight = last_beat_of(state.sculpture, state.now.date)
-  prove design.spans(tonight, last_beat) and design.runs_on_from(last_beat)
-  proof model.stepping_gets_there(
-    state.sculpture,
-    machine.model(state.sculpture),
-    tonight,
-    last_beat,
-  )
-  prove jump.can_step(state.sculpture, machine, tonight, last_beat)
-  shuffles.jump(
-    state.sculpture,
-    edit machine,
-    Instant { ..last_beat, date: state.now.date },
-    last_beat,
-  )
-  state.resume(machine, last_beat)
-  state.run_as_planned(beat - 1)
-  proof dates_compare_as_numbers(calendar, state.now.date, last_beat.date)
+  spec tonight = closing_beat_of(state.sculpture, state.now.date)
+  prove design.spans(tonight, closing) and design.runs_on_from(closing)
+  proof model.stepping_gets_there(state.sculpture, machine.model(state.sculpture), tonight, closing)
+  prove jump.can_step(state.sculpture, machine, tonight, closing)
+  shuffles.jump(state.sculpture, edit machine, design.closing_beat(state.now.date), closing)
+  state.resume(machine, closing)
+  state.run_as_planned(design.timing.beat - 1)
+  proof dates_compare_as_numbers(calendar, state.now.date, closing.date)
   days
 }

@@ -42,7 +42,7 @@ test "a long run that begins after a stop ends as it does event by event" (
   days: u8,
   time: u16,
 ) {
-  (built, stop) = outage.setting_to_run() else return
+  (built, stop) = outage.build_to_run() else return
   var state = Simulation.after_stop(built, stop)
   _ = compare_with_every_event(state, days * day + time * 1500)
   state.switch_to(controls)

@@ -33,7 +33,7 @@ pub fn status(state: Simulation) -> Text {
 }
 
 // As in "Dey, 30 days".
-pub fn cam_setting(sculpture: Sculpture, cam: Cam) -> Text {
+pub fn cam_text(sculpture: Sculpture, cam: Cam) -> Text {
   "{sculpture.design.calendar.month_name(cam.month)}, {cam.length.with_noun("day", "days")}"
 }
 
@@ -62,7 +62,7 @@ pub fn phrase(sculpture: Sculpture, cam: Cam, event: Event) -> Phrase {
     :gate_opened(level, balls) => Phrase {
       before: "the {rail(sculpture, level)}'s gate opens for {balls.with_noun("ball", "balls")}",
     }
-    :cam_turned => Phrase { before: "the cam has turned to {cam_setting(sculpture, cam)}" }
+    :cam_turned => Phrase { before: "the cam has turned to {cam_text(sculpture, cam)}" }
     :carry_finished => Phrase { before: "the carry has finished" }
   }
 }

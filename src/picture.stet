@@ -205,13 +205,13 @@ fn sabzeh(edit out: Svg, state: Simulation, frame: Frame) {
 // A longer month has a taller lobe. The current month's faces the rod that sets the day rail.
 fn cam(edit out: Svg, state: Simulation, frame: Frame) {
   calendar = state.sculpture.design.calendar
-  setting = state.machine.cam
+  current = state.machine.cam
   level = state.sculpture.layout.day_rail
   lengths =
-    List.filled_by(calendar.months.size, index => calendar.month_length(setting.year, index + 1))
-  shortest = lengths.min() else setting.length
-  spread = max((lengths.max() else setting.length) - shortest, 1)
-  var turned = F64(setting.month - 1)
+    List.filled_by(calendar.months.size, index => calendar.month_length(current.year, index + 1))
+  shortest = lengths.min() else current.length
+  spread = max((lengths.max() else current.length) - shortest, 1)
+  var turned = F64(current.month - 1)
   if state.motions.first_where(motion => motion.activity is :turning) is some(motion) {
     turned += F64(state.clock - motion.begins) / F64(motion.ends - motion.begins)
   }
@@ -229,7 +229,7 @@ fn cam(edit out: Svg, state: Simulation, frame: Frame) {
   out.line([center, far_end(state, frame, level)], steel, 4)
   out.shape(outline, brass)
   out.dot(center, 7, night)
-  caption = narration.cam_setting(state.sculpture, setting)
+  caption = narration.cam_text(state.sculpture, current)
   out.label(caption, center.moved(0, 78), 14, brass, "middle")
 }
 

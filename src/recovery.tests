@@ -20,7 +20,7 @@ fn drops(take state: Simulation) -> List<Instant> {
 test "the lift catches up when the moving parts first drop a ball as they do with no stop" (
   outage: Outage,
 ) {
-  (built, stop) = outage.setting_to_run() else return
+  (built, stop) = outage.build_to_run() else return
   beats = samples.every_beat(built.design)
   done = beats.find(stop.reading) else panic("a reading is a beat")
   on_time = drops(Simulation.new(built, built.design.start)).split_off(done)
@@ -40,7 +40,7 @@ test "the lift catches up when the moving parts first drop a ball as they do wit
 test "by hand, it's switched on when the moving parts next take a ball with no stop" (
   outage: Outage,
 ) {
-  (built, stop) = outage.setting() else return
+  (built, stop) = outage.build() else return
   pickups = times_of(Simulation.new(built, built.design.start), event => event is :picked_up(_))
   taken = pickups.count(time => time < stop.moment)
   setting = hand_setting(built, stop)

@@ -127,8 +127,8 @@ pub data Outage {
   nudge: u8,
 }
 
-// Returns none if the design is too slow.
-pub fn Outage.setting(self) -> (Sculpture, Stop)? {
+// Returns the sculpture and its stop, or none if the design is too slow.
+pub fn Outage.build(self) -> (Sculpture, Stop)? {
   var design = @sketch.design_with(@speeds)
   if @has_quick_lift { design.timing.lift /= 240 }
   built = sculpture.accept(design) catch _ { return none }
@@ -157,8 +157,8 @@ pub fn Outage.setting(self) -> (Sculpture, Stop)? {
 
 // The same, but for a stop that may be switched on as it is. If the reading's date would be later,
 // the moment is moved to that date.
-pub fn Outage.setting_to_run(self) -> (Sculpture, Stop)? {
-  (built, stop) = try @setting()
+pub fn Outage.build_to_run(self) -> (Sculpture, Stop)? {
+  (built, stop) = try @build()
   moment = Instant { ..stop.moment, date: max(stop.moment.date, stop.reading.date) }
   (built, Stop { ..stop, moment })
 }

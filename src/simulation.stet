@@ -238,8 +238,8 @@ pub fn Simulation.machine_before_drop(self) -> Machine? {
 
   claim if result is some(machine) and @is_as_planned() { is_untouched(self, machine) }
   claim if result is some(machine) and @is_in_step() and @now.time == day - 1 {
-    last_beat = Instant { date: @now.date, time: day - @sculpture.design.timing.beat }
-    @sculpture.design.runs_on_from(last_beat) and machine.shows(@sculpture, last_beat)
+    closing = Instant { date: @now.date, time: day - @sculpture.design.timing.beat }
+    @sculpture.design.runs_on_from(closing) and machine.shows(@sculpture, closing)
   } by {
     settled_rails_show_the_date(self)
   }
@@ -264,7 +264,7 @@ fn beat_before_round(sculpture: Sculpture, instant: Instant) -> Instant {
   began = if instant.date.year == design.until { 0 } else { instant.time / round * round }
   if Instant { ..instant, time: began } <= design.start { return design.start }
   if began > 0 { return Instant { ..instant, time: began - beat } }
-  Instant { date: design.calendar.day_before(instant.date), time: day - beat }
+  design.closing_beat(design.calendar.day_before(instant.date))
 }
 
 // Runs through `duration`, including its last instant, or to the end of the last Nowruz. If it
@@ -420,12 +420,12 @@ pub fn Simulation.is_complete(self) -> Bool { not @motions.any(motion => is_lift
 // Nowruz's.
 pub fn Simulation.overdue_balls(self) -> i128 {
   if @is_complete() or @clock < @due { return 0 }
-  up_to = @last_beat() else @clock
+  up_to = @clock_at_last_beat() else @clock
   (up_to - @due) / @sculpture.design.timing.beat + 1
 }
 
 // Returns what the clock read at the last Nowruz's beat, once that has come.
-fn Simulation.last_beat(self) -> Int? {
+fn Simulation.clock_at_last_beat(self) -> Int? {
   if @now.date.year == @sculpture.design.until { @clock - @now.time } else { none }
 }
 
@@ -664,7 +664,7 @@ fn Simulation.plan_carry(edit self) {
 
   @latest = proof_only(drop_of(self, loads, schedule))
   @gates = schedule.gates.map(gate => @clock + gate)
-  if @last_beat() is some(last) and @due == last { return }
+  if @clock_at_last_beat() is some(last) and @due == last { return }
 
   timing = @sculpture.design.timing
   @due += timing.beat

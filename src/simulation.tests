@@ -110,10 +110,10 @@ test "a design that's one ball short runs empty where its rejection says" (
     if event is :dropped(_, _) { dropped += 1 }
   }) fails :empty_lift
 
-  last_beat = samples.every_beat(built.design)[dropped]
+  shown = samples.every_beat(built.design)[dropped]
 
   _ = sculpture.accept(design.Design { ..built.design, balls: built.balls }) catch rejection {
-    expect rejection == :runs_empty(last_beat, built.balls, built.balls + 1)
+    expect rejection == :runs_empty(shown, built.balls, built.balls + 1)
     return
   }
 
@@ -137,7 +137,7 @@ test "whatever is switched off or taken out, rails that are at rest show the dat
 test "after a stop, the lift has no fault, and leaves each ball where the plain machine has it" (
   outage: Outage,
 ) {
-  (built, stop) = outage.setting_to_run() else return
+  (built, stop) = outage.build_to_run() else return
   calendar = built.design.calendar
   beats = samples.every_beat(built.design)
   var dropped = beats.find(stop.reading) else panic("a reading is a beat")
@@ -163,7 +163,7 @@ test "once it has caught up, it moves just as it would with no stop, and never s
   outage: Outage,
   waits: [u8; 30],
 ) {
-  (built, stop) = outage.setting_to_run() else return
+  (built, stop) = outage.build_to_run() else return
   var stopped = Simulation.after_stop(built, stop), unstopped = Simulation.new(built, stop.moment)
   beats = samples.every_beat(built.design)
   found = beats.partition_point(beat => beat <= stop.reading)

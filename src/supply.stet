@@ -23,7 +23,7 @@ pub fn balls_needed(design: Design, layout: Layout) -> Int {
   }
 
   heaviest = heaviest_day(design.calendar, design.start.date, design.until)
-  proof last_beat_is_fullest(design, layout, heaviest)
+  proof closing_beat_is_fullest(design, layout, heaviest)
   load_of(heaviest) + layout.clock_slots() + 1
 }
 

@@ -75,5 +75,5 @@ fn previous_beat(design: Design, beat: Instant) -> Instant {
     return Instant { ..beat, time: beat.time - design.timing.beat }
   }
 
-  Instant { date: design.calendar.day_before(beat.date), time: day - design.timing.beat }
+  design.closing_beat(design.calendar.day_before(beat.date))
 }

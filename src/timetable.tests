@@ -4,7 +4,7 @@ import ./sculpture
 import ./simulation { Simulation }
 
 test "the moving parts keep to the timetable" (outage: Outage) {
-  (built, _) = outage.setting() else return
+  (built, _) = outage.build() else return
   calendar = built.design.calendar
   beats = samples.every_beat(built.design)
   var simulation = Simulation.new(built, built.design.start), dropped = 0, was_rolling = false

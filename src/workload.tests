@@ -12,7 +12,7 @@ fn time_for_ball(built: Sculpture, shown: Instant, next: Instant) -> Int {
 }
 
 test "each ball adds the time that its schedule takes" (outage: Outage) {
-  (built, _) = outage.setting() else return
+  (built, _) = outage.build() else return
   workload = Workload.new(built)
   beats = samples.every_beat(built.design)
   for at in 1..beats.size {

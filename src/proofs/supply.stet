@@ -53,7 +53,7 @@ proof fn year_rails_hold_the_digits(design: Design, layout: Layout, beat: Instan
   }
 }
 
-proof fn last_beat_is_fullest(design: Design, layout: Layout, date: Date) {
+proof fn closing_beat_is_fullest(design: Design, layout: Layout, date: Date) {
   require layout.fits(design), is_within(design.calendar, design.start.date, design.until, date)
 
   spec last = Instant { date, time: day - design.timing.beat }
