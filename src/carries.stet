@@ -38,7 +38,7 @@ pub fn all(design: Design, layout: Layout) -> List<Carry> {
   for depth in 1..layout.day_rail + 1 {
     invariant carries.size == depth - 1
 
-    carries.push(Carry { loads: layout.rails[..depth].map(rail => rail.slots), first: none })
+    carries.push(Carry { loads: layout.clock_loads(depth), first: none })
   }
 
   prove every beat: Instant {

@@ -206,13 +206,39 @@ pub spec fn Layout.balls_held(self, instant: Instant) -> Int {
 pub fn Layout.counts_at(self, instant: Instant) -> List<Int> {
   claim if @is_odometer() { result == @counts(instant) }
 
-  @rails.map(rail => match rail.role {
-    :clock(worth) => instant.time / worth % (rail.slots + 1)
+  @rails.map(rail => rail.balls_at(instant))
+}
+
+fn Rail.balls_at(self, instant: Instant) -> Int {
+  match @role {
+    :clock(worth) => instant.time / worth % (@slots + 1)
     :days => instant.date.day - 1
     :months => instant.date.month - 1
     :years(worth) => instant.date.year / worth % 10
-  })
+  }
 }
+
+// Returns the balls on each rail that the next ball tips, from the top rail down. `balls_on` says
+// how many a rail has, and the cam is set for a month of that length.
+pub fn Layout.loads_to_tip(self, month_length: Int, balls_on: fn(Int) -> Int) -> List<Int> {
+  var loads = List<Int>()
+  loop {
+    load = balls_on(loads.size)
+    if load < @capacity(loads.size, month_length) { return loads }
+    loads.push(load)
+  }
+}
+
+// The same, for rails that show that beat.
+pub fn Layout.loads_after(self, calendar: Calendar, shown: Instant) -> List<Int> {
+  claim if @is_odometer() and calendar.has(shown.date) { result == @tipped_after(calendar, shown) }
+
+  month_length = calendar.month_length(shown.date.year, shown.date.month)
+  @loads_to_tip(month_length, level => @rails[level].balls_at(shown))
+}
+
+// Returns the loads of a carry that tips just that many of the clock rails.
+pub fn Layout.clock_loads(self, depth: Int) -> List<Int> { @rails[..depth].map(rail => rail.slots) }
 
 // Returns what someone would read from rails that hold these numbers of balls.
 pub fn Layout.read(self, counts: [Int]) -> Instant {

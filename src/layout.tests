@@ -42,6 +42,22 @@ test "the rails read as the instant that they were filled for" {
   expect layout.read(layout.counts_at(instant)) == instant
 }
 
+test "a ball tips the full rails from the top down, and the day rail as the month's length says" {
+  wanted = samples.nowruz()
+  layout = Layout.new(wanted)
+  (year, time, loads) = each(
+    (1405, 23 * hour + 58 * minute, layout.clock_loads(0)),
+    (1405, 23 * hour + 49 * minute, layout.clock_loads(1)),
+    (1405, 22 * hour + 59 * minute, layout.clock_loads(2)),
+    (1408, 23 * hour + 59 * minute, layout.clock_loads(3)),
+    (1405, 23 * hour + 59 * minute, layout.clock_loads(3) + [28, 11]),
+    (1409, 23 * hour + 59 * minute, layout.clock_loads(3) + [28, 11, 9]),
+  )
+
+  shown = Instant { date: Date { year, month: 12, day: 29 }, time }
+  expect layout.loads_after(wanted.calendar, shown) == loads
+}
+
 test "there's a rail for the digit that the last Nowruz adds" {
   layout = Layout.new(design.parse("month A 3\nstart 99-1-1"))
   expect layout.counts_at(Instant { date: calendar.nowruz(100), time: 0 }).last() == 1

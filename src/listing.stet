@@ -70,9 +70,10 @@ fn list_days<E>(
   add: fn([u8]) fails E,
 ) {
   var machine = stretch.machine
+  design = sculpture.design
   layout = sculpture.layout
   beats = layout.beats_in_round()
-  stamping = stamping_for(beats * sculpture.design.timing.beat)
+  stamping = stamping_for(beats * design.timing.beat)
   (slots, templates) = plan_day(sculpture, rehearsed, stamping, machine.cam)
   numerals = List.filled_by(sculpture.balls + 1, Numeral.of)
   clockwork = Clockwork.new(layout)
@@ -81,11 +82,15 @@ fn list_days<E>(
   var ball = machine.tray.remove(0)
   if not machine.roll(sculpture, ball, 0, layout.day_rail) { panic("midnight tips the clock") }
   while date < stretch.end {
-    // The cam's line names the month, so a month's first round is worded afresh.
-    loads = if date.day == 1 { some(midnight_loads(sculpture, machine)) } else { none }
     machine.carry(sculpture, ball, from: layout.day_rail)
-    new_month =
-      loads.map(tipped => template(sculpture, rehearsed.cues(tipped), 0, stamping, machine.cam))
+
+    // The cam's line names the month, so a month's first round is worded afresh.
+    var new_month: List<Piece>? = none
+    if date.day == 1 {
+      eve = design.closing_beat(design.calendar.day_before(date))
+      cues = rehearsed.cues(layout.loads_after(design.calendar, eve))
+      new_month = template(sculpture, cues, 0, stamping, machine.cam)
+    }
 
     // This lists the day's balls from one midnight's to the next.
     clockwork.run_day(edit machine.tray)
@@ -110,7 +115,7 @@ fn list_days<E>(
     }
 
     ball = queue[clockwork.beats()]
-    date = sculpture.design.calendar.day_after(date)
+    date = design.calendar.day_after(date)
   }
 
   page.flush(add)
@@ -135,7 +140,7 @@ fn plan_day(
     begins = time % stamping.period
     index = known.get_or_insert((depth, begins), templates.size)
     if index == templates.size {
-      cues = rehearsed.cues(clock_rails[..depth].map(rail => rail.slots))
+      cues = rehearsed.cues(sculpture.layout.clock_loads(depth))
       templates.push(template(sculpture, cues, begins, stamping, cam))
     }
 
@@ -143,17 +148,6 @@ fn plan_day(
   }
 
   (slots, templates)
-}
-
-// Returns the balls on each rail that midnight tips, when the clock rails have just done so.
-fn midnight_loads(sculpture: Sculpture, machine: Machine) -> List<Int> {
-  layout = sculpture.layout
-  var loads = layout.rails[..layout.day_rail].map(rail => rail.slots)
-  while machine.rails[loads.size].size == layout.capacity(loads.size, machine.cam.length) {
-    loads.push(machine.rails[loads.size].size)
-  }
-
-  loads
 }
 
 // Words a round that begins at that time of day, or a whole number of periods later.

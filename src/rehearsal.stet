@@ -63,7 +63,7 @@ pub fn rehearse(state: Simulation, end: Date) -> Rehearsal {
       rounds.has(layout.rails[..tried].map(rail => rail.slots))
     }
 
-    loads = layout.rails[..depth].map(rail => rail.slots)
+    loads = layout.clock_loads(depth)
     rounds[loads] = try_round(edit stage, loads) else return Rehearsal { covers: today, rounds }
   }
 

@@ -677,9 +677,7 @@ fn Simulation.plan_carry(edit self) {
 fn Simulation.loads_to_tip(self) -> List<Int> {
   claim are_loads_to_tip(self, result)
 
-  var loads = List<Int>()
-  while @is_full(loads.size) { loads.push(@machine.rails[loads.size].size) }
-  loads
+  @sculpture.layout.loads_to_tip(@machine.cam.length, level => @machine.rails[level].size)
 }
 
 // Lets one ball through a rail's gate. Once it's empty the rail swings back, which frees the cam.

@@ -56,16 +56,7 @@ fn next_carry(sculpture: Sculpture, shown: Instant) -> Schedule {
     sculpture.schedule(loads) returns _ and result == sculpture.schedule(loads)
   }
 
-  layout = sculpture.layout
-  month_length = sculpture.design.calendar.month_length(shown.date.year, shown.date.month)
-  counts = layout.counts_at(shown)
-  var depth = 0
-  while counts[depth] >= layout.capacity(depth, month_length) { depth += 1 }
-  prove if sculpture.design.runs_on_from(shown) {
-    counts[..depth] == layout.tipped_after(sculpture.design.calendar, shown)
-  }
-
-  sculpture.schedule(counts[..depth])
+  sculpture.schedule(sculpture.layout.loads_after(sculpture.design.calendar, shown))
 }
 
 fn previous_beat(design: Design, beat: Instant) -> Instant {
