@@ -30,7 +30,7 @@ test "following the advice leaves each ball where stepping does, and no line is 
   advice = restart_text(built, stop)
   lines = (advice.cut_text(" by hand to ").1 else panic("it gives a setting")).lines()
   words = lines[0].cut(',').0.words().list()
-  reading = design.parse_instant(words) else panic("it gives a reading")
+  reading = notation.parse_instant(words) else panic("it gives a reading")
   var parts = parts_of(built, stepped_to(built, stop.reading)), places = List<Int?>()
   for line in lines[1..] {
     (name, some(rest)) = line.cut_text(": ") else panic("each line names a part")

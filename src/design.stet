@@ -152,7 +152,7 @@ fn Draft.set(edit self, keyword: Keyword, values: [Str]) -> ()? {
       @cycle = try Year.of(try only_number(values))
       if @cycle == 0 { return none }
     }
-    :start => @start = try parse_instant(values)
+    :start => @start = try notation.parse_instant(values)
     :until => @until = try Year.of(try only_number(values))
     :balls => @balls = try BallCount.of(try only_number(values))
     :beat => {
@@ -196,18 +196,6 @@ fn is_name(text: Str) -> Bool {
 // Such a character would upset a terminal, or can't be written in an SVG file.
 fn is_control(c: Char) -> Bool {
   c is '\u{0}'..='\u{1f}' | '\u{7f}'..='\u{9f}' | '\u{fffe}' | '\u{ffff}'
-}
-
-// Reads a date, and the time that may follow it.
-pub fn parse_instant(values: [Str]) -> Instant? {
-  match values {
-    [date] => Instant { date: try notation.parse_date(date), time: 0 }
-    [date, time] => Instant {
-      date: try notation.parse_date(date),
-      time: try notation.parse_time(time),
-    }
-    else => none
-  }
 }
 
 fn only_number(values: [Str]) -> Int? {

@@ -18,16 +18,20 @@ import ./stop { Stop }
 
 // Plans, runs and draws a rolling-ball sculpture that counts the days to Nowruz.
 type Command =
-  | plan(design: cli.File)  // lay out the rails, and accept or reject the design
-  | show(design: cli.File, date: Text, time: Text?, Style)  // draw a moment, as in 1406-01-01 09:30
-  | run(design: cli.File, date: Text, time: Text?, Trial)  // follow the balls on from a moment
-  | restart(design: cli.File, date: Text, time: Text?, Found)  // say how to go on after a stop
+  // lay out the rails, and accept or reject the design
+  | plan(design: cli.File)
+  // draw a moment, as in 1406-01-01 09:30
+  | show(design: cli.File, date: Text, time: Text?, ShowOptions)
+  // follow the balls on from a moment
+  | run(design: cli.File, date: Text, time: Text?, RunOptions)
+  // say how to go on after a stop
+  | restart(design: cli.File, date: Text, time: Text?, RestartOptions)
 
-data Style {
+data ShowOptions {
   svg: Bool,  // print an SVG picture in place of text
 }
 
-data Trial {
+data RunOptions {
   duration: Text = "2m",  // how long to run, as in 90s, 2h or 365d
   quiet: Bool,            // don't list the events
   no_gates: Bool,         // let each rail empty as soon as it tips
@@ -36,15 +40,15 @@ data Trial {
   stopped: Text?,         // begin with the rails at this reading, and catch up or wait
 }
 
-data Found {
+data RestartOptions {
   stopped: Text,  // what the rails read, as in "1405-12-10 14:03"
 }
 
 Command is cli.Cli
-Style is cli.Cli
-Found is cli.Cli { stopped as "--stopped READING" }
+ShowOptions is cli.Cli
+RestartOptions is cli.Cli { stopped as "--stopped READING" }
 
-Trial is cli.Cli {
+RunOptions is cli.Cli {
   duration as "--for DURATION",
   quiet as "-q --quiet",
   take_out as "--take-out N",
@@ -68,8 +72,9 @@ fn read_sculpture(file: cli.File) -> Sculpture {
   }
 }
 
-// Returns the sculpture, and a moment of its calendar that the user chose.
-fn read_moment(file: cli.File, date: Str, time: Str?) -> (Sculpture, Instant) {
+// Reads and accepts the design, and checks that its calendar has the moment. A moment that's badly
+// written is refused before the design is read.
+fn read_sculpture_and_moment(file: cli.File, date: Str, time: Str?) -> (Sculpture, Instant) {
   claim if succeeds {
     result.0.has_enough_balls() and result.0.keeps_time() and result.0.has_moment(result.1)
   }
@@ -98,7 +103,7 @@ fn read_stop(built: Sculpture, stopped: Str, moment: Instant) -> Stop {
   proved require built.has_moment(moment)
   claim if succeeds { result.suits(built) }
 
-  reading = design.parse_instant(stopped.words().list()) else fail Failure.bad_input(
+  reading = notation.parse_instant(stopped.words().list()) else fail Failure.bad_input(
     "--stopped takes a date and perhaps a time, as in \"1405-10-19 09:00\""
   )
   Stop.new(built, reading, moment) catch _ {
@@ -116,7 +121,7 @@ fn simulation_at(file: cli.File, date: Str, time: Str?, stopped: Str?) -> Simula
     result.is_as_planned() and (stopped is not none or result.standing == :even)
   }
 
-  (built, moment) = read_moment(file, date, time)
+  (built, moment) = read_sculpture_and_moment(file, date, time)
   reading = stopped else return Simulation.new(built, moment)
   switch_on(built, read_stop(built, reading, moment))
 }
@@ -143,41 +148,41 @@ fn lost_output(reason: io.Error) -> Failure { :lost_output("the output is incomp
 
 fn plan(file: cli.File) { write(report.plan_text(read_sculpture(file))) }
 
-fn show(file: cli.File, date: Str, time: Str?, style: Style) {
+fn show(file: cli.File, date: Str, time: Str?, options: ShowOptions) {
   var state = simulation_at(file, date, time, stopped: none)
   state.run_as_planned(0)
-  write(if style.svg { picture.draw(state) } else { drawing.draw(state) })
+  write(if options.svg { picture.draw(state) } else { drawing.draw(state) })
 }
 
 // Lists what happens, and draws the moment where it ends or goes wrong.
-fn run(file: cli.File, date: Str, time: Str?, trial: Trial) {
+fn run(file: cli.File, date: Str, time: Str?, options: RunOptions) {
   // A fault is only ever reported if something was switched off or taken out.
-  claim if not trial.no_gates
-      and not trial.no_holds
-      and notation.parse_integer(trial.take_out) == 0 {
+  claim if not options.no_gates
+      and not options.no_holds
+      and notation.parse_integer(options.take_out) == 0 {
     narration.fault_text never called
   }
 
-  duration = notation.parse_duration(trial.duration)
+  duration = notation.parse_duration(options.duration)
     else fail Failure.bad_input("--for takes a duration such as 90s, 2h or 365d")
-  taken = notation.parse_integer(trial.take_out)
+  taken = notation.parse_integer(options.take_out)
     else fail Failure.bad_input("--take-out has to be an integer")
   if taken < 0 { fail Failure.bad_input("--take-out must be at least 0") }
-  var state = simulation_at(file, date, time, trial.stopped)
+  var state = simulation_at(file, date, time, options.stopped)
   if taken > state.machine.tray.size {
     fail Failure.bad_input("--take-out is more than the {state.machine.tray.size} in the tray")
   }
 
   state.take_out(taken)
-  state.switch_to(Controls { uses_gates: not trial.no_gates, holds_lift: not trial.no_holds })
+  state.switch_to(Controls { uses_gates: not options.no_gates, holds_lift: not options.no_holds })
 
   var fault: Text? = none
   io.with_stdout(add => {
-    follow(edit state, duration, trial.quiet, add) catch Fault(found) {
+    follow(edit state, duration, options.quiet, add) catch Fault(found) {
       fault = narration.fault_text(state, found)
     }
 
-    if not trial.quiet { add("\n") }
+    if not options.quiet { add("\n") }
     add(drawing.draw(state))
   }) catch e {
     fail lost_output(e)
@@ -199,9 +204,9 @@ fn follow(edit state: Simulation, duration: Int, is_quiet: Bool, add: fn([u8]) f
   }
 }
 
-fn restart(file: cli.File, date: Str, time: Str?, found: Found) {
-  (built, moment) = read_moment(file, date, time)
-  write(advice.restart_text(built, read_stop(built, found.stopped, moment)))
+fn restart(file: cli.File, date: Str, time: Str?, options: RestartOptions) {
+  (built, moment) = read_sculpture_and_moment(file, date, time)
+  write(advice.restart_text(built, read_stop(built, options.stopped, moment)))
 }
 
 fn complain(exit_code: u8, message: Str) -> u8 {
@@ -238,9 +243,9 @@ fn main() -> u8 {
   if slip is some(message) { return complain(2, message) }
   match command {
     :plan(file) => plan(file)
-    :show(file, date, time, style) => show(file, date, time, style)
-    :run(file, date, time, trial) => run(file, date, time, trial)
-    :restart(file, date, time, found) => restart(file, date, time, found)
+    :show(file, date, time, options) => show(file, date, time, options)
+    :run(file, date, time, options) => run(file, date, time, options)
+    :restart(file, date, time, options) => restart(file, date, time, options)
   } catch failure {
     return match failure {
       :unworkable(message) => complain(1, message)

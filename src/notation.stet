@@ -32,6 +32,15 @@ pub fn parse_time(text: Str) -> Int? {
   hours * hour + minutes * minute + within_minute
 }
 
+// Reads a date, and the time that may follow it.
+pub fn parse_instant(words: [Str]) -> Instant? {
+  match words {
+    [date] => Instant { date: try parse_date(date), time: 0 }
+    [date, time] => Instant { date: try parse_date(date), time: try parse_time(time) }
+    else => none
+  }
+}
+
 table Unit | length: Int {
   ms       | 1
   s        | second
