@@ -234,13 +234,15 @@ fn forgotten_quotes(arguments: [Text]) -> Text? {
   none
 }
 
-fn main() -> u8 {
-  slip = forgotten_quotes(Env.args().map(argument => "{argument}"))
-  command = cli.read<Command>("ballcal") catch e {
-    return if slip is some(message) { complain(2, message) } else { cli.report(e) }
-  }
+type Arguments = understood(Command) | refused(cli.Error)
 
-  if slip is some(message) { return complain(2, message) }
+// If they ask for help, this prints it and ends the program.
+fn read_arguments() -> Arguments {
+  command = cli.read<Command>("ballcal") catch e { return :refused(e) }
+  :understood(command)
+}
+
+fn carry_out(command: Command) -> u8 {
   match command {
     :plan(file) => plan(file)
     :show(file, date, time, options) => show(file, date, time, options)
@@ -255,4 +257,19 @@ fn main() -> u8 {
   }
 
   0
+}
+
+fn main() -> u8 {
+  arguments = read_arguments()
+
+  // This comes after any help, but before every other complaint. Forgotten quotes may be why the
+  // arguments were refused, and if they were understood, it was with the wrong moment.
+  if forgotten_quotes(Env.args().map(argument => "{argument}")) is some(message) {
+    return complain(2, message)
+  }
+
+  match arguments {
+    :understood(command) => carry_out(command)
+    :refused(e) => cli.report(e)
+  }
 }
