@@ -33,12 +33,9 @@ pub fn draw(state: Simulation) -> Text {
   frame = Frame.new(state)
   width = frame.chute_x + 200
   var out = Svg.new(width, frame.tray_slot(0).y + 50, night, 16_000 + 160 * state.sculpture.balls)
-  out.label(narration.moment(state), Point { x: 36, y: 52 }, 28, ivory, "start")
-  out.blank_line()
-  out.label(narration.countdown(state), Point { x: width - 36, y: 52 }, 28, brass, "end")
-  out.blank_line()
-  out.label(narration.status(state), Point { x: 36, y: 82 }, 16, ivory, "start")
-  out.blank_line()
+  heading(edit out, narration.moment(state), Point { x: 36, y: 52 }, 28, ivory, "start")
+  heading(edit out, narration.countdown(state), Point { x: width - 36, y: 52 }, 28, brass, "end")
+  heading(edit out, narration.status(state), Point { x: 36, y: 82 }, 16, ivory, "start")
 
   lift(edit out, frame)
   tray(edit out, frame)
@@ -53,6 +50,13 @@ pub fn draw(state: Simulation) -> Text {
   for position, number in state.machine.tray { ball(edit out, number, frame.tray_slot(position)) }
   for motion in state.motions { moving_ball(edit out, state, frame, motion) }
   out.finish()
+}
+
+// The blank line draws nothing. Pictures have always had one after each heading, and it's only kept
+// so that the same moment still gives the same file, byte for byte.
+fn heading(edit out: Svg, words: Str, at: Point, size: Int, color: Str, anchor: Str) {
+  out.label(words, at, size, color, anchor)
+  out.blank_line()
 }
 
 fn Frame.new(state: Simulation) -> Frame {

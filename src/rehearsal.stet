@@ -98,7 +98,10 @@ fn try_round(edit stage: Simulation, loads: [Int]) -> List<Cue>? {
   beats = stage.sculpture.layout.beats_in_round()
   var stepped = machine_with(stage.sculpture, loads)
 
-  // The round takes place in the first day, since the lift is sure to be running then.
+  // The round takes place in the first day, since the lift is sure to be running then. It sets out
+  // a beat before that day, so the first ball drops at time 0, and even a round of a whole day ends
+  // on that date. A negative time of day is safe here: the motions go by the simulation's own
+  // clock, nothing reads the stage's rails, and no cue is kept until the time is 0.
   stage.resume(stepped, Instant { date: stage.sculpture.design.start.date, time: -beat })
   stage.run_as_planned(beat - 1)
   var cues = List<Cue>(), dropped = 0
