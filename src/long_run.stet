@@ -56,6 +56,7 @@ pub fn run<E>(edit state: Simulation, duration: Int, report: fn(Simulation, Prog
   spec rehearsed_on = state.now.date
   var shuffles = Shuffles.new(state.sculpture)
   while state.now.date < rehearsed.covers and left >= day {
+    invariant identical(state.sculpture, old state.sculpture)
     invariant shuffles.suit(state.sculpture) and rehearsed_on <= state.now.date
 
     // Each turn begins in a day's last millisecond, with any wait behind it.
@@ -177,7 +178,7 @@ fn pass_over(
   claim state.now.date >= old state.now.date and state.standing == :even
   claim if is_untouched(old state, stretch.machine) { state.is_as_planned() }
   claim every number: Ball { state.copies_of(number) == stretch.machine.copies_of(number) }
-  claim shuffles.suit(state.sculpture)
+  claim shuffles.suit(state.sculpture) and identical(state.sculpture, old state.sculpture)
 
   design = state.sculpture.design
   days = design.calendar.day_number(stretch.end) - design.calendar.day_number(stretch.from)

@@ -62,11 +62,8 @@ pub fn plan(timing: Timing, loads: [Int], rails: Int, day_rail: Int) -> Schedule
     result.gates[day_rail] + loads[day_rail] * timing.gap + timing.cam < result.next_drop
   }
 
-  // Each rail is level again before the next drop, and its last ball is home.
+  // Each rail is level again before the next drop.
   claim every level, load in loads { result.gates[level] + load * timing.gap < result.next_drop }
-  claim every level, load in loads {
-    load == 0 or home_time(timing, result.gates[level], rails - level, load - 1) < result.next_drop
-  }
 
   // A gate doesn't open until the balls from above have passed it.
   claim every upper in 0..loads.size, lower in upper + 1..loads.size {
@@ -117,7 +114,7 @@ pub fn plan(timing: Timing, loads: [Int], rails: Int, day_rail: Int) -> Schedule
 }
 
 // When a ball reaches the tray, if `place` others leave by its gate first.
-spec fn home_time(timing: Timing, gate: Int, rails_to_pass: Int, place: Int) -> Int {
+pub spec fn home_time(timing: Timing, gate: Int, rails_to_pass: Int, place: Int) -> Int {
   gate + place * timing.gap + rails_to_pass * timing.chute
 }
 

@@ -200,6 +200,7 @@ pub fn Simulation.after_stop(take sculpture: Sculpture, stop: Stop) -> Simulatio
 pub fn Simulation.resume(edit self, take machine: Machine, beat: Instant) {
   claim every number: Ball { @copies_of(number) == machine.copies_of(number) }
   claim @obeys_controls() and @standing == :even
+  claim identical(@sculpture, old @sculpture) and @controls == old @controls
   claim if @sculpture.keeps_time()
       and @sculpture.design.runs_on_from(beat)
       and machine.shows(@sculpture, beat) {

@@ -3,6 +3,7 @@
 part of simulation
 
 import ../model { rails_hold_what_they_show }
+import ../schedule { home_time }
 
 spec fn follows_plan(state: Simulation, motions: [Motion]) -> Bool {
   state.controls == Controls {}
@@ -158,6 +159,13 @@ proof fn plan_is_safe(state: Simulation, loads: [Int], planned: Schedule) {
   claim first_loaded(drop) >= 0
     or not design.runs_on_from(drop.beat)
     or not state.machine.tray.is_empty()
+
+  // Every ball is home before the next drop, and `is_safe` only asks that of each rail's last.
+  prove every level, load in loads {
+    to_pass = sculpture.layout.rails.size - level
+    load == 0
+      or home_time(design.timing, planned.gates[level], to_pass, load - 1) < planned.next_drop
+  }
 
   ball_drops(state, loads, planned)
   unfold first_loaded(drop)
