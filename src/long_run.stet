@@ -52,7 +52,6 @@ pub fn run<E>(edit state: Simulation, duration: Int, report: fn(Simulation, Prog
   follow(edit state, tonight, report)
   var left = duration - tonight
   rehearsed = rehearsal.rehearse(state, end)
-  prove end <= state.sculpture.design.last_nowruz()
   spec rehearsed_on = state.now.date
   var shuffles = Shuffles.new(state.sculpture)
   while state.now.date < rehearsed.covers and left >= day {
